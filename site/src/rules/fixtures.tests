@@ -1,0 +1,45 @@
+import ./journeys { Timetable }
+import ./voyages { PortCode, Position, Voyage, VoyageId }
+
+pub const shanghai: PortCode = "CNSHA"
+pub const singapore: PortCode = "SGSIN"
+pub const colombo: PortCode = "LKCMB"
+pub const rotterdam: PortCode = "NLRTM"
+
+// Day 1 begins on Monday 1 March 2027.
+pub fn day(number: Int) -> Moment { Moment.from_seconds(1_803_859_200) + (number - 1) * 24h }
+
+pub fn at(port: PortCode, day_number: Int) -> Position { Position { port, time: day(day_number) } }
+
+// Its cutoff is a day before it departs.
+pub fn sailing(from: PortCode, departs: Int, to: PortCode, arrives: Int) -> Voyage {
+  Voyage {
+    vessel: "Tern",
+    from,
+    to,
+    departs: day(departs),
+    arrives: day(arrives),
+    cutoff_hours: 24,
+  }
+}
+
+pub fn legs(numbers: [Int]) -> List<VoyageId> { numbers.map(number => VoyageId(number)) }
+
+// The voyages are numbered from 1.
+pub fn timetable_of(voyages: [Voyage]) -> Timetable {
+  var timetable = Timetable()
+  for index, voyage in voyages { timetable[VoyageId(index + 1)] = voyage }
+
+  timetable
+}
+
+// Voyages 1 and 2 feed Singapore, 3 and 4 go on from there, and 5 is slow but direct.
+pub fn usual_voyages() -> List<Voyage> {
+  [
+    sailing(shanghai, 5, singapore, 10),
+    sailing(shanghai, 12, singapore, 17),
+    sailing(singapore, 12, rotterdam, 32),
+    sailing(singapore, 19, rotterdam, 39),
+    sailing(shanghai, 8, rotterdam, 41),
+  ]
+}

@@ -1,0 +1,53 @@
+// Ports, and the voyages between them. Every time in the register is in UTC.
+
+pub type Name = Text where not it.is_blank(), "This can't be left blank."
+
+pub type PortCode = Text
+  where it.size == 5 and it.bytes.all(c => c is 'A'..='Z' | '0'..='9'),
+    "Enter five letters or digits, such as NLRTM."
+
+// How long before a departure a port stops accepting cargo for it.
+pub type CutoffHours = Int where 0 <= it <= 720, "Enter from 0 to 720 hours."
+
+pub type VoyageId = distinct Int
+
+pub data Port { name: Name, cutoff_hours: CutoffHours }
+
+// Where some cargo is, and from when.
+pub data Position { port: PortCode, time: Moment }
+
+// One ship's sailing from one port to the next. It has a copy of its port's cutoff, so that a later
+// change to the port can't alter what was aboard when it left.
+pub data Voyage {
+  vessel: Name,
+  from: PortCode,
+  to: PortCode,
+  departs: Moment,
+  arrives: Moment,
+  cutoff_hours: CutoffHours = 0,
+  is_canceled: Bool = false,
+} where from != to and departs < arrives
+
+// The last time at which cargo is accepted.
+pub fn Voyage.cutoff(self) -> Moment {
+  claim result <= @departs
+
+  @departs - @cutoff_hours * 1h
+}
+
+pub fn Voyage.has_departed(self, now: Moment) -> Bool { not @is_canceled and @departs <= now }
+
+pub fn Voyage.is_closed(self, now: Moment) -> Bool {
+  claim if @has_departed(now) { result }
+
+  not @is_canceled and (@cutoff() < now or @departs <= now)
+}
+
+pub fn Voyage.accepts(self, cargo: Position) -> Bool {
+  // Cargo never leaves a port before it has got there.
+  claim if result { cargo.port == @from and cargo.time <= @departs }
+
+  not @is_canceled and cargo.port == @from and cargo.time <= @cutoff()
+}
+
+pub fn Voyage.arrival(self) -> Position { Position { port: @to, time: @arrives } }
