@@ -43,3 +43,15 @@ pub fn usual_voyages() -> List<Voyage> {
     sailing(shanghai, 8, rotterdam, 41),
   ]
 }
+
+// Generated voyages share four ports and a few weeks, so that they often connect.
+pub data Sketch { from: Quarter, ports_on: Hops, departs: SomeDay, days: Hops, is_canceled: Bool }
+pub type Quarter = Int where 0 <= it <= 3
+pub type Hops = Int where 1 <= it <= 3
+pub type SomeDay = Int where 1 <= it <= 16
+
+pub fn Sketch.voyage(self) -> Voyage {
+  ports = [shanghai, singapore, colombo, rotterdam]
+  voyage = sailing(ports[@from], @departs, ports[(@from + @ports_on) % 4], @departs + @days)
+  Voyage { ..voyage, is_canceled: @is_canceled and @days == 3 }
+}

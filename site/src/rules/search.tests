@@ -1,0 +1,45 @@
+import ./fixtures {
+  Sketch, SomeDay, at, day, legs, rotterdam, sailing, shanghai, singapore, timetable_of,
+  usual_voyages,
+}
+
+test "each first sailing gets its fastest way on, and the earliest arrival comes first" {
+  expect itineraries(timetable_of(usual_voyages()), at(shanghai, 1), rotterdam) == [
+    Itinerary { legs: legs([1, 3]), arrives: day(32) },
+    Itinerary { legs: legs([2, 4]), arrives: day(39) },
+    Itinerary { legs: legs([5]), arrives: day(41) },
+  ]
+}
+
+test "a direct sailing wins a tie" {
+  timetable = timetable_of(usual_voyages() + [sailing(shanghai, 9, rotterdam, 32)])
+  expect itineraries(timetable, at(shanghai, 1), rotterdam)[0].legs == legs([6])
+}
+
+test "cargo is never sent on a round trip" {
+  timetable = timetable_of([
+    sailing(shanghai, 2, singapore, 4),
+    sailing(singapore, 6, shanghai, 8),
+    sailing(shanghai, 10, rotterdam, 40),
+  ])
+  expect itineraries(timetable, at(shanghai, 1), rotterdam).map(it => it.legs) == [legs([3])]
+}
+
+test "nothing is found once the last cutoff has passed" {
+  expect itineraries(timetable_of(usual_voyages()), at(shanghai, 12), rotterdam).is_empty()
+}
+
+// The slow model tries every chain.
+fn earliest_by_trying_all(voyages: [Voyage], cargo: Position) -> Moment? {
+  if cargo.port == rotterdam { return cargo.time }
+  voyages
+    .filter(it => it.from == cargo.port and cargo.time + 24h <= it.departs and not it.is_canceled)
+    .filter_map(it => earliest_by_trying_all(voyages, Position { port: it.to, time: it.arrives }))
+    .min()
+}
+
+test "no chain arrives before the first one found" (sketches: [Sketch; 14], ready: SomeDay) {
+  voyages = sketches.map(sketch => sketch.voyage())
+  found = itineraries(timetable_of(voyages), at(shanghai, ready - 2), rotterdam)
+  expect found.first()?.arrives == earliest_by_trying_all(voyages, at(shanghai, ready - 2))
+}
