@@ -23,6 +23,14 @@ pub fn Route.is_in(self, timetable: Timetable) -> Bool { @legs.all(id => timetab
 
 pub fn Route.follow(self, start: Position, timetable: Timetable) -> Journey {
   require @is_in(timetable)
+  claim result.legs.map(leg => leg.id) == @legs
+  claim every leg in result.legs {
+    match leg.state {
+      :carried => leg.voyage.accepts(leg.cargo)
+      :broken => not leg.voyage.accepts(leg.cargo)
+      :cut_off | :missed => true
+    }
+  }
 
   var legs = List<Leg>(), cargo = start, is_stuck = false
   for id in @legs {
