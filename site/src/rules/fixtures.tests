@@ -1,3 +1,4 @@
+import ./cargo { Cargo, ContainerDetails, Goods, Volume, Weight }
 import ./journeys { Timetable }
 import ./voyages { PortCode, Position, Voyage, VoyageId }
 
@@ -54,4 +55,19 @@ pub fn Sketch.voyage(self) -> Voyage {
   ports = [shanghai, singapore, colombo, rotterdam]
   voyage = sailing(ports[@from], @departs, ports[(@from + @ports_on) % 4], @departs + @days)
   Voyage { ..voyage, is_canceled: @is_canceled and @days == 3 }
+}
+
+pub fn goods(cargo: Cargo, weight: Weight, volume: Volume) -> Goods {
+  Goods { description: "Crate", cargo, weight, volume }
+}
+
+// It takes 1,000 kg and 10 cubic meters.
+pub fn small_box(number: Int) -> ContainerDetails {
+  ContainerDetails {
+    number: "BOX {number}",
+    origin: shanghai,
+    destination: rotterdam,
+    max_weight: 1000,
+    max_volume: 10,
+  }
 }

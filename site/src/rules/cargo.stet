@@ -1,0 +1,49 @@
+// Shipments, their packages, and the containers that those share.
+import time
+import ./journeys { Route }
+import ./voyages { Name, PortCode }
+
+pub type ShipmentId = distinct Int
+pub type PackageId = distinct Int
+pub type ContainerId = distinct Int
+
+pub type CubicMeters = Decimal(2)
+pub type Weight = Int where 1 <= it <= 1_000_000, "Enter whole kilograms, from 1 to 1,000,000."
+pub type Volume = CubicMeters where 0.01 <= it <= 1000, "Enter from 0.01 to 1,000 cubic meters."
+
+pub table Cargo | label: Str {
+  general       | "General"
+  food          | "Food"
+  odorous       | "Strong odor"
+  batteries     | "Batteries"
+  flammable     | "Flammable"
+  oxidizer      | "Oxidizer"
+  toxic         | "Toxic"
+}
+
+// Two kinds of cargo that mustn't share a container. Their order doesn't matter.
+pub data Clash { one: Cargo, other: Cargo } where one != other
+
+pub data Shipment {
+  customer: Name,
+  email: Text = "",
+  origin: PortCode,
+  destination: PortCode,
+  ready: Moment,
+  promised: time.Date,
+} where origin != destination
+
+pub data Goods { description: Name, cargo: Cargo, weight: Weight, volume: Volume }
+
+// This is the only record of where a package is, so it can't be in two containers.
+pub data Package { shipment: ShipmentId, goods: Goods, container: ContainerId? = none }
+
+pub data ContainerDetails {
+  number: Name,
+  origin: PortCode,
+  destination: PortCode,
+  max_weight: Weight,
+  max_volume: Volume,
+} where origin != destination
+
+pub data Container { details: ContainerDetails, route: Route = Route {} }

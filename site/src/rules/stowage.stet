@@ -1,0 +1,66 @@
+// What's in a container, and whether that's safe.
+import ./cargo { Cargo, Clash, ContainerDetails, ContainerId, CubicMeters, Package, PackageId }
+
+pub type Packages = Map<PackageId, Package>
+
+pub type Hazard = overweight(by: Int) | overfull(by: CubicMeters) | mixed(Clash)
+
+pub fn weight_in(packages: Packages, container: ContainerId) -> Int {
+  packages.values().sum(it => if it.container == container { Int(it.goods.weight) } else { 0 })
+}
+
+pub fn volume_in(packages: Packages, container: ContainerId) -> CubicMeters {
+  CubicMeters.units(packages.values()
+    .sum(it => if it.container == container { it.goods.volume.units } else { 0 }))
+}
+
+fn holds(packages: Packages, container: ContainerId, cargo: Cargo) -> Bool {
+  packages.any((_, it) => it.container == container and it.goods.cargo == cargo)
+}
+
+// These two state the rules for the register's claims. They do their own sums, so that a slip in
+// the functions above can't change the rules too.
+pub fn is_within_limits(packages: Packages, id: ContainerId, limits: ContainerDetails) -> Bool {
+  all = packages.values()
+  weight = all.sum(it => if it.container == id { Int(it.goods.weight) } else { 0 })
+  volume = all.sum(it => if it.container == id { it.goods.volume.units } else { 0 })
+  weight <= limits.max_weight and volume <= limits.max_volume.units
+}
+
+pub fn is_segregated(packages: Packages, id: ContainerId, clashes: [Clash]) -> Bool {
+  every _, a in packages {
+    a.container != id or every _, b in packages {
+      b.container != id
+        or clashes.all(clash => clash.one != a.goods.cargo or clash.other != b.goods.cargo)
+    }
+  }
+}
+
+// Everything that would be wrong with a container, if the packages were stowed like this.
+pub fn hazards(
+  packages: Packages,
+  id: ContainerId,
+  limits: ContainerDetails,
+  clashes: [Clash],
+) -> List<Hazard> {
+  claim result.is_empty()
+    == (is_within_limits(packages, id, limits) and is_segregated(packages, id, clashes))
+
+  var found = List<Hazard>()
+  (weight, volume) = (weight_in(packages, id), volume_in(packages, id))
+  if weight > limits.max_weight { found.push(:overweight(weight - limits.max_weight)) }
+  if volume > limits.max_volume { found.push(:overfull(volume - limits.max_volume)) }
+  mixed = clashes.first_where(it => holds(packages, id, it.one) and holds(packages, id, it.other))
+  if mixed is some(clash) { found.push(:mixed(clash)) }
+  found
+}
+
+// How the packages would be stowed if the chosen ones went to `target`, or out if that's none.
+pub fn moved(packages: Packages, chosen: [PackageId], target: ContainerId?) -> Packages {
+  var after = packages
+  for id in chosen {
+    if packages.get(id) is some(package) { after[id] = Package { ..package, container: target } }
+  }
+
+  after
+}
