@@ -47,3 +47,11 @@ pub data ContainerDetails {
 } where origin != destination
 
 pub data Container { details: ContainerDetails, route: Route = Route {} }
+
+// A lane is an origin and a destination.
+pub fn ContainerDetails.lane(self) -> (PortCode, PortCode) { (@origin, @destination) }
+
+// People write a container's number with and without its spaces and hyphen.
+pub fn ContainerDetails.has_number(self, number: Str) -> Bool { bare(@number) == bare(number) }
+
+fn bare(number: Str) -> Text { number.replace(" ", "").replace("-", "").upper_ascii() }

@@ -1,6 +1,7 @@
-import ./cargo { Cargo, ContainerDetails, Goods, Volume, Weight }
+import ./cargo { Cargo, ContainerDetails, ContainerId, Goods, Volume, Weight }
 import ./journeys { Timetable }
-import ./voyages { PortCode, Position, Voyage, VoyageId }
+import ./register { Change, Register }
+import ./voyages { Port, PortCode, Position, Voyage, VoyageId }
 
 pub const shanghai: PortCode = "CNSHA"
 pub const singapore: PortCode = "SGSIN"
@@ -70,4 +71,25 @@ pub fn small_box(number: Int) -> ContainerDetails {
     max_weight: 1000,
     max_volume: 10,
   }
+}
+
+pub const first_box = ContainerId(1)
+pub const second_box = ContainerId(2)
+
+// It has the usual voyages. The first box is booked on 1 and 3, and the second on 5.
+pub fn booked_register() -> Register {
+  var changes = List<Change>()
+  for (code, name) in [(shanghai, "Shanghai"), (singapore, "Singapore"), (rotterdam, "Rotterdam")] {
+    changes.push(:save_port(code, Port { name, cutoff_hours: 24 }))
+  }
+
+  for id, voyage in timetable_of(usual_voyages()) { changes.push(:save_voyage(id, voyage)) }
+
+  changes += [
+    :save_container(first_box, small_box(1)),
+    :rebook(first_box, legs([1, 3])),
+    :save_container(second_box, small_box(2)),
+    :rebook(second_box, legs([5])),
+  ]
+  Register().after(changes, day(1))
 }

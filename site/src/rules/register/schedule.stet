@@ -1,0 +1,71 @@
+part of register
+
+pub fn Register.port_name(self, code: PortCode) -> Text {
+  if @ports.get(code) is some(port) { port.name } else { code }
+}
+
+pub fn Register.new_voyage_id(self) -> VoyageId {
+  VoyageId((@voyages.map((id, _) => Int(id)).max() else 0) + 1)
+}
+
+pub fn Register.is_booked(self, voyage: VoyageId) -> Bool {
+  @containers.any((_, container) => container.route.legs.has(voyage))
+}
+
+// A new cutoff applies to the voyages that have yet to leave.
+fn Register.save_port(edit self, code: PortCode, port: Port, now: Moment) {
+  @ports[code] = port
+  @voyages = with_cutoff(@voyages, code, port.cutoff_hours, now)
+}
+
+fn with_cutoff(
+  timetable: Timetable,
+  code: PortCode,
+  cutoff_hours: CutoffHours,
+  now: Moment,
+) -> Timetable {
+  var changed = timetable
+  for id, voyage in timetable {
+    if voyage.from == code and not voyage.has_departed(now) {
+      changed[id] = Voyage { ..voyage, cutoff_hours }
+    }
+  }
+
+  changed
+}
+
+fn Register.remove_port(edit self, code: PortCode) {
+  is_used = @voyages.any((_, it) => it.from == code or it.to == code)
+    or @containers.any((_, it) => it.details.origin == code or it.details.destination == code)
+  if is_used { fail Refusal.port_in_use }
+  @ports.swap_remove(code)
+}
+
+fn Register.save_voyage(edit self, id: VoyageId, voyage: Voyage, now: Moment) {
+  port = @ports.get(voyage.from) else fail Refusal.gone
+  if not @ports.has(voyage.to) { fail Refusal.gone }
+  var cutoff_hours = port.cutoff_hours
+  if @voyages.get(id) is some(before) and @is_booked(id) {
+    check_booked_voyage(before, voyage, now)
+    if before.has_departed(now) { cutoff_hours = before.cutoff_hours }
+  }
+
+  @voyages[id] = Voyage { ..voyage, cutoff_hours }
+}
+
+// If an edit could bring a ship back to port, it would be a way to rebook a leg that has departed.
+fn check_booked_voyage(before: Voyage, after: Voyage, now: Moment) {
+  if after.from != before.from or after.to != before.to { fail Refusal.voyage_in_use }
+  if before.has_departed(now) {
+    if not after.has_departed(now) or after.departs < before.departs {
+      fail Refusal.voyage_has_departed
+    }
+  } else if after.has_departed(now) {
+    fail Refusal.voyage_has_not_departed
+  }
+}
+
+fn Register.remove_voyage(edit self, id: VoyageId) {
+  if @is_booked(id) { fail Refusal.voyage_in_use }
+  @voyages.swap_remove(id)
+}
