@@ -55,3 +55,11 @@ pub fn ContainerDetails.lane(self) -> (PortCode, PortCode) { (@origin, @destinat
 pub fn ContainerDetails.has_number(self, number: Str) -> Bool { bare(@number) == bare(number) }
 
 fn bare(number: Str) -> Text { number.replace(" ", "").replace("-", "").upper_ascii() }
+
+pub fn Shipment.lane(self) -> (PortCode, PortCode) { (@origin, @destination) }
+
+pub fn ShipmentId.reference(self) -> Text { "S-{Int(self) + 1000}" }
+
+pub fn Clash.is_between(self, a: Cargo, b: Cargo) -> Bool {
+  (@one, @other) == (a, b) or (@one, @other) == (b, a)
+}

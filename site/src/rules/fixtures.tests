@@ -1,4 +1,7 @@
-import ./cargo { Cargo, ContainerDetails, ContainerId, Goods, Volume, Weight }
+import time
+import ./cargo {
+  Cargo, ContainerDetails, ContainerId, Goods, PackageId, Shipment, ShipmentId, Volume, Weight,
+}
 import ./journeys { Timetable }
 import ./register { Change, Register }
 import ./voyages { Port, PortCode, Position, Voyage, VoyageId }
@@ -92,4 +95,34 @@ pub fn booked_register() -> Register {
     :rebook(second_box, legs([5])),
   ]
   Register().after(changes, day(1))
+}
+
+pub fn shipment_for(customer: Str, ready: Int, promised: Int) -> Shipment {
+  Shipment {
+    customer,
+    origin: shanghai,
+    destination: rotterdam,
+    ready: day(ready),
+    promised: time.date(day(promised)),
+  }
+}
+
+// Shipment 1's packages are numbered from 10, shipment 2's from 20, and so on.
+pub fn adding(number: Int, shipment: Shipment, contents: [Goods]) -> List<Change> {
+  var changes: List<Change> = [:save_shipment(ShipmentId(number), shipment)]
+  for index, item in contents {
+    changes.push(:save_package(PackageId(number * 10 + index), ShipmentId(number), item))
+  }
+
+  changes
+}
+
+// The first box has Ada's 600 kg of food. Bo has a toxic package and two general ones waiting.
+pub fn loaded_register() -> Register {
+  var changes = adding(1, shipment_for("Ada", 2, 35), [goods(:food, 600, 4)])
+  changes += adding(2, shipment_for("Bo", 3, 40), [
+    goods(:toxic, 100, 1), goods(:general, 400, 2), goods(:general, 50, 6),
+  ])
+  changes.push(:load([PackageId(10)], first_box))
+  booked_register().after(changes, day(1))
 }

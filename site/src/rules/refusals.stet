@@ -1,4 +1,5 @@
 // The reasons for which the register turns a change down.
+import ./stowage { Hazard }
 
 pub type Refusal =
   | gone
@@ -9,6 +10,13 @@ pub type Refusal =
   | number_taken
   | container_in_use
   | unworkable_route
+  | shipment_in_use
+  | wrong_lane
+  | sealed
+  | closed
+  | not_ready
+  | unsafe_load(Hazard)
+  | already_mixed(container: Text)
 
 pub fn Refusal.message(self) -> Text {
   match self {
@@ -23,5 +31,17 @@ pub fn Refusal.message(self) -> Text {
     :number_taken => "Another container has that number."
     :container_in_use => "This container has cargo or sailings, so its ports can't change."
     :unworkable_route => "Those sailings no longer work for this container."
+    :shipment_in_use => "Unload this shipment before you change its ports."
+    :wrong_lane => "The container goes between other ports."
+    :sealed => "That would change cargo in a container whose cutoff has passed."
+    :closed => "The container's cutoff has passed."
+    :not_ready => "The cargo isn't ready until after the cutoff."
+    :unsafe_load(:overweight(by)) =>
+      "The container would be {by.with_commas()} kg over its weight limit."
+    :unsafe_load(:overfull(by)) => "The container would be {by} m³ over its volume limit."
+    :unsafe_load(:mixed(clash)) =>
+      "{clash.one.label} and {clash.other.label} cargo can't share a container."
+    :already_mixed(container) =>
+      "{container} holds both kinds of cargo, so they can't be marked as incompatible."
   }
 }

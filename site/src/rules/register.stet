@@ -1,17 +1,34 @@
 // The whole register, as one value. Other modules can only change it through `apply`.
-import ./cargo { Container, ContainerDetails, ContainerId }
+import ./cargo {
+  Cargo, Clash, Container, ContainerDetails, ContainerId, Goods, Package, PackageId, Shipment,
+  ShipmentId,
+}
 import ./journeys { Journey, Route, Timetable }
 import ./rebooking { departed_legs }
 import ./refusals { Refusal }
+import ./stowage { Hazard, Packages, is_move, is_segregated, is_within_limits }
 import ./voyages { CutoffHours, Port, PortCode, Position, Voyage, VoyageId }
 
-part register/schedule, register/containers
+part register/schedule, register/containers, register/shipments, register/loading
 
 pub type Register {
   pub readonly ports: Map<PortCode, Port> = Map(),
   pub readonly voyages: Timetable = Map(),
   pub readonly containers: Map<ContainerId, Container> = Map(),
+  pub readonly shipments: Map<ShipmentId, Shipment> = Map(),
+  pub readonly packages: Packages = Map(),
+  pub readonly clashes: List<Clash> = [],
+  last_shipment: Int = 0,
 }
+  // Every package is either unassigned, or in one container that exists.
+  claim every _, package in @packages {
+    if package.container is some(id) { @containers.has(id) }
+  }
+  // No container is over its limits, or mixes cargo that's marked as incompatible.
+  claim every id, container in @containers { is_within_limits(@packages, id, container.details) }
+  claim every id, _ in @containers { is_segregated(@packages, id, @clashes) }
+  // No package or route refers to a record that has gone.
+  claim every _, package in @packages { @shipments.has(package.shipment) }
   claim every _, container in @containers { container.route.is_in(@voyages) }
 
 // Saving under an id that isn't in use adds a record.
@@ -23,6 +40,14 @@ pub type Change =
   | save_container(ContainerId, ContainerDetails)
   | remove_container(ContainerId)
   | rebook(ContainerId, List<VoyageId>)
+  | save_shipment(ShipmentId, Shipment)
+  | remove_shipment(ShipmentId)
+  | save_package(PackageId, ShipmentId, Goods)
+  | remove_package(PackageId)
+  | load(List<PackageId>, ContainerId)
+  | unload(List<PackageId>)
+  | forbid(Clash)
+  | allow(Clash)
 
 pub fn Register.new() -> Register { Register {} }
 
@@ -35,8 +60,16 @@ pub fn Register.apply(edit self, change: Change, now: Moment) fails Refusal {
     :save_voyage(id, voyage) => @save_voyage(id, voyage, now)
     :remove_voyage(id) => @remove_voyage(id)
     :save_container(id, details) => @save_container(id, details)
-    :remove_container(id) => @remove_container(id)
+    :remove_container(id) => @remove_container(id, now)
     :rebook(id, onward) => @rebook(id, onward, now)
+    :save_shipment(id, shipment) => @save_shipment(id, shipment, now)
+    :remove_shipment(id) => @remove_shipment(id, now)
+    :save_package(id, shipment, goods) => @save_package(id, shipment, goods, now)
+    :remove_package(id) => @remove_package(id, now)
+    :load(chosen, target) => @load(chosen, target, now)
+    :unload(chosen) => @unload(chosen, now)
+    :forbid(clash) => @forbid(clash)
+    :allow(clash) => @allow(clash)
   }
 }
 

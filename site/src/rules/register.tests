@@ -1,6 +1,6 @@
 import ./fixtures {
-  booked_register, colombo, day, first_box, legs, rotterdam, sailing, second_box, shanghai,
-  singapore, small_box,
+  booked_register, colombo, day, first_box, goods, legs, loaded_register, rotterdam, sailing,
+  second_box, shanghai, shipment_for, singapore, small_box,
 }
 
 const feeder = VoyageId(1)
@@ -62,4 +62,94 @@ test "a booked container keeps its route and its ports when it's edited" {
 test "a container can't be taken off a ship that has left" {
   expect booked_register().refuses(:rebook(first_box, legs([2, 4])), today: 4) is none
   expect booked_register().refuses(:rebook(first_box, legs([2, 4])), today: 5) == :unworkable_route
+}
+
+const food = PackageId(10)
+const poison = PackageId(20)
+const heavy = PackageId(21)
+const bulky = PackageId(22)
+
+test "packages that each fit are refused together, with every reason" {
+  register = loaded_register()
+  expect register.refuses(:load([heavy], first_box)) is none
+  expect register.refuses(:load([bulky], first_box)) is none
+  expect register.obstacles([heavy, bulky], first_box, day(1))
+    == [:unsafe_load(:overweight(50)), :unsafe_load(:overfull(2))]
+}
+
+test "cargo has to be going the same way, and be ready by the cutoff" {
+  cases: List<(Shipment, Refusal?)> = [
+    (shipment_for("Bo", 4, 40), none),
+    (shipment_for("Bo", 5, 40), :not_ready),
+    (Shipment { ..shipment_for("Bo", 1, 40), destination: singapore }, :wrong_lane),
+    (Shipment { ..shipment_for("Bo", 1, 40), origin: singapore }, :wrong_lane),
+  ]
+  for (shipment, refusal) in cases {
+    register = loaded_register().after([:save_shipment(ShipmentId(2), shipment)], day(1))
+    expect register.refuses(:load([heavy], first_box)) == refusal
+  }
+}
+
+test "an edit can't overload a container from either side" {
+  register = loaded_register()
+  expect register.refuses(:save_package(food, ShipmentId(1), goods(:food, 1001, 4)))
+    == :unsafe_load(:overweight(1))
+  expect register.refuses(:save_container(first_box, ContainerDetails {
+    ..small_box(1),
+    max_volume: 3,
+  })) == :unsafe_load(:overfull(1))
+}
+
+test "incompatible cargo stays apart, whether the mark or the loading comes first" {
+  (forbid, load) =
+    (Change.forbid(Clash { one: :toxic, other: :food }), Change.load([poison], first_box))
+  strict = loaded_register().after([forbid], day(1))
+  expect strict.refuses(load) is some(:unsafe_load(:mixed(_)))
+  expect loaded_register().after([load], day(1)).refuses(forbid) == :already_mixed("BOX 1")
+  expect strict.after([:allow(Clash { one: :food, other: :toxic })], day(1)).refuses(load) is none
+}
+
+test "after the cutoff, a container's cargo can't be touched until it has arrived" {
+  register = loaded_register()
+  expect register.refuses(:load([heavy], first_box), today: 5) == :closed
+  touches: List<Change> = [
+    :unload([food]),
+    :load([food], second_box),
+    :remove_package(food),
+    :save_package(food, ShipmentId(1), goods(:food, 1, 1)),
+    :save_shipment(ShipmentId(1), shipment_for("Ada", 9, 35)),
+    :remove_shipment(ShipmentId(1)),
+    :remove_container(first_box),
+  ]
+  for change in touches { expect register.refuses(change, today: 5) == :sealed }
+
+  cleared = register.after([:remove_shipment(ShipmentId(1)), :remove_container(first_box)], day(32))
+  expect (cleared.packages.size, cleared.containers.size) == (3, 1)
+}
+
+test "removing an open container leaves its packages unassigned" {
+  register = loaded_register().after([:remove_container(first_box)], day(1))
+  expect register.unassigned(ShipmentId(1)) == [food]
+}
+
+test "a loaded shipment can't change ports, but it can be late, which breaks its first leg" {
+  diverted = Shipment { ..shipment_for("Ada", 2, 35), destination: singapore }
+  expect loaded_register().refuses(:save_shipment(ShipmentId(1), diverted)) == :shipment_in_use
+  late =
+    loaded_register().after([:save_shipment(ShipmentId(1), shipment_for("Ada", 6, 35))], day(1))
+  expect late.journey(first_box).broken_leg()?.id == feeder
+}
+
+test "a container that was left behind opens again once it's rebooked" {
+  late =
+    loaded_register().after([:save_shipment(ShipmentId(1), shipment_for("Ada", 6, 35))], day(1))
+  expect late.is_closed(first_box, day(6))
+  emptied = late.after([:rebook(first_box, legs([2, 4])), :unload([food])], day(6))
+  expect emptied.journey(first_box).legs.map(leg => leg.state) == [:missed, :carried, :carried]
+  expect emptied.cutoff_of(first_box) == day(11)
+}
+
+test "a removed shipment's number isn't used again" {
+  expect loaded_register().after([:remove_shipment(ShipmentId(2))], day(1)).new_shipment_id()
+    == ShipmentId(3)
 }

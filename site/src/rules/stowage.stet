@@ -1,5 +1,7 @@
 // What's in a container, and whether that's safe.
-import ./cargo { Cargo, Clash, ContainerDetails, ContainerId, CubicMeters, Package, PackageId }
+import ./cargo {
+  Cargo, Clash, ContainerDetails, ContainerId, CubicMeters, Package, PackageId, ShipmentId,
+}
 
 pub type Packages = Map<PackageId, Package>
 
@@ -63,4 +65,25 @@ pub fn moved(packages: Packages, chosen: [PackageId], target: ContainerId?) -> P
   }
 
   after
+}
+
+// No package is lost, made up or altered, and only the chosen ones change places.
+pub spec fn is_move(
+  before: Packages,
+  after: Packages,
+  chosen: [PackageId],
+  target: ContainerId?,
+) -> Bool {
+  (every id, _ in after { before.has(id) }) and every id, package in before {
+    after.get(id) == if chosen.has(id) { Package { ..package, container: target } } else { package }
+  }
+}
+
+pub fn without_shipment(packages: Packages, shipment: ShipmentId) -> Packages {
+  var rest = packages
+  for id, package in packages {
+    if package.shipment == shipment { rest.swap_remove(id) }
+  }
+
+  rest
 }

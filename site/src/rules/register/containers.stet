@@ -10,8 +10,20 @@ pub fn Register.journey(self, id: ContainerId) -> Journey {
   @containers[id].route.follow(@start_of(id), @voyages)
 }
 
+// A container is ready when the last of its cargo is.
 fn Register.start_of(self, id: ContainerId) -> Position {
-  Position { port: @containers[id].details.origin, time: Moment.epoch() }
+  ready = @packages_in(id).map(package => @shipment_of(package).ready).max()
+  Position { port: @containers[id].details.origin, time: ready else Moment.epoch() }
+}
+
+// When a container gets to its destination, if the sailings that it's booked on take it there.
+pub fn Register.arrival_of(self, id: ContainerId) -> Moment? {
+  @journey(id).arrival_at(@containers[id].details.destination)
+}
+
+fn Register.is_under_way(self, id: ContainerId, now: Moment) -> Bool {
+  has_arrived = @arrival_of(id) is some(arrival) and arrival <= now
+  @is_closed(id, now) and not has_arrived
 }
 
 fn Register.save_container(edit self, id: ContainerId, details: ContainerDetails) {
@@ -23,14 +35,21 @@ fn Register.save_container(edit self, id: ContainerId, details: ContainerDetails
   var route = Route {}
   if @containers.get(id) is some(before) {
     route = before.route
-    is_in_use = not route.legs.is_empty()
+    is_in_use = not route.legs.is_empty() or not @packages_in(id).is_empty()
     if is_in_use and before.details.lane() != details.lane() { fail Refusal.container_in_use }
+  }
+
+  if stowage.hazards(@packages, id, details, @clashes).first() is some(hazard) {
+    fail Refusal.unsafe_load(hazard)
   }
 
   @containers[id] = Container { details, route }
 }
 
-fn Register.remove_container(edit self, id: ContainerId) { @containers.swap_remove(id) }
+fn Register.remove_container(edit self, id: ContainerId, now: Moment) {
+  @unload(@packages_in(id), now)
+  @containers.swap_remove(id)
+}
 
 // Booking a container for the first time is the same as rebooking it.
 fn Register.rebook(edit self, id: ContainerId, onward: [VoyageId], now: Moment) {

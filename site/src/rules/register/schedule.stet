@@ -37,6 +37,7 @@ fn with_cutoff(
 fn Register.remove_port(edit self, code: PortCode) {
   is_used = @voyages.any((_, it) => it.from == code or it.to == code)
     or @containers.any((_, it) => it.details.origin == code or it.details.destination == code)
+    or @shipments.any((_, it) => it.origin == code or it.destination == code)
   if is_used { fail Refusal.port_in_use }
   @ports.swap_remove(code)
 }

@@ -1,0 +1,83 @@
+part of register
+
+// Nothing goes in or out of a container once a cutoff on its route has passed.
+pub fn Register.is_closed(self, id: ContainerId, now: Moment) -> Bool {
+  route = @containers[id].route
+  route.legs.any(leg => not route.missed.has(leg) and @voyages[leg].is_closed(now))
+}
+
+pub fn Register.is_sealed(self, package: Package, now: Moment) -> Bool {
+  package.container is some(id) and @is_closed(id, now)
+}
+
+// The cutoff of the sailing that a container is to start on.
+pub fn Register.cutoff_of(self, id: ContainerId) -> Moment? {
+  route = @containers[id].route
+  first = @voyages[try route.legs.first_where(leg => not route.missed.has(leg))]
+  if first.is_canceled { none } else { first.cutoff() }
+}
+
+pub fn Register.clash_between(self, one: Cargo, other: Cargo) -> Bool {
+  @clashes.any(clash => clash.is_between(one, other))
+}
+
+fn Register.hazards(self, packages: Packages, id: ContainerId) -> List<Hazard> {
+  stowage.hazards(packages, id, @containers[id].details, @clashes)
+}
+
+// Every reason why these packages can't go into this container together.
+pub fn Register.obstacles(
+  self,
+  chosen: [PackageId],
+  target: ContainerId,
+  now: Moment,
+) -> List<Refusal> {
+  if not @containers.has(target) or not chosen.all(id => @packages.has(id)) { return [:gone] }
+  lane = @containers[target].details.lane()
+  if chosen.any(id => @shipment_of(id).lane() != lane) { return [:wrong_lane] }
+  if chosen.any(id => @is_sealed(@packages[id], now)) { return [:sealed] }
+  if @is_closed(target, now) { return [:closed] }
+
+  var found = @hazards(stowage.moved(@packages, chosen, target), target)
+    .map(hazard => Refusal.unsafe_load(hazard))
+  if @cutoff_of(target) is some(cutoff) and chosen.any(id => @shipment_of(id).ready > cutoff) {
+    found.push(:not_ready)
+  }
+
+  found
+}
+
+pub fn Register.shipment_of(self, id: PackageId) -> read Shipment {
+  @shipments[@packages[id].shipment]
+}
+
+fn Register.load(edit self, chosen: [PackageId], target: ContainerId, now: Moment) {
+  claim succeeds == (old @obstacles(chosen, target, now)).is_empty()
+  claim if succeeds { is_move(old @packages, @packages, chosen, target) }
+
+  if @obstacles(chosen, target, now).first() is some(obstacle) { fail obstacle }
+  @packages = stowage.moved(@packages, chosen, target)
+}
+
+fn Register.unload(edit self, chosen: [PackageId], now: Moment) {
+  claim if succeeds { is_move(old @packages, @packages, chosen, none) }
+
+  if not chosen.all(id => @packages.has(id)) { fail Refusal.gone }
+  if chosen.any(id => @is_sealed(@packages[id], now)) { fail Refusal.sealed }
+  @packages = stowage.moved(@packages, chosen, none)
+}
+
+fn Register.forbid(edit self, clash: Clash) {
+  if @clash_between(clash.one, clash.other) { return }
+  for id, container in @containers {
+    if not stowage.hazards(@packages, id, container.details, [clash]).is_empty() {
+      fail Refusal.already_mixed(container.details.number)
+    }
+  }
+
+  @clashes.push(clash)
+}
+
+fn Register.allow(edit self, clash: Clash) {
+  @clashes.retain(it => not it.is_between(clash.one, clash.other))
+}

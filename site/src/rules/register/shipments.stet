@@ -1,0 +1,77 @@
+part of register
+
+// Customers know a shipment by its number, so one that's been removed doesn't pass it on.
+pub fn Register.new_shipment_id(self) -> ShipmentId { ShipmentId(@last_shipment + 1) }
+
+pub fn Register.new_package_id(self) -> PackageId {
+  PackageId((@packages.map((id, _) => Int(id)).max() else 0) + 1)
+}
+
+pub fn Register.packages_of(self, shipment: ShipmentId) -> List<PackageId> {
+  @packages_where(package => package.shipment == shipment)
+}
+
+pub fn Register.packages_in(self, container: ContainerId) -> List<PackageId> {
+  @packages_where(package => package.container == container)
+}
+
+pub fn Register.unassigned(self, shipment: ShipmentId) -> List<PackageId> {
+  @packages_where(package => package.shipment == shipment and package.container is none)
+}
+
+fn Register.packages_where(self, is_wanted: fn(Package) -> Bool) -> List<PackageId> {
+  @packages
+    .filter_map((id, package) => if is_wanted(package) { some(id) } else { none })
+    .sorted_by(id => Int(id))
+}
+
+fn Register.save_shipment(edit self, id: ShipmentId, shipment: Shipment, now: Moment) {
+  if not @ports.has(shipment.origin) or not @ports.has(shipment.destination) { fail Refusal.gone }
+  if @shipments.get(id) is some(before) {
+    is_loaded = @packages.any((_, it) => it.shipment == id and it.container is not none)
+    if is_loaded and shipment.lane() != before.lane() { fail Refusal.shipment_in_use }
+    is_sealed = @packages.any((_, it) => it.shipment == id and @is_sealed(it, now))
+    if is_sealed and shipment.ready != before.ready { fail Refusal.sealed }
+  }
+
+  @shipments[id] = shipment
+  @last_shipment = max(@last_shipment, Int(id))
+}
+
+fn Register.remove_shipment(edit self, id: ShipmentId, now: Moment) {
+  if @packages.any(
+    (_, it) => it.shipment == id and it.container is some(box) and @is_under_way(box, now)
+  ) {
+    fail Refusal.sealed
+  }
+
+  @packages = stowage.without_shipment(@packages, id)
+  @shipments.swap_remove(id)
+}
+
+// A package that's edited stays in its container, and so has to go on fitting there.
+fn Register.save_package(
+  edit self,
+  id: PackageId,
+  shipment: ShipmentId,
+  goods: Goods,
+  now: Moment,
+) {
+  if not @shipments.has(shipment) { fail Refusal.gone }
+  before = @packages.get(id) else Package { shipment, goods }
+  if before.shipment != shipment { fail Refusal.gone }
+  if @is_sealed(before, now) { fail Refusal.sealed }
+  var packages = @packages
+  packages[id] = Package { ..before, goods }
+  if before.container is some(box) and @hazards(packages, box).first() is some(hazard) {
+    fail Refusal.unsafe_load(hazard)
+  }
+
+  @packages = packages
+}
+
+fn Register.remove_package(edit self, id: PackageId, now: Moment) {
+  package = @packages.get(id) else fail Refusal.gone
+  if @is_sealed(package, now) { fail Refusal.sealed }
+  @packages.swap_remove(id)
+}
