@@ -53,6 +53,11 @@ pub fn Register.new() -> Register { Register {} }
 
 pub fn Register.apply(edit self, change: Change, now: Moment) fails Refusal {
   claim if fails { identical(self, old self) }
+  claim keeps_departed_legs(old self, self, now)
+  claim keeps_sealed_cargo(old self, self, now)
+  claim if change is not (:remove_shipment(_) | :remove_package(_)) {
+    every id, _ in old @packages { @packages.has(id) }
+  }
 
   match change {
     :save_port(code, port) => @save_port(code, port, now)
@@ -79,4 +84,28 @@ pub fn Register.after(self, changes: [Change], now: Moment) -> Register fails Re
   for change in changes { changed.apply(change, now) }
 
   changed
+}
+
+// No change of any kind takes a departed leg off a route, or brings its ship back to port.
+spec fn keeps_departed_legs(before: Register, after: Register, now: Moment) -> Bool {
+  every id, container in before.containers {
+    every leg in container.route.legs {
+      was = before.voyages[leg]
+      if was.departs <= now and not was.is_canceled and after.containers.has(id) {
+        after.containers[id].route.legs.has(leg)
+          and after.voyages.get(leg) is some(voyage)
+          and voyage.departs <= now
+          and not voyage.is_canceled
+          and voyage.from == was.from
+          and voyage.to == was.to
+      }
+    }
+  }
+}
+
+// A package in a closed container stays as it is, for as long as it's in the register.
+spec fn keeps_sealed_cargo(before: Register, after: Register, now: Moment) -> Bool {
+  every id, package in before.packages {
+    if before.is_sealed(package, now) and after.packages.has(id) { after.packages[id] == package }
+  }
 }

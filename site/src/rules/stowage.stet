@@ -12,8 +12,11 @@ pub fn weight_in(packages: Packages, container: ContainerId) -> Int {
 }
 
 pub fn volume_in(packages: Packages, container: ContainerId) -> CubicMeters {
-  CubicMeters.units(packages.values()
-    .sum(it => if it.container == container { it.goods.volume.units } else { 0 }))
+  CubicMeters.units(hundredths_in(packages, container))
+}
+
+fn hundredths_in(packages: Packages, container: ContainerId) -> Int {
+  packages.values().sum(it => if it.container == container { it.goods.volume.units } else { 0 })
 }
 
 fn holds(packages: Packages, container: ContainerId, cargo: Cargo) -> Bool {
@@ -59,8 +62,14 @@ pub fn hazards(
 
 // How the packages would be stowed if the chosen ones went to `target`, or out if that's none.
 pub fn moved(packages: Packages, chosen: [PackageId], target: ContainerId?) -> Packages {
-  var after = packages
-  for id in chosen {
+  claim is_move(packages, result, chosen, target)
+  claim every other: ContainerId { other == target or is_no_fuller(result, packages, other) }
+
+  var after = copy packages
+  for done, id in chosen {
+    invariant is_move(packages, after, chosen[..done], target)
+    invariant every other: ContainerId { other == target or is_no_fuller(after, packages, other) }
+
     if packages.get(id) is some(package) { after[id] = Package { ..package, container: target } }
   }
 
@@ -80,10 +89,26 @@ pub spec fn is_move(
 }
 
 pub fn without_shipment(packages: Packages, shipment: ShipmentId) -> Packages {
-  var rest = packages
+  claim every id, package in result { packages.get(id) == package and package.shipment != shipment }
+  claim every id, package in packages { package.shipment == shipment or result.get(id) == package }
+  claim every container: ContainerId { is_no_fuller(result, packages, container) }
+
+  var rest = copy packages
   for id, package in packages {
+    invariant every kept, it in rest {
+      packages.get(kept) == it and (it.shipment != shipment or _rest.has(kept))
+    }
+
+    invariant every other, it in packages { it.shipment == shipment or rest.get(other) == it }
+    invariant every container: ContainerId { is_no_fuller(rest, packages, container) }
+
     if package.shipment == shipment { rest.swap_remove(id) }
   }
 
   rest
+}
+
+pub spec fn is_no_fuller(after: Packages, before: Packages, id: ContainerId) -> Bool {
+  weight_in(after, id) <= weight_in(before, id)
+    and hundredths_in(after, id) <= hundredths_in(before, id)
 }

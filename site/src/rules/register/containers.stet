@@ -34,7 +34,7 @@ fn Register.save_container(edit self, id: ContainerId, details: ContainerDetails
 
   var route = Route {}
   if @containers.get(id) is some(before) {
-    route = before.route
+    route = copy before.route
     is_in_use = not route.legs.is_empty() or not @packages_in(id).is_empty()
     if is_in_use and before.details.lane() != details.lane() { fail Refusal.container_in_use }
   }

@@ -24,8 +24,26 @@ fn with_cutoff(
   cutoff_hours: CutoffHours,
   now: Moment,
 ) -> Timetable {
-  var changed = timetable
+  claim every id, voyage in timetable {
+    result.get(id)
+      == if voyage.from == code and not voyage.has_departed(now) {
+        Voyage { ..voyage, cutoff_hours }
+      } else {
+        voyage
+      }
+  }
+
+  var changed = copy timetable
   for id, voyage in timetable {
+    invariant every other, it in timetable {
+      changed.get(other)
+        == if it.from == code and not it.has_departed(now) and not _rest.has(other) {
+          Voyage { ..it, cutoff_hours }
+        } else {
+          it
+        }
+    }
+
     if voyage.from == code and not voyage.has_departed(now) {
       changed[id] = Voyage { ..voyage, cutoff_hours }
     }

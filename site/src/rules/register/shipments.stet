@@ -46,6 +46,7 @@ fn Register.remove_shipment(edit self, id: ShipmentId, now: Moment) {
   }
 
   @packages = stowage.without_shipment(@packages, id)
+  prove every box, _ in @containers { stowage.is_no_fuller(@packages, old @packages, box) }
   @shipments.swap_remove(id)
 }
 
