@@ -1,0 +1,57 @@
+// Which containers some packages could go in.
+import ./cargo { ContainerId, PackageId }
+import ./refusals { Refusal }
+import ./register { Register }
+
+// `incoming` has the packages that aren't in this container yet, and `fitting` as many of those as
+// it can take, first come first served.
+pub data Fit {
+  key container: ContainerId,
+  incoming: List<PackageId>,
+  fitting: List<PackageId>,
+  obstacles: List<Refusal>,
+  arrival: Moment?,
+}
+
+pub fn Fit.is_suitable(self) -> Bool { @obstacles.is_empty() }
+
+// Whether the container is open and going the right way, so that it's worth saying what's wrong.
+pub fn Fit.is_candidate(self) -> Bool { not @obstacles.any(it => it is :wrong_lane | :closed) }
+
+// Containers that take everything come first, then those that take some, each by their arrival.
+pub fn fits(register: Register, chosen: [PackageId], now: Moment) -> List<Fit> {
+  register.containers
+    .map((id, _) => fit(register, chosen, id, now))
+    .filter(it => not it.incoming.is_empty())
+    .sorted_by(
+      it => (not it.is_suitable(), it.fitting.is_empty(), it.arrival is none, it.arrival else now)
+    )
+}
+
+fn fit(register: Register, chosen: [PackageId], container: ContainerId, now: Moment) -> Fit {
+  claim result.is_suitable() == register.obstacles(result.incoming, container, now).is_empty()
+
+  incoming = chosen.filter(id => register.packages[id].container != container)
+  obstacles = register.obstacles(incoming, container, now)
+  fitting = if obstacles.is_empty() {
+    incoming
+  } else {
+    those_that_fit(register, incoming, container, now)
+  }
+
+  Fit { container, incoming, fitting, obstacles, arrival: register.arrival_of(container) }
+}
+
+fn those_that_fit(
+  register: Register,
+  incoming: [PackageId],
+  container: ContainerId,
+  now: Moment,
+) -> List<PackageId> {
+  var fitting = List<PackageId>()
+  for id in incoming {
+    if register.obstacles(fitting + [id], container, now).is_empty() { fitting.push(id) }
+  }
+
+  fitting
+}
