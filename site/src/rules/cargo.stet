@@ -63,3 +63,6 @@ pub fn ShipmentId.reference(self) -> Text { "S-{Int(self) + 1000}" }
 pub fn Clash.is_between(self, a: Cargo, b: Cargo) -> Bool {
   (@one, @other) == (a, b) or (@one, @other) == (b, a)
 }
+
+// A promise is kept by an arrival at any time on its day.
+pub fn Shipment.is_late_at(self, arrival: Moment) -> Bool { time.date(arrival) > @promised }

@@ -126,3 +126,9 @@ pub fn loaded_register() -> Register {
   changes.push(:load([PackageId(10)], first_box))
   booked_register().after(changes, day(1))
 }
+
+pub fn delayed(register: Register, number: Int, days: Int) -> Register {
+  was = register.voyages[VoyageId(number)]
+  later = Voyage { ..was, departs: was.departs + days * 24h, arrives: was.arrives + days * 24h }
+  register.after([:save_voyage(VoyageId(number), later)], day(1))
+}

@@ -1,0 +1,124 @@
+// How each container is getting on, and what that means for the promises made to customers.
+import time
+import ./cargo { ContainerId, Shipment, ShipmentId }
+import ./rebooking { Options }
+import ./register { Register }
+import ./search { Itinerary }
+import ./voyages { Position }
+
+pub table Progress | label: Str {
+  broken           | "Needs rebooking"
+  unbooked         | "Not booked"
+  loading          | "Loading"
+  closed           | "Closed"
+  at_sea           | "At sea"
+  in_port          | "Changing ships"
+  arrived          | "Arrived"
+}
+
+pub table Outlook | label: Str {
+  late            | "Promise lost"
+  at_risk         | "At risk"
+  waiting         | "To place"
+  on_time         | "On time"
+  arrived         | "Arrived"
+}
+
+// `arrival` is when the last package gets there. Unless it `is_firm`, that's only the earliest that
+// any sailings could manage, since some package still has to be loaded, booked or rebooked.
+pub data Forecast { outlook: Outlook, arrival: Moment?, is_firm: Bool }
+
+pub fn Forecast.date(self) -> time.Date? { time.date(try @arrival) }
+
+pub fn progress(register: Register, id: ContainerId, now: Moment) -> Progress {
+  journey = register.journey(id)
+  if journey.broken_leg() is not none { return :broken }
+  arrival = register.arrival_of(id) else return :unbooked
+  if arrival <= now { return :arrived }
+  if journey.carried_legs().last_where(leg => leg.voyage.has_departed(now)) is some(leg) {
+    return if now < leg.voyage.arrives { :at_sea } else { :in_port }
+  }
+
+  if register.is_closed(id, now) { :closed } else { :loading }
+}
+
+pub fn proposals(register: Register, id: ContainerId, now: Moment) -> List<Itinerary> {
+  Options(register.journey(id), register.voyages, now)
+    .proposals(register.containers[id].details.destination)
+}
+
+pub fn shipments_in(register: Register, id: ContainerId) -> List<ShipmentId> {
+  Set.of(register.packages_in(id).map(package => register.packages[package].shipment)).into_list()
+}
+
+// The containers that a shipment is in, with none for its packages that aren't in any.
+pub fn places_of(register: Register, id: ShipmentId) -> List<ContainerId?> {
+  Set.of(register.packages_of(id).map(package => register.packages[package].container)).into_list()
+}
+
+// The prospects of the packages that a shipment has in one place.
+data Part { arrival: Moment?, is_firm: Bool = false, is_broken: Bool = false }
+
+fn part_in(register: Register, shipment: Shipment, place: ContainerId?, now: Moment) -> Part {
+  id = place else {
+    start = Position { port: shipment.origin, time: max(shipment.ready, now) }
+    return Part {
+      arrival: search.itineraries(register.voyages, start, shipment.destination).first()?.arrives,
+    }
+  }
+
+  if register.arrival_of(id) is some(arrival) { return Part { arrival, is_firm: true } }
+  Part {
+    arrival: proposals(register, id, now).first()?.arrives,
+    is_broken: progress(register, id, now) == :broken,
+  }
+}
+
+pub fn forecast(register: Register, id: ShipmentId, now: Moment) -> Forecast {
+  shipment = register.shipments[id]
+  combine(
+    places_of(register, id).map(place => part_in(register, shipment, place, now)),
+    shipment,
+    now,
+  )
+}
+
+fn combine(parts: [Part], shipment: Shipment, now: Moment) -> Forecast {
+  // Nobody is called on time while any part of their shipment is late or uncertain.
+  claim if result.outlook is :on_time | :arrived {
+    every part in parts {
+      part.is_firm and if part.arrival is some(at) { time.date(at) <= shipment.promised }
+    }
+  }
+
+  is_firm = not parts.is_empty() and parts.all(part => part.is_firm)
+  arrival = if parts.any(part => part.arrival is none) {
+    none
+  } else {
+    parts.filter_map(part => part.arrival).max()
+  }
+
+  outlook: Outlook = if parts.any(part => part.breaks_promise(shipment, now)) {
+    :late
+  } else if parts.any(part => part.is_broken) {
+    :at_risk
+  } else if not is_firm {
+    :waiting
+  } else if arrival is some(at) and at <= now {
+    :arrived
+  } else {
+    :on_time
+  }
+
+  Forecast { outlook, arrival, is_firm }
+}
+
+// Cargo that's stranded has lost its date. Cargo that was never booked may only be waiting for its
+// sailings to be entered, so it has until the day itself.
+fn Part.breaks_promise(self, shipment: Shipment, now: Moment) -> Bool {
+  if @arrival is some(at) {
+    shipment.is_late_at(at)
+  } else {
+    @is_broken or shipment.is_late_at(now)
+  }
+}
