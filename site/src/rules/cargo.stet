@@ -48,6 +48,11 @@ pub data ContainerDetails {
 
 pub data Container { details: ContainerDetails, route: Route = Route {} }
 
+// What a customer is told of one shipment. If `arrival` is none, there's no new date yet.
+pub data News { shipment: ShipmentId, arrival: time.Date? }
+
+pub data SentNotice { customer: Text, sent: Moment, body: Text, news: List<News> }
+
 // A lane is an origin and a destination.
 pub fn ContainerDetails.lane(self) -> (PortCode, PortCode) { (@origin, @destination) }
 

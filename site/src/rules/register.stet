@@ -1,7 +1,7 @@
 // The whole register, as one value. Other modules can only change it through `apply`.
 import ./cargo {
-  Cargo, Clash, Container, ContainerDetails, ContainerId, Goods, Package, PackageId, Shipment,
-  ShipmentId,
+  Cargo, Clash, Container, ContainerDetails, ContainerId, Goods, Package, PackageId, SentNotice,
+  Shipment, ShipmentId,
 }
 import ./journeys { Journey, Route, Timetable }
 import ./rebooking { departed_legs }
@@ -18,6 +18,7 @@ pub type Register {
   pub readonly shipments: Map<ShipmentId, Shipment> = Map(),
   pub readonly packages: Packages = Map(),
   pub readonly clashes: List<Clash> = [],
+  pub readonly notices: List<SentNotice> = [],
   last_shipment: Int = 0,
 }
   // Every package is either unassigned, or in one container that exists.
@@ -48,6 +49,7 @@ pub type Change =
   | unload(List<PackageId>)
   | forbid(Clash)
   | allow(Clash)
+  | record_notice(SentNotice)
 
 pub fn Register.new() -> Register { Register {} }
 
@@ -75,6 +77,7 @@ pub fn Register.apply(edit self, change: Change, now: Moment) fails Refusal {
     :unload(chosen) => @unload(chosen, now)
     :forbid(clash) => @forbid(clash)
     :allow(clash) => @allow(clash)
+    :record_notice(notice) => @notices.push(notice)
   }
 }
 

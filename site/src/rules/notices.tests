@@ -1,0 +1,48 @@
+import ./cargo { PackageId, SentNotice }
+import ./fixtures { adding, day, delayed, first_box, goods, legs, loaded_register, shipment_for }
+
+// Ada's two shipments share the first box with one of Bo's, who was promised day 40.
+fn sharing() -> Register {
+  var changes = adding(3, shipment_for("ADA", 2, 36), [goods(:general, 1, 1)])
+  changes.push(:load([PackageId(30), PackageId(20)], first_box))
+  loaded_register().after(changes, day(1))
+}
+
+fn all_sent(register: Register) -> Register {
+  notices = drafts(register, day(1))
+    .map(it => SentNotice { customer: it.customer, sent: day(1), body: it.body, news: it.news })
+  register.after(notices.map(notice => :record_notice(notice)), day(1))
+}
+
+test "a slip that loses no promise needs no notice" {
+  expect drafts(delayed(sharing(), 3, 3), day(1)).is_empty()
+}
+
+test "a customer gets one notice, however their name is written, and hears nothing of others" {
+  found = drafts(delayed(sharing(), 3, 9), day(1))
+  expect found.map(it => it.subject) == ["Delay to S-1001, S-1003", "Delay to S-1002"]
+  expect found[1].body == """
+    Dear Bo,
+
+    We're sorry to tell you that we can't keep the date that we promised you.
+
+    Shipment S-1002, from Shanghai to Rotterdam, was promised for 9 April 2027. The earliest that it can now arrive is 10 April 2027, which we have yet to confirm.
+
+    We'll write again if anything changes.
+    """
+}
+
+test "a notice gives a firm date only once the container is rebooked" {
+  broken = delayed(loaded_register(), 1, 2)
+  expect drafts(broken, day(1))[0].body.contains("can now arrive is 8 April 2027")
+  expect drafts(broken, day(20))[0].body.contains("We don't have a new date yet")
+  rebooked = broken.after([:rebook(first_box, legs([1, 4]))], day(1))
+  expect drafts(rebooked, day(1))[0].body.contains("Its new arrival date is 8 April 2027.")
+}
+
+test "a customer who has been told is only told again if the date moves again" {
+  told = all_sent(delayed(loaded_register(), 3, 5))
+  expect drafts(told, day(1)).is_empty()
+  expect drafts(delayed(told, 3, 1), day(1)).size == 1
+  expect drafts(delayed(all_sent(delayed(told, 3, 1)), 3, -1), day(1)).size == 1
+}
