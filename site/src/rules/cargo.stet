@@ -71,3 +71,10 @@ pub fn Clash.is_between(self, a: Cargo, b: Cargo) -> Bool {
 
 // A promise is kept by an arrival at any time on its day.
 pub fn Shipment.is_late_at(self, arrival: Moment) -> Bool { time.date(arrival) > @promised }
+
+// The usual limits of the usual containers.
+pub table Build | label: Str        | max_weight: Weight | max_volume: Volume {
+  twenty_foot   | "20 ft"           | 28_200             | 33.2
+  forty_foot    | "40 ft"           | 26_700             | 67.7
+  high_cube     | "40 ft high cube" | 26_500             | 76.3
+}

@@ -1,4 +1,5 @@
 // The whole register, as one value. Other modules can only change it through `apply`.
+import json { Json }
 import ./cargo {
   Cargo, Clash, Container, ContainerDetails, ContainerId, Goods, Package, PackageId, SentNotice,
   Shipment, ShipmentId,
@@ -31,6 +32,9 @@ pub type Register {
   // No package or route refers to a record that has gone.
   claim every _, package in @packages { @shipments.has(package.shipment) }
   claim every _, container in @containers { container.route.is_in(@voyages) }
+
+// Reading a register tests the claims above, so a file that breaks one is refused.
+pub Register is Json
 
 // Saving under an id that isn't in use adds a record.
 pub type Change =
