@@ -153,3 +153,11 @@ test "a removed shipment's number isn't used again" {
   expect loaded_register().after([:remove_shipment(ShipmentId(2))], day(1)).new_shipment_id()
     == ShipmentId(3)
 }
+
+test "late news of a late arrival shows that the next ship left without the container" {
+  register =
+    loaded_register().after([:save_voyage(feeder, sailing(shanghai, 5, singapore, 12))], day(14))
+  expect register.journey(first_box).broken_leg()?.id == VoyageId(3)
+  rebooked = register.after([:rebook(first_box, legs([4]))], day(14))
+  expect rebooked.containers[first_box].route.legs == legs([1, 3, 4])
+}

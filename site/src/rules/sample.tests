@@ -1,4 +1,5 @@
 import json
+import ./fits
 import ./fixtures { day }
 import ./forecasts
 import ./notices
@@ -23,5 +24,99 @@ test "a saved register reads back, unless it has been edited to break a rule" {
   ] {
     expect saved.contains(good)
     expect json.try_decode<Register>(saved.replace(good, bad)) is none
+  }
+}
+
+type Pick = Int where 0 <= it <= 20
+
+type Step =
+  | wait(Pick)
+  | slip(Pick, Pick)
+  | cancel(Pick)
+  | cutoff(Pick, Pick)
+  | ready(Pick, Pick)
+  | load(Pick)
+  | unload(Pick)
+  | rebook(Pick)
+
+fn one_of<T: Copy + Owned>(items: [T], pick: Pick) -> T { items[pick % items.size] }
+
+// What the page offers is always accepted, so those two steps apply it with no `catch`.
+fn take_step(edit register: Register, edit now: Moment, step: Step) {
+  change: Change = match step {
+    :wait(pick) => {
+      now += pick * 7h
+      return
+    }
+    :load(pick) => {
+      fit = fits.fits(register, [one_of(register.packages.keys(), pick)], now)[0]
+      if fit.is_suitable() { register.apply(:load(fit.fitting, fit.container), now) }
+      return
+    }
+    :rebook(pick) => {
+      id = one_of(register.containers.keys(), pick)
+      if forecasts.proposals(register, id, now).first() is some(it) {
+        register.apply(:rebook(id, it.legs), now)
+      }
+
+      return
+    }
+    :slip(pick, days) => {
+      id = one_of(register.voyages.keys(), pick)
+      (was, by) = (register.voyages[id], (days - 4) * 24h)
+      :save_voyage(id, Voyage { ..was, departs: was.departs + by, arrives: was.arrives + by })
+    }
+    :cancel(pick) => {
+      id = one_of(register.voyages.keys(), pick)
+      :save_voyage(id, Voyage {
+        ..register.voyages[id],
+        is_canceled: not register.voyages[id].is_canceled,
+      })
+    }
+    :cutoff(pick, days) => :save_port(one_of(register.ports.keys(), pick), Port {
+      name: "Port",
+      cutoff_hours: days * 24,
+    })
+    :ready(pick, days) => {
+      id = one_of(register.shipments.keys(), pick)
+      :save_shipment(id, Shipment { ..register.shipments[id], ready: day(days) })
+    }
+    :unload(pick) => :unload([one_of(register.packages.keys(), pick)])
+  }
+
+  register.apply(change, now) catch _ {}
+}
+
+fn sailed_on(register: Register, id: ContainerId, now: Moment) -> List<VoyageId> {
+  register.journey(id).carried_legs().filter(leg => leg.voyage.departs <= now).map(leg => leg.id)
+}
+
+test "nothing that an operator does changes what has sailed, or what was aboard" (
+  steps: [Step; 20],
+) {
+  set_time_limit(120s)
+  var now = day(1), register = sample(day(1))
+  for step in steps {
+    before = copy register
+    take_step(edit register, edit now, step)
+    for id, container in register.containers {
+      sailed = sailed_on(before, id, now)
+      if sailed.find_where(leg => register.voyages[leg].arrives != before.voyages[leg].arrives)
+          is some(corrected) {
+        // News of when a ship really got in may show that the connection after it was missed.
+        expect sailed_on(register, id, now).starts_with(sailed[..corrected + 1])
+      } else if before.journey(id).broken_leg() is some(leg)
+          and leg.voyage.has_departed(now)
+          and register.voyages[leg.id] != leg.voyage {
+        // And news that a ship left late may show that it was caught after all.
+        expect sailed_on(register, id, now).starts_with(sailed)
+      } else {
+        expect sailed_on(register, id, now) == sailed
+      }
+
+      expect sailed.is_empty() or register.packages_in(id) == before.packages_in(id)
+      expect register.packages_in(id)
+        .all(it => register.shipment_of(it).lane() == container.details.lane())
+    }
   }
 }
