@@ -1,0 +1,37 @@
+// What's round every screen.
+import icons { Icon }
+import router
+import ./desk
+import ./rules/words
+
+pub view Frame(children: view()) {
+  <div class="shell side">
+    <header class="dark">
+      <a class="brand" href="/"><Icon name={icons.container}/>"Freight Register"</a>
+      <nav>
+        <NavLink section="shipments" icon={icons.package} label="Shipments"/>
+      </nav>
+      <div class="tools">
+        <small class="wide-only muted">{words.moment(desk.now)}<br/>"All times are UTC."</small>
+      </div>
+    </header>
+    <main class="flow">children()</main>
+  </div>
+}
+
+view NavLink(section: Str, icon: icons.Drawing, label: Str) {
+  live is_current = (router.segments().first() else "") == section
+
+  <a href="/{section}" aria-current={if @is_current { "page" }}>
+    <Icon name={icon}/>{label}
+  </a>
+}
+
+pub view NotFound(what: Str) {
+  <title>"Not found"</title>
+  <div class="empty">
+    <Icon name={icons.compass}/>
+    <h1>"There's no such {what}"</h1>
+    <a href="/">"Go to the overview"</a>
+  </div>
+}
