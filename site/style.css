@@ -18,3 +18,36 @@ main.flow { max-width: 84rem }
 .tools { display: grid; gap: 0.5rem }
 
 .row-link small { color: var(--muted-foreground); font-weight: normal }
+
+.cards {
+  display: grid;
+  grid-template-columns: repeat(auto-fill, minmax(min(100%, 19rem), 1fr));
+  gap: 1rem;
+}
+
+.cards > .card { --gap: 0.75rem; display: flex; flex-direction: column; gap: var(--gap) }
+.cards > .card > footer { margin-top: auto }
+
+.card > header { display: flex; align-items: start; justify-content: space-between; gap: 0.5rem }
+.card > header :is(h2, h3) { font-size: 1rem }
+.card > header a { color: inherit; text-decoration: none }
+.card > header a:hover { text-decoration: underline }
+
+/* Each kind of cargo has one hue, wherever it's drawn. */
+[class*="cargo-"] {
+  --cargo-edge: oklch(0.68 0.15 var(--hue));
+  --cargo-tint: color-mix(in oklab, var(--cargo-edge) 32%, var(--card));
+  --cargo-ink: color-mix(in oklab, var(--cargo-edge) 30%, var(--foreground));
+}
+
+.cargo-general { --hue: 235 }
+.cargo-food { --hue: 145 }
+.cargo-odorous { --hue: 65 }
+.cargo-batteries { --hue: 290 }
+.cargo-flammable { --hue: 25 }
+.cargo-oxidizer { --hue: 105 }
+.cargo-toxic { --hue: 340 }
+
+.badge[class*="cargo-"] { background: var(--cargo-tint); color: var(--cargo-ink) }
+
+input.search { max-width: 20rem }

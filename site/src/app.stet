@@ -1,5 +1,6 @@
 import calls { CallError }
 import ./frame { Frame, NotFound }
+import ./screens/containers
 import ./screens/shipments
 
 view Lost(_error: CallError) at else in Frame { <NotFound what="page"/> }

@@ -1,4 +1,4 @@
-// These tests open the sample register, on Monday 1 March 2027 at 09:00.
+// These tests open the sample register, on Monday 1 March 2027 just after 09:00.
 import test_tabs { css, open_tab }
 
 with test_tabs

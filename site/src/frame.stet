@@ -10,6 +10,7 @@ pub view Frame(children: view()) {
       <a class="brand" href="/"><Icon name={icons.container}/>"Freight Register"</a>
       <nav>
         <NavLink section="shipments" icon={icons.package} label="Shipments"/>
+        <NavLink section="containers" icon={icons.container} label="Containers"/>
       </nav>
       <div class="tools">
         <small class="wide-only muted">{words.moment(desk.now)}<br/>"All times are UTC."</small>

@@ -1,5 +1,7 @@
 // The small things that name a record or its state, in the same way on every screen.
+import time
 import ../desk
+import ../rules/cargo { Cargo, ContainerId }
 import ../rules/forecasts { Forecast, Outlook, Progress }
 import ../rules/voyages { PortCode }
 import ../rules/words
@@ -23,4 +25,35 @@ table outlook_tone(outlook: Outlook) -> Literal {
 
 pub view OutlookBadge(outlook: Outlook) {
   <span class="badge {outlook_tone(outlook)}">{outlook.label}</span>
+}
+
+table progress_tone(progress: Progress) -> Literal {
+  :broken             => "danger"
+  :unbooked           => "warning"
+  :loading            => "success"
+  :at_sea or :in_port => "primary"
+  :closed or :arrived => ""
+}
+
+pub view ProgressBadge(progress: Progress) {
+  <span class="badge {progress_tone(progress)}">{progress.label}</span>
+}
+
+pub view CargoBadge(cargo: Cargo) {
+  <span class="badge cargo-{cargo.name}">{cargo.label}</span>
+}
+
+pub view ContainerLink(id: ContainerId) {
+  <a href="/containers/{Int(id)}">{desk.register.containers[id].details.number}</a>
+}
+
+// A container's cutoff, while that's still ahead, and its arrival.
+pub fn timing(id: ContainerId) -> Text {
+  arrival = desk.register.arrival_of(id) else return "No arrival date"
+  date = words.day(time.date(arrival))
+  if desk.register.cutoff_of(id) is some(cutoff) and not desk.register.is_closed(id, desk.now) {
+    return "Closes in {words.span(cutoff - desk.now)} · arrives {date}"
+  }
+
+  if arrival <= desk.now { "Arrived {date}" } else { "Arrives {date}" }
 }

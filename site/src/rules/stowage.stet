@@ -19,7 +19,7 @@ fn hundredths_in(packages: Packages, container: ContainerId) -> Int {
   packages.values().sum(it => if it.container == container { it.goods.volume.units } else { 0 })
 }
 
-fn holds(packages: Packages, container: ContainerId, cargo: Cargo) -> Bool {
+pub fn holds(packages: Packages, container: ContainerId, cargo: Cargo) -> Bool {
   packages.any((_, it) => it.container == container and it.goods.cargo == cargo)
 }
 

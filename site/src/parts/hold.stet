@@ -1,0 +1,47 @@
+// A container seen from the side, with each package as wide as its share of the volume.
+import ../desk
+import ../rules/cargo { ContainerId, PackageId }
+import ../rules/stowage
+import ../rules/words
+
+// `incoming` has packages that aren't loaded yet, and are drawn as if they were.
+pub view Hold(id: ContainerId, incoming: [PackageId] = []) {
+  limits = desk.register.containers[id].details
+  stowed = stowage.moved(desk.register.packages, incoming, id)
+  (weight, volume) = (stowage.weight_in(stowed, id), stowage.volume_in(stowed, id))
+
+  <div class="hold" aria-hidden="true">
+    for package in desk.register.packages_in(id) + incoming {
+      goods = desk.register.packages[package].goods
+      <div
+        class="block cargo-{goods.cargo.name}"
+        class.incoming={incoming.has(package)}
+        style.width="{percent(goods.volume.units, limits.max_volume.units)}%"
+        data-tip="{goods.description} for {desk.register.shipment_of(package).customer}, {words.volume(goods.volume)}"
+      >
+        <span>{goods.description}</span>
+      </div>
+    }
+  </div>
+  <div class="gauges">
+    <Gauge
+      label="Weight"
+      share={percent(weight, limits.max_weight)}
+      text="{weight.with_commas()} of {words.weight(limits.max_weight)}"
+    />
+    <Gauge
+      label="Volume"
+      share={percent(volume.units, limits.max_volume.units)}
+      text="{volume} of {words.volume(limits.max_volume)}"
+    />
+  </div>
+}
+
+fn percent(part: Int, whole: Int) -> F64 { F64(part * 1000 / whole) / 10.0 }
+
+view Gauge(label: Str, share: F64, text: Str) {
+  <div class="gauge">
+    <progress aria-label={label} max="100" value={share}></progress>
+    <small>{text}</small>
+  </div>
+}
