@@ -51,3 +51,14 @@ main.flow { max-width: 84rem }
 .badge[class*="cargo-"] { background: var(--cargo-tint); color: var(--cargo-ink) }
 
 input.search { max-width: 20rem }
+
+.facts { display: flex; flex-wrap: wrap; gap: 0.75rem 3rem }
+.facts dt { color: var(--muted-foreground); font-size: 0.85rem; font-weight: normal }
+.facts dd { margin: 0; font-size: 1.05rem; font-weight: 600 }
+
+.remark { display: flex; align-items: start; gap: 0.4rem }
+.remark svg { flex: none; width: 1em; height: 1lh }
+
+.actions { display: flex; justify-content: end; gap: 0.25rem }
+
+.card.unsuitable { border-style: dashed; background: none; box-shadow: none }

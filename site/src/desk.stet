@@ -1,5 +1,7 @@
 // The page's state: the register that's saved in this browser, and the time.
 import storage
+import widgets/toasts
+import ./rules/register { Change }
 import ./rules/sample { sample }
 
 pub var now = Clock.now()
@@ -15,4 +17,23 @@ task keep_time {
     await sleep(1m)
     @now = Clock.now()
   }
+}
+
+// All of the changes are made, or none. They're checked against what's saved and the present time,
+// since the screen may be behind on either.
+fn commit(changes: [Change], news: Str) {
+  moment = Clock.now()
+  @now = moment
+  @saved.change(it => it = it.after(changes, moment))
+  toasts.show(news, kind: :success)
+}
+
+// This is for a button. A refusal is shown in a toast.
+pub fn attempt(change: Change, news: Str) -> ignorable Bool {
+  commit([change], news) catch refusal {
+    toasts.show(refusal.message(), kind: :error)
+    return false
+  }
+
+  true
 }

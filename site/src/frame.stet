@@ -1,6 +1,8 @@
 // What's round every screen.
 import icons { Icon }
 import router
+import widgets/toasts
+import widgets/tooltips
 import ./desk
 import ./rules/words
 
@@ -17,6 +19,8 @@ pub view Frame(children: view()) {
       </div>
     </header>
     <main class="flow">children()</main>
+    <toasts.ToastList/>
+    <tooltips.Tooltips/>
   </div>
 }
 

@@ -1,7 +1,7 @@
 // The small things that name a record or its state, in the same way on every screen.
 import time
 import ../desk
-import ../rules/cargo { Cargo, ContainerId }
+import ../rules/cargo { Cargo, ContainerId, ShipmentId }
 import ../rules/forecasts { Forecast, Outlook, Progress }
 import ../rules/voyages { PortCode }
 import ../rules/words
@@ -56,4 +56,8 @@ pub fn timing(id: ContainerId) -> Text {
   }
 
   if arrival <= desk.now { "Arrived {date}" } else { "Arrives {date}" }
+}
+
+pub view ShipmentLink(id: ShipmentId) {
+  <a href="/shipments/{Int(id)}">"{desk.register.shipments[id].customer} {id.reference()}"</a>
 }

@@ -30,6 +30,8 @@ pub fn margin(promised: time.Date, arrival: time.Date) -> Text {
   if late > 0 { "{days} late" } else if late < 0 { "{days} to spare" } else { "on the day" }
 }
 
+pub fn packages(count: Int) -> Text { count.with_noun("package", "packages") }
+
 pub fn weight(kilograms: Int) -> Text { "{kilograms.with_commas()} kg" }
 
 pub fn volume(amount: CubicMeters) -> Text { "{amount} m³" }

@@ -1,0 +1,74 @@
+import extra/data_table { column }
+import ../desk
+import ../frame { Frame, NotFound }
+import ../parts/fit_list { FitList }
+import ../parts/labels { OutlookBadge }
+import ../parts/package_rows { PackageCell }
+import ../rules/cargo { PackageId, Shipment, ShipmentId }
+import ../rules/forecasts
+import ../rules/words
+
+view ShipmentScreen(number: Int) at "/shipments/{number}" in Frame {
+  id = ShipmentId(number)
+
+  if desk.register.shipments.get(id) is some(shipment) {
+    <Heading id={id} shipment={shipment}/>
+    <Facts id={id} shipment={shipment}/>
+    <Packages id={id} shipment={shipment}/>
+  } else {
+    <NotFound what="shipment"/>
+  }
+}
+
+view Heading(id: ShipmentId, shipment: Shipment) {
+  <title>"{id.reference()} {shipment.customer}"</title>
+  <header>
+    <hgroup>
+      <h1>{shipment.customer}</h1>
+      <p>"{id.reference()} · {labels.lane(shipment.lane())}"</p>
+    </hgroup>
+  </header>
+}
+
+view Facts(id: ShipmentId, shipment: Shipment) {
+  forecast = forecasts.forecast(desk.register, id, desk.now)
+
+  <dl class="facts">
+    <div><dt>"Status"</dt><dd><OutlookBadge outlook={forecast.outlook}/></dd></div>
+    <div><dt>"Ready"</dt><dd>{words.moment(shipment.ready)}</dd></div>
+    <div><dt>"Promised"</dt><dd>{words.day(shipment.promised)}</dd></div>
+    <div><dt>"Expected"</dt><dd>{labels.expected(forecast)}</dd></div>
+  </dl>
+}
+
+view Packages(id: ShipmentId, shipment: Shipment) {
+  live rows = desk.register.packages_of(id).map(package => package_rows.row_for(package))
+  live columns = package_rows.columns(column("container", "Container"))
+  live table = data_table.table(@rows, row => "{row.id}", @columns, selectable: true)
+  live ticked =
+    @table.selected_rows().filter(row => not row.is_sealed).map(row => PackageId(row.id))
+  live chosen = if @ticked.is_empty() { desk.register.unassigned(id) } else { @ticked }
+
+  <section>
+    <header><h2>"Packages"</h2></header>
+    <data_table.Table table={@table} label="Packages" empty="Add this shipment's first package.">
+      view cell(row, field) { <PackageCell row={row} field={field}/> }
+    </data_table.Table>
+    if @table.page_count > 1 { <data_table.Footer table={@table}/> }
+  </section>
+  if not @chosen.is_empty() {
+    <section>
+      <header>
+        <hgroup>
+          <h2>"Where it fits"</h2>
+          <p>
+            "For the {words.packages(@chosen.size)} {if @ticked.is_empty() { "still unassigned" } else { "ticked" }}, best first."
+          </p>
+        </hgroup>
+      </header>
+      <FitList shipment={shipment} chosen={@chosen} on.load={@table.clear_selection()}/>
+    </section>
+  } else if @rows.any(row => not row.is_sealed) {
+    <p class="muted">"Every package is in a container. Tick some to see where else they'd fit."</p>
+  }
+}
