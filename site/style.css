@@ -14,6 +14,7 @@
 .brand svg { background: #e2691f; color: white }
 
 main.flow { max-width: 84rem }
+main.flow > section { border-top: 1px solid var(--border) }
 
 .tools { display: grid; gap: 0.5rem }
 
@@ -25,8 +26,10 @@ main.flow { max-width: 84rem }
   gap: 1rem;
 }
 
-.cards > .card { --gap: 0.75rem; display: flex; flex-direction: column; gap: var(--gap) }
-.cards > .card > footer { margin-top: auto }
+article.card { display: flex; flex-direction: column; gap: 0.7rem }
+article.card > *, .card > header * { margin: 0 }
+article.card > footer { justify-content: start; margin-top: auto }
+.cards:has(.fit) { align-items: start }
 
 .card > header { display: flex; align-items: start; justify-content: space-between; gap: 0.5rem }
 .card > header :is(h2, h3) { font-size: 1rem }

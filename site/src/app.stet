@@ -2,6 +2,7 @@ import calls { CallError }
 import ./frame { Frame, NotFound }
 import ./screens/containers
 import ./screens/shipment
+import ./screens/overview
 import ./screens/shipments
 
 view Lost(_error: CallError) at else in Frame { <NotFound what="page"/> }

@@ -1,6 +1,7 @@
 // The page's state: the register that's saved in this browser, and the time.
 import storage
 import widgets/toasts
+import ./rules/forecasts
 import ./rules/register { Change }
 import ./rules/sample { sample }
 
@@ -11,6 +12,10 @@ var first_visit = sample(Clock.now())
 live saved = storage.slot("register", @first_visit, area: :unsent)
 
 pub live register = @saved.value
+
+// Those that need attention come first.
+pub live containers = @register.containers.keys()
+  .sorted_by(id => (Int(forecasts.progress(@register, id, @now)), Int(id)))
 
 task keep_time {
   loop {

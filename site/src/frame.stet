@@ -11,6 +11,7 @@ pub view Frame(children: view()) {
     <header class="dark">
       <a class="brand" href="/"><Icon name={icons.container}/>"Freight Register"</a>
       <nav>
+        <NavLink section="" icon={icons.chart_gantt} label="Overview"/>
         <NavLink section="shipments" icon={icons.package} label="Shipments"/>
         <NavLink section="containers" icon={icons.container} label="Containers"/>
       </nav>

@@ -30,6 +30,7 @@ pub view FitList(shipment: Shipment, chosen: [PackageId], on.load) {
 
 view FitCard(fit: Fit, shipment: Shipment, on.load) {
   live number = desk.register.containers[fit.container].details.number
+  live is_in_time = fit.arrival is some(arrival) and not shipment.is_late_at(arrival)
   live amount = if fit.is_suitable() {
     words.packages(fit.fitting.size)
   } else {
@@ -54,13 +55,16 @@ view FitCard(fit: Fit, shipment: Shipment, on.load) {
     </header>
     <small class="muted">{labels.timing(fit.container)}</small>
     <Hold id={fit.container} incoming={fit.fitting}/>
+    if not fit.is_suitable() and not fit.fitting.is_empty() {
+      <strong>"With all {fit.incoming.size}:"</strong>
+    }
     for index, obstacle in fit.obstacles key index {
       <p class="remark danger"><Icon name={icons.ban}/>{obstacle.message()}</p>
     }
     if not fit.fitting.is_empty() {
       <footer>
         <button
-          class.primary={fit.is_suitable()}
+          class.primary={fit.is_suitable() and @is_in_time}
           aria-label="Load {@amount} into {@number}"
           on.click={load()}
         >

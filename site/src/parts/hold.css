@@ -24,7 +24,7 @@
   text-align: center;
 }
 
-.block span { padding: 2px }
+.block span { padding: 4px }
 
 .block.incoming {
   outline: 2px dashed var(--cargo-ink);

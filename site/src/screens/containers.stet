@@ -8,15 +8,7 @@ import ../rules/forecasts
 import ../rules/stowage
 
 view Containers(edit search: Text = "") at "/containers" in Frame {
-  live shown = desk.register.containers
-    .filter(
-      (_, it) => text_search.contains(
-        "{it.details.number} {labels.lane(it.details.lane())}",
-        @search,
-      )
-    )
-    .keys()
-    .sorted_by(id => Int(forecasts.progress(desk.register, id, desk.now)))
+  live shown = desk.containers.filter(id => is_match(id, @search))
 
   <title>"Containers"</title>
   <header>
@@ -39,6 +31,11 @@ view Containers(edit search: Text = "") at "/containers" in Frame {
   }
 }
 
+fn is_match(id: ContainerId, search: Str) -> Bool {
+  details = desk.register.containers[id].details
+  text_search.contains("{details.number} {labels.lane(details.lane())}", search)
+}
+
 view ContainerCard(id: ContainerId) {
   <article class="card">
     <header>
@@ -54,6 +51,6 @@ view ContainerCard(id: ContainerId) {
         <CargoBadge cargo={cargo}/>
       }
     </div>
-    <footer><a href="/containers/{Int(id)}">{labels.timing(id)}</a></footer>
+    <footer><small class="muted">{labels.timing(id)}</small></footer>
   </article>
 }

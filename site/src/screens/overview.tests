@@ -1,0 +1,23 @@
+import test_tabs { css, open_tab }
+
+with test_tabs
+
+test "the container with a broken connection comes first, with the sailings that would mend it" {
+  tab = open_tab("/")
+  expect tab.texts(css(".who"))[0] == "TERU 481220-6 Shanghai → Gothenburg Needs rebooking"
+  expect tab.name_of(css(`a.broken[href="/sailings/3"]`)) == "Can't board Atlas Crown 31W"
+  expect tab.name_of(css(`a.proposed[href="/sailings/7"]`)) == "Proposed: Northern Petrel 09W"
+  expect (tab.count(css("a.carried")), tab.count(css("a.broken")), tab.count(css("a.proposed")))
+    == (11, 2, 2)
+  expect tab.name_of(css(".promise.late")) == "Nordlys Hem, promised Sat 3 Apr: Promise lost"
+}
+
+// The chart runs for 60.25 days, from 17 February at 18:00 to the start of 19 April.
+test "ships, cutoffs and promises are drawn at their times" {
+  tab = open_tab("/")
+  expect tab.attribute("Booked on Silk Horizon 73W", "style") == "left: 34.85%; width: 48.96%;"
+  expect tab.attribute(css(`[aria-label="KELU 119034-8"] .cutoff`), "style")
+    == "left: 31.54%; width: 3.32%;"
+  expect tab.attribute(css(".promise.late"), "style") == "left: 75.1%;"
+  expect tab.attribute(css(`[aria-label="KELU 119034-8"] .now`), "style") == "left: 19.29%;"
+}
