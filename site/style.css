@@ -65,3 +65,6 @@ input.search { max-width: 20rem }
 .actions { display: flex; justify-content: end; gap: 0.25rem }
 
 .card.unsuitable { border-style: dashed; background: none; box-shadow: none }
+
+.proposals > li { flex-wrap: wrap }
+.proposals > li > div { flex: 1 1 16rem }

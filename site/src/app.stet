@@ -3,6 +3,7 @@ import ./frame { Frame, NotFound }
 import ./screens/containers
 import ./screens/shipment
 import ./screens/overview
+import ./screens/container
 import ./screens/shipments
 
 view Lost(_error: CallError) at else in Frame { <NotFound what="page"/> }

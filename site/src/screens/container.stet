@@ -1,0 +1,74 @@
+import extra/data_table { column }
+import ../desk
+import ../frame { Frame, NotFound }
+import ../parts/hold { Hold }
+import ../parts/labels { ProgressBadge }
+import ../parts/package_rows { PackageCell }
+import ../parts/proposals { Proposals, explain_break }
+import ../parts/route { Route }
+import ../parts/timeline { Timeline }
+import ../rules/cargo { ContainerDetails, ContainerId }
+import ../rules/forecasts
+
+view ContainerScreen(number: Int) at "/containers/{number}" in Frame {
+  id = ContainerId(number)
+
+  if desk.register.containers.get(id) is some(container) {
+    <Heading id={id} details={container.details}/>
+    <Sailings id={id}/>
+    <Load id={id}/>
+  } else {
+    <NotFound what="container"/>
+  }
+}
+
+view Heading(id: ContainerId, details: ContainerDetails) {
+  <title>{details.number}</title>
+  <header>
+    <hgroup>
+      <h1>{details.number}</h1>
+      <p>
+        <ProgressBadge progress={forecasts.progress(desk.register, id, desk.now)}/>
+        " {labels.lane(details.lane())} · {labels.timing(id)}"
+      </p>
+    </hgroup>
+  </header>
+}
+
+view Sailings(id: ContainerId) {
+  journey = desk.register.journey(id)
+
+  <Timeline register={desk.register} containers={[id]}/>
+  if not journey.legs.is_empty() { <Route journey={journey}/> }
+  if desk.register.arrival_of(id) is none {
+    <section>
+      <h2>"Workable sailings"</h2>
+      if explain_break(journey) is some(reason) { <p class="alert danger">{reason}</p> }
+      <Proposals id={id}/>
+    </section>
+  } else if not forecasts.proposals(desk.register, id, desk.now).is_empty() {
+    <details>
+      <summary>"Other sailings that would work"</summary>
+      <Proposals id={id}/>
+    </details>
+  }
+}
+
+view Load(id: ContainerId) {
+  live rows = desk.register.packages_in(id).map(package => package_rows.row_for(package))
+  live columns = package_rows.columns(column("customer", "Shipment"))
+  live table = data_table.table(@rows, row => "{row.id}", @columns)
+
+  <section>
+    <h2>"Load"</h2>
+    <Hold id={id}/>
+    <data_table.Table
+      table={@table}
+      label="Packages"
+      empty="It's empty. Open a shipment to load it."
+    >
+      view cell(row, field) { <PackageCell row={row} field={field}/> }
+    </data_table.Table>
+    if @table.page_count > 1 { <data_table.Footer table={@table}/> }
+  </section>
+}

@@ -1,0 +1,38 @@
+import test_tabs { css, open_tab, wait }
+
+with test_tabs
+
+const best = "Rebook TERU 481220-6 on Northern Petrel 09W, then Skagen 403N"
+
+test "a broken connection is explained, and rebooking leaves the departed leg alone" {
+  tab = open_tab("/containers/1")
+  expect tab.texts(css(".alert")) == [
+    "It reaches Singapore on Thu 4 Mar, 12:00, which is 18 h after the cutoff for Atlas Crown 31W.",
+  ]
+  expect tab.texts(css(".proposals li")) == [
+    "Northern Petrel 09W, then Skagen 403N Leaves Singapore Tue 9 Mar · arrives Tue 6 Apr Misses 1 of 2 promises Rebook",
+    "Straits Voyager 05W, then Skagen 404N Leaves Singapore Sun 7 Mar · arrives Mon 12 Apr Misses 2 of 2 promises Rebook",
+    "Atlas Regent 47W, then Skagen 404N Leaves Singapore Mon 15 Mar · arrives Mon 12 Apr Misses 2 of 2 promises Rebook",
+  ]
+  departed =
+    "Coral Trader 114S Shanghai → Singapore · Wed 24 Feb, 18:00 to Thu 4 Mar, 12:00 Departed"
+  expect tab.texts(css(".route li"))[0] == departed
+  tab.click(best)
+  expect tab.texts(css(".route li"))[0] == departed
+  expect tab.texts(css(".route a"))[1..] == ["Northern Petrel 09W", "Skagen 403N"]
+  expect tab.texts(css("hgroup p")) == ["At sea Shanghai → Gothenburg · Arrives Tue 6 Apr"]
+}
+
+test "a ship that left without the container stays on its route" {
+  tab = open_tab("/containers/1")
+  wait(4 * 24h)
+  tab.click(best)
+  expect tab.texts(css(".route .badge")) == ["Departed", "Left without it", "Booked", "Booked"]
+}
+
+test "a container lists whose packages it has" {
+  tab = open_tab("/containers/3")
+  tab.click("Unload Oolong tea")
+  expect tab.texts(css("tbody a")) == ["Van Oord Tea S-1004", "Delft Lighting S-1005"]
+  expect tab.texts(css(".gauge")) == ["9,000 of 26,700 kg", "32.50 of 67.70 m³"]
+}
