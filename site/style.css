@@ -68,3 +68,18 @@ input.search { max-width: 20rem }
 
 .proposals > li { flex-wrap: wrap }
 .proposals > li > div { flex: 1 1 16rem }
+
+.letter { white-space: pre-line }
+.notice textarea { width: 100%; max-width: none; max-height: none; line-height: 1.5 }
+
+nav .count {
+  min-width: 1.25rem;
+  margin-inline-start: auto;
+  padding-inline: 0.3rem;
+  border-radius: 1rem;
+  background: #c2410c;
+  color: white;
+  font-size: 0.75rem;
+  line-height: 1.25rem;
+  text-align: center;
+}

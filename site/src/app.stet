@@ -4,6 +4,7 @@ import ./screens/containers
 import ./screens/shipment
 import ./screens/overview
 import ./screens/container
+import ./screens/disruptions
 import ./screens/shipments
 
 view Lost(_error: CallError) at else in Frame { <NotFound what="page"/> }

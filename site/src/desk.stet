@@ -2,6 +2,7 @@
 import storage
 import widgets/toasts
 import ./rules/forecasts
+import ./rules/notices
 import ./rules/register { Change }
 import ./rules/sample { sample }
 
@@ -16,6 +17,9 @@ pub live register = @saved.value
 // Those that need attention come first.
 pub live containers = @register.containers.keys()
   .sorted_by(id => (Int(forecasts.progress(@register, id, @now)), Int(id)))
+
+pub live broken = @containers.filter(id => forecasts.progress(@register, id, @now) == :broken)
+pub live drafts = notices.drafts(@register, @now)
 
 task keep_time {
   loop {

@@ -14,6 +14,12 @@ pub view Frame(children: view()) {
         <NavLink section="" icon={icons.chart_gantt} label="Overview"/>
         <NavLink section="shipments" icon={icons.package} label="Shipments"/>
         <NavLink section="containers" icon={icons.container} label="Containers"/>
+        <NavLink
+          section="disruptions"
+          icon={icons.triangle_alert}
+          label="Disruptions"
+          count={desk.broken.size + desk.drafts.size}
+        />
       </nav>
       <div class="tools">
         <small class="wide-only muted">{words.moment(desk.now)}<br/>"All times are UTC."</small>
@@ -25,11 +31,12 @@ pub view Frame(children: view()) {
   </div>
 }
 
-view NavLink(section: Str, icon: icons.Drawing, label: Str) {
+view NavLink(section: Str, icon: icons.Drawing, label: Str, count: Int = 0) {
   live is_current = (router.segments().first() else "") == section
 
   <a href="/{section}" aria-current={if @is_current { "page" }}>
     <Icon name={icon}/>{label}
+    if count > 0 { <span class="count">{count}</span> }
   </a>
 }
 

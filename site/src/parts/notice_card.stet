@@ -1,0 +1,62 @@
+import icons { Icon }
+import widgets/toasts
+import ../desk
+import ../rules/cargo { SentNotice }
+import ../rules/notices { Draft }
+
+// `original` is the draft that the operator began from.
+data Rewording { body: Text, original: Draft }
+
+pub view NoticeCard(draft: Draft) {
+  var rewording: Rewording? = none
+  live body = @rewording?.body else draft.body
+
+  // An operator's own words aren't thrown away when the dates move, but nor do they count as news.
+  live is_outdated = @rewording is some(own) and own.original.news != draft.news
+
+  fn mark_sent() {
+    notice = SentNotice {
+      customer: draft.customer,
+      sent: Clock.now(),
+      body: @body,
+      news: draft.news,
+    }
+
+    desk.attempt(:record_notice(notice), "The notice to {draft.customer} is marked as sent.")
+  }
+
+  <article class="card notice">
+    <header>
+      <h3>{draft.customer}</h3>
+      <span class="muted">{([draft.subject] + draft.emails).join(" · ")}</span>
+    </header>
+    <textarea
+      aria-label="Notice to {draft.customer}"
+      value={@body}
+      on.input={@rewording = Rewording { body: value, original: @rewording?.original else draft }}
+    ></textarea>
+    if @is_outdated {
+      <p class="alert warning">
+        "The dates have changed since you edited this. "
+        <button class="link" on.click={@rewording = none}>"Draft it again"</button>
+      </p>
+    }
+    <footer>
+      <button class="primary" disabled={@is_outdated or @body.is_blank()} on.click={mark_sent()}>
+        "Mark as sent"
+      </button>
+      <a class="button" href="mailto:{draft.emails.join(",")}?subject={draft.subject}&body={@body}">
+        <Icon name={icons.mail}/>"Open in email"
+      </a>
+      <button on.click={copy_text(@body)}><Icon name={icons.copy_icon}/>"Copy"</button>
+    </footer>
+  </article>
+}
+
+action copy_text(text: Text) {
+  skip if running
+
+  toasts.show(
+    if await Clipboard.write(text) { "Copied." } else { "This browser wouldn't copy it." }
+  )
+}

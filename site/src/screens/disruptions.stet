@@ -1,0 +1,56 @@
+import icons { Icon }
+import ../desk
+import ../frame { Frame }
+import ../parts/labels { ContainerLink }
+import ../parts/notice_card { NoticeCard }
+import ../parts/proposals { Proposals, explain_break }
+import ../rules/cargo { ContainerId }
+import ../rules/words
+
+view Disruptions() at "/disruptions" in Frame {
+  <title>"Disruptions"</title>
+  <header>
+    <hgroup>
+      <h1>"Disruptions"</h1>
+      <p>"Rebook first, so that each notice can give a firm date."</p>
+    </hgroup>
+  </header>
+  <section>
+    <h2>"Broken connections"</h2>
+    for id in desk.broken { <BrokenConnection id={id}/> }
+    if desk.broken.is_empty() { <AllClear text="Every container makes its connections."/> }
+  </section>
+  <section>
+    <h2>"Notices to send"</h2>
+    for draft in desk.drafts key draft.customer { <NoticeCard draft={draft}/> }
+    if desk.drafts.is_empty() { <AllClear text="No customer is waiting for news."/> }
+  </section>
+  if not desk.register.notices.is_empty() {
+    <section>
+      <h2>"Sent"</h2>
+      for index, notice in desk.register.notices.reversed() key desk.register.notices.size - index {
+        <details>
+          <summary>"{notice.customer} · {words.moment(notice.sent)}"</summary>
+          <p class="letter">{notice.body}</p>
+        </details>
+      }
+    </section>
+  }
+}
+
+view BrokenConnection(id: ContainerId) {
+  <article class="card">
+    <header>
+      <h3><ContainerLink id={id}/></h3>
+      <span class="muted">{labels.lane(desk.register.containers[id].details.lane())}</span>
+    </header>
+    if explain_break(desk.register.journey(id)) is some(reason) {
+      <p class="remark danger"><Icon name={icons.unlink}/>{reason}</p>
+    }
+    <Proposals id={id}/>
+  </article>
+}
+
+view AllClear(text: Str) {
+  <p class="remark success"><Icon name={icons.circle_check}/>{text}</p>
+}

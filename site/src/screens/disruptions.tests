@@ -1,0 +1,39 @@
+import test_tabs { css, open_tab }
+
+with test_tabs
+
+const notice = "Notice to Nordlys Hem"
+
+test "rebooking and then sending the notice clears the list" {
+  tab = open_tab("/disruptions")
+  expect tab.texts(css("nav .count")) == ["2"]
+  expect tab.value(notice).contains("The earliest that it can now arrive is 6 April 2027")
+  tab.click("Rebook TERU 481220-6 on Northern Petrel 09W, then Skagen 403N")
+  expect tab.value(notice)
+    .contains("promised for 3 April 2027. Its new arrival date is 6 April 2027.")
+  tab.click("Copy")
+  expect tab.copied() == tab.value(notice)
+  link = tab.attribute("Open in email", "href") else ""
+  expect link.starts_with(
+    "mailto:imports@nordlyshem.example?subject=Delay%20to%20S-1001&body=Dear%20Nordlys"
+  )
+  tab.type(notice, "Sorry, it's 6 April.")
+  tab.click("Mark as sent")
+  tab.reload()
+  expect tab.texts(css(".remark"))
+    == ["Every container makes its connections.", "No customer is waiting for news."]
+  expect tab.count(css("nav .count")) == 0
+  tab.click(css("summary"))
+  expect tab.texts(css(".letter")) == ["Sorry, it's 6 April."]
+}
+
+test "a slower rebooking loses a second promise, and outdates an edited notice" {
+  tab = open_tab("/disruptions")
+  tab.type(notice, "Sorry, it's 6 April.")
+  tab.click("Rebook TERU 481220-6 on Straits Voyager 05W, then Skagen 404N")
+  expect tab.texts(css(".notice h3")) == ["Nordlys Hem", "Vinga Cykel"]
+  expect tab.value(notice) == "Sorry, it's 6 April."
+  expect tab.count(css(".notice button:disabled")) == 1
+  tab.click("Draft it again")
+  expect tab.value(notice).contains("12 April 2027")
+}
