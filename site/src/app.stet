@@ -5,6 +5,7 @@ import ./screens/shipment
 import ./screens/overview
 import ./screens/container
 import ./screens/disruptions
+import ./screens/sailings
 import ./screens/shipments
 
 view Lost(_error: CallError) at else in Frame { <NotFound what="page"/> }

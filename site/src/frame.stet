@@ -14,6 +14,7 @@ pub view Frame(children: view()) {
         <NavLink section="" icon={icons.chart_gantt} label="Overview"/>
         <NavLink section="shipments" icon={icons.package} label="Shipments"/>
         <NavLink section="containers" icon={icons.container} label="Containers"/>
+        <NavLink section="sailings" icon={icons.ship} label="Sailings"/>
         <NavLink
           section="disruptions"
           icon={icons.triangle_alert}

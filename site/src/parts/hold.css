@@ -1,7 +1,9 @@
 .hold {
   --steel: color-mix(in oklab, #47728c 75%, var(--foreground));
   display: flex;
-  height: 5rem;
+  width: 100%;
+  min-height: 5rem;
+  aspect-ratio: 7;
   padding: 0.5rem 2px 0;
   border: solid var(--steel);
   border-width: 3px 9px 5px 4px;

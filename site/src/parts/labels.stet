@@ -3,7 +3,7 @@ import time
 import ../desk
 import ../rules/cargo { Cargo, ContainerId, ShipmentId }
 import ../rules/forecasts { Forecast, Outlook, Progress }
-import ../rules/voyages { PortCode }
+import ../rules/voyages { PortCode, Stage }
 import ../rules/words
 
 pub fn lane(ports: (PortCode, PortCode)) -> Text {
@@ -60,4 +60,15 @@ pub fn timing(id: ContainerId) -> Text {
 
 pub view ShipmentLink(id: ShipmentId) {
   <a href="/shipments/{Int(id)}">"{desk.register.shipments[id].customer} {id.reference()}"</a>
+}
+
+table stage_tone(stage: Stage) -> Literal {
+  :open               => "success"
+  :at_sea             => "primary"
+  :canceled           => "danger"
+  :closed or :arrived => ""
+}
+
+pub view StageBadge(stage: Stage) {
+  <span class="badge {stage_tone(stage)}">{stage.label}</span>
 }

@@ -51,3 +51,17 @@ pub fn Voyage.accepts(self, cargo: Position) -> Bool {
 }
 
 pub fn Voyage.arrival(self) -> Position { Position { port: @to, time: @arrives } }
+
+pub table Stage | label: Str {
+  open          | "Open"
+  closed        | "Closed"
+  at_sea        | "At sea"
+  arrived       | "Arrived"
+  canceled      | "Canceled"
+}
+
+pub fn Voyage.stage(self, now: Moment) -> Stage {
+  if @is_canceled { return :canceled }
+  if @arrives <= now { return :arrived }
+  if @has_departed(now) { :at_sea } else if @is_closed(now) { :closed } else { :open }
+}

@@ -1,4 +1,5 @@
-import test_tabs { css, open_tab, wait }
+import test_tabs { css, open_tab }
+import ./helpers { open_later }
 
 with test_tabs
 
@@ -24,8 +25,7 @@ test "a broken connection is explained, and rebooking leaves the departed leg al
 }
 
 test "a ship that left without the container stays on its route" {
-  tab = open_tab("/containers/1")
-  wait(4 * 24h)
+  tab = open_later(4 * 24h, "/containers/1")
   tab.click(best)
   expect tab.texts(css(".route .badge")) == ["Departed", "Left without it", "Booked", "Booked"]
 }

@@ -12,6 +12,13 @@ pub fn Register.is_booked(self, voyage: VoyageId) -> Bool {
   @containers.any((_, container) => container.route.legs.has(voyage))
 }
 
+// This leaves out those that missed the voyage, and have been rebooked since.
+pub fn Register.containers_on(self, voyage: VoyageId) -> List<ContainerId> {
+  @containers
+    .filter((_, it) => it.route.legs.has(voyage) and not it.route.missed.has(voyage))
+    .keys()
+}
+
 // A new cutoff applies to the voyages that have yet to leave.
 fn Register.save_port(edit self, code: PortCode, port: Port, now: Moment) {
   @ports[code] = port

@@ -1,0 +1,13 @@
+import json
+import test_tabs { BrowserTab, open_tab, wait }
+import ../rules/fixtures { day }
+import ../rules/sample { sample }
+
+// Opens the page this long after the sample was saved.
+pub fn open_later(delay: Duration, address: Str) -> BrowserTab {
+  tab = open_tab("/")
+  tab.store(:unsent, "register", json.encode(sample(day(1))))
+  tab.close()
+  wait(delay)
+  open_tab(address)
+}
