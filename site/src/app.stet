@@ -6,6 +6,7 @@ import ./screens/overview
 import ./screens/container
 import ./screens/disruptions
 import ./screens/sailings
+import ./screens/sailing
 import ./screens/shipments
 
 view Lost(_error: CallError) at else in Frame { <NotFound what="page"/> }

@@ -18,7 +18,7 @@ pub live register = @saved.value
 pub live containers = @register.containers.keys()
   .sorted_by(id => (Int(forecasts.progress(@register, id, @now)), Int(id)))
 
-pub live broken = @containers.filter(id => forecasts.progress(@register, id, @now) == :broken)
+pub live to_rebook = @containers.filter(id => forecasts.should_rebook(@register, id, @now))
 pub live drafts = notices.drafts(@register, @now)
 
 task keep_time {

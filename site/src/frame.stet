@@ -19,7 +19,7 @@ pub view Frame(children: view()) {
           section="disruptions"
           icon={icons.triangle_alert}
           label="Disruptions"
-          count={desk.broken.size + desk.drafts.size}
+          count={desk.to_rebook.size + desk.drafts.size}
         />
       </nav>
       <div class="tools">

@@ -3,11 +3,15 @@ import time
 import ../desk
 import ../rules/cargo { Cargo, ContainerId, ShipmentId }
 import ../rules/forecasts { Forecast, Outlook, Progress }
-import ../rules/voyages { PortCode, Stage }
+import ../rules/voyages { PortCode, Stage, VoyageId }
 import ../rules/words
 
 pub fn lane(ports: (PortCode, PortCode)) -> Text {
   "{desk.register.port_name(ports.0)} → {desk.register.port_name(ports.1)}"
+}
+
+pub fn vessels(legs: [VoyageId]) -> Text {
+  legs.map(leg => desk.register.voyages[leg].vessel).join(", then ")
 }
 
 pub fn expected(forecast: Forecast) -> Text {

@@ -6,6 +6,7 @@ import ../rules/forecasts
 import ../rules/journeys { Journey }
 import ../rules/search { Itinerary }
 import ../rules/words
+import ./labels
 
 const shown_at_first = 3
 
@@ -48,8 +49,8 @@ pub view Proposals(id: ContainerId) {
 
 view Proposal(id: ContainerId, itinerary: Itinerary, is_best: Bool) {
   container = desk.register.containers[id]
-  voyages = itinerary.legs.map(leg => desk.register.voyages[leg])
-  vessels = voyages.map(voyage => voyage.vessel).join(", then ")
+  first = desk.register.voyages[itinerary.legs[0]]
+  vessels = labels.vessels(itinerary.legs)
   shipments = forecasts.shipments_in(desk.register, id)
   lost = shipments.count(it => desk.register.shipments[it].is_late_at(itinerary.arrives))
   verb = if container.route.legs.is_empty() { "Book" } else { "Rebook" }
@@ -58,7 +59,7 @@ view Proposal(id: ContainerId, itinerary: Itinerary, is_best: Bool) {
     <div>
       <strong>{vessels}</strong>
       <small>
-        "Leaves {desk.register.port_name(voyages[0].from)} {words.day(time.date(voyages[0].departs))} · arrives {words.day(time.date(itinerary.arrives))}"
+        "Leaves {desk.register.port_name(first.from)} {words.day(time.date(first.departs))} · arrives {words.day(time.date(itinerary.arrives))}"
       </small>
     </div>
     if lost > 0 {

@@ -47,6 +47,14 @@ pub fn proposals(register: Register, id: ContainerId, now: Moment) -> List<Itine
     .proposals(register.containers[id].details.destination)
 }
 
+// Either a connection is broken, or the container is late for someone and could arrive on an
+// earlier day.
+pub fn should_rebook(register: Register, id: ContainerId, now: Moment) -> Bool {
+  arrival = register.arrival_of(id) else return progress(register, id, now) == :broken
+  shipments_in(register, id).any(it => register.shipments[it].is_late_at(arrival))
+    and proposals(register, id, now).any(it => time.date(it.arrives) < time.date(arrival))
+}
+
 pub fn shipments_in(register: Register, id: ContainerId) -> List<ShipmentId> {
   Set.of(register.packages_in(id).map(package => register.packages[package].shipment)).into_list()
 }

@@ -16,9 +16,9 @@ view Disruptions() at "/disruptions" in Frame {
     </hgroup>
   </header>
   <section>
-    <h2>"Broken connections"</h2>
-    for id in desk.broken { <BrokenConnection id={id}/> }
-    if desk.broken.is_empty() { <AllClear text="Every container makes its connections."/> }
+    <h2>"Containers to rebook"</h2>
+    for id in desk.to_rebook { <Rebooking id={id}/> }
+    if desk.to_rebook.is_empty() { <AllClear text="Every container makes its connections."/> }
   </section>
   <section>
     <h2>"Notices to send"</h2>
@@ -38,15 +38,16 @@ view Disruptions() at "/disruptions" in Frame {
   }
 }
 
-view BrokenConnection(id: ContainerId) {
+view Rebooking(id: ContainerId) {
+  reason = explain_break(desk.register.journey(id))
+    else "It arrives too late for a customer, and other sailings are faster."
+
   <article class="card">
     <header>
       <h3><ContainerLink id={id}/></h3>
       <span class="muted">{labels.lane(desk.register.containers[id].details.lane())}</span>
     </header>
-    if explain_break(desk.register.journey(id)) is some(reason) {
-      <p class="remark danger"><Icon name={icons.unlink}/>{reason}</p>
-    }
+    <p class="remark danger"><Icon name={icons.unlink}/>{reason}</p>
     <Proposals id={id}/>
   </article>
 }

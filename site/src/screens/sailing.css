@@ -1,0 +1,12 @@
+.reschedule { display: flex; flex-flow: row wrap; align-items: end; gap: 1rem 1.5rem; max-width: none }
+.reschedule > * { margin: 0 }
+.reschedule footer { flex: 1 1 100%; align-items: center }
+
+.slip { flex: 1 1 14rem }
+.slip span { display: flex; align-items: baseline; justify-content: space-between }
+.slip output { color: var(--primary-text); font-size: 1.3rem; font-weight: 700; line-height: 1 }
+.slip input { width: 100%; min-height: 2rem }
+
+.moment { display: flex; gap: 0.5rem }
+
+main > section.impact { margin-top: 1.5rem; padding-top: 0; border-top: 0 }
