@@ -14,7 +14,8 @@
 .brand svg { background: #e2691f; color: white }
 
 main.flow { max-width: 84rem }
-main.flow > section { border-top: 1px solid var(--border) }
+main.flow section { padding-top: 0; border-top: 0 }
+main.flow > section { margin-top: 2rem }
 
 .tools { display: grid; gap: 0.5rem }
 
@@ -59,7 +60,7 @@ input.search { max-width: 20rem }
 .facts dt { color: var(--muted-foreground); font-size: 0.85rem; font-weight: normal }
 .facts dd { margin: 0; font-size: 1.05rem; font-weight: 600 }
 
-.remark { display: flex; align-items: start; gap: 0.4rem }
+.remark { display: flex; align-items: start; gap: 0.4rem; max-width: none }
 .remark svg { flex: none; width: 1em; height: 1lh }
 
 .actions { display: flex; justify-content: end; gap: 0.25rem }

@@ -15,7 +15,7 @@
 .track { --lane: 0.85rem; min-height: 3.2rem }
 .track.two-lanes { min-height: 5rem }
 .track > * { position: absolute; top: var(--lane); height: 1.5rem }
-.track > :is(.broken, .missed) { --lane: 2.7rem }
+.track > :is(.broken, .replaced, .missed) { --lane: 2.7rem }
 .track > :is(.week, .now) { top: 0; height: 100%; pointer-events: none }
 .track > .wait { height: 0.8rem; border-bottom: 2px dotted var(--input) }
 
@@ -35,7 +35,7 @@
 .leg span { overflow: hidden; margin-inline: 0.4rem; text-overflow: ellipsis; white-space: nowrap }
 .leg.carried { background: var(--primary); color: var(--primary-foreground) }
 .leg.broken { border: 1px solid; background: var(--destructive-soft); color: var(--destructive) }
-.leg.missed { background: var(--accent); color: var(--muted-foreground); text-decoration: line-through }
+.leg:is(.replaced, .missed) { background: var(--accent); color: var(--muted-foreground); text-decoration: line-through }
 .leg.proposed { border: 1.5px dashed; background: var(--success-soft); color: var(--success) }
 a.leg { container: leg / inline-size }
 a.leg:hover { filter: brightness(1.12) }

@@ -54,6 +54,7 @@ fn times_of(register: Register, id: ContainerId) -> List<Moment> {
 
 view JourneyRow(register: Register, id: ContainerId, scale: Scale) {
   legs = register.journey(id).legs
+  proposed = proposed_legs(register, id)
 
   <div class="journey" role="group" aria-label={register.containers[id].details.number}>
     <div class="who">
@@ -67,16 +68,22 @@ view JourneyRow(register: Register, id: ContainerId, scale: Scale) {
       for tick in scale.ticks() { <i class="week" style.left="{scale.at(tick)}%"></i> }
       <i class="now" style.left="{scale.at(desk.now)}%"></i>
       for index, leg in legs key index {
-        if leg.state == :carried and leg.cargo.port != register.containers[id].details.origin {
+        if look_of(leg, proposed) == :carried
+            and leg.cargo.port != register.containers[id].details.origin {
           <i
             class="wait"
             style.left="{scale.at(leg.cargo.time)}%"
             style.width="{scale.between(leg.cargo.time, leg.voyage.cutoff())}%"
           ></i>
         }
-        <Sailing id={leg.id} voyage={register.voyages[leg.id]} look={look_of(leg)} scale={scale}/>
+        <Sailing
+          id={leg.id}
+          voyage={register.voyages[leg.id]}
+          look={look_of(leg, proposed)}
+          scale={scale}
+        />
       }
-      for leg in proposed_legs(register, id) {
+      for leg in proposed if not legs.any(it => it.id == leg and it.state == :carried) {
         <Sailing id={leg} voyage={register.voyages[leg]} look={:proposed} scale={scale}/>
       }
       for shipment in forecasts.shipments_in(register, id) {
@@ -89,13 +96,15 @@ view JourneyRow(register: Register, id: ContainerId, scale: Scale) {
 table Look | label: Str {
   carried  | "Booked on"
   broken   | "Can't board"
+  replaced | "To be replaced:"
   missed   | "Missed"
   proposed | "Proposed:"
 }
 
-fn look_of(leg: Leg) -> Look {
+fn look_of(leg: Leg, proposed: [VoyageId]) -> Look {
+  is_kept = proposed.is_empty() or proposed.has(leg.id) or leg.voyage.has_departed(desk.now)
   match leg.state {
-    :carried => :carried
+    :carried => if is_kept { :carried } else { :replaced }
     :broken | :cut_off => :broken
     :missed => :missed
   }

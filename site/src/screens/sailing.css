@@ -8,5 +8,3 @@
 .slip input { width: 100%; min-height: 2rem }
 
 .moment { display: flex; gap: 0.5rem }
-
-main > section.impact { margin-top: 1.5rem; padding-top: 0; border-top: 0 }

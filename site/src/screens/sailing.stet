@@ -117,7 +117,7 @@ view Reschedule(id: VoyageId, saved: Voyage) {
       </button>
     </footer>
   </form>
-  <section class="impact">
+  <section>
     match @preview {
       :accepted(changed) => <ImpactReport
         impact={Impact(id, desk.register, changed, desk.now)}

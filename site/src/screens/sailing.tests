@@ -11,6 +11,7 @@ test "sliding a departure shows who's affected, and saves nothing" {
   tab.type(slider, "3")
   expect (tab.value("Departure date"), tab.value("Arrival date")) == ("2027-03-10", "2027-03-14")
   expect tab.texts(css(".verdict .badge")) == ["1 connection broken", "2 promises lost"]
+  expect tab.texts(css("a.proposed")) == ["Tasman Light 40S"]
   expect tab.texts(css(".remark")) == [
     "ORCU 662901-4: It reaches Singapore on Sun 14 Mar, 06:00, which is 12 h after the cutoff for Southern Cross 18S. It could take Red River 61S, then Tasman Light 40S.",
   ]
