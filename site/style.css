@@ -84,3 +84,9 @@ nav .count {
   line-height: 1.25rem;
   text-align: center;
 }
+
+/* A dialog may be opened from a table's cell, whose text styles it would inherit. */
+dialog { text-align: start; white-space: normal }
+
+.pair { display: grid; grid-template-columns: repeat(2, minmax(0, 1fr)); align-items: start; gap: 1rem }
+.pair :is(input, select) { width: 100% }

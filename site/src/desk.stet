@@ -1,4 +1,5 @@
 // The page's state: the register that's saved in this browser, and the time.
+import calls
 import storage
 import widgets/toasts
 import ./rules/forecasts
@@ -45,4 +46,9 @@ pub fn attempt(change: Change, news: Str) -> ignorable Bool {
   }
 
   true
+}
+
+// This is for a form, which shows a refusal at its end and keeps what was typed.
+pub fn submit(changes: [Change], news: Str) {
+  commit(changes, news) catch refusal { fail calls.invalid(refusal.message()) }
 }

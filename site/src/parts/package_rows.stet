@@ -3,6 +3,8 @@ import fields
 import icons { Icon }
 import extra/data_table { Column, column }
 import ../desk
+import ../forms/common { IconButton }
+import ../forms/package_form { EditPackageForm }
 import ../rules/cargo { Cargo, CubicMeters, PackageId }
 import ../rules/words
 import ./labels { CargoBadge, ContainerLink, ShipmentLink }
@@ -68,6 +70,7 @@ pub view PackageCell(row: PackageRow, field: Str) {
 }
 
 view Actions(row: PackageRow) {
+  var is_editing = false
   live id = PackageId(row.id)
 
   <div class="actions">
@@ -83,6 +86,15 @@ view Actions(row: PackageRow) {
           "Unload"
         </button>
       }
+      <IconButton icon={icons.pencil} label="Edit {row.description}" on.click={@is_editing = true}/>
+      <IconButton
+        icon={icons.trash_2}
+        label="Remove {row.description}"
+        on.click={desk.attempt(:remove_package(@id), "Removed {row.description}.")}
+      />
     }
   </div>
+  if @is_editing {
+    <EditPackageForm id={@id} on.close={@is_editing = false}/>
+  }
 }

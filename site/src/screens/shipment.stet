@@ -1,5 +1,10 @@
+import icons { Icon }
+import router
 import extra/data_table { column }
 import ../desk
+import ../forms/common { RecordButtons }
+import ../forms/package_form { NewPackageForm }
+import ../forms/shipment_form { ShipmentForm }
 import ../frame { Frame, NotFound }
 import ../parts/fit_list { FitList }
 import ../parts/labels { OutlookBadge }
@@ -21,13 +26,23 @@ view ShipmentScreen(number: Int) at "/shipments/{number}" in Frame {
 }
 
 view Heading(id: ShipmentId, shipment: Shipment) {
+  var is_editing = false
+
+  fn remove() {
+    if desk.attempt(:remove_shipment(id), "Removed {id.reference()}.") {
+      router.replace("/shipments")
+    }
+  }
+
   <title>"{id.reference()} {shipment.customer}"</title>
   <header>
     <hgroup>
       <h1>{shipment.customer}</h1>
       <p>"{id.reference()} · {labels.lane(shipment.lane())}"</p>
     </hgroup>
+    <RecordButtons on.edit={@is_editing = true} on.remove={remove()}/>
   </header>
+  if @is_editing { <ShipmentForm id={id} on.close={@is_editing = false}/> }
 }
 
 view Facts(id: ShipmentId, shipment: Shipment) {
@@ -42,6 +57,7 @@ view Facts(id: ShipmentId, shipment: Shipment) {
 }
 
 view Packages(id: ShipmentId, shipment: Shipment) {
+  var is_adding = false
   live rows = desk.register.packages_of(id).map(package => package_rows.row_for(package))
   live columns = package_rows.columns(column("container", "Container"))
   live table = data_table.table(@rows, row => "{row.id}", @columns, selectable: true)
@@ -50,7 +66,15 @@ view Packages(id: ShipmentId, shipment: Shipment) {
   live chosen = if @ticked.is_empty() { desk.register.unassigned(id) } else { @ticked }
 
   <section>
-    <header><h2>"Packages"</h2></header>
+    <header>
+      <h2>"Packages"</h2>
+      <button class.primary={@rows.is_empty()} on.click={@is_adding = true}>
+        <Icon name={icons.plus}/>"Add packages"
+      </button>
+    </header>
+    if @is_adding {
+      <NewPackageForm shipment={id} on.close={@is_adding = false}/>
+    }
     <data_table.Table table={@table} label="Packages" empty="Add this shipment's first package.">
       view cell(row, field) { <PackageCell row={row} field={field}/> }
     </data_table.Table>

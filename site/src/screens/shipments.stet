@@ -2,6 +2,8 @@ import fields
 import time
 import extra/data_table { DataTable, FilterOption, column }
 import ../desk
+import ../forms/common { AddButton }
+import ../forms/shipment_form { ShipmentForm }
 import ../frame { Frame }
 import ../parts/labels { OutlookBadge }
 import ../rules/cargo { CubicMeters, ShipmentId }
@@ -42,6 +44,7 @@ fn row_for(id: ShipmentId) -> Row {
 }
 
 view Shipments() at "/shipments" in Frame {
+  var is_adding = false
   live rows = desk.register.shipments.map((id, _) => row_for(id))
   live columns = [
     column("customer", "Shipment", also_shows: ["reference"]),
@@ -62,7 +65,9 @@ view Shipments() at "/shipments" in Frame {
   <title>"Shipments"</title>
   <header>
     <hgroup><h1>"Shipments"</h1><p>"Open one to see which containers it fits."</p></hgroup>
+    <AddButton label="New shipment" on.click={@is_adding = true}/>
   </header>
+  if @is_adding { <ShipmentForm on.close={@is_adding = false}/> }
   <DataTable table={@table} label="Shipments" empty="There are no shipments yet.">
     view cell(row, field) {
       match field {
