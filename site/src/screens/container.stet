@@ -1,5 +1,8 @@
+import router
 import extra/data_table { column }
 import ../desk
+import ../forms/common { RecordButtons }
+import ../forms/container_form { ContainerForm }
 import ../frame { Frame, NotFound }
 import ../parts/hold { Hold }
 import ../parts/labels { ProgressBadge }
@@ -23,6 +26,14 @@ view ContainerScreen(number: Int) at "/containers/{number}" in Frame {
 }
 
 view Heading(id: ContainerId, details: ContainerDetails) {
+  var is_editing = false
+
+  fn remove() {
+    if desk.attempt(:remove_container(id), "Removed {details.number}.") {
+      router.replace("/containers")
+    }
+  }
+
   <title>{details.number}</title>
   <header>
     <hgroup>
@@ -32,7 +43,9 @@ view Heading(id: ContainerId, details: ContainerDetails) {
         " {labels.lane(details.lane())} · {labels.timing(id)}"
       </p>
     </hgroup>
+    <RecordButtons on.edit={@is_editing = true} on.remove={remove()}/>
   </header>
+  if @is_editing { <ContainerForm id={id} on.close={@is_editing = false}/> }
 }
 
 view Sailings(id: ContainerId) {

@@ -1,5 +1,8 @@
+import router
 import text_search
 import ../desk
+import ../forms/common { AddButton }
+import ../forms/container_form { ContainerForm }
 import ../frame { Frame }
 import ../parts/hold { Hold }
 import ../parts/labels { CargoBadge, ContainerLink, ProgressBadge }
@@ -8,12 +11,17 @@ import ../rules/forecasts
 import ../rules/stowage
 
 view Containers(edit search: Text = "") at "/containers" in Frame {
+  var is_adding = false
   live shown = desk.containers.filter(id => is_match(id, @search))
 
   <title>"Containers"</title>
   <header>
     <hgroup><h1>"Containers"</h1><p>"What's in each one, and how much room is left."</p></hgroup>
+    <AddButton label="New container" on.click={@is_adding = true}/>
   </header>
+  if @is_adding {
+    <ContainerForm on.save={router.push("/containers/{Int(value)}")} on.close={@is_adding = false}/>
+  }
   <input
     type="search"
     class="search"

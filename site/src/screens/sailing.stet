@@ -1,6 +1,8 @@
 import router
 import time
 import ../desk
+import ../forms/common { RecordButtons }
+import ../forms/voyage_form { EditVoyageForm }
 import ../frame { Frame, NotFound }
 import ../parts/impact_report { ImpactReport }
 import ../parts/labels { StageBadge }
@@ -21,6 +23,12 @@ view SailingScreen(number: Int) at "/sailings/{number}" in Frame {
 }
 
 view Heading(id: VoyageId, voyage: Voyage) {
+  var is_editing = false
+
+  fn remove() {
+    if desk.attempt(:remove_voyage(id), "Removed {voyage.vessel}.") { router.replace("/sailings") }
+  }
+
   <title>{voyage.vessel}</title>
   <header>
     <hgroup>
@@ -30,7 +38,11 @@ view Heading(id: VoyageId, voyage: Voyage) {
         " {labels.lane((voyage.from, voyage.to))} · Cutoff {words.moment(voyage.cutoff())}"
       </p>
     </hgroup>
+    <RecordButtons on.edit={@is_editing = true} on.remove={remove()}/>
   </header>
+  if @is_editing {
+    <EditVoyageForm id={id} saved={voyage} on.close={@is_editing = false}/>
+  }
 }
 
 // Unlike a voyage's, these may be in the wrong order while they're being typed.

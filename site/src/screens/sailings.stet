@@ -1,6 +1,8 @@
 import fields
 import extra/data_table { DataTable, column }
 import ../desk
+import ../forms/common { AddButton }
+import ../forms/voyage_form { NewVoyageForm }
 import ../frame { Frame }
 import ../parts/labels { StageBadge }
 import ../rules/voyages { Stage, Voyage, VoyageId }
@@ -33,6 +35,7 @@ fn row_for(id: VoyageId, voyage: Voyage) -> Row {
 }
 
 view Sailings() at "/sailings" in Frame {
+  var is_adding = false
   live rows = desk.register.voyages.map((id, voyage) => row_for(id, voyage))
   live columns = [
     column("vessel", "Vessel"),
@@ -55,7 +58,9 @@ view Sailings() at "/sailings" in Frame {
     <hgroup>
       <h1>"Sailings"</h1><p>"Open one to change its dates and see who's affected."</p>
     </hgroup>
+    <AddButton label="New sailing" on.click={@is_adding = true}/>
   </header>
+  if @is_adding { <NewVoyageForm on.close={@is_adding = false}/> }
   <DataTable table={@table} label="Sailings" empty="There are no sailings yet.">
     view cell(row, field) {
       match field {

@@ -3,6 +3,7 @@ import router
 import extra/data_table { column }
 import ../desk
 import ../forms/common { RecordButtons }
+import ../forms/container_form { ContainerForm }
 import ../forms/package_form { NewPackageForm }
 import ../forms/shipment_form { ShipmentForm }
 import ../frame { Frame, NotFound }
@@ -89,10 +90,20 @@ view Packages(id: ShipmentId, shipment: Shipment) {
             "For the {words.packages(@chosen.size)} {if @ticked.is_empty() { "still unassigned" } else { "ticked" }}, best first."
           </p>
         </hgroup>
+        <NewContainer shipment={shipment}/>
       </header>
       <FitList shipment={shipment} chosen={@chosen} on.load={@table.clear_selection()}/>
     </section>
   } else if @rows.any(row => not row.is_sealed) {
     <p class="muted">"Every package is in a container. Tick some to see where else they'd fit."</p>
+  }
+}
+
+view NewContainer(shipment: Shipment) {
+  var is_adding = false
+
+  <button on.click={@is_adding = true}><Icon name={icons.plus}/>"New container"</button>
+  if @is_adding {
+    <ContainerForm ports={shipment.lane()} on.close={@is_adding = false}/>
   }
 }
