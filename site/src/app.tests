@@ -1,8 +1,73 @@
 // These tests open the sample register, on Monday 1 March 2027 just after 09:00.
-import test_tabs { css, open_tab }
+import test_tabs { css, in_row, open_tab, role, wait }
+import ./screens/helpers { open_later }
 
 with test_tabs
 
 test "an unknown address says so" {
   expect open_tab("/nowhere").is_visible("There's no such page")
+}
+
+const load_toys = "Load 2 packages into KELU 207745-1"
+
+test "a change can be undone and redone" {
+  tab = open_tab("/shipments/10")
+  expect tab.is_disabled("Undo")
+  tab.click(load_toys)
+  tab.press("ctrl+z")
+  expect tab.texts(css(".facts .badge")) == ["To place"]
+  tab.click("Redo")
+  expect tab.texts(css(".facts .badge")) == ["On time"]
+}
+
+test "undoing the record that's on the screen leaves a way out" {
+  tab = open_tab("/containers/4")
+  tab.click("Remove")
+  tab.click("Undo")
+  tab.click("KELU 119034-8")
+  tab.click("Redo")
+  expect tab.is_visible("There's no such container")
+}
+
+// Jade Meridian's cutoff is 3 days and 9 hours away when the tests start.
+test "a change can't be undone once a cutoff has passed" {
+  tab = open_later(3 * 24h + 8h + 55m, "/shipments/10")
+  tab.click(load_toys)
+  wait(10m)
+  tab.click("Undo")
+  expect tab.has_text(css(".toast"), "It's too late for that")
+  expect tab.texts(css("div.actions")) == ["Sealed", "Sealed"]
+}
+
+test "a button that was drawn just before a cutoff doesn't work just after it" {
+  tab = open_later(3 * 24h + 9h - 20s, "/shipments/10")
+  wait(30s)
+  tab.click(load_toys)
+  expect tab.has_text(css(".toast"), "The container's cutoff has passed.")
+}
+
+test "two tabs share the register, and neither can overfill a container behind the other's back" {
+  (toys, tea) = (open_tab("/shipments/10"), open_tab("/shipments/4"))
+  toys.click("Load 1 of 2 into KELU 119034-8")
+  with_toys = toys.stored(:unsent, "register")
+  toys.click("Undo")
+  tea.click(in_row("Jasmine tea", role(:checkbox)))
+  tea.store(:unsent, "register", with_toys, is_heard: false)
+  tea.click("Load 1 package into KELU 119034-8")
+  expect tea.has_text(css(".toast"), "2,300 kg over its weight limit")
+}
+
+test "Undo never takes back another tab's work" {
+  (first, second) = (open_tab("/shipments/10"), open_tab("/shipments/4"))
+  first.click(load_toys)
+  second.click("Unload Oolong tea")
+  expect first.is_disabled("Undo")
+}
+
+test "the search box jumps to a record" {
+  tab = open_tab("/shipments")
+  tab.press("ctrl+k")
+  tab.type(css("dialog input"), "tasman")
+  tab.press("enter")
+  expect tab.address() == "/sailings/13"
 }

@@ -1,19 +1,28 @@
 // The page's state: the register that's saved in this browser, and the time.
 import calls
 import storage
+import extra/undo
 import widgets/toasts
 import ./rules/forecasts
 import ./rules/notices
-import ./rules/register { Change }
+import ./rules/register { Change, Register }
 import ./rules/sample { sample }
 
+// The register as it was, until a change was made or undone.
+data Version { register: Register, until: Moment }
+
 pub var now = Clock.now()
+var history = undo.History<Version>.new(max_steps: 50)
 
 // The sample stands in until the first change, and so is fresh on every visit until then.
 var first_visit = sample(Clock.now())
-live saved = storage.slot("register", @first_visit, area: :unsent)
+
+live saved =
+  storage.slot("register", @first_visit, area: :unsent, on.outside_change: @history.clear())
 
 pub live register = @saved.value
+pub live can_undo = @history.can_undo()
+pub live can_redo = @history.can_redo()
 
 // Those that need attention come first.
 pub live containers = @register.containers.keys()
@@ -34,7 +43,12 @@ task keep_time {
 fn commit(changes: [Change], news: Str) {
   moment = Clock.now()
   @now = moment
-  @saved.change(it => it = it.after(changes, moment))
+  before = @saved.change(it => {
+    changed = it.after(changes, moment)
+    replace(edit it, changed)
+  })
+
+  @history.record(Version { register: before, until: moment })
   toasts.show(news, kind: :success)
 }
 
@@ -51,4 +65,26 @@ pub fn attempt(change: Change, news: Str) -> ignorable Bool {
 // This is for a form, which shows a refusal at its end and keeps what was typed.
 pub fn submit(changes: [Change], news: Str) {
   commit(changes, news) catch refusal { fail calls.invalid(refusal.message()) }
+}
+
+pub fn undo_change() { step_history(is_back: true) }
+
+pub fn redo_change() { step_history(is_back: false) }
+
+// Undo would be a way round the rules if it could reach back past a cutoff or a departure.
+fn step_history(is_back: Bool) {
+  @saved.read_again()
+  @now = Clock.now()
+  var version = Version { register: @register, until: @now }
+  has_step = if is_back { @history.undo(edit version) } else { @history.redo(edit version) }
+  if not has_step { return }
+  if @register.has_moved_on(version.until, @now)
+      or version.register.has_moved_on(version.until, @now) {
+    @history.clear()
+    toasts.show("It's too late for that, since a cutoff or a departure has passed.", kind: :error)
+    return
+  }
+
+  @saved.set(version.register)
+  toasts.show(if is_back { "Undone." } else { "Redone." })
 }

@@ -1,13 +1,21 @@
 // What's round every screen.
 import icons { Icon }
 import router
+import widgets/shortcuts
 import widgets/toasts
 import widgets/tooltips
+import ./commands { Search, perform }
 import ./desk
+import ./forms/common { IconButton }
 import ./rules/words
 
 pub view Frame(children: view()) {
-  <div class="shell side">
+  var listener = shortcuts.Listener()
+
+  <div
+    class="shell side"
+    on.keydown={if @listener.press(event, commands.keyed()) is some(chosen) { perform(chosen) }}
+  >
     <header class="dark">
       <a class="brand" href="/"><Icon name={icons.container}/>"Freight Register"</a>
       <nav>
@@ -23,10 +31,26 @@ pub view Frame(children: view()) {
         />
       </nav>
       <div class="tools">
+        <div class="row">
+          <IconButton icon={icons.search} label="Find anything" on.click={perform(:search)}/>
+          <IconButton
+            icon={icons.undo_2}
+            label="Undo"
+            disabled={not desk.can_undo}
+            on.click={perform(:undo)}
+          />
+          <IconButton
+            icon={icons.redo_2}
+            label="Redo"
+            disabled={not desk.can_redo}
+            on.click={perform(:redo)}
+          />
+        </div>
         <small class="wide-only muted">{words.moment(desk.now)}<br/>"All times are UTC."</small>
       </div>
     </header>
     <main class="flow">children()</main>
+    <Search/>
     <toasts.ToastList/>
     <tooltips.Tooltips/>
   </div>

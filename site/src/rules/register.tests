@@ -161,3 +161,9 @@ test "late news of a late arrival shows that the next ship left without the cont
   rebooked = register.after([:rebook(first_box, legs([4]))], day(14))
   expect rebooked.containers[first_box].route.legs == legs([1, 3, 4])
 }
+
+test "the register moves on at each booked cutoff and departure" {
+  spans = [(day(1), day(4)), (day(4), day(4) + 1s), (day(5) - 1s, day(5)), (day(13), day(30))]
+  expect spans.map(((since, now)) => booked_register().has_moved_on(since, now))
+    == [false, true, true, false]
+}

@@ -19,6 +19,15 @@ pub fn Register.containers_on(self, voyage: VoyageId) -> List<ContainerId> {
     .keys()
 }
 
+// Whether a booked voyage has closed or departed between these two times.
+pub fn Register.has_moved_on(self, since: Moment, now: Moment) -> Bool {
+  @voyages.any(
+    (id, it) => @is_booked(id)
+      and (it.is_closed(since) != it.is_closed(now)
+        or it.has_departed(since) != it.has_departed(now))
+  )
+}
+
 // A new cutoff applies to the voyages that have yet to leave.
 fn Register.save_port(edit self, code: PortCode, port: Port, now: Moment) {
   @ports[code] = port
