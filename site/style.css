@@ -90,3 +90,8 @@ dialog { text-align: start; white-space: normal }
 
 .pair { display: grid; grid-template-columns: repeat(2, minmax(0, 1fr)); align-items: start; gap: 1rem }
 .pair :is(input, select) { width: 100% }
+
+.setup { --column-width: 22rem; --gap: 3rem }
+.setup > section { --gap: 0.75rem }
+.rule { display: grid; grid-template-columns: 6.5rem minmax(0, 1fr); align-items: center }
+.rule > .badge { justify-self: start }

@@ -7,6 +7,7 @@ import ./screens/container
 import ./screens/disruptions
 import ./screens/sailings
 import ./screens/sailing
+import ./screens/setup
 import ./screens/shipments
 
 view Lost(_error: CallError) at else in Frame { <NotFound what="page"/> }

@@ -29,6 +29,7 @@ pub view Frame(children: view()) {
           label="Disruptions"
           count={desk.to_rebook.size + desk.drafts.size}
         />
+        <NavLink section="setup" icon={icons.settings} label="Setup"/>
       </nav>
       <div class="tools">
         <div class="row">

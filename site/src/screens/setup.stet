@@ -1,0 +1,12 @@
+import ../frame { Frame }
+import ../parts/cargo_rules { CargoRules }
+import ../parts/ports { Ports }
+
+view Setup() at "/setup" in Frame {
+  <title>"Setup"</title>
+  <header><h1>"Setup"</h1></header>
+  <div class="columns setup">
+    <Ports/>
+    <CargoRules/>
+  </div>
+}

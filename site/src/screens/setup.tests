@@ -1,0 +1,47 @@
+import test_tabs { css, open_tab, role }
+
+with test_tabs
+
+// Three containers have 84 hours between ships in Singapore, and one has 108.
+test "a longer cutoff breaks the connections that are now too tight" {
+  tab = open_tab("/setup")
+  tab.click("Edit Singapore")
+  tab.type("Cutoff, in hours before departure", "85")
+  tab.click("Save")
+  tab.visit("/disruptions")
+  expect tab.count(css(".remark.danger"), showing: "which is 1 h after the cutoff") == 3
+}
+
+test "a port needs a code of its own, and can be removed while nothing uses it" {
+  tab = open_tab("/setup")
+  tab.click("New port")
+  tab.type("Name", "Hamburg")
+  for (code, message) in [
+    ("ham", "Enter five letters or digits, such as NLRTM."),
+    ("nlrtm", "Another port has that code."),
+  ] {
+    tab.type("UN/LOCODE", code)
+    tab.click("Save")
+    expect tab.texts(css(".field-error")) == [message]
+  }
+
+  tab.type("UN/LOCODE", "deham")
+  tab.click("Save")
+  expect tab.texts(css("tbody tr"))[2] == "Hamburg DEHAM 24 h"
+  tab.click("Remove Hamburg")
+  tab.click("Remove Sydney")
+  expect tab.count(css("tbody tr")) == 6
+}
+
+test "a pair is marked from either side, unless a container already mixes it" {
+  tab = open_tab("/setup")
+  tab.type("Keep Toxic apart from", "fla")
+  tab.click(role(:option, "Flammable"))
+  expect tab.has_text(css(".toast"), "KELU 345562-0 holds both kinds of cargo")
+  expect tab.count(css(".chip")) == 10
+  tab.type("Keep Food apart from", "bat")
+  tab.click(role(:option, "Batteries"))
+  expect tab.count(css(".chip")) == 12
+  tab.press_in("Keep Oxidizer apart from", "backspace")
+  expect tab.count(css(".chip")) == 10
+}
