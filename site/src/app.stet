@@ -1,4 +1,6 @@
 import calls { CallError }
+import widgets/dialog
+import ./desk
 import ./frame { Frame, NotFound }
 import ./screens/containers
 import ./screens/shipment
@@ -9,5 +11,8 @@ import ./screens/sailings
 import ./screens/sailing
 import ./screens/setup
 import ./screens/shipments
+
+// The whole register is never replaced without asking.
+claim before desk.replace_register(_) { dialog.confirm returned true }
 
 view Lost(_error: CallError) at else in Frame { <NotFound what="page"/> }

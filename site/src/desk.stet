@@ -21,6 +21,7 @@ live saved =
   storage.slot("register", @first_visit, area: :unsent, on.outside_change: @history.clear())
 
 pub live register = @saved.value
+pub live is_unreadable = @saved.is_unreadable
 pub live can_undo = @history.can_undo()
 pub live can_redo = @history.can_redo()
 
@@ -65,6 +66,14 @@ pub fn attempt(change: Change, news: Str) -> ignorable Bool {
 // This is for a form, which shows a refusal at its end and keeps what was typed.
 pub fn submit(changes: [Change], news: Str) {
   commit(changes, news) catch refusal { fail calls.invalid(refusal.message()) }
+}
+
+pub fn replace_register(replacement: Register) {
+  @saved.read_again()
+  @now = Clock.now()
+  @history.record(Version { register: @register, until: @now })
+  @saved.set(replacement)
+  toasts.show("The register has been replaced.", kind: :success)
 }
 
 pub fn undo_change() { step_history(is_back: true) }

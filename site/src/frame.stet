@@ -1,6 +1,7 @@
 // What's round every screen.
 import icons { Icon }
 import router
+import widgets/dialog
 import widgets/shortcuts
 import widgets/toasts
 import widgets/tooltips
@@ -50,17 +51,26 @@ pub view Frame(children: view()) {
         <small class="wide-only muted">{words.moment(desk.now)}<br/>"All times are UTC."</small>
       </div>
     </header>
-    <main class="flow">children()</main>
+    <main class="flow">
+      if desk.is_unreadable {
+        <p class="alert danger">
+          "The saved register couldn't be read, so this is the sample. You can open a copy in Setup."
+        </p>
+      }
+      children()
+    </main>
     <Search/>
+    <dialog.ConfirmDialog/>
     <toasts.ToastList/>
     <tooltips.Tooltips/>
   </div>
 }
 
 view NavLink(section: Str, icon: icons.Drawing, label: Str, count: Int = 0) {
+  live address: Href = if section.is_empty() { "/" } else { "/{section}" }
   live is_current = (router.segments().first() else "") == section
 
-  <a href="/{section}" aria-current={if @is_current { "page" }}>
+  <a href={@address} aria-current={if @is_current { "page" }}>
     <Icon name={icon}/>{label}
     if count > 0 { <span class="count">{count}</span> }
   </a>

@@ -57,6 +57,11 @@ pub type Change =
 
 pub fn Register.new() -> Register { Register {} }
 
+// This is strict, or else any JSON object would read as an empty register.
+pub fn read_copy(text: Str) -> Register? {
+  json.decode_strict<Register>(text) catch _ { return none }
+}
+
 pub fn Register.apply(edit self, change: Change, now: Moment) fails Refusal {
   claim if fails { identical(self, old self) }
   claim keeps_departed_legs(old self, self, now)

@@ -1,4 +1,5 @@
 import ../frame { Frame }
+import ../parts/backup { Backup }
 import ../parts/cargo_rules { CargoRules }
 import ../parts/ports { Ports }
 
@@ -9,4 +10,5 @@ view Setup() at "/setup" in Frame {
     <Ports/>
     <CargoRules/>
   </div>
+  <Backup/>
 }

@@ -1,0 +1,47 @@
+import test_tabs { css, open_tab }
+
+with test_tabs
+
+test "a downloaded copy brings back everything, and each screen copes with nothing meanwhile" {
+  tab = open_tab("/setup")
+  tab.click("Download a copy")
+  tab.add_file("copy.json", "application/json", tab.downloads()[0].body)
+  tab.click("Start empty")
+  tab.click("Replace")
+  for (screen, words) in [
+    ("Overview", "No container is on its way"),
+    ("Shipments", "There are no shipments yet."),
+    ("Containers", "There are no containers yet."),
+    ("Sailings", "There are no sailings yet."),
+    ("Setup", "Add the ports that you ship between."),
+  ] {
+    tab.click(screen)
+    expect tab.is_visible(words)
+  }
+
+  tab.type(css("input[type=file]"), "copy.json")
+  tab.click("Replace")
+  tab.visit("/shipments")
+  expect tab.count(css("tbody tr")) == 12
+}
+
+test "some other JSON file isn't taken for an empty register" {
+  tab = open_tab("/setup")
+  tab.add_file("other.json", "application/json", `{"name": "left-pad"}`.bytes)
+  tab.type(css("input[type=file]"), "other.json")
+  expect tab.has_text(css(".toast"), "That file isn't a register")
+}
+
+test "saying no leaves the register alone" {
+  tab = open_tab("/setup")
+  tab.click("Start empty")
+  tab.click("Cancel")
+  expect tab.count(css("tbody tr")) == 6
+}
+
+test "the page says when what's saved can't be read" {
+  tab = open_tab("/")
+  tab.store(:unsent, "register", "scribble")
+  tab.reload()
+  expect tab.has_text(css(".alert"), "couldn't be read")
+}
