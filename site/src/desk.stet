@@ -21,6 +21,7 @@ live saved =
   storage.slot("register", @first_visit, area: :unsent, on.outside_change: @history.clear())
 
 pub live register = @saved.value
+pub live is_untouched = @saved.found is none
 pub live is_unreadable = @saved.is_unreadable
 pub live can_undo = @history.can_undo()
 pub live can_redo = @history.can_redo()

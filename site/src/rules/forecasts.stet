@@ -55,6 +55,13 @@ pub fn should_rebook(register: Register, id: ContainerId, now: Moment) -> Bool {
     and proposals(register, id, now).any(it => time.date(it.arrives) < time.date(arrival))
 }
 
+pub fn next_to_close(register: Register, now: Moment) -> (ContainerId, Moment)? {
+  register.containers.keys()
+    .filter(id => not register.is_closed(id, now))
+    .filter_map(id => register.cutoff_of(id).map(cutoff => (id, cutoff)))
+    .min_by(it => it.1)
+}
+
 pub fn shipments_in(register: Register, id: ContainerId) -> List<ShipmentId> {
   Set.of(register.packages_in(id).map(package => register.packages[package].shipment)).into_list()
 }

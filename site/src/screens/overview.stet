@@ -3,6 +3,7 @@ import ../desk
 import ../frame { Frame }
 import ../parts/timeline { Timeline }
 import ../rules/forecasts
+import ../rules/words
 
 view Overview() at "/" in Frame {
   live moving =
@@ -15,6 +16,7 @@ view Overview() at "/" in Frame {
       <p>"Pick any ship and change its dates, to see who's affected before you save."</p>
     </hgroup>
   </header>
+  <ToDo/>
   if @moving.is_empty() {
     <div class="empty">
       <Icon name={icons.ship}/>
@@ -31,4 +33,66 @@ view Overview() at "/" in Frame {
   } else {
     <Timeline register={desk.register} containers={@moving}/>
   }
+  if desk.is_untouched {
+    <p class="muted">
+      "These are sample shipments. To enter your own, start empty in "
+      <a href="/setup">"Setup"</a>"."
+    </p>
+  }
+}
+
+view ToDo() {
+  to_rebook = desk.to_rebook.map(id => desk.register.containers[id].details.number)
+  to_place =
+    desk.register.shipments.keys().filter(id => not desk.register.unassigned(id).is_empty())
+  first_to_place: Href = if to_place.first() is some(id) {
+    "/shipments/{Int(id)}"
+  } else {
+    "/shipments"
+  }
+
+  <div class="tiles">
+    <Tile
+      href="/disruptions"
+      icon={icons.unlink}
+      label="Containers to rebook"
+      figure="{to_rebook.size}"
+      detail={to_rebook.join(", ")}
+      class.urgent={not to_rebook.is_empty()}
+    />
+    <Tile
+      href="/disruptions"
+      icon={icons.mail}
+      label="Notices to send"
+      figure="{desk.drafts.size}"
+      detail={desk.drafts.map(it => it.customer).join(", ")}
+      class.urgent={not desk.drafts.is_empty()}
+    />
+    <Tile
+      href={first_to_place}
+      icon={icons.package}
+      label="Shipments to load"
+      figure="{to_place.size}"
+      detail={to_place.map(id => desk.register.shipments[id].customer).join(", ")}
+    />
+    if forecasts.next_to_close(desk.register, desk.now) is some((id, cutoff)) {
+      <Tile
+        href="/containers/{Int(id)}"
+        icon={icons.timer}
+        label="Next cutoff"
+        figure={words.span(cutoff - desk.now)}
+        detail={desk.register.containers[id].details.number}
+      />
+    }
+  </div>
+}
+
+view Tile(icon: icons.Drawing, label: Str, figure: Str, detail: Str, ...a) {
+  <a class="card tile" ...>
+    <span class="remark"><Icon name={icon}/>{label}</span>
+    <strong>{figure}</strong>
+    <small>
+      if detail.is_empty() { "Nothing to do" } else { "{detail}" }
+    </small>
+  </a>
 }

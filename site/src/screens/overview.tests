@@ -21,3 +21,18 @@ test "ships, cutoffs and promises are drawn at their times" {
   expect tab.attribute(css(".promise.late"), "style") == "left: 75.1%;"
   expect tab.attribute(css(`[aria-label="KELU 119034-8"] .now`), "style") == "left: 19.29%;"
 }
+
+test "the tiles say what there is to do, and follow the work" {
+  tab = open_tab("/")
+  expect tab.texts(css(".tile")) == [
+    "Containers to rebook 1 TERU 481220-6",
+    "Notices to send 1 Nordlys Hem",
+    "Shipments to load 3 Brabant Toys, Maas Machinery, Paddington Home",
+    "Next cutoff 3 d 8 h KELU 207745-1",
+  ]
+  tab.click(css(".tile", showing: "Shipments to load"))
+  tab.click("Load 2 packages into KELU 345562-0")
+  tab.click("Overview")
+  expect tab.texts(css(".tile small"))[1..3]
+    == ["Nordlys Hem, Brabant Toys", "Maas Machinery, Paddington Home"]
+}

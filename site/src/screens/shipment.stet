@@ -10,6 +10,7 @@ import ../frame { Frame, NotFound }
 import ../parts/fit_list { FitList }
 import ../parts/labels { OutlookBadge }
 import ../parts/package_rows { PackageCell }
+import ../parts/timeline { Timeline }
 import ../rules/cargo { PackageId, Shipment, ShipmentId }
 import ../rules/forecasts
 import ../rules/words
@@ -21,6 +22,7 @@ view ShipmentScreen(number: Int) at "/shipments/{number}" in Frame {
     <Heading id={id} shipment={shipment}/>
     <Facts id={id} shipment={shipment}/>
     <Packages id={id} shipment={shipment}/>
+    <Journeys id={id}/>
   } else {
     <NotFound what="shipment"/>
   }
@@ -106,4 +108,14 @@ view NewContainer(shipment: Shipment) {
   if @is_adding {
     <ContainerForm ports={shipment.lane()} on.close={@is_adding = false}/>
   }
+}
+
+view Journeys(id: ShipmentId) {
+  containers = forecasts.places_of(desk.register, id).filter_map(place => place)
+
+  if containers.is_empty() { return }
+
+  <section>
+    <h2>"Its journey"</h2><Timeline register={desk.register} containers={containers}/>
+  </section>
 }
