@@ -31,6 +31,7 @@ article.card { display: flex; flex-direction: column; gap: 0.7rem }
 article.card > *, .card > header * { margin: 0 }
 article.card > footer { justify-content: start; margin-top: auto }
 .cards:has(.fit) { align-items: start }
+a.load { display: flex; flex-direction: column; gap: 0.7rem; text-decoration: none }
 
 .card > header { display: flex; align-items: start; justify-content: space-between; gap: 0.5rem }
 .card > header :is(h2, h3) { font-size: 1rem }
@@ -73,9 +74,12 @@ input.search { max-width: 20rem }
 .letter { white-space: pre-line }
 .notice textarea { width: 100%; max-width: none; max-height: none; line-height: 1.5 }
 
+nav a { position: relative }
+
 nav .count {
+  position: absolute;
+  inset: 0.375rem 0.375rem auto auto;
   min-width: 1.25rem;
-  margin-inline-start: auto;
   padding-inline: 0.3rem;
   border-radius: 1rem;
   background: #c2410c;
@@ -87,6 +91,7 @@ nav .count {
 
 /* A dialog may be opened from a table's cell, whose text styles it would inherit. */
 dialog { text-align: start; white-space: normal }
+dialog:has(.pair) { width: min(34rem, 100%) }
 
 .pair { display: grid; grid-template-columns: repeat(2, minmax(0, 1fr)); align-items: start; gap: 1rem }
 .pair :is(input, select) { width: 100% }

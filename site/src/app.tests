@@ -1,5 +1,5 @@
 // These tests open the sample register, on Monday 1 March 2027 just after 09:00.
-import test_tabs { css, in_row, open_tab, role, wait }
+import test_tabs { BrowserTab, css, in_row, open_tab, role, wait }
 import ./screens/helpers { open_later }
 
 with test_tabs
@@ -70,4 +70,51 @@ test "the search box jumps to a record" {
   tab.type(css("dialog input"), "tasman")
   tab.press("enter")
   expect tab.address() == "/sailings/13"
+}
+
+test "every screen fits a phone" {
+  tab = open_tab("/")
+  tab.resize(360, 740)
+  for address in [
+    "/", "/shipments", "/shipments/10", "/containers", "/containers/1", "/sailings", "/sailings/2",
+    "/disruptions", "/setup",
+  ] {
+    tab.visit(address)
+    expect not tab.overflows_horizontally(css("html"))
+  }
+}
+
+test "a toast's button undoes the change that it names" {
+  tab = open_tab("/shipments/4")
+  tab.click("Remove Jasmine tea")
+  tab.click("Remove Oolong tea")
+  tab.click("Undo this")
+  expect tab.texts(css("tbody tr")) == ["Oolong tea Food 3,300 kg 11.00 m³ KELU 207745-1 Unload"]
+}
+
+fn add_package(tab: BrowserTab, contents: Str) {
+  tab.click("Add packages")
+  for (field, entry) in [("Contents", contents), ("Weight (kg)", "1"), ("Volume (m³)", "1")] {
+    tab.type(field, entry)
+  }
+
+  tab.click("Save")
+}
+
+test "a new record doesn't take the place of one that another tab has just added" {
+  tab = open_tab("/shipments/11")
+  add_package(tab, "Theirs")
+  theirs = tab.stored(:unsent, "register")
+  tab.click("Undo")
+  tab.store(:unsent, "register", theirs, is_heard: false)
+  add_package(tab, "Ours")
+  expect tab.has_text(css(".form-error"), "Another tab")
+  tab.click("Save")
+  expect tab.count(css("tbody tr")) == 3
+}
+
+test "clicking and typing at random never breaks the page" {
+  set_time_limit(120s)
+  open_tab(each("/", "/shipments/10", "/containers/3", "/sailings/6", "/disruptions", "/setup"))
+    .run_random_steps(40)
 }

@@ -18,7 +18,7 @@ var history = undo.History<Version>.new(max_steps: 50)
 var first_visit = sample(Clock.now())
 
 live saved =
-  storage.slot("register", @first_visit, area: :unsent, on.outside_change: @history.clear())
+  storage.slot("register", @first_visit, area: :unsent, on.outside_change: forget_history())
 
 pub live register = @saved.value
 pub live is_untouched = @saved.found is none
@@ -51,7 +51,21 @@ fn commit(changes: [Change], news: Str) {
   })
 
   @history.record(Version { register: before, until: moment })
-  toasts.show(news, kind: :success)
+  announce(news)
+}
+
+// Only the latest change has a toast, so that its button can't undo some other one.
+action announce(news: Text) {
+  restart if running
+
+  if await toasts.show_with_button(news, "Undo this", kind: :success) {
+    step_history(is_back: true)
+  }
+}
+
+fn forget_history() {
+  @history.clear()
+  announce.stop()
 }
 
 // This is for a button. A refusal is shown in a toast.
@@ -66,6 +80,13 @@ pub fn attempt(change: Change, news: Str) -> ignorable Bool {
 
 // This is for a form, which shows a refusal at its end and keeps what was typed.
 pub fn submit(changes: [Change], news: Str) {
+  // The form may have picked an id for a new record that another tab has just used.
+  seen = copy @register
+  @saved.read_again()
+  if @register != seen {
+    fail calls.invalid("Another tab has just changed the register. Save again.")
+  }
+
   commit(changes, news) catch refusal { fail calls.invalid(refusal.message()) }
 }
 
@@ -74,12 +95,18 @@ pub fn replace_register(replacement: Register) {
   @now = Clock.now()
   @history.record(Version { register: @register, until: @now })
   @saved.set(replacement)
-  toasts.show("The register has been replaced.", kind: :success)
+  announce("The register has been replaced.")
 }
 
-pub fn undo_change() { step_history(is_back: true) }
+pub fn undo_change() {
+  announce.stop()
+  step_history(is_back: true)
+}
 
-pub fn redo_change() { step_history(is_back: false) }
+pub fn redo_change() {
+  announce.stop()
+  step_history(is_back: false)
+}
 
 // Undo would be a way round the rules if it could reach back past a cutoff or a departure.
 fn step_history(is_back: Bool) {

@@ -56,7 +56,7 @@ view FitCard(fit: Fit, shipment: Shipment, on.load) {
     <small class="muted">{labels.timing(fit.container)}</small>
     <Hold id={fit.container} incoming={fit.fitting}/>
     if not fit.is_suitable() and not fit.fitting.is_empty() {
-      <strong>"With all {fit.incoming.size}:"</strong>
+      <strong>"If everything went in:"</strong>
     }
     for index, obstacle in fit.obstacles key index {
       <p class="remark danger"><Icon name={icons.ban}/>{obstacle.message()}</p>

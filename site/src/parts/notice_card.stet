@@ -7,8 +7,11 @@ import ../rules/notices { Draft }
 // `original` is the draft that the operator began from.
 data Rewording { body: Text, original: Draft }
 
+// These are by customer, and outlast a visit to another screen.
+var rewordings = Map<Text, Rewording>()
+
 pub view NoticeCard(draft: Draft) {
-  var rewording: Rewording? = none
+  live rewording = @rewordings.get(draft.customer)
   live body = @rewording?.body else draft.body
 
   // An operator's own words aren't thrown away when the dates move, but nor do they count as news.
@@ -22,7 +25,9 @@ pub view NoticeCard(draft: Draft) {
       news: draft.news,
     }
 
-    desk.attempt(:record_notice(notice), "The notice to {draft.customer} is marked as sent.")
+    if desk.attempt(:record_notice(notice), "The notice to {draft.customer} is marked as sent.") {
+      @rewordings.swap_remove(draft.customer)
+    }
   }
 
   <article class="card notice">
@@ -33,12 +38,17 @@ pub view NoticeCard(draft: Draft) {
     <textarea
       aria-label="Notice to {draft.customer}"
       value={@body}
-      on.input={@rewording = Rewording { body: value, original: @rewording?.original else draft }}
+      on.input={@rewordings[draft.customer] = Rewording {
+        body: value,
+        original: @rewording?.original else draft,
+      }}
     ></textarea>
     if @is_outdated {
       <p class="alert warning">
         "The dates have changed since you edited this. "
-        <button class="link" on.click={@rewording = none}>"Draft it again"</button>
+        <button class="link" on.click={@rewordings.swap_remove(draft.customer)}>
+          "Draft it again"
+        </button>
       </p>
     }
     <footer>

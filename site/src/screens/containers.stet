@@ -53,7 +53,7 @@ view ContainerCard(id: ContainerId) {
       </div>
       <ProgressBadge progress={forecasts.progress(desk.register, id, desk.now)}/>
     </header>
-    <Hold id={id}/>
+    <a class="load" href="/containers/{Int(id)}" tabindex="-1"><Hold id={id}/></a>
     <div class="row">
       for cargo in Cargo.all if stowage.holds(desk.register.packages, id, cargo) {
         <CargoBadge cargo={cargo}/>

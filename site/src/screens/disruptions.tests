@@ -30,7 +30,9 @@ test "rebooking and then sending the notice clears the list" {
 test "a slower rebooking loses a second promise, and outdates an edited notice" {
   tab = open_tab("/disruptions")
   tab.type(notice, "Sorry, it's 6 April.")
+  tab.click("TERU 481220-6")
   tab.click("Rebook TERU 481220-6 on Straits Voyager 05W, then Skagen 404N")
+  tab.back()
   expect tab.texts(css(".notice h3")) == ["Nordlys Hem", "Vinga Cykel"]
   expect tab.value(notice) == "Sorry, it's 6 April."
   expect tab.count(css(".notice button:disabled")) == 1

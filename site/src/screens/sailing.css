@@ -1,6 +1,7 @@
 .reschedule { display: flex; flex-flow: row wrap; align-items: end; gap: 1rem 1.5rem; max-width: none }
 .reschedule > * { margin: 0 }
-.reschedule footer { flex: 1 1 100%; align-items: center }
+.reschedule footer { flex: 1 1 100%; flex-wrap: wrap; align-items: center }
+.unsaved { flex: 1; text-align: end }
 
 .slip { flex: 1 1 14rem }
 .slip span { display: flex; align-items: baseline; justify-content: space-between }
@@ -8,3 +9,7 @@
 .slip input { width: 100%; min-height: 2rem }
 
 .moment { display: flex; gap: 0.5rem }
+
+@media (width < 40rem) {
+  .unsaved { flex-basis: 100%; order: 1 }
+}

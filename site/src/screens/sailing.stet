@@ -113,15 +113,10 @@ view Reschedule(id: VoyageId, saved: Voyage) {
       if not @has_left {
         <label><input type="checkbox" checked={edit @dates.is_canceled}/>"Canceled"</label>
       }
-      if @is_changed {
-        <span class="warning end">"This is a preview, and isn't saved yet."</span>
-      }
-      <button
-        type="button"
-        class.end={not @is_changed}
-        disabled={not @is_changed}
-        on.click={@dates = Dates(saved)}
-      >
+      <span class="warning unsaved">
+        if @is_changed { "This is a preview, and isn't saved yet." }
+      </span>
+      <button type="button" class="end" disabled={not @is_changed} on.click={@dates = Dates(saved)}>
         "Discard"
       </button>
       <button class="primary" disabled={not @is_changed or @preview is :refused(_)}>
@@ -151,7 +146,7 @@ view MomentInput(label: Str, edit moment: Moment) {
       <input type="date" required value={@date} on.input={@moment = value.at(@clock)}/>
     </label>
     <label>
-      "Time"
+      "Time (UTC)"
       <input
         type="time"
         required

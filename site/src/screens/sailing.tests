@@ -73,3 +73,12 @@ test "times are in UTC wherever the operator is" {
   tab.click("Save changes")
   expect tab.has_text(css("hgroup"), "Cutoff Mon 8 Mar, 23:30")
 }
+
+test "the first and last dates that can be typed are previewed like any other" {
+  tab = open_tab("/sailings/8")
+  tab.type("Arrival date", "9999-12-31")
+  expect tab.texts(css(".verdict .badge")) == ["0 connections broken", "1 promise lost"]
+  tab.click("Canceled")
+  tab.type("Departure date", "0001-01-01")
+  expect tab.texts(css(".verdict .badge")) == ["1 connection broken", "0 promises lost"]
+}
