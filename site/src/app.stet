@@ -2,14 +2,14 @@ import calls { CallError }
 import widgets/dialog
 import ./desk
 import ./frame { Frame, NotFound }
-import ./screens/containers
-import ./screens/shipment
-import ./screens/overview
 import ./screens/container
+import ./screens/containers
 import ./screens/disruptions
-import ./screens/sailings
+import ./screens/overview
 import ./screens/sailing
+import ./screens/sailings
 import ./screens/setup
+import ./screens/shipment
 import ./screens/shipments
 
 // The whole register is never replaced without asking.

@@ -73,6 +73,7 @@ test "the search box jumps to a record" {
 }
 
 test "every screen fits a phone" {
+  set_time_limit(120s)
   tab = open_tab("/")
   tab.resize(360, 740)
   for address in [

@@ -33,6 +33,7 @@ pub view ContainerForm(
     title={if id is none { "New container" } else { "Edit container" }}
     on.close={on.close()}
   >
+    // allow(unchecked-edit): a field follows what's saved until it's typed in.
     <form on.submit={save(form)}>
       <div class="pair">
         <label>

@@ -47,6 +47,7 @@ pub view EditPackageForm(id: PackageId, on.close) {
   }
 
   <FormDialog title="Edit package" on.close={on.close()}>
+    // allow(unchecked-edit): a field follows what's saved until it's typed in.
     <form on.submit={save(form)}>
       <GoodsFields saved={@package.goods}/>
       <FormButtons on.cancel={on.close()}/>

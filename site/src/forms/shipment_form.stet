@@ -38,6 +38,7 @@ pub view ShipmentForm(id: ShipmentId? = none, on.close) {
     title={if id is none { "New shipment" } else { "Edit shipment" }}
     on.close={on.close()}
   >
+    // allow(unchecked-edit): a field follows what's saved until it's typed in.
     <form on.submit={save(form)}>
       <div class="pair">
         <CustomerField initial={if @saved is some(shipment) { shipment.customer } else { "" }}/>
@@ -55,7 +56,8 @@ pub view ShipmentForm(id: ShipmentId? = none, on.close) {
 }
 
 view CustomerField(initial: Str) {
-  var name: Text = initial
+  var typed: Text? = none
+  live name: Text = @typed else initial
   live known = Set.of(desk.register.shipments.map((_, it) => it.customer)).into_list()
   live matches = @known.filter(it => text_search.contains(it, @name)).sorted()
 
@@ -67,8 +69,8 @@ view CustomerField(initial: Str) {
       text={@name}
       options={@matches.first_items(8)}
       no_options=""
-      on.input={@name = value}
-      on.pick={@name = value}
+      on.input={@typed = value}
+      on.pick={@typed = value}
     >
       view row(customer) { {customer} }
     </Combobox>

@@ -73,3 +73,17 @@ test "removing a ticked package, and then its shipment, frees their room" {
   tab.visit("/containers/3")
   expect tab.texts(css(".gauge"))[0] == "4,800 of 26,700 kg"
 }
+
+test "two tabs that edit different fields at once both keep their changes" {
+  (ours, theirs) = (open_tab("/shipments/10"), open_tab("/shipments/10"))
+  ours.click("Edit")
+  ours.type("Promised by", "2027-04-30")
+  theirs.click("Edit")
+  theirs.type("Customer", "Zeno Toys")
+  theirs.type("To", "Gothenburg")
+  theirs.type("Ready date", "2027-03-02")
+  theirs.click("Save")
+  ours.click("Save")
+  expect ours.texts(css("main > header hgroup")) == ["Zeno Toys S-1010 · Shanghai → Gothenburg"]
+  expect ours.texts(css(".facts dd"))[1..3] == ["Tue 2 Mar, 09:00", "Fri 30 Apr"]
+}

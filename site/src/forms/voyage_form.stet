@@ -19,6 +19,7 @@ pub view NewVoyageForm(on.close) {
   }
 
   <FormDialog title="New sailing" on.close={on.close()}>
+    // allow(unchecked-edit): this only adds, and its dates are suggestions.
     <form on.submit={save(form)}>
       <label>"Vessel and voyage number" <input name="vessel"/></label>
       <LaneFields lane={none}/>
@@ -39,6 +40,7 @@ pub view EditVoyageForm(id: VoyageId, saved: Voyage, on.close) {
   }
 
   <FormDialog title="Edit vessel and ports" on.close={on.close()}>
+    // allow(unchecked-edit): a field follows what's saved until it's typed in.
     <form on.submit={save(form)}>
       <label>"Vessel and voyage number" <input name="vessel" value={saved.vessel}/></label>
       <LaneFields lane={(saved.from, saved.to)}/>

@@ -3,11 +3,16 @@ import time
 import ../desk
 import ../rules/cargo { Cargo, ContainerId, ShipmentId }
 import ../rules/forecasts { Forecast, Outlook, Progress }
-import ../rules/voyages { PortCode, Stage, VoyageId }
+import ../rules/voyages { PortCode, Stage, Voyage, VoyageId }
 import ../rules/words
 
 pub fn lane(ports: (PortCode, PortCode)) -> Text {
   "{desk.register.port_name(ports.0)} → {desk.register.port_name(ports.1)}"
+}
+
+pub fn crossing(voyage: Voyage) -> Text {
+  times = "{words.moment(voyage.departs)} to {words.moment(voyage.arrives)}"
+  "{lane((voyage.from, voyage.to))} · {times}"
 }
 
 pub fn vessels(legs: [VoyageId]) -> Text {

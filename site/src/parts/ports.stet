@@ -71,6 +71,7 @@ view PortForm(saved: Row?, on.close) {
   }
 
   <FormDialog title={if saved is none { "New port" } else { "Edit port" }} on.close={on.close()}>
+    // allow(unchecked-edit): a field follows what's saved until it's typed in.
     <form on.submit={save(form)}>
       <div class="pair">
         <label>"Name" <input name="name" value={saved?.name}/></label>

@@ -50,6 +50,8 @@ pub view Proposals(id: ContainerId) {
 view Proposal(id: ContainerId, itinerary: Itinerary, is_best: Bool) {
   container = desk.register.containers[id]
   first = desk.register.voyages[itinerary.legs[0]]
+  leaves = words.day(time.date(first.departs))
+  arrives = words.day(time.date(itinerary.arrives))
   vessels = labels.vessels(itinerary.legs)
   shipments = forecasts.shipments_in(desk.register, id)
   lost = shipments.count(it => desk.register.shipments[it].is_late_at(itinerary.arrives))
@@ -58,9 +60,7 @@ view Proposal(id: ContainerId, itinerary: Itinerary, is_best: Bool) {
   <li>
     <div>
       <strong>{vessels}</strong>
-      <small>
-        "Leaves {desk.register.port_name(first.from)} {words.day(time.date(first.departs))} · arrives {words.day(time.date(itinerary.arrives))}"
-      </small>
+      <small>"Leaves {desk.register.port_name(first.from)} {leaves} · arrives {arrives}"</small>
     </div>
     if lost > 0 {
       <span class="badge danger">

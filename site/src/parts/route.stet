@@ -2,7 +2,6 @@
 import icons { Icon }
 import ../desk
 import ../rules/journeys { Journey, Leg }
-import ../rules/words
 import ./labels
 
 pub view Route(journey: Journey) {
@@ -11,9 +10,7 @@ pub view Route(journey: Journey) {
       <li>
         <div>
           <a href="/sailings/{Int(leg.id)}">{leg.voyage.vessel}</a>
-          <small>
-            "{labels.lane((leg.voyage.from, leg.voyage.to))} · {words.moment(leg.voyage.departs)} to {words.moment(leg.voyage.arrives)}"
-          </small>
+          <small>{labels.crossing(leg.voyage)}</small>
         </div>
         <LegBadge leg={leg}/>
       </li>

@@ -122,7 +122,7 @@ view Sailing(id: VoyageId, voyage: Voyage, look: Look, scale: Scale) {
     style.left="{scale.at(voyage.departs)}%"
     style.width="{scale.between(voyage.departs, voyage.arrives)}%"
     aria-label="{look.label} {voyage.vessel}"
-    data-tip="{look.label} {voyage.vessel}, {labels.lane((voyage.from, voyage.to))}, {words.moment(voyage.departs)} to {words.moment(voyage.arrives)}"
+    data-tip="{look.label} {voyage.vessel}, {labels.crossing(voyage)}"
   >
     <span>{voyage.vessel}</span>
   </a>

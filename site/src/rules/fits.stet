@@ -50,7 +50,8 @@ fn those_that_fit(
 ) -> List<PackageId> {
   var fitting = List<PackageId>()
   for id in incoming {
-    if register.obstacles(fitting + [id], container, now).is_empty() { fitting.push(id) }
+    fitting.push(id)
+    if not register.obstacles(fitting, container, now).is_empty() { _ = fitting.pop() }
   }
 
   fitting
