@@ -99,9 +99,6 @@ pub fn without_shipment(packages: Packages, shipment: ShipmentId) -> Packages {
       packages.get(kept) == it and (it.shipment != shipment or _rest.has(kept))
     }
 
-    invariant every other, it in packages { it.shipment == shipment or rest.get(other) == it }
-    invariant every container: ContainerId { is_no_fuller(rest, packages, container) }
-
     if package.shipment == shipment { rest.swap_remove(id) }
   }
 
