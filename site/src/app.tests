@@ -39,6 +39,15 @@ test "a change can't be undone once a cutoff has passed" {
   expect tab.texts(css("div.actions")) == ["Sealed", "Sealed"]
 }
 
+test "Undo can't put a container back on a ship that has closed since" {
+  tab = open_later(3 * 24h + 8h + 55m, "/containers/3")
+  tab.click(css("summary"))
+  tab.click("Rebook KELU 207745-1 on Silk Horizon 73W")
+  wait(10m)
+  tab.click("Undo")
+  expect tab.texts(css(".route a")) == ["Silk Horizon 73W"]
+}
+
 test "a button that was drawn just before a cutoff doesn't work just after it" {
   tab = open_later(3 * 24h + 9h - 20s, "/shipments/10")
   wait(30s)

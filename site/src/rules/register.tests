@@ -160,6 +160,7 @@ test "late news of a late arrival shows that the next ship left without the cont
   expect register.journey(first_box).broken_leg()?.id == VoyageId(3)
   rebooked = register.after([:rebook(first_box, legs([4]))], day(14))
   expect rebooked.containers[first_box].route.legs == legs([1, 3, 4])
+  expect rebooked.containers_on(VoyageId(3)).is_empty()
 }
 
 test "the register moves on at each booked cutoff and departure" {

@@ -28,6 +28,7 @@ test "sliding a departure shows who's affected, and saves nothing" {
 test "saving a harmful slip leads to its proposals and notices" {
   tab = open_tab("/sailings/4")
   tab.type(slider, "3")
+  expect tab.name_of(css("a.replaced")) == "To be replaced: Jade Meridian 208S"
   tab.click("Save changes")
   expect tab.address() == "/disruptions"
   expect tab.texts(css(".notice h3")) == ["Nordlys Hem", "Van Oord Tea"]

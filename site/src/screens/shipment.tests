@@ -32,6 +32,7 @@ test "a shipment can be split between containers, and that's saved" {
   tab.click("Load 1 package into KELU 207745-1")
   tab.reload()
   expect tab.texts(css("tbody a")) == ["KELU 119034-8", "KELU 207745-1"]
+  expect tab.texts(css(".who a")) == ["KELU 119034-8", "KELU 207745-1"]
   expect tab.texts(css(".facts dd")) == ["On time", "Wed 3 Mar, 09:00", "Sat 10 Apr", "Fri 9 Apr"]
 }
 
