@@ -93,8 +93,12 @@ nav .count {
 dialog { text-align: start; white-space: normal }
 dialog:has(.pair) { width: min(34rem, 100%) }
 
-.pair { display: grid; grid-template-columns: repeat(2, minmax(0, 1fr)); align-items: start; gap: 1rem }
+.pair { display: grid; grid-template-columns: repeat(2, minmax(0, 1fr)); align-items: start; gap: 0 1rem }
 .pair :is(input, select) { width: 100% }
+
+/* A field's message comes after its label, and would otherwise take the next field's place. */
+.pair > label { grid-row: 1 }
+.pair > label ~ label ~ .field-error { grid-column: 2 }
 
 .setup { --column-width: 22rem; --gap: 3rem }
 .setup > section { --gap: 0.75rem }
