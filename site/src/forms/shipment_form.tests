@@ -29,6 +29,7 @@ test "a new shipment gets its packages, and then its containers" {
 test "each mistake is named, and what was typed stays" {
   (field, entry, message) = each(
     ("Customer", " ", "This can't be left blank."),
+    ("To", "Choose a port", "Choose a port."),
     ("To", "Shanghai", "Choose a different port."),
     ("Promised by", "2027-02-28", "That's before the cargo is ready."),
   )

@@ -3,8 +3,7 @@
 pub type Name = Text where not it.is_blank(), "This can't be left blank."
 
 pub type PortCode = Text
-  where it.size == 5 and it.bytes.all(c => c is 'A'..='Z' | '0'..='9'),
-    "Enter five letters or digits, such as NLRTM."
+  where it.size == 5 and it.bytes.all(c => c is 'A'..='Z' | '0'..='9'), "Choose a port."
 
 // How long before a departure a port stops accepting cargo for it.
 pub type CutoffHours = Int where 0 <= it <= 720, "Enter from 0 to 720 hours."
