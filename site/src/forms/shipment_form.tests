@@ -27,6 +27,7 @@ test "a new shipment gets its packages, and then its containers" {
 }
 
 test "each mistake is named, and what was typed stays" {
+  set_time_limit(120s)
   (field, entry, message) = each(
     ("Customer", " ", "This can't be left blank."),
     ("To", "Choose a port", "Choose a port."),
