@@ -1,5 +1,10 @@
 import ./cargo { PackageId }
-import ./fixtures { day, delayed, first_box, legs, loaded_register, second_box, shipment_for }
+import ./fixtures {
+  day, delayed, first_box, legs, loaded_register, rotterdam, sailing, second_box, shanghai,
+  shipment_for,
+}
+import ./register { Change }
+import ./voyages { Voyage, VoyageId }
 
 const ada = ShipmentId(1)
 const bo = ShipmentId(2)
@@ -45,4 +50,46 @@ test "a split shipment arrives with its last package" {
 test "unassigned cargo with no sailings keeps its promise until the day has gone" {
   expect forecast(loaded_register(), bo, day(40)).outlook == :waiting
   expect forecast(loaded_register(), bo, day(41)).outlook == :late
+}
+
+// Shanghai's cutoffs are on days 4, 7 and 11, for arrivals on days 32, 41 and 39.
+test "unassigned cargo's best date goes by when it's ready, or by now if that's later" {
+  cases: List<(Int, Int, Moment?, Outlook)> = [
+    (4, 1, day(32), :waiting),
+    (5, 1, day(39), :late),
+    (1, 5, day(39), :late),
+    (12, 1, none, :waiting),
+  ]
+  for (ready, today, arrival, outlook) in cases {
+    register = loaded_register().after([:save_shipment(bo, shipment_for("Bo", ready, 35))], day(1))
+    expect forecast(register, bo, day(today)) == Forecast { outlook, arrival, is_firm: false }
+  }
+}
+
+// The first box arrives at noon on day 32, and there's a direct sailing that it could take instead.
+fn with_rival(arrives: Moment, promised: Int) -> Register {
+  booked = Voyage { ..loaded_register().voyages[VoyageId(3)], arrives: day(32) + 12h }
+  rival = Voyage { ..sailing(shanghai, 6, rotterdam, 32), arrives }
+  changes: List<Change> = [
+    :save_voyage(VoyageId(3), booked),
+    :save_voyage(VoyageId(6), rival),
+    :save_shipment(ada, shipment_for("Ada", 2, promised)),
+  ]
+  loaded_register().after(changes, day(1))
+}
+
+test "a late container is listed to rebook only if it could arrive on an earlier day" {
+  arrivals = [day(32) - 1s, day(32), day(32) + 12h, day(33) - 1s, day(33)]
+  expect arrivals.map(at => should_rebook(with_rival(at, 30), first_box, day(1)))
+    == [true, false, false, false, false]
+}
+
+test "a container that's in time isn't listed to rebook, unless a connection is broken" {
+  expect not should_rebook(with_rival(day(20), 32), first_box, day(1))
+  expect should_rebook(delayed(with_rival(day(20), 99), 1, 2), first_box, day(1))
+}
+
+test "one late customer is enough for a shared container to be listed to rebook" {
+  shared = with_rival(day(20), 31).after([:load([PackageId(21)], first_box)], day(1))
+  expect should_rebook(shared, first_box, day(1))
 }

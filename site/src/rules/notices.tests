@@ -1,5 +1,6 @@
-import ./cargo { PackageId, SentNotice }
+import ./cargo { PackageId, SentNotice, Shipment }
 import ./fixtures { adding, day, delayed, first_box, goods, legs, loaded_register, shipment_for }
+import ./register { Change }
 
 // Ada's two shipments share the first box with one of Bo's, who was promised day 40.
 fn sharing() -> Register {
@@ -45,4 +46,23 @@ test "a customer who has been told is only told again if the date moves again" {
   expect drafts(told, day(1)).is_empty()
   expect drafts(delayed(told, 3, 1), day(1)).size == 1
   expect drafts(delayed(all_sent(delayed(told, 3, 1)), 3, -1), day(1)).size == 1
+}
+
+test "a notice goes once to each address on its shipments, and to no other" {
+  var changes = List<Change>()
+  orders = [
+    ("Cy", "", 20),
+    ("Cy", "north@cy.example", 20),
+    ("Di", "di@di.example", 20),
+    ("CY", "south@cy.example", 20),
+    ("Cy", "north@cy.example", 20),
+    ("Cy", "in-time@cy.example", 50),
+  ]
+  for index, (customer, email, promised) in orders {
+    shipment = Shipment { ..shipment_for(customer, 2, promised), email }
+    changes += adding(index + 3, shipment, [goods(:general, 1, 1)])
+  }
+
+  expect drafts(loaded_register().after(changes, day(1)), day(1)).map(it => it.emails.join(" "))
+    == ["north@cy.example south@cy.example", "di@di.example"]
 }

@@ -28,6 +28,28 @@ test "a port or a voyage can be removed only while nothing uses it" {
   expect (smaller.ports.size, smaller.voyages.size) == (3, 4)
 }
 
+test "one sailing, container or shipment is enough to keep a port, at either end" {
+  (from, to) = each((colombo, rotterdam), (shanghai, colombo))
+  users: List<Change> = [
+    :save_voyage(VoyageId(9), sailing(from, 5, to, 10)),
+    :save_container(ContainerId(9), ContainerDetails {
+      ..small_box(9),
+      origin: from,
+      destination: to,
+    }),
+    :save_shipment(ShipmentId(9), Shipment {
+      ..shipment_for("Cy", 1, 40),
+      origin: from,
+      destination: to,
+    }),
+  ]
+  port = Change.save_port(colombo, Port { name: "Colombo", cutoff_hours: 0 })
+  for user in users {
+    expect booked_register().after([port, user], day(1)).refuses(:remove_port(colombo))
+      == :port_in_use
+  }
+}
+
 test "a ship that has left can be late, but can't be brought back" {
   register = booked_register()
   canceled = Voyage { ..register.voyages[feeder], is_canceled: true }
