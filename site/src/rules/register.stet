@@ -32,6 +32,21 @@ pub type Register {
   // No package or route refers to a record that has gone.
   claim every _, package in @packages { @shipments.has(package.shipment) }
   claim every _, container in @containers { container.route.is_in(@voyages) }
+  // Nor does a sailing, a container or a shipment go from or to a port that has.
+  claim every _, it in @voyages { @ports.has(it.from) and @ports.has(it.to) }
+  claim every _, it in @containers {
+    @ports.has(it.details.origin) and @ports.has(it.details.destination)
+  }
+  claim every _, it in @shipments { @ports.has(it.origin) and @ports.has(it.destination) }
+  // A loaded package goes between the same two ports as its container.
+  claim every _, package in @packages {
+    if package.container is some(id) {
+      @containers[id].details.origin == @shipments[package.shipment].origin
+        and @containers[id].details.destination == @shipments[package.shipment].destination
+    }
+  }
+  // The next shipment's number is free.
+  claim every id, _ in @shipments { Int(id) <= @last_shipment }
 
 // Reading a register tests the claims above, so a file that breaks one is refused.
 pub Register is Json
@@ -66,6 +81,7 @@ pub fn Register.apply(edit self, change: Change, now: Moment) fails Refusal {
   claim if fails { identical(self, old self) }
   claim keeps_departed_legs(old self, self, now)
   claim keeps_sealed_cargo(old self, self, now)
+  claim @last_shipment >= old @last_shipment
   claim if change is not (:remove_shipment(_) | :remove_package(_)) {
     every id, _ in old @packages { @packages.has(id) }
   }

@@ -27,6 +27,39 @@ test "a saved register reads back, unless it has been edited to break a rule" {
   }
 }
 
+// Whether "Open a copy" takes the sample's copy, with one thing in it altered.
+fn opens_with(good: Str, altered: Str) -> Bool {
+  saved = json.encode(sample(day(1)))
+  (head, some(tail)) = saved.cut_text(good) else panic("the copy doesn't have that")
+  register.read_copy(head + altered + tail) is not none
+}
+
+test "a copy is refused if its next shipment would overwrite another" {
+  expect [9, 11, 12, 13].map(
+    last => opens_with(`"last_shipment":12`, `"last_shipment":` + "{last}")
+  ) == [false, false, true, true]
+  expect not opens_with(`,"last_shipment":12`, "")
+}
+
+test "a copy is refused if a package is in a container that goes between other ports" {
+  // These go from Shanghai to Rotterdam, as container 3 does.
+  trains = `"weight":2600,"volume":9.50}`
+  expect [1, 3, 5, 6].map(box => opens_with(trains, trains + `,"container":` + "{box}"))
+    == [false, true, false, false]
+}
+
+test "a copy is refused if it uses a port that it doesn't have" {
+  for field in [
+    `"Skagen 404N","from":"NLRTM`,
+    `"Skagen 404N","from":"NLRTM","to":"SEGOT`,
+    `brabanttoys.example","origin":"CNSHA`,
+    `brabanttoys.example","origin":"CNSHA","destination":"NLRTM`,
+  ] {
+    start = field.first_bytes(field.size - 5)
+    expect opens_with(field, start + "SGSIN") and not opens_with(field, start + "LKCMB")
+  }
+}
+
 type Pick = Int where 0 <= it <= 20
 
 type Step =

@@ -1,6 +1,8 @@
 part of register
 
 pub fn Register.new_container_id(self) -> ContainerId {
+  claim not @containers.has(result)
+
   ContainerId((@containers.map((id, _) => Int(id)).max() else 0) + 1)
 }
 
@@ -47,6 +49,8 @@ fn Register.save_container(edit self, id: ContainerId, details: ContainerDetails
 }
 
 fn Register.remove_container(edit self, id: ContainerId, now: Moment) {
+  claim keeps_sealed_cargo(old self, self, now)
+
   @unload(@packages_in(id), now)
   @containers.swap_remove(id)
 }

@@ -57,14 +57,21 @@ fn Register.load(edit self, chosen: [PackageId], target: ContainerId, now: Momen
 
   if @obstacles(chosen, target, now).first() is some(obstacle) { fail obstacle }
   @packages = stowage.moved(@packages, chosen, target)
+  prove every box, _ in @containers {
+    box == target or stowage.is_no_fuller(@packages, old @packages, box)
+  }
+
+  prove is_within_limits(@packages, target, @containers[target].details)
 }
 
 fn Register.unload(edit self, chosen: [PackageId], now: Moment) {
   claim if succeeds { is_move(old @packages, @packages, chosen, none) }
+  claim keeps_sealed_cargo(old self, self, now)
 
   if not chosen.all(id => @packages.has(id)) { fail Refusal.gone }
   if chosen.any(id => @is_sealed(@packages[id], now)) { fail Refusal.sealed }
   @packages = stowage.moved(@packages, chosen, none)
+  prove every box, _ in @containers { stowage.is_no_fuller(@packages, old @packages, box) }
 }
 
 fn Register.forbid(edit self, clash: Clash) {

@@ -5,6 +5,8 @@ pub fn Register.port_name(self, code: PortCode) -> Text {
 }
 
 pub fn Register.new_voyage_id(self) -> VoyageId {
+  claim not @voyages.has(result)
+
   VoyageId((@voyages.map((id, _) => Int(id)).max() else 0) + 1)
 }
 
@@ -40,6 +42,7 @@ fn with_cutoff(
   cutoff_hours: CutoffHours,
   now: Moment,
 ) -> Timetable {
+  claim every id, _ in result { timetable.has(id) }
   claim every id, voyage in timetable {
     result.get(id)
       == if voyage.from == code and not voyage.has_departed(now) {

@@ -1,9 +1,16 @@
 part of register
 
 // Customers know a shipment by its number, so one that's been removed doesn't pass it on.
-pub fn Register.new_shipment_id(self) -> ShipmentId { ShipmentId(@last_shipment + 1) }
+pub fn Register.new_shipment_id(self) -> ShipmentId {
+  claim not @shipments.has(result)
+  claim every _, package in @packages { package.shipment != result }
+
+  ShipmentId(@last_shipment + 1)
+}
 
 pub fn Register.new_package_id(self) -> PackageId {
+  claim not @packages.has(result)
+
   PackageId((@packages.map((id, _) => Int(id)).max() else 0) + 1)
 }
 
