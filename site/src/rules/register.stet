@@ -80,7 +80,9 @@ pub fn read_copy(text: Str) -> Register? {
 pub fn Register.apply(edit self, change: Change, now: Moment) fails Refusal {
   claim if fails { identical(self, old self) }
   claim keeps_departed_legs(old self, self, now)
+  claim if change is not :rebook(_, _) { keeps_routes(old self, self) }
   claim keeps_sealed_cargo(old self, self, now)
+  claim keeps_sealed_cargo_ready(old self, self, now)
   claim @last_shipment >= old @last_shipment
   claim if change is not (:remove_shipment(_) | :remove_package(_)) {
     every id, _ in old @packages { @packages.has(id) }
@@ -114,7 +116,8 @@ pub fn Register.after(self, changes: [Change], now: Moment) -> Register fails Re
   changed
 }
 
-// No change of any kind takes a departed leg off a route, or brings its ship back to port.
+// No change of any kind takes a departed leg off a route, or brings its ship back to port. Nor does
+// one make its departure or its cutoff earlier, which could leave behind cargo that's aboard.
 spec fn keeps_departed_legs(before: Register, after: Register, now: Moment) -> Bool {
   every id, container in before.containers {
     every leg in container.route.legs {
@@ -122,7 +125,8 @@ spec fn keeps_departed_legs(before: Register, after: Register, now: Moment) -> B
       if was.departs <= now and not was.is_canceled and after.containers.has(id) {
         after.containers[id].route.legs.has(leg)
           and after.voyages.get(leg) is some(voyage)
-          and voyage.departs <= now
+          and was.departs <= voyage.departs <= now
+          and voyage.cutoff_hours == was.cutoff_hours
           and not voyage.is_canceled
           and voyage.from == was.from
           and voyage.to == was.to
@@ -131,9 +135,24 @@ spec fn keeps_departed_legs(before: Register, after: Register, now: Moment) -> B
   }
 }
 
+spec fn keeps_routes(before: Register, after: Register) -> Bool {
+  every id, container in before.containers {
+    if after.containers.has(id) { identical(after.containers[id].route, container.route) }
+  }
+}
+
 // A package in a closed container stays as it is, for as long as it's in the register.
 spec fn keeps_sealed_cargo(before: Register, after: Register, now: Moment) -> Bool {
   every id, package in before.packages {
     if before.is_sealed(package, now) and after.packages.has(id) { after.packages[id] == package }
+  }
+}
+
+// Nor does the time at which it was ready change, since that decides which ship it caught.
+spec fn keeps_sealed_cargo_ready(before: Register, after: Register, now: Moment) -> Bool {
+  every _, package in before.packages {
+    if before.is_sealed(package, now) and after.shipments.has(package.shipment) {
+      after.shipments[package.shipment].ready == before.shipments[package.shipment].ready
+    }
   }
 }

@@ -2,6 +2,13 @@ part of register
 
 // Nothing goes in or out of a container once a cutoff on its route has passed.
 pub fn Register.is_closed(self, id: ContainerId, now: Moment) -> Bool {
+  // However closing is worked out, a container that's booked on a ship that has left is closed.
+  claim if @containers.get(id) is some(container) {
+    every leg in container.route.legs {
+      if @voyages[leg].has_departed(now) and not container.route.missed.has(leg) { result }
+    }
+  }
+
   route = @containers[id].route
   route.legs.any(leg => not route.missed.has(leg) and @voyages[leg].is_closed(now))
 }
