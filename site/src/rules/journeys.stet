@@ -21,9 +21,21 @@ pub data Journey { start: Position, legs: List<Leg>, end: Position }
 
 pub fn Route.is_in(self, timetable: Timetable) -> Bool { @legs.all(id => timetable.has(id)) }
 
+// The legs that the container is meant to be aboard.
+pub fn Route.booked(self) -> List<VoyageId> { @legs.filter(id => not @missed.has(id)) }
+
 pub fn Route.follow(self, start: Position, timetable: Timetable) -> Journey {
   require @is_in(timetable)
   claim result.legs.map(leg => leg.id) == @legs
+  claim identical(result.start, start)
+  claim every leg in result.legs {
+    timetable.has(leg.id) and identical(timetable[leg.id], leg.voyage)
+  }
+
+  claim carried_ids(result.legs) == boarded(@booked(), start, timetable)
+  claim result.end == reached(boarded(@booked(), start, timetable), start, timetable)
+  claim (any leg in result.legs { leg.state == :broken })
+    == (boarded(@booked(), start, timetable).size < @booked().size)
   claim every leg in result.legs {
     match leg.state {
       :carried => leg.voyage.accepts(leg.cargo)
@@ -33,7 +45,20 @@ pub fn Route.follow(self, start: Position, timetable: Timetable) -> Journey {
   }
 
   var legs = List<Leg>(), cargo = start, is_stuck = false
-  for id in @legs {
+  for at, id in @legs {
+    invariant cargo == reached(carried_ids(legs), start, timetable)
+    invariant is_stuck == any leg in legs { leg.state == :broken }
+    invariant carried_ids(legs).size <= @legs[..at].filter(it => not @missed.has(it)).size
+    invariant is_stuck
+      == (carried_ids(legs).size < @legs[..at].filter(it => not @missed.has(it)).size)
+    invariant boarded(@booked(), start, timetable)
+      == carried_ids(legs)
+        + if is_stuck {
+          []
+        } else {
+          boarded(@legs[at..].filter(it => not @missed.has(it)), cargo, timetable)
+        }
+
     voyage = timetable[id]
     state = leg_state(@missed.has(id), is_stuck, voyage.accepts(cargo))
     legs.push(Leg { id, voyage, cargo, state })
@@ -58,4 +83,47 @@ pub fn Journey.carried_legs(self) -> List<Leg> { @legs.filter(leg => leg.state =
 // Returns none if the container doesn't get there.
 pub fn Journey.arrival_at(self, destination: PortCode) -> Moment? {
   if @end.port == destination { @end.time } else { none }
+}
+
+// The rest of this file defines a connection for the claims, apart from the code that finds one.
+
+pub spec fn can_board(id: VoyageId, cargo: Position, timetable: Timetable) -> Bool {
+  timetable.get(id) is some(voyage)
+    and not voyage.is_canceled
+    and voyage.from == cargo.port
+    and cargo.time <= voyage.departs - voyage.cutoff_hours * 1h
+}
+
+pub spec fn landing(voyage: Voyage) -> Position {
+  Position { port: voyage.to, time: voyage.arrives }
+}
+
+// Cargo that's at `start` makes every one of these legs in turn.
+pub spec fn is_workable(legs: [VoyageId], start: Position, timetable: Timetable) -> Bool {
+  (every id in legs { timetable.has(id) }) and every i in 0..legs.size {
+    can_board(legs[i], if i == 0 { start } else { landing(timetable[legs[i - 1]]) }, timetable)
+  }
+}
+
+// The legs that cargo gets aboard, which are those before the first that it can't.
+pub spec fn boarded(legs: [VoyageId], start: Position, timetable: Timetable) -> [VoyageId] {
+  claim result.is_prefix_of(legs)
+  claim is_workable(result, start, timetable)
+
+  id = legs.first() else return []
+  if not can_board(id, start, timetable) { return [] }
+  [id] + boarded(legs[1..], landing(timetable[id]), timetable)
+}
+
+// Where cargo is after these legs.
+pub spec fn reached(legs: [VoyageId], start: Position, timetable: Timetable) -> Position {
+  if legs.last() is some(id) and timetable.get(id) is some(voyage) {
+    landing(voyage)
+  } else {
+    start
+  }
+}
+
+pub spec fn carried_ids(legs: [Leg]) -> [VoyageId] {
+  legs.filter(leg => leg.state == :carried).map(leg => leg.id)
 }
