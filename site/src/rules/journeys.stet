@@ -21,6 +21,12 @@ pub data Journey { start: Position, legs: List<Leg>, end: Position }
 
 pub fn Route.is_in(self, timetable: Timetable) -> Bool { @legs.all(id => timetable.has(id)) }
 
+pub fn has_no_repeats(legs: [VoyageId]) -> Bool {
+  every later in 0..legs.size {
+    every earlier in 0..later { legs[earlier] != legs[later] }
+  }
+}
+
 // The legs that the container is meant to be aboard.
 pub fn Route.booked(self) -> List<VoyageId> { @legs.filter(id => not @missed.has(id)) }
 
@@ -28,10 +34,7 @@ pub fn Route.follow(self, start: Position, timetable: Timetable) -> Journey {
   require @is_in(timetable)
   claim result.legs.map(leg => leg.id) == @legs
   claim identical(result.start, start)
-  claim every leg in result.legs {
-    timetable.has(leg.id) and identical(timetable[leg.id], leg.voyage)
-  }
-
+  claim are_from(result.legs, timetable)
   claim carried_ids(result.legs) == boarded(@booked(), start, timetable)
   claim result.end == reached(boarded(@booked(), start, timetable), start, timetable)
   claim (any leg in result.legs { leg.state == :broken })
@@ -126,4 +129,10 @@ pub spec fn reached(legs: [VoyageId], start: Position, timetable: Timetable) -> 
 
 pub spec fn carried_ids(legs: [Leg]) -> [VoyageId] {
   legs.filter(leg => leg.state == :carried).map(leg => leg.id)
+}
+
+pub spec fn are_from(legs: [Leg], timetable: Timetable) -> Bool {
+  every leg in legs {
+    timetable.has(leg.id) and identical(timetable[leg.id], leg.voyage)
+  }
 }

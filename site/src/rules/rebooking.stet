@@ -1,7 +1,12 @@
 // Moving a container to other sailings, from wherever it has got to.
-import ./journeys { Journey, Route, Timetable }
+import ./journeys {
+  Journey, Leg, Route, Timetable, are_from, boarded, carried_ids, has_no_repeats, is_workable,
+  landing, reached,
+}
 import ./search { Itinerary }
 import ./voyages { PortCode, Position, VoyageId }
+
+part lemmas/rebooking
 
 // What a container can still do. It's at `from`, or on its way there by the legs in `sailed`.
 // `upcoming` has the legs that it's due to board, and `open` all the voyages that it could.
@@ -17,6 +22,12 @@ pub fn Options.new(journey: Journey, timetable: Timetable, now: Moment) -> Optio
     timetable.get(id) == voyage and not voyage.has_departed(now)
   }
 
+  claim if are_from(journey.legs, timetable) {
+    result.sailed == gone(carried_ids(journey.legs), timetable, now)
+      and result.from == reached(result.sailed, journey.start, timetable)
+  }
+
+  proof gone_of_legs(journey.legs.filter(leg => leg.state == :carried), timetable, now)
   sailed = journey.carried_legs().filter(leg => leg.voyage.has_departed(now))
   upcoming =
     journey.carried_legs().filter(leg => not leg.voyage.has_departed(now)).map(leg => leg.id)
@@ -41,6 +52,11 @@ pub fn Options.proposals(self, destination: PortCode) -> List<Itinerary> {
 }
 
 pub fn Options.allows(self, onward: [VoyageId], destination: PortCode) -> Bool {
+  claim result
+    == (not onward.is_empty()
+      and is_workable(onward, @from, @open)
+      and reached(onward, @from, @open).port == destination)
+
   if onward.is_empty() or not onward.all(id => @open.has(id)) { return false }
   is_connected = every i in 1..onward.size {
     @open[onward[i]].accepts(@open[onward[i - 1]].arrival())
@@ -52,7 +68,28 @@ pub fn Options.allows(self, onward: [VoyageId], destination: PortCode) -> Bool {
 }
 
 pub fn departed_legs(route: Route, timetable: Timetable, now: Moment) -> List<VoyageId> {
+  claim result == gone(route.legs, timetable, now)
+
   route.legs.filter(id => timetable.get(id) is some(voyage) and voyage.has_departed(now))
+}
+
+// The legs that have left with the container aboard. The page calls any other leg that has left
+// "Left without it".
+pub spec fn sailed_legs(
+  route: Route,
+  start: Position,
+  timetable: Timetable,
+  now: Moment,
+) -> [VoyageId] {
+  gone(boarded(route.booked(), start, timetable), timetable, now)
+}
+
+spec fn gone(legs: [VoyageId], timetable: Timetable, now: Moment) -> [VoyageId] {
+  legs.filter(id => is_gone(id, timetable, now))
+}
+
+spec fn is_gone(id: VoyageId, timetable: Timetable, now: Moment) -> Bool {
+  timetable.get(id) is some(voyage) and voyage.departs <= now and not voyage.is_canceled
 }
 
 // Puts `onward` in place of the legs that haven't departed. Returns none if it isn't a workable way
@@ -66,14 +103,37 @@ pub fn rebooked(
   now: Moment,
 ) -> Route? {
   require route.is_in(timetable)
+  proved require has_no_repeats(route.legs)
   claim if result is some(new) { new.is_in(timetable) }
   claim if result is some(new) { new.legs == departed_legs(route, timetable, now) + onward }
   claim if result is some(new) {
     departed_legs(new, timetable, now) == departed_legs(route, timetable, now)
   }
 
+  claim if result is some(new) {
+    has_no_repeats(new.legs) and every id in new.missed { new.legs.has(id) }
+  }
+
+  claim if result is some(new) {
+    new.booked() == sailed_legs(route, start, timetable, now) + onward
+      and is_workable(new.booked(), start, timetable)
+      and reached(new.booked(), start, timetable).port == destination
+  }
+
+  claim if result is some(new) {
+    sailed_legs(new, start, timetable, now) == sailed_legs(route, start, timetable, now)
+  }
+
   options = Options(route.follow(start, timetable), timetable, now)
   if not options.allows(onward, destination) { return none }
+  proof gone_legs_come_first(boarded(route.booked(), start, timetable), start, timetable, now)
+  prove is_workable(options.sailed, start, timetable)
+  prove is_workable(onward, options.from, timetable)
+  proof legs_leave_in_turn(onward, options.from, timetable)
+  proof ways_join(options.sailed, onward, start, timetable)
+  proof all_are_boarded(options.sailed + onward, start, timetable)
+  prove every id in onward { options.open.has(id) }
+  proof only_first_are_gone(options.sailed, onward, timetable, now)
   keep_departed(route, options.sailed, onward, timetable, now)
 }
 
@@ -85,10 +145,23 @@ fn keep_departed(
   now: Moment,
 ) -> Route {
   proved require every id in onward { timetable.has(id) and not timetable[id].has_departed(now) }
+  proved require has_no_repeats(route.legs) and has_no_repeats(onward)
+  proved require sailed.is_prefix_of(route.booked())
+  proved require every id in sailed { is_gone(id, timetable, now) }
   claim result.is_in(timetable)
+  claim has_no_repeats(result.legs) and every id in result.missed { result.legs.has(id) }
+  claim result.booked() == sailed + onward
   claim result.legs == departed_legs(route, timetable, now) + onward
   claim departed_legs(result, timetable, now) == departed_legs(route, timetable, now)
 
   kept = departed_legs(route, timetable, now)
-  Route { legs: kept + onward, missed: kept.filter(id => not sailed.has(id)) }
+  legs = kept + onward
+  missed = kept.filter(id => not sailed.has(id))
+  proof only_first_are_gone(kept, onward, timetable, now)
+  proof sailed_are_left(route.legs, route.missed, missed, sailed, timetable, now)
+  proof filter_all(onward, id => not missed.has(id))
+  proof filter_join(kept, onward, id => not missed.has(id))
+  proof gone_legs_differ(route.legs, timetable, now)
+  proof joined_legs_differ(kept, onward, legs)
+  Route { legs, missed }
 }

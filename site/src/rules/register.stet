@@ -4,8 +4,8 @@ import ./cargo {
   Cargo, Clash, Container, ContainerDetails, ContainerId, Goods, Package, PackageId, SentNotice,
   Shipment, ShipmentId,
 }
-import ./journeys { Journey, Route, Timetable }
-import ./rebooking { departed_legs }
+import ./journeys { Journey, Route, Timetable, has_no_repeats, is_workable, reached }
+import ./rebooking { departed_legs, sailed_legs }
 import ./refusals { Refusal }
 import ./stowage { Hazard, Packages, is_move, is_segregated, is_within_limits }
 import ./voyages { CutoffHours, Port, PortCode, Position, Voyage, VoyageId }
@@ -44,6 +44,11 @@ pub type Register {
       @containers[id].details.origin == @shipments[package.shipment].origin
         and @containers[id].details.destination == @shipments[package.shipment].destination
     }
+  }
+  // A route has no leg twice, and can only have missed its own legs.
+  claim every _, it in @containers { has_no_repeats(it.route.legs) }
+  claim every _, it in @containers {
+    every leg in it.route.missed { it.route.legs.has(leg) }
   }
   // The next shipment's number is free.
   claim every id, _ in @shipments { Int(id) <= @last_shipment }

@@ -60,6 +60,19 @@ test "a copy is refused if it uses a port that it doesn't have" {
   }
 }
 
+test "a copy is refused if a route has a leg twice, or missed one that isn't on it" {
+  route = `"legs":[4,12],"missed":[]`
+  expect opens_with(route, `"legs":[2,4,12],"missed":[2]`)
+  for altered in [
+    `"legs":[4,4,12],"missed":[]`,
+    `"legs":[4,12,4],"missed":[]`,
+    `"legs":[2,2,4,12],"missed":[2]`,
+    `"legs":[4,12],"missed":[2]`,
+  ] {
+    expect not opens_with(route, altered)
+  }
+}
+
 type Pick = Int where 0 <= it <= 20
 
 type Step =

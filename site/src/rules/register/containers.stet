@@ -14,6 +14,11 @@ pub fn Register.journey(self, id: ContainerId) -> Journey {
 
 // A container is ready when the last of its cargo is.
 fn Register.start_of(self, id: ContainerId) -> Position {
+  claim @containers.has(id) and result.port == @containers[id].details.origin
+  claim every _, package in @packages {
+    if package.container == id { @shipments[package.shipment].ready <= result.time }
+  }
+
   ready = @packages_in(id).map(package => @shipment_of(package).ready).max()
   Position { port: @containers[id].details.origin, time: ready else Moment.epoch() }
 }
@@ -63,6 +68,22 @@ fn Register.rebook(edit self, id: ContainerId, onward: [VoyageId], now: Moment) 
   claim if succeeds {
     departed_legs(@containers[id].route, @voyages, now)
       == old departed_legs(@containers[id].route, @voyages, now)
+  }
+
+  claim if succeeds {
+    (before, after, start) = (old @containers[id], @containers[id], old @start_of(id))
+
+    // It's aboard the same ones as before, so none becomes "Left without it", or stops being that.
+    identical(after.details, before.details)
+      and sailed_legs(after.route, start, @voyages, now)
+        == sailed_legs(before.route, start, @voyages, now)
+  }
+
+  // And it now makes every connection to its destination.
+  claim if succeeds {
+    (booked, start) = (@containers[id].route.booked(), old @start_of(id))
+    is_workable(booked, start, @voyages)
+      and reached(booked, start, @voyages).port == @containers[id].details.destination
   }
 
   container = @containers.get(id) else fail Refusal.gone

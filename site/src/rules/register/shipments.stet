@@ -27,6 +27,12 @@ pub fn Register.unassigned(self, shipment: ShipmentId) -> List<PackageId> {
 }
 
 fn Register.packages_where(self, is_wanted: fn(Package) -> Bool) -> List<PackageId> {
+  claim every id, package in @packages {
+    if is_wanted(package) { result.has(id) }
+  }
+
+  claim every id in result { @packages.has(id) and is_wanted(@packages[id]) }
+
   @packages
     .filter_map((id, package) => if is_wanted(package) { some(id) } else { none })
     .sorted_by(id => Int(id))
