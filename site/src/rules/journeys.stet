@@ -27,6 +27,15 @@ pub fn has_no_repeats(legs: [VoyageId]) -> Bool {
   }
 }
 
+// Whether these legs join up from one port to the other, whatever their dates.
+pub fn is_chain(legs: [VoyageId], from: PortCode, to: PortCode, timetable: Timetable) -> Bool {
+  not legs.is_empty()
+    and legs.all(id => timetable.has(id))
+    and timetable[legs[0]].from == from
+    and timetable[legs[legs.size - 1]].to == to
+    and every i in 1..legs.size { timetable[legs[i]].from == timetable[legs[i - 1]].to }
+}
+
 // The legs that the container is meant to be aboard.
 pub fn Route.booked(self) -> List<VoyageId> { @legs.filter(id => not @missed.has(id)) }
 

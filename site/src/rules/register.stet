@@ -4,13 +4,13 @@ import ./cargo {
   Cargo, Clash, Container, ContainerDetails, ContainerId, Goods, Package, PackageId, SentNotice,
   Shipment, ShipmentId,
 }
-import ./journeys { Journey, Route, Timetable, has_no_repeats, is_workable, reached }
+import ./journeys { Journey, Route, Timetable, has_no_repeats, is_chain, is_workable, reached }
 import ./rebooking { departed_legs, sailed_legs }
 import ./refusals { Refusal }
 import ./stowage { Hazard, Packages, is_move, is_segregated, is_within_limits }
 import ./voyages { CutoffHours, Port, PortCode, Position, Voyage, VoyageId }
 
-part register/schedule, register/containers, register/shipments, register/loading
+part register/schedule, register/containers, register/shipments, register/loading, lemmas/register
 
 pub type Register {
   pub readonly ports: Map<PortCode, Port> = Map(),
@@ -49,6 +49,11 @@ pub type Register {
   claim every _, it in @containers { has_no_repeats(it.route.legs) }
   claim every _, it in @containers {
     every leg in it.route.missed { it.route.legs.has(leg) }
+  }
+  // The legs that it hasn't missed lead from its container's origin to its destination.
+  claim every _, it in @containers {
+    it.route.legs.is_empty()
+      or is_chain(it.route.booked(), it.details.origin, it.details.destination, @voyages)
   }
   // The next shipment's number is free.
   claim every id, _ in @shipments { Int(id) <= @last_shipment }

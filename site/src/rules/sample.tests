@@ -73,6 +73,13 @@ test "a copy is refused if a route has a leg twice, or missed one that isn't on 
   }
 }
 
+// Voyages 4 and 9 go from Shanghai to Singapore, 12 on to Rotterdam, and 17 on to Gothenburg.
+test "a copy is refused if a route doesn't join its container's ports, but it may be late" {
+  routes = ["", "8", "9,12", "4", "12", "12,4", "4,9,12", "4,12,17"]
+  expect routes.filter(it => opens_with(`"legs":[4,12]`, `"legs":` + "[{it}]")) == ["", "8", "9,12"]
+  expect not opens_with(`"legs":[1],"missed":[]`, `"legs":[1],"missed":[1]`)
+}
+
 type Pick = Int where 0 <= it <= 20
 
 type Step =

@@ -95,5 +95,6 @@ fn Register.rebook(edit self, id: ContainerId, onward: [VoyageId], now: Moment) 
     @voyages,
     now,
   ) else fail Refusal.unworkable_route
+  proof workable_is_chain(route.booked(), @start_of(id), container.details.destination, @voyages)
   @containers[id] = Container { ..container, route }
 }

@@ -34,6 +34,12 @@ pub fn Register.has_moved_on(self, since: Moment, now: Moment) -> Bool {
 fn Register.save_port(edit self, code: PortCode, port: Port, now: Moment) {
   @ports[code] = port
   @voyages = with_cutoff(@voyages, code, port.cutoff_hours, now)
+  prove every _, it in @containers {
+    it.route.legs.is_empty()
+      or is_chain(it.route.booked(), it.details.origin, it.details.destination, @voyages)
+  } by {
+    chain_is_kept(it, old @voyages, @voyages)
+  }
 }
 
 fn with_cutoff(
@@ -89,6 +95,12 @@ fn Register.save_voyage(edit self, id: VoyageId, voyage: Voyage, now: Moment) {
   }
 
   @voyages[id] = Voyage { ..voyage, cutoff_hours }
+  prove every _, it in @containers {
+    it.route.legs.is_empty()
+      or is_chain(it.route.booked(), it.details.origin, it.details.destination, @voyages)
+  } by {
+    chain_is_kept(it, old @voyages, @voyages)
+  }
 }
 
 // If an edit could bring a ship back to port, it would be a way to rebook a leg that has departed.
