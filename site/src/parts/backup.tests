@@ -32,6 +32,16 @@ test "some other JSON file isn't taken for an empty register" {
   expect tab.has_text(css(".toast"), "That file isn't a register")
 }
 
+test "an altered copy is refused before anything is replaced" {
+  tab = open_tab("/setup")
+  tab.click("Download a copy")
+  altered = tab.downloads()[0].body.replace(`"last_shipment":12`, `"last_shipment":9`)
+  tab.add_file("altered.json", "application/json", altered)
+  tab.type(css("input[type=file]"), "altered.json")
+  expect tab.has_text(css(".toast"), "it breaks the register's rules")
+  expect not tab.is_visible("Replace")
+}
+
 test "saying no leaves the register alone" {
   tab = open_tab("/setup")
   tab.click("Start empty")

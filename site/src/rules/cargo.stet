@@ -56,10 +56,12 @@ pub data SentNotice { customer: Text, sent: Moment, body: Text, news: List<News>
 // A lane is an origin and a destination.
 pub fn ContainerDetails.lane(self) -> (PortCode, PortCode) { (@origin, @destination) }
 
-// People write a container's number with and without its spaces and hyphen.
-pub fn ContainerDetails.has_number(self, number: Str) -> Bool { bare(@number) == bare(number) }
+pub fn ContainerDetails.has_number(self, number: Str) -> Bool {
+  bare_number(@number) == bare_number(number)
+}
 
-fn bare(number: Str) -> Text { number.replace(" ", "").replace("-", "").upper_ascii() }
+// People write a container's number with and without its spaces and hyphen.
+pub fn bare_number(number: Str) -> Text { number.replace(" ", "").replace("-", "").upper_ascii() }
 
 pub fn Shipment.lane(self) -> (PortCode, PortCode) { (@origin, @destination) }
 

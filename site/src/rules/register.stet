@@ -84,7 +84,26 @@ pub fn Register.new() -> Register { Register {} }
 
 // This is strict, or else any JSON object would read as an empty register.
 pub fn read_copy(text: Str) -> Register? {
-  json.decode_strict<Register>(text) catch _ { return none }
+  register = json.decode_strict<Register>(text) catch _ { return none }
+  if register.is_well_numbered() { register } else { none }
+}
+
+// The page counts ids up from 1, so it never gets this far, and one more can't overflow.
+const max_id = 1 << 53
+
+fn Register.is_well_numbered(self) -> Bool {
+  told = @notices.flat_map(notice => notice.news.map(it => Int(it.shipment)))
+  ids = @voyages.map((id, _) => Int(id))
+    + @containers.map((id, _) => Int(id))
+    + @shipments.map((id, _) => Int(id))
+    + @packages.map((id, _) => Int(id))
+  numbers = Set.of(@containers.map((_, it) => cargo.bare_number(it.details.number)))
+
+  // A notice about a number that's still to come would count as news to whoever got that number.
+  told.all(id => 1 <= id <= @last_shipment)
+    and ids.all(id => 1 <= id <= max_id)
+    and 0 <= @last_shipment <= max_id
+    and numbers.size == @containers.size
 }
 
 pub fn Register.apply(edit self, change: Change, now: Moment) fails Refusal {

@@ -2,6 +2,7 @@ import ./fixtures {
   booked_register, colombo, day, first_box, goods, legs, loaded_register, rotterdam, sailing,
   second_box, shanghai, shipment_for, singapore, small_box,
 }
+import ./notices
 
 const feeder = VoyageId(1)
 
@@ -189,4 +190,53 @@ test "the register moves on at each booked cutoff and departure" {
   spans = [(day(1), day(4)), (day(4), day(4) + 1s), (day(5) - 1s, day(5)), (day(13), day(30))]
   expect spans.map(((since, now)) => booked_register().has_moved_on(since, now))
     == [false, true, true, false]
+}
+
+type Few = Int where 1 <= it <= 4
+
+// With so few ids and ports, edits often meet each other's records.
+fn some_changes(one: Few, other: Few, today: Int) -> List<Change> {
+  ports = [shanghai, singapore, colombo, rotterdam]
+  (from, to) = if one == other { (shanghai, rotterdam) } else { (ports[one - 1], ports[other - 1]) }
+  (box, order, package) = (ContainerId(one), ShipmentId(other), PackageId(other * 10))
+  clash = Clash { one: :toxic, other: Cargo.all[one] }
+  [
+    :save_port(from, Port { name: "Port", cutoff_hours: other * 12 }),
+    :remove_port(to),
+    :save_voyage(VoyageId(one + other), sailing(from, today + 2, to, today + 5)),
+    :remove_voyage(VoyageId(one)),
+    :save_container(box, ContainerDetails { ..small_box(other), origin: from, destination: to }),
+    :remove_container(box),
+    :rebook(box, legs([one, other])),
+    :rebook(box, legs([one + other])),
+    :save_shipment(order, Shipment {
+      ..shipment_for("Cy", today, 30),
+      origin: from,
+      destination: to,
+    }),
+    :remove_shipment(order),
+    :save_package(package, order, goods(Cargo.all[one], 300, 3)),
+    :remove_package(package),
+    :load([package], box),
+    :unload([package]),
+    :forbid(clash),
+    :allow(clash),
+  ]
+}
+
+test "whatever edits are made, the register's copy opens as it was" (steps: [(u8, Few, Few); 30]) {
+  var register = loaded_register()
+  for step, (pick, one, other) in steps {
+    (today, now) = (1 + step / 3, day(1 + step / 3))
+    changes = some_changes(one, other, today)
+      + notices.drafts(register, now).map(it => Change.record_notice(SentNotice {
+        customer: it.customer,
+        sent: now,
+        body: it.body,
+        news: it.news,
+      }))
+
+    register.apply(changes[pick % changes.size], now) catch _ { continue }
+    expect read_copy(json.encode(register)) == register
+  }
 }

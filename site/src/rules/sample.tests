@@ -80,6 +80,27 @@ test "a copy is refused if a route doesn't join its container's ports, but it ma
   expect not opens_with(`"legs":[1],"missed":[]`, `"legs":[1],"missed":[1]`)
 }
 
+test "a copy is refused if two records have one number" {
+  expect opens_with("KELU 119034-8", "kelu2077452")
+    and not opens_with("KELU 119034-8", "kelu2077451")
+  expect opens_with(`[21,{"shipment"`, `[22,{"shipment"`)
+  expect not opens_with(`[21,{"shipment"`, `[20,{"shipment"`)
+}
+
+test "a copy is refused if it has an id that the page can't have counted to" {
+  for id in ["-1", "{Int.max_value()}"] {
+    expect not opens_with(`[21,{"shipment"`, "[{id}" + `,{"shipment"`)
+    expect not opens_with(`[17,{"vessel"`, "[{id}" + `,{"vessel"`)
+    expect not opens_with(`"last_shipment":12`, `"last_shipment":` + id)
+  }
+}
+
+test "a copy is refused if it has a notice about a shipment that's still to come" {
+  head = `"notices":[{"customer":"Cy","sent":"2027-03-01T00:00:00Z","body":"","news":[{"shipment":`
+  expect opens_with(`"notices":[]`, head + `12}]}]`)
+  expect not opens_with(`"notices":[]`, head + `13}]}]`)
+}
+
 type Pick = Int where 0 <= it <= 20
 
 type Step =
