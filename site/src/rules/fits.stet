@@ -20,6 +20,8 @@ pub fn Fit.is_candidate(self) -> Bool { not @obstacles.any(it => it is :wrong_la
 
 // Containers that take everything come first, then those that take some, each by their arrival.
 pub fn fits(register: Register, chosen: [PackageId], now: Moment) -> List<Fit> {
+  claim every it in result { is_honest(it, register, chosen, now) }
+
   register.containers
     .map((id, _) => fit(register, chosen, id, now))
     .filter(it => not it.incoming.is_empty())
@@ -30,6 +32,7 @@ pub fn fits(register: Register, chosen: [PackageId], now: Moment) -> List<Fit> {
 
 fn fit(register: Register, chosen: [PackageId], container: ContainerId, now: Moment) -> Fit {
   claim result.is_suitable() == register.obstacles(result.incoming, container, now).is_empty()
+  claim is_honest(result, register, chosen, now)
 
   incoming = chosen.filter(id => register.packages[id].container != container)
   obstacles = register.obstacles(incoming, container, now)
@@ -48,6 +51,9 @@ fn those_that_fit(
   container: ContainerId,
   now: Moment,
 ) -> List<PackageId> {
+  claim every id in result { incoming.has(id) and register.suits(id, container) }
+  claim result.is_empty() or register.obstacles(result, container, now).is_empty()
+
   var fitting = List<PackageId>()
   for id in incoming {
     fitting.push(id)
@@ -55,4 +61,18 @@ fn those_that_fit(
   }
 
   fitting
+}
+
+// Whatever is offered was chosen, suits the container and would be accepted. A container that's
+// called suitable takes every chosen package that isn't in it already.
+spec fn is_honest(offer: Fit, register: Register, chosen: [PackageId], now: Moment) -> Bool {
+  (every id in offer.fitting { chosen.has(id) and register.suits(id, offer.container) })
+    and (offer.fitting.is_empty()
+      or register.obstacles(offer.fitting, offer.container, now).is_empty())
+    and if offer.is_suitable() {
+      every id in chosen {
+        offer.fitting.has(id)
+          or (register.packages.get(id) is some(it) and it.container == offer.container)
+      }
+    }
 }

@@ -1,4 +1,5 @@
-import ./fixtures { day, first_box, loaded_register, second_box, small_box }
+import ./cargo { Shipment, ShipmentId }
+import ./fixtures { day, first_box, loaded_register, second_box, shipment_for, small_box }
 
 const heavy = PackageId(21)
 const bulky = PackageId(22)
@@ -23,4 +24,14 @@ test "a package isn't offered the container that it's in" {
 
 test "a closed container isn't a candidate" {
   expect fits(loaded_register(), [heavy], day(5)).map(it => it.is_candidate()) == [true, false]
+}
+
+test "a container suits cargo that's ready at its cutoff, and not a second after" {
+  for (ready, suitable) in [(day(4), 2), (day(4) + 1s, 1), (day(7) + 1s, 0)] {
+    shipment = Shipment { ..shipment_for("Bo", 1, 40), ready }
+    register = loaded_register().after([:save_shipment(ShipmentId(2), shipment)], day(1))
+    found = fits(register, [heavy], day(1))
+    expect found.count(it => it.is_suitable()) == suitable
+    expect found.count(it => not it.fitting.is_empty()) == suitable
+  }
 }

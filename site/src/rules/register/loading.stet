@@ -19,8 +19,15 @@ pub fn Register.is_sealed(self, package: Package, now: Moment) -> Bool {
 
 // The cutoff of the sailing that a container is to start on.
 pub fn Register.cutoff_of(self, id: ContainerId) -> Moment? {
-  route = @containers[id].route
-  first = @voyages[try route.legs.first_where(leg => not route.missed.has(leg))]
+  claim @containers.has(id)
+    and result
+      == if @containers[id].route.booked().first() is some(leg) and not @voyages[leg].is_canceled {
+        some(@voyages[leg].departs - @voyages[leg].cutoff_hours * 1h)
+      } else {
+        none
+      }
+
+  first = @voyages[try @containers[id].route.booked().first()]
   if first.is_canceled { none } else { first.cutoff() }
 }
 
@@ -32,6 +39,19 @@ fn Register.hazards(self, packages: Packages, id: ContainerId) -> List<Hazard> {
   stowage.hazards(packages, id, @containers[id].details, @clashes)
 }
 
+// The package is going the container's way, and is ready by the cutoff of the sailing that the
+// container starts on. One with no sailing, or a canceled one, has no cutoff to miss.
+pub spec fn Register.suits(self, package: PackageId, target: ContainerId) -> Bool {
+  @packages.get(package) is some(it)
+    and @shipments.get(it.shipment) is some(shipment)
+    and @containers.get(target) is some(container)
+    and shipment.origin == container.details.origin
+    and shipment.destination == container.details.destination
+    and if container.route.booked().first() is some(leg) and @voyages.get(leg) is some(first) {
+      first.is_canceled or shipment.ready <= first.departs - first.cutoff_hours * 1h
+    }
+}
+
 // Every reason why these packages can't go into this container together.
 pub fn Register.obstacles(
   self,
@@ -39,6 +59,15 @@ pub fn Register.obstacles(
   target: ContainerId,
   now: Moment,
 ) -> List<Refusal> {
+  claim if result.is_empty() {
+    every id in chosen { @suits(id, target) }
+  }
+
+  claim if result.is_empty() { @containers.has(target) and not @is_closed(target, now) }
+  claim if every id in chosen { @suits(id, target) } {
+    every it in result { it is not (:wrong_lane | :not_ready) }
+  }
+
   if not @containers.has(target) or not chosen.all(id => @packages.has(id)) { return [:gone] }
   lane = @containers[target].details.lane()
   if chosen.any(id => @shipment_of(id).lane() != lane) { return [:wrong_lane] }
