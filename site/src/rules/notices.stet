@@ -1,6 +1,6 @@
 // Drafts a notice for each customer who has lost a promised date, and hasn't heard the latest.
 import unicode
-import ./cargo { News, ShipmentId }
+import ./cargo { News, SentNotice, ShipmentId }
 import ./forecasts
 import ./register { Register }
 import ./words
@@ -12,16 +12,19 @@ pub fn drafts(register: Register, now: Moment) -> List<Draft> {
   for id, shipment in register.shipments {
     forecast = forecasts.forecast(register, id, now)
     news = News { shipment: id, arrival: forecast.date() }
-    if forecast.outlook != :late or last_told(register, id) == news { continue }
+    if forecast.outlook != :late { continue }
+    if last_told(register.notices, id, shipment.customer) == news { continue }
     by_customer.get_or_insert(unicode.name_key(shipment.customer), []).push(news)
   }
 
   by_customer.map((_, news) => draft(register, news, now))
 }
 
-fn last_told(register: Register, id: ShipmentId) -> News? {
-  for notice in reverse register.notices {
-    if notice.news.first_where(it => it.shipment == id) is some(news) { return news }
+// What some other customer was told doesn't count, since a shipment's customer can be edited.
+fn last_told(notices: [SentNotice], id: ShipmentId, customer: Str) -> News? {
+  for notice in reverse notices {
+    news = notice.news.first_where(it => it.shipment == id) else continue
+    if unicode.name_key(notice.customer) == unicode.name_key(customer) { return news }
   }
 
   none

@@ -1,4 +1,4 @@
-import ./cargo { PackageId, SentNotice, Shipment }
+import ./cargo { PackageId, Shipment }
 import ./fixtures { adding, day, delayed, first_box, goods, legs, loaded_register, shipment_for }
 import ./register { Change }
 
@@ -65,4 +65,12 @@ test "a notice goes once to each address on its shipments, and to no other" {
 
   expect drafts(loaded_register().after(changes, day(1)), day(1)).map(it => it.emails.join(" "))
     == ["north@cy.example south@cy.example", "di@di.example"]
+}
+
+test "a late shipment that passes to another customer is news to them" {
+  told = all_sent(delayed(loaded_register(), 3, 5))
+  for (customer, expected) in [("Cy", "Cy"), ("ADA", "")] {
+    passed = told.after([:save_shipment(ShipmentId(1), shipment_for(customer, 2, 35))], day(1))
+    expect drafts(passed, day(1)).map(it => it.customer).join(" ") == expected
+  }
 }
