@@ -1,4 +1,4 @@
-import ./cargo { PackageId, Shipment }
+import ./cargo { PackageId }
 import ./fixtures { adding, day, delayed, first_box, goods, legs, loaded_register, shipment_for }
 import ./register { Change }
 
