@@ -68,6 +68,14 @@ pub fn shipments_in(register: Register, id: ContainerId) -> List<ShipmentId> {
 
 // The containers that a shipment is in, with none for its packages that aren't in any.
 pub fn places_of(register: Register, id: ShipmentId) -> List<ContainerId?> {
+  claim every _, package in register.packages {
+    if package.shipment == id { result.has(package.container) }
+  }
+
+  claim every place in result {
+    any _, package in register.packages { package.shipment == id and package.container == place }
+  }
+
   Set.of(register.packages_of(id).map(package => register.packages[package].container)).into_list()
 }
 
@@ -75,6 +83,26 @@ pub fn places_of(register: Register, id: ShipmentId) -> List<ContainerId?> {
 data Part { arrival: Moment?, is_firm: Bool = false, is_broken: Bool = false }
 
 fn part_in(register: Register, shipment: Shipment, place: ContainerId?, now: Moment) -> Part {
+  // Some sailings really would get unassigned cargo there by its date, once it's ready.
+  claim if place is none and result.arrival is some(at) {
+    start = Position {
+      port: shipment.origin,
+      time: if shipment.ready > now { shipment.ready } else { now },
+    }
+
+    any way: Itinerary {
+      way.works(start, shipment.destination, register.voyages) and way.arrives == at
+    }
+  }
+
+  claim if place is some(id)
+      and register.containers.has(id)
+      and register.arrival_of(id) is some(at) {
+    result.arrival == at and result.is_firm
+  } else {
+    not result.is_firm
+  }
+
   id = place else {
     start = Position { port: shipment.origin, time: max(shipment.ready, now) }
     return Part {
@@ -90,12 +118,37 @@ fn part_in(register: Register, shipment: Shipment, place: ContainerId?, now: Mom
 }
 
 pub fn forecast(register: Register, id: ShipmentId, now: Moment) -> Forecast {
+  require register.shipments.has(id)
+  spec promised = register.shipments[id].promised
+
+  // A promise is lost if any package is booked to arrive after its day, and kept if all are booked
+  // to arrive by then.
+  claim every _, package in register.packages {
+    if package.shipment == id
+        and booked_date(register, package.container) is some(date)
+        and date > promised {
+      result.outlook == :late
+    }
+  }
+
+  claim if result.outlook == :late {
+    any _, package in register.packages {
+      package.shipment == id
+        and not (booked_date(register, package.container) is some(date) and date <= promised)
+    }
+  }
+
   shipment = register.shipments[id]
   combine(
     places_of(register, id).map(place => part_in(register, shipment, place, now)),
     shipment,
     now,
   )
+}
+
+spec fn booked_date(register: Register, place: ContainerId?) -> time.Date? {
+  id = try place
+  if register.containers.has(id) { time.date(try register.arrival_of(id)) } else { none }
 }
 
 fn combine(parts: [Part], shipment: Shipment, now: Moment) -> Forecast {
@@ -105,6 +158,8 @@ fn combine(parts: [Part], shipment: Shipment, now: Moment) -> Forecast {
       part.is_firm and if part.arrival is some(at) { time.date(at) <= shipment.promised }
     }
   }
+
+  claim (result.outlook == :late) == any part in parts { part.breaks_promise(shipment, now) }
 
   is_firm = not parts.is_empty() and parts.all(part => part.is_firm)
   arrival = if parts.any(part => part.arrival is none) {

@@ -1,11 +1,18 @@
 // Finds chains of sailings from one port to another. It only proposes them, and rebooking.stet
 // checks the one that's chosen.
-import ./journeys { Timetable }
+import ./journeys { Timetable, is_workable, reached }
 import ./voyages { PortCode, Position, Voyage, VoyageId }
 
 pub data Itinerary { legs: List<VoyageId>, arrives: Moment }
 
 fn Itinerary.rank(self) -> (Moment, Int) { (@arrives, @legs.size) }
+
+// Cargo that's at `start` makes every connection, and gets to `port` when this says that it does.
+pub spec fn Itinerary.works(self, start: Position, port: PortCode, timetable: Timetable) -> Bool {
+  not @legs.is_empty()
+    and is_workable(@legs, start, timetable)
+    and reached(@legs, start, timetable) == Position { port, time: @arrives }
+}
 
 // For each sailing that the cargo can start on, this has the way on that arrives first. The
 // earliest of those comes first, and of two that arrive together, the one with fewer legs.
@@ -14,6 +21,8 @@ pub fn itineraries(
   start: Position,
   destination: PortCode,
 ) -> List<Itinerary> {
+  claim every it in result { it.works(start, destination, timetable) }
+
   if start.port == destination { return [] }
   by_departure = timetable.keys().sorted_by(id => timetable[id].departs)
   outward = by_departure.filter(id => timetable[id].to != start.port)
@@ -30,9 +39,21 @@ fn fastest_from(
   timetable: Timetable,
   destination: PortCode,
 ) -> Itinerary? {
+  claim every start: Position {
+    if result is some(it) and journeys.can_board(first, start, timetable) {
+      it.works(start, destination, timetable)
+    }
+  }
+
   var fastest = Map<PortCode, Itinerary>()
   fastest[timetable[first].to] = Itinerary { legs: [first], arrives: timetable[first].arrives }
   for id in by_departure {
+    invariant every start: Position {
+      if journeys.can_board(first, start, timetable) {
+        every port, it in fastest { it.works(start, port, timetable) }
+      }
+    }
+
     voyage = timetable[id]
     so_far = fastest.get(voyage.from) else continue
     if not voyage.accepts(Position { port: voyage.from, time: so_far.arrives }) { continue }

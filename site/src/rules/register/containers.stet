@@ -25,6 +25,12 @@ fn Register.start_of(self, id: ContainerId) -> Position {
 
 // When a container gets to its destination, if the sailings that it's booked on take it there.
 pub fn Register.arrival_of(self, id: ContainerId) -> Moment? {
+  require @containers.has(id)
+  spec container = @containers[id]
+  spec start = @start_of(id)
+  spec end = reached(journeys.boarded(container.route.booked(), start, @voyages), start, @voyages)
+  claim result == if end.port == container.details.destination { some(end.time) } else { none }
+
   @journey(id).arrival_at(@containers[id].details.destination)
 }
 
