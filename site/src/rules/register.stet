@@ -113,8 +113,24 @@ pub fn Register.apply(edit self, change: Change, now: Moment) fails Refusal {
   claim keeps_sealed_cargo(old self, self, now)
   claim keeps_sealed_cargo_ready(old self, self, now)
   claim @last_shipment >= old @last_shipment
-  claim if change is not (:remove_shipment(_) | :remove_package(_)) {
-    every id, _ in old @packages { @packages.has(id) }
+
+  // A package only leaves the register, or its place, by an edit that asks for that.
+  claim every id, package in old @packages {
+    @packages.has(id)
+      or change == :remove_package(id)
+      or change == :remove_shipment(package.shipment)
+  }
+
+  claim every id, package in old @packages {
+    if @packages.has(id) and not change.moves(id, package) {
+      @packages[id].container == package.container
+    }
+  }
+
+  // Two kinds of cargo stay incompatible until that very pair is allowed.
+  claim every clash in old @clashes {
+    @clashes.has(clash)
+      or (change is :allow(it) and (it == clash or (it.one, it.other) == (clash.other, clash.one)))
   }
 
   match change {
@@ -161,6 +177,14 @@ spec fn keeps_departed_legs(before: Register, after: Register, now: Moment) -> B
           and voyage.to == was.to
       }
     }
+  }
+}
+
+spec fn Change.moves(self, id: PackageId, package: Package) -> Bool {
+  match self {
+    :load(chosen, _) | :unload(chosen) => chosen.has(id)
+    :remove_container(container) => package.container == container
+    else => false
   }
 }
 

@@ -22,3 +22,14 @@ proof fn chain_is_kept(container: Container, before: Timetable, after: Timetable
 
   prove every id in legs { container.route.legs.has(id) }
 }
+
+proof fn departed_legs_stay(before: Register, after: Register, id: ContainerId, now: Moment) {
+  require identical(after.voyages, before.voyages)
+  require every other, it in before.containers { other == id or after.containers.get(other) == it }
+  require before.containers.has(id) and after.containers.has(id)
+  require every leg in before.containers[id].route.legs {
+    if before.voyages[leg].has_departed(now) { after.containers[id].route.legs.has(leg) }
+  }
+
+  claim keeps_departed_legs(before, after, now)
+}

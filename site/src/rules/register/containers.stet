@@ -40,6 +40,9 @@ fn Register.is_under_way(self, id: ContainerId, now: Moment) -> Bool {
 }
 
 fn Register.save_container(edit self, id: ContainerId, details: ContainerDetails) {
+  claim if fails { identical(self, old self) }
+  claim keeps_routes(old self, self)
+
   if not @ports.has(details.origin) or not @ports.has(details.destination) { fail Refusal.gone }
   if @containers.any((other, it) => other != id and it.details.has_number(details.number)) {
     fail Refusal.number_taken
@@ -60,7 +63,12 @@ fn Register.save_container(edit self, id: ContainerId, details: ContainerDetails
 }
 
 fn Register.remove_container(edit self, id: ContainerId, now: Moment) {
+  claim if fails { identical(self, old self) }
+  claim keeps_routes(old self, self)
   claim keeps_sealed_cargo(old self, self, now)
+  claim every other, package in old @packages {
+    package.container == id or @packages.get(other) == package
+  }
 
   @unload(@packages_in(id), now)
   @containers.swap_remove(id)
@@ -68,6 +76,9 @@ fn Register.remove_container(edit self, id: ContainerId, now: Moment) {
 
 // Booking a container for the first time is the same as rebooking it.
 fn Register.rebook(edit self, id: ContainerId, onward: [VoyageId], now: Moment) {
+  claim if fails { identical(self, old self) }
+  claim keeps_departed_legs(old self, self, now)
+
   // Nothing changes but this container's route, so every voyage is as it was.
   claim identical(self, Register { ..old self, containers: @containers })
   claim every other, before in old @containers { other == id or @containers.get(other) == before }
@@ -102,5 +113,12 @@ fn Register.rebook(edit self, id: ContainerId, onward: [VoyageId], now: Moment) 
     now,
   ) else fail Refusal.unworkable_route
   proof workable_is_chain(route.booked(), @start_of(id), container.details.destination, @voyages)
+  prove every leg in container.route.legs {
+    if @voyages[leg].has_departed(now) {
+      departed_legs(container.route, @voyages, now).has(leg) and route.legs.has(leg)
+    }
+  }
+
   @containers[id] = Container { ..container, route }
+  proof departed_legs_stay(old self, self, id, now)
 }

@@ -88,6 +88,8 @@ pub fn Register.shipment_of(self, id: PackageId) -> read Shipment {
 }
 
 fn Register.load(edit self, chosen: [PackageId], target: ContainerId, now: Moment) {
+  claim if fails { identical(self, old self) }
+  claim keeps_sealed_cargo(old self, self, now)
   claim succeeds == (old @obstacles(chosen, target, now)).is_empty()
   claim if succeeds { is_move(old @packages, @packages, chosen, target) }
 
@@ -101,6 +103,7 @@ fn Register.load(edit self, chosen: [PackageId], target: ContainerId, now: Momen
 }
 
 fn Register.unload(edit self, chosen: [PackageId], now: Moment) {
+  claim if fails { identical(self, old self) }
   claim if succeeds { is_move(old @packages, @packages, chosen, none) }
   claim keeps_sealed_cargo(old self, self, now)
 
@@ -111,6 +114,12 @@ fn Register.unload(edit self, chosen: [PackageId], now: Moment) {
 }
 
 fn Register.forbid(edit self, clash: Clash) {
+  claim if fails { identical(self, old self) }
+  claim every it in old @clashes { @clashes.has(it) }
+  claim if succeeds {
+    @clashes.has(clash) or @clashes.has(Clash { one: clash.other, other: clash.one })
+  }
+
   if @clash_between(clash.one, clash.other) { return }
   for id, container in @containers {
     if not stowage.hazards(@packages, id, container.details, [clash]).is_empty() {

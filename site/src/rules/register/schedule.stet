@@ -32,6 +32,9 @@ pub fn Register.has_moved_on(self, since: Moment, now: Moment) -> Bool {
 
 // A new cutoff applies to the voyages that have yet to leave.
 fn Register.save_port(edit self, code: PortCode, port: Port, now: Moment) {
+  claim identical(self, Register { ..old self, ports: @ports, voyages: @voyages })
+  claim keeps_departed_legs(old self, self, now)
+
   @ports[code] = port
   @voyages = with_cutoff(@voyages, code, port.cutoff_hours, now)
   prove every _, it in @containers {
@@ -86,6 +89,10 @@ fn Register.remove_port(edit self, code: PortCode) {
 }
 
 fn Register.save_voyage(edit self, id: VoyageId, voyage: Voyage, now: Moment) {
+  claim if fails { identical(self, old self) }
+  claim identical(self, Register { ..old self, voyages: @voyages })
+  claim keeps_departed_legs(old self, self, now)
+
   port = @ports.get(voyage.from) else fail Refusal.gone
   if not @ports.has(voyage.to) { fail Refusal.gone }
   var cutoff_hours = port.cutoff_hours
@@ -116,6 +123,10 @@ fn check_booked_voyage(before: Voyage, after: Voyage, now: Moment) {
 }
 
 fn Register.remove_voyage(edit self, id: VoyageId) {
+  claim if fails { identical(self, old self) }
+  claim identical(self, Register { ..old self, voyages: @voyages })
+  claim every now: Moment { keeps_departed_legs(old self, self, now) }
+
   if @is_booked(id) { fail Refusal.voyage_in_use }
   @voyages.swap_remove(id)
 }

@@ -39,6 +39,10 @@ fn Register.packages_where(self, is_wanted: fn(Package) -> Bool) -> List<Package
 }
 
 fn Register.save_shipment(edit self, id: ShipmentId, shipment: Shipment, now: Moment) {
+  claim if fails { identical(self, old self) }
+  claim keeps_sealed_cargo_ready(old self, self, now)
+  claim @last_shipment >= old @last_shipment
+
   if not @ports.has(shipment.origin) or not @ports.has(shipment.destination) { fail Refusal.gone }
   if @shipments.get(id) is some(before) {
     is_loaded = @packages.any((_, it) => it.shipment == id and it.container is not none)
@@ -52,6 +56,12 @@ fn Register.save_shipment(edit self, id: ShipmentId, shipment: Shipment, now: Mo
 }
 
 fn Register.remove_shipment(edit self, id: ShipmentId, now: Moment) {
+  claim if fails { identical(self, old self) }
+  claim keeps_sealed_cargo_ready(old self, self, now)
+  claim every other, package in old @packages {
+    @packages.get(other) == if succeeds and package.shipment == id { none } else { some(package) }
+  }
+
   if @packages.any(
     (_, it) => it.shipment == id and it.container is some(box) and @is_under_way(box, now)
   ) {
@@ -71,6 +81,12 @@ fn Register.save_package(
   goods: Goods,
   now: Moment,
 ) {
+  claim if fails { identical(self, old self) }
+  claim keeps_sealed_cargo(old self, self, now)
+  claim every other, package in old @packages {
+    @packages.has(other) and @packages[other].container == package.container
+  }
+
   if not @shipments.has(shipment) { fail Refusal.gone }
   before = @packages.get(id) else Package { shipment, goods }
   if before.shipment != shipment { fail Refusal.gone }
@@ -85,6 +101,11 @@ fn Register.save_package(
 }
 
 fn Register.remove_package(edit self, id: PackageId, now: Moment) {
+  claim if fails { identical(self, old self) }
+  claim every other, package in old @packages {
+    @packages.get(other) == if succeeds and other == id { none } else { some(package) }
+  }
+
   package = @packages.get(id) else fail Refusal.gone
   if @is_sealed(package, now) { fail Refusal.sealed }
   @packages.swap_remove(id)
