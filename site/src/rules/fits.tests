@@ -1,4 +1,4 @@
-import ./cargo { Shipment, ShipmentId }
+import ./cargo { ContainerDetails, Shipment, ShipmentId }
 import ./fixtures { day, first_box, loaded_register, second_box, shipment_for, small_box }
 
 const heavy = PackageId(21)
@@ -34,4 +34,17 @@ test "a container suits cargo that's ready at its cutoff, and not a second after
     expect found.count(it => it.is_suitable()) == suitable
     expect found.count(it => not it.fitting.is_empty()) == suitable
   }
+}
+
+test "a slow container that takes some comes before a fast one that takes none" {
+  register = loaded_register().after(
+    [
+      :save_container(first_box, ContainerDetails { ..small_box(1), max_weight: 600 }),
+      :save_container(second_box, ContainerDetails { ..small_box(2), max_weight: 399 }),
+    ],
+    day(1),
+  )
+  found = fits(register, [heavy, bulky], day(1))
+  expect found.map(it => it.container) == [second_box, first_box]
+  expect found[0].fitting == [bulky]
 }

@@ -93,3 +93,21 @@ test "one late customer is enough for a shared container to be listed to rebook"
   shared = with_rival(day(20), 31).after([:load([PackageId(21)], first_box)], day(1))
   expect should_rebook(shared, first_box, day(1))
 }
+
+test "a split shipment has no date while one part has no sailing" {
+  split = loaded_register().after([:load([PackageId(21)], first_box)], day(1))
+  expect forecast(split, bo, day(12))
+    == Forecast { outlook: :waiting, arrival: none, is_firm: false }
+}
+
+test "a shipment with no packages is neither on time nor late" {
+  empty = loaded_register().after([:remove_package(PackageId(10))], day(1))
+  expect forecast(empty, ada, day(each(1, 99)))
+    == Forecast { outlook: :waiting, arrival: none, is_firm: false }
+}
+
+test "the next container to close is the open one whose cutoff is first" {
+  expect next_to_close(loaded_register(), day(4)) == (first_box, day(4))
+  expect next_to_close(loaded_register(), day(5)) == (second_box, day(7))
+  expect next_to_close(loaded_register(), day(8)) is none
+}

@@ -26,6 +26,12 @@ test "before it sails, a container can start over, but keeping its feeder comes 
   expect rebook([5], 2) == Route { legs: legs([5]) }
 }
 
+test "of two ways that arrive together, the one that keeps a leg comes first, though it leaves later" {
+  var timetable = slipped()
+  timetable[VoyageId(2)] = sailing(shanghai, 6, singapore, 17)
+  expect proposed(timetable, day(2)) == [legs([1, 4]), legs([2, 4]), legs([5])]
+}
+
 test "a container keeps its place on a ship whose cutoff has passed" {
   expect proposed(slipped(), day(6) + 1h)[0] == legs([1, 4])
 }

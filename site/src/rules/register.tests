@@ -19,6 +19,12 @@ test "a port's new cutoff applies to the voyages that haven't left" {
   expect late.voyages[feeder].cutoff_hours == 24
 }
 
+test "a saved voyage gets its port's cutoff, whichever it came with" {
+  stale = Voyage { ..sailing(shanghai, 5, singapore, 10), cutoff_hours: each(0, 72) }
+  expect booked_register().after([:save_voyage(feeder, stale)], day(1)).voyages[feeder].cutoff_hours
+    == 24
+}
+
 test "a port or a voyage can be removed only while nothing uses it" {
   register = booked_register()
     .after([:save_port(colombo, Port { name: "Colombo", cutoff_hours: 0 })], day(1))
@@ -148,6 +154,15 @@ test "after the cutoff, a container's cargo can't be touched until it has arrive
 
   cleared = register.after([:remove_shipment(ShipmentId(1)), :remove_container(first_box)], day(32))
   expect (cleared.packages.size, cleared.containers.size) == (3, 1)
+}
+
+test "a shipment can't be removed until the moment that its container arrives" {
+  expect loaded_register()
+    .after([:remove_shipment(ShipmentId(1))], day(32) - 1s) fails Refusal.sealed
+}
+
+test "a package can't be saved over another shipment's" {
+  expect loaded_register().refuses(:save_package(food, ShipmentId(2), goods(:food, 1, 1))) == :gone
 }
 
 test "removing an open container leaves its packages unassigned" {
