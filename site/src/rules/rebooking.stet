@@ -126,11 +126,12 @@ pub fn rebooked(
 
   options = Options(route.follow(start, timetable), timetable, now)
   if not options.allows(onward, destination) { return none }
+
+  // What has sailed is a workable way to `options.from`, and `onward` carries on from there. So the
+  // container boards all of both, and only the first part has left.
   proof gone_legs_come_first(boarded(route.booked(), start, timetable), start, timetable, now)
   prove is_workable(options.sailed, start, timetable)
-  prove is_workable(onward, options.from, timetable)
   proof legs_leave_in_turn(onward, options.from, timetable)
-  proof ways_join(options.sailed, onward, start, timetable)
   proof all_are_boarded(options.sailed + onward, start, timetable)
   prove every id in onward { options.open.has(id) }
   proof only_first_are_gone(options.sailed, onward, timetable, now)

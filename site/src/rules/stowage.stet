@@ -68,7 +68,6 @@ pub fn moved(packages: Packages, chosen: [PackageId], target: ContainerId?) -> P
   var after = copy packages
   for done, id in chosen {
     invariant is_move(packages, after, chosen[..done], target)
-    invariant every other: ContainerId { other == target or is_no_fuller(after, packages, other) }
 
     if packages.get(id) is some(package) { after[id] = Package { ..package, container: target } }
   }

@@ -30,12 +30,6 @@ proof fn gone_legs_come_first(
   }
 }
 
-proof fn ways_join(first: [VoyageId], second: [VoyageId], start: Position, timetable: Timetable) {
-  require is_workable(first, start, timetable)
-  require is_workable(second, reached(first, start, timetable), timetable)
-  claim is_workable(first + second, start, timetable)
-}
-
 proof fn all_are_boarded(legs: [VoyageId], start: Position, timetable: Timetable) {
   require is_workable(legs, start, timetable)
   claim boarded(legs, start, timetable) == legs
@@ -63,10 +57,6 @@ proof fn only_first_are_gone(
   require every id in first { is_gone(id, timetable, now) }
   require every id in second { not is_gone(id, timetable, now) }
   claim gone(first + second, timetable, now) == first
-
-  filter_join(first, second, id => is_gone(id, timetable, now))
-  filter_all(first, id => is_gone(id, timetable, now))
-  filter_none(second, id => is_gone(id, timetable, now))
 }
 
 // Leaving out the departed legs that aren't in `sailed` leaves just `sailed`.
@@ -91,8 +81,6 @@ proof fn sailed_are_left(
       prove not sailed.has(first)
       sailed_are_left(legs[1..], missed_before, missed, sailed, timetable, now)
     } else {
-      prove sailed[0] == first
-      prove every id in legs[1..] { id != first and sailed[1..].has(id) == sailed.has(id) }
       sailed_are_left(legs[1..], missed_before, missed, sailed[1..], timetable, now)
     }
   }
@@ -102,10 +90,7 @@ proof fn gone_legs_differ(legs: [VoyageId], timetable: Timetable, now: Moment) {
   require has_no_repeats(legs)
   claim has_no_repeats(gone(legs, timetable, now))
 
-  if legs.last() is some(last) {
-    gone_legs_differ(legs[..legs.size - 1], timetable, now)
-    prove every id in gone(legs[..legs.size - 1], timetable, now) { id != last }
-  }
+  if legs.last() is some(last) { gone_legs_differ(legs[..legs.size - 1], timetable, now) }
 }
 
 proof fn joined_legs_differ(first: [VoyageId], second: [VoyageId], both: [VoyageId]) {

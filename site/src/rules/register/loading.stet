@@ -100,6 +100,10 @@ fn Register.load(edit self, chosen: [PackageId], target: ContainerId, now: Momen
   }
 
   prove is_within_limits(@packages, target, @containers[target].details)
+
+  // No other container has gained a package, so only the target could have become mixed.
+  prove every id, it in @packages { it.container == target or (old @packages).get(id) == it }
+  prove is_segregated(@packages, target, @clashes)
 }
 
 fn Register.unload(edit self, chosen: [PackageId], now: Moment) {
