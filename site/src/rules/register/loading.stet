@@ -14,6 +14,8 @@ pub fn Register.is_closed(self, id: ContainerId, now: Moment) -> Bool {
 }
 
 pub fn Register.is_sealed(self, package: Package, now: Moment) -> Bool {
+  claim if package.container is some(id) and @containers.has(id) and @is_closed(id, now) { result }
+
   package.container is some(id) and @is_closed(id, now)
 }
 
@@ -94,6 +96,9 @@ fn Register.load(edit self, chosen: [PackageId], target: ContainerId, now: Momen
   claim if succeeds { is_move(old @packages, @packages, chosen, target) }
 
   if @obstacles(chosen, target, now).first() is some(obstacle) { fail obstacle }
+
+  // Sealed cargo is an obstacle, so none of it moves.
+  prove every id, it in @packages { not (chosen.has(id) and @is_sealed(it, now)) }
   @packages = stowage.moved(@packages, chosen, target)
   prove every box, _ in @containers {
     box == target or stowage.is_no_fuller(@packages, old @packages, box)
@@ -114,6 +119,9 @@ fn Register.unload(edit self, chosen: [PackageId], now: Moment) {
   if not chosen.all(id => @packages.has(id)) { fail Refusal.gone }
   if chosen.any(id => @is_sealed(@packages[id], now)) { fail Refusal.sealed }
   @packages = stowage.moved(@packages, chosen, none)
+
+  // No container has gained a package.
+  prove every id, it in @packages { it.container is none or (old @packages).get(id) == it }
   prove every box, _ in @containers { stowage.is_no_fuller(@packages, old @packages, box) }
 }
 
