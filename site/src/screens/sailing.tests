@@ -83,3 +83,15 @@ test "the first and last dates that can be typed are previewed like any other" {
   tab.type("Departure date", "0001-01-01")
   expect tab.texts(css(".verdict .badge")) == ["1 connection broken", "0 promises lost"]
 }
+
+test "canceling the last ship to Sydney doesn't take away unassigned cargo's notice" {
+  tab = open_tab("/")
+  for sailing in ["/sailings/10", "/sailings/13"] {
+    tab.visit(sailing)
+    tab.click("Canceled")
+    tab.click("Save changes")
+    expect tab.texts(css(".notice h3")) == ["Nordlys Hem", "Bondi Roasters", "Paddington Home"]
+  }
+
+  expect tab.value("Notice to Paddington Home").contains("We don't have a new date yet")
+}
