@@ -1,10 +1,10 @@
 import ./cargo { PackageId }
 import ./fixtures {
-  day, delayed, first_box, legs, loaded_register, rotterdam, sailing, second_box, shanghai,
-  shipment_for,
+  Sketch, SomeDay, adding, colombo, day, delayed, first_box, goods, legs, loaded_register,
+  rotterdam, sailing, second_box, shanghai, shipment_for, singapore, small_box, timetable_of,
 }
 import ./register { Change }
-import ./voyages { Voyage, VoyageId }
+import ./voyages { Port, Voyage, VoyageId }
 
 const ada = ShipmentId(1)
 const bo = ShipmentId(2)
@@ -110,4 +110,59 @@ test "the next container to close is the open one whose cutoff is first" {
   expect next_to_close(loaded_register(), day(4)) == (first_box, day(4))
   expect next_to_close(loaded_register(), day(5)) == (second_box, day(7))
   expect next_to_close(loaded_register(), day(8)) is none
+}
+
+type Setback = canceled(SomeDay) | arrives_later(SomeDay) | ready_later | longer_cutoff | day_passes
+
+test "no setback gives back a promise that unbooked cargo has lost" (
+  sketches: [Sketch; 16],
+  promised: SomeDay,
+  is_loaded: Bool,
+  setbacks: [Setback; 20],
+) {
+  var changes = [shanghai, singapore, colombo, rotterdam].map(code => Change.save_port(code, Port {
+    name: "Port",
+    cutoff_hours: 24,
+  }))
+
+  changes += timetable_of(sketches.map(it => it.voyage()))
+    .map((id, it) => Change.save_voyage(id, it))
+  changes += adding(1, shipment_for("Ada", 0, promised), [goods(:food, 1, 1)])
+  if is_loaded {
+    changes += [:save_container(first_box, small_box(1)), :load([PackageId(10)], first_box)]
+  }
+
+  var now = day(0), register = Register().after(changes, day(0))
+  for setback in setbacks {
+    was_lost = forecast(register, ada, now).outlook == :late
+    suffer(edit register, edit now, setback)
+    expect not was_lost or forecast(register, ada, now).outlook == :late
+  }
+}
+
+fn suffer(edit register: Register, edit now: Moment, setback: Setback) {
+  change: Change = match setback {
+    :canceled(number) => :save_voyage(VoyageId(number), Voyage {
+      ..register.voyages[VoyageId(number)],
+      is_canceled: true,
+    })
+    :arrives_later(number) => {
+      was = register.voyages[VoyageId(number)]
+      :save_voyage(VoyageId(number), Voyage { ..was, arrives: was.arrives + 72h })
+    }
+    :ready_later => :save_shipment(ada, Shipment {
+      ..register.shipments[ada],
+      ready: register.shipments[ada].ready + 48h,
+    })
+    :longer_cutoff => :save_port(shanghai, Port {
+      name: "Port",
+      cutoff_hours: register.ports[shanghai].cutoff_hours + 24,
+    })
+    :day_passes => {
+      now += 24h
+      return
+    }
+  }
+
+  register.apply(change, now)
 }
