@@ -79,8 +79,24 @@ pub fn places_of(register: Register, id: ShipmentId) -> List<ContainerId?> {
   Set.of(register.packages_of(id).map(package => register.packages[package].container)).into_list()
 }
 
-// The prospects of the packages that a shipment has in one place.
-data Part { arrival: Moment?, is_firm: Bool = false, is_broken: Bool = false }
+// The prospects of the packages that a shipment has in one place. With no `arrival`, they're
+// stranded, unless they may only be waiting for their sailings to be entered.
+data Part {
+  arrival: Moment?,
+  is_firm: Bool = false,
+  is_broken: Bool = false,
+  awaits_sailings: Bool = false,
+}
+
+// A shipment's sailings are taken to have been entered once one leaves its origin, and one reaches
+// its destination after the promised day. Those that are canceled or gone count too, or else losing
+// the last of them would give a lost promise back.
+fn are_sailings_entered(register: Register, shipment: Shipment) -> Bool {
+  register.voyages.any((_, it) => it.from == shipment.origin)
+    and register.voyages.any(
+      (_, it) => it.to == shipment.destination and shipment.is_late_at(it.arrives)
+    )
+}
 
 fn part_in(register: Register, shipment: Shipment, place: ContainerId?, now: Moment) -> Part {
   // Some sailings really would get unassigned cargo there by its date, once it's ready.
@@ -107,13 +123,16 @@ fn part_in(register: Register, shipment: Shipment, place: ContainerId?, now: Mom
     start = Position { port: shipment.origin, time: max(shipment.ready, now) }
     return Part {
       arrival: search.itineraries(register.voyages, start, shipment.destination).first()?.arrives,
+      awaits_sailings: not are_sailings_entered(register, shipment),
     }
   }
 
   if register.arrival_of(id) is some(arrival) { return Part { arrival, is_firm: true } }
+  is_broken = progress(register, id, now) == :broken
   Part {
     arrival: proposals(register, id, now).first()?.arrives,
-    is_broken: progress(register, id, now) == :broken,
+    is_broken,
+    awaits_sailings: not is_broken and not are_sailings_entered(register, shipment),
   }
 }
 
@@ -183,12 +202,11 @@ fn combine(parts: [Part], shipment: Shipment, now: Moment) -> Forecast {
   Forecast { outlook, arrival, is_firm }
 }
 
-// Cargo that's stranded has lost its date. Cargo that was never booked may only be waiting for its
-// sailings to be entered, so it has until the day itself.
+// Cargo that's stranded has lost its date. Cargo that awaits its sailings has until the day itself.
 fn Part.breaks_promise(self, shipment: Shipment, now: Moment) -> Bool {
   if @arrival is some(at) {
     shipment.is_late_at(at)
   } else {
-    @is_broken or shipment.is_late_at(now)
+    not @awaits_sailings or shipment.is_late_at(now)
   }
 }

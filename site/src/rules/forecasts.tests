@@ -47,9 +47,26 @@ test "a split shipment arrives with its last package" {
     == Forecast { outlook: :late, arrival: day(41), is_firm: true }
 }
 
-test "unassigned cargo with no sailings keeps its promise until the day has gone" {
-  expect forecast(loaded_register(), bo, day(40)).outlook == :waiting
-  expect forecast(loaded_register(), bo, day(41)).outlook == :late
+// The last sailing that has been entered reaches Rotterdam on day 41.
+test "unassigned cargo whose sailings may be still to come keeps its promise until the day has gone" {
+  register = loaded_register().after([:save_shipment(bo, shipment_for("Bo", 3, 41))], day(1))
+  expect forecast(register, bo, day(41)).outlook == :waiting
+  expect forecast(register, bo, day(42)).outlook == :late
+}
+
+test "so does cargo in a port that has no sailings yet" {
+  changes: List<Change> = [
+    :save_port(colombo, Port { name: "Colombo", cutoff_hours: 24 }),
+    :save_shipment(bo, Shipment { ..shipment_for("Bo", 3, 40), origin: colombo }),
+  ]
+  register = loaded_register().after(changes, day(1))
+  expect forecast(register, bo, day(40)).outlook == :waiting
+  expect forecast(register, bo, day(41)).outlook == :late
+}
+
+test "unassigned cargo loses its promise with its last cutoff, if the sailings go on past its day" {
+  expect forecast(loaded_register(), bo, day(11)).outlook == :waiting
+  expect forecast(loaded_register(), bo, day(11) + 1s).outlook == :late
 }
 
 // Shanghai's cutoffs are on days 4, 7 and 11, for arrivals on days 32, 41 and 39.
@@ -58,7 +75,7 @@ test "unassigned cargo's best date goes by when it's ready, or by now if that's 
     (4, 1, day(32), :waiting),
     (5, 1, day(39), :late),
     (1, 5, day(39), :late),
-    (12, 1, none, :waiting),
+    (12, 1, none, :late),
   ]
   for (ready, today, arrival, outlook) in cases {
     register = loaded_register().after([:save_shipment(bo, shipment_for("Bo", ready, 35))], day(1))
@@ -96,8 +113,7 @@ test "one late customer is enough for a shared container to be listed to rebook"
 
 test "a split shipment has no date while one part has no sailing" {
   split = loaded_register().after([:load([PackageId(21)], first_box)], day(1))
-  expect forecast(split, bo, day(12))
-    == Forecast { outlook: :waiting, arrival: none, is_firm: false }
+  expect forecast(split, bo, day(12)) == Forecast { outlook: :late, arrival: none, is_firm: false }
 }
 
 test "a shipment with no packages is neither on time nor late" {
