@@ -1,6 +1,6 @@
 import ./fixtures {
-  booked_register, colombo, day, first_box, goods, legs, loaded_register, rotterdam, sailing,
-  second_box, shanghai, shipment_for, singapore, small_box,
+  booked_register, colombo, day, delayed, first_box, goods, legs, loaded_register, rotterdam,
+  sailing, second_box, shanghai, shipment_for, singapore, small_box,
 }
 import ./notices
 
@@ -154,6 +154,21 @@ test "after the cutoff, a container's cargo can't be touched until it has arrive
 
   cleared = register.after([:remove_shipment(ShipmentId(1)), :remove_container(first_box)], day(32))
   expect (cleared.packages.size, cleared.containers.size) == (3, 1)
+}
+
+// The feeder's cutoff slips to day 14. The next ship still closes on day 11, and leaves on day 12.
+test "a container whose feeder has slipped stays open after the next ship has closed" {
+  register = delayed(loaded_register(), 1, 10)
+  today = each(12, 14)
+  expect register.refuses(:load([heavy], first_box), today: today) is none
+  expect register.refuses(:unload([food]), today: today) is none
+  expect register.refuses(:unload([food]), today: 15) == :sealed
+}
+
+test "a container whose feeder is canceled can be unloaded after the next ship has left" {
+  canceled = Voyage { ..loaded_register().voyages[feeder], is_canceled: true }
+  register = loaded_register().after([:save_voyage(feeder, canceled)], day(1))
+  expect register.refuses(:unload([food]), today: 13) is none
 }
 
 test "a shipment can't be removed until the moment that its container arrives" {
