@@ -2,6 +2,10 @@ part of register
 
 // Nothing goes in or out of a container once a cutoff on its route has passed.
 pub fn Register.is_closed(self, id: ContainerId, now: Moment) -> Bool {
+  // It's open until its own cutoff, and closed after that.
+  claim if result { @cutoff_of(id) is some(cutoff) and cutoff <= now }
+  claim if @cutoff_of(id) is some(cutoff) and cutoff < now { result }
+
   // However closing is worked out, a container that's booked on a ship that has left is closed.
   claim if @containers.get(id) is some(container) {
     every leg in container.route.legs {
@@ -15,6 +19,9 @@ pub fn Register.is_closed(self, id: ContainerId, now: Moment) -> Bool {
 
 pub fn Register.is_sealed(self, package: Package, now: Moment) -> Bool {
   claim if package.container is some(id) and @containers.has(id) and @is_closed(id, now) { result }
+  claim if result {
+    package.container is some(id) and @cutoff_of(id) is some(at) and at <= now
+  }
 
   package.container is some(id) and @is_closed(id, now)
 }
