@@ -30,6 +30,19 @@ proof fn gone_legs_come_first(
   }
 }
 
+pub proof fn first_leg_sails_first(route: Route, timetable: Timetable, now: Moment) {
+  claim every start: Position {
+    sailed_legs(route, start, timetable, now).is_empty()
+      or (route.booked().first() is some(first) and is_gone(first, timetable, now))
+  }
+
+  prove every start: Position {
+    sailed_legs(route, start, timetable, now).is_prefix_of(route.booked())
+  } by {
+    gone_legs_come_first(boarded(route.booked(), start, timetable), start, timetable, now)
+  }
+}
+
 proof fn all_are_boarded(legs: [VoyageId], start: Position, timetable: Timetable) {
   require is_workable(legs, start, timetable)
   claim boarded(legs, start, timetable) == legs

@@ -1,20 +1,21 @@
 part of register
 
-// Nothing goes in or out of a container once a cutoff on its route has passed.
+// Nothing goes in or out of a container once its first sailing's cutoff has passed.
 pub fn Register.is_closed(self, id: ContainerId, now: Moment) -> Bool {
   // It's open until its own cutoff, and closed after that.
   claim if result { @cutoff_of(id) is some(cutoff) and cutoff <= now }
   claim if @cutoff_of(id) is some(cutoff) and cutoff < now { result }
 
-  // However closing is worked out, a container that's booked on a ship that has left is closed.
-  claim if @containers.get(id) is some(container) {
-    every leg in container.route.legs {
-      if @voyages[leg].has_departed(now) and not container.route.missed.has(leg) { result }
+  // However closing is worked out, a container that has left on any ship is closed.
+  claim if @containers.get(id) is some(container) and not result {
+    every start: Position {
+      sailed_legs(container.route, start, @voyages, now).is_empty()
     }
   }
 
   route = @containers[id].route
-  route.legs.any(leg => not route.missed.has(leg) and @voyages[leg].is_closed(now))
+  proof rebooking.first_leg_sails_first(route, @voyages, now)
+  route.booked().first() is some(leg) and @voyages[leg].is_closed(now)
 }
 
 pub fn Register.is_sealed(self, package: Package, now: Moment) -> Bool {
