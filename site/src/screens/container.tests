@@ -1,4 +1,8 @@
 import test_tabs { css, open_tab }
+import ../rules/cargo { Shipment, ShipmentId }
+import ../rules/fixtures { day }
+import ../rules/register { Change }
+import ../rules/sample { sample }
 import ./helpers { open_later }
 
 with test_tabs
@@ -35,4 +39,21 @@ test "a container lists whose packages it has" {
   tab.click("Unload Oolong tea")
   expect tab.texts(css("tbody a")) == ["Van Oord Tea S-1004", "Delft Lighting S-1005"]
   expect tab.texts(css(".gauge")) == ["9,000 of 26,700 kg", "32.50 of 67.70 m³"]
+}
+
+// These share container 3 with shipment 4's tea.
+fn panels_ready_on(number: Int) -> Change {
+  panels = ShipmentId(5)
+  :save_shipment(panels, Shipment { ..sample(day(1)).shipments[panels], ready: day(number) })
+}
+
+test "cargo that's too late for every ship doesn't trap the rest of its container" {
+  tab = open_later(4 * 24h, "/containers/3", changes: [panels_ready_on(20)])
+  expect tab.is_visible("Add a sailing")
+    and tab.texts(css("div.actions")) == ["Sealed", "Sealed", "Sealed"]
+  tab.click("Cancel the booking of KELU 207745-1")
+  tab.click("Unload LED panels")
+  tab.click("Book KELU 207745-1 on Silk Horizon 73W")
+  tab.visit("/shipments/4")
+  expect tab.texts(css(".facts dd"))[3] == "Fri 9 Apr"
 }
