@@ -1,8 +1,9 @@
 import test_tabs { css, open_tab }
 import ../rules/cargo { Shipment, ShipmentId }
-import ../rules/fixtures { day }
+import ../rules/fixtures { day, shanghai }
 import ../rules/register { Change }
 import ../rules/sample { sample }
+import ../rules/voyages { Port, Voyage, VoyageId }
 import ./helpers { open_later }
 
 with test_tabs
@@ -56,4 +57,24 @@ test "cargo that's too late for every ship doesn't trap the rest of its containe
   tab.click("Book KELU 207745-1 on Silk Horizon 73W")
   tab.visit("/shipments/4")
   expect tab.texts(css(".facts dd"))[3] == "Fri 9 Apr"
+}
+
+// The waits end after its first ship has closed, after that has left, and after every ship has.
+test "however and whenever a container was left at its origin, its cargo can be got out" {
+  set_time_limit(120s)
+  feeder = VoyageId(4)
+  (cause, days_to_close) = each(
+    (panels_ready_on(6), 4),
+    (Change.save_port(shanghai, Port { name: "Shanghai", cutoff_hours: 120 }), 1),
+    (Change.save_voyage(feeder, Voyage { ..sample(day(1)).voyages[feeder], departs: day(4) }), 2),
+  )
+  (days, departed) = each((days_to_close, 0), (6, 1), (50, 2))
+  tab = open_later(days * 24h, "/containers/3", changes: [cause])
+  tab.click("Cancel the booking of KELU 207745-1")
+  for contents in ["LED panels", "Jasmine tea", "Oolong tea"] { tab.click("Unload {contents}") }
+
+  // Taking the late cargo out doesn't put the container aboard a ship that has gone.
+  tab.reload()
+  expect tab.texts(css(".route .badge")) == List.filled(departed, Text("Left without it"))
+  expect tab.is_visible("It's empty. Open a shipment to load it.")
 }
