@@ -24,6 +24,24 @@ pub fn explain_break(journey: Journey) -> Text? {
   "{what} on {words.moment(leg.cargo.time)}, which is {gap} after the cutoff for {leg.voyage.vessel}."
 }
 
+pub view LeftBehind(id: ContainerId) {
+  if not desk.register.is_left_behind(id, desk.now) { return }
+
+  number = desk.register.containers[id].details.number
+
+  <p class="muted">
+    "To change its cargo first, "
+    <button
+      class="link"
+      aria-label="Cancel the booking of {number}"
+      on.click={desk.attempt(:unbook(id), "{number} is no longer booked.")}
+    >
+      "cancel the booking"
+    </button>
+    "."
+  </p>
+}
+
 pub view Proposals(id: ContainerId) {
   var shows_all = false
   live found = forecasts.proposals(desk.register, id, desk.now)

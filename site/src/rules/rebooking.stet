@@ -166,3 +166,17 @@ fn keep_departed(
   proof joined_legs_differ(kept, onward, legs)
   Route { legs, missed }
 }
+
+// The route of a container that's on none of its ships. Those that have gone are marked as missed,
+// or else taking out its late cargo would put it aboard them.
+pub fn unbooked(route: Route, timetable: Timetable, now: Moment) -> Route {
+  proved require has_no_repeats(route.legs)
+  claim result.is_in(timetable)
+  claim has_no_repeats(result.legs) and every id in result.missed { result.legs.has(id) }
+  claim result.booked().is_empty()
+  claim result.legs == departed_legs(route, timetable, now)
+
+  departed = departed_legs(route, timetable, now)
+  proof gone_legs_differ(route.legs, timetable, now)
+  Route { legs: departed, missed: departed }
+}

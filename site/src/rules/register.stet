@@ -50,9 +50,9 @@ pub type Register {
   claim every _, it in @containers {
     every leg in it.route.missed { it.route.legs.has(leg) }
   }
-  // The legs that it hasn't missed lead from its container's origin to its destination.
+  // Any legs that it hasn't missed lead from its container's origin to its destination.
   claim every _, it in @containers {
-    it.route.legs.is_empty()
+    it.route.booked().is_empty()
       or is_chain(it.route.booked(), it.details.origin, it.details.destination, @voyages)
   }
   // The next shipment's number is free.
@@ -70,6 +70,7 @@ pub type Change =
   | save_container(ContainerId, ContainerDetails)
   | remove_container(ContainerId)
   | rebook(ContainerId, List<VoyageId>)
+  | unbook(ContainerId)
   | save_shipment(ShipmentId, Shipment)
   | remove_shipment(ShipmentId)
   | save_package(PackageId, ShipmentId, Goods)
@@ -109,7 +110,7 @@ fn Register.is_well_numbered(self) -> Bool {
 pub fn Register.apply(edit self, change: Change, now: Moment) fails Refusal {
   claim if fails { identical(self, old self) }
   claim keeps_departed_legs(old self, self, now)
-  claim if change is not :rebook(_, _) { keeps_routes(old self, self) }
+  claim if change is not (:rebook(_, _) | :unbook(_)) { keeps_routes(old self, self) }
   claim keeps_sealed_cargo(old self, self, now)
   claim keeps_sealed_cargo_ready(old self, self, now)
   claim @last_shipment >= old @last_shipment
@@ -141,6 +142,7 @@ pub fn Register.apply(edit self, change: Change, now: Moment) fails Refusal {
     :save_container(id, details) => @save_container(id, details)
     :remove_container(id) => @remove_container(id, now)
     :rebook(id, onward) => @rebook(id, onward, now)
+    :unbook(id) => @unbook(id, now)
     :save_shipment(id, shipment) => @save_shipment(id, shipment, now)
     :remove_shipment(id) => @remove_shipment(id, now)
     :save_package(id, shipment, goods) => @save_package(id, shipment, goods, now)

@@ -202,6 +202,18 @@ test "a container that was left behind opens again once it's rebooked" {
   expect emptied.cutoff_of(first_box) == day(11)
 }
 
+test "a booking can only be canceled once its first sailing has closed without the container" {
+  late =
+    loaded_register().after([:save_shipment(ShipmentId(1), shipment_for("Ada", 6, 35))], day(1))
+  expect late.refuses(:unbook(first_box), today: 4) == :not_left_behind
+  expect late.refuses(:unbook(first_box), today: 5) is none
+
+  // The second of these sails, and is stuck in Singapore.
+  for register in [loaded_register(), delayed(loaded_register(), 1, 2)] {
+    expect register.refuses(:unbook(first_box), today: each(1, 7, 20, 40)) == :not_left_behind
+  }
+}
+
 test "a removed shipment's number isn't used again" {
   expect loaded_register().after([:remove_shipment(ShipmentId(2))], day(1)).new_shipment_id()
     == ShipmentId(3)
@@ -239,6 +251,7 @@ fn some_changes(one: Few, other: Few, today: Int) -> List<Change> {
     :remove_container(box),
     :rebook(box, legs([one, other])),
     :rebook(box, legs([one + other])),
+    :unbook(box),
     :save_shipment(order, Shipment {
       ..shipment_for("Cy", today, 30),
       origin: from,

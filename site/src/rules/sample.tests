@@ -77,7 +77,9 @@ test "a copy is refused if a route has a leg twice, or missed one that isn't on 
 test "a copy is refused if a route doesn't join its container's ports, but it may be late" {
   routes = ["", "8", "9,12", "4", "12", "12,4", "4,9,12", "4,12,17"]
   expect routes.filter(it => opens_with(`"legs":[4,12]`, `"legs":` + "[{it}]")) == ["", "8", "9,12"]
-  expect not opens_with(`"legs":[1],"missed":[]`, `"legs":[1],"missed":[1]`)
+  expect ["4", "12", "4,12"].filter(
+    it => opens_with(`[4,12],"missed":[]`, `[4,12],"missed":` + "[{it}]")
+  ) == ["4,12"]
 }
 
 test "a copy is refused if two records have one number" {
@@ -112,6 +114,7 @@ type Step =
   | load(Pick)
   | unload(Pick)
   | rebook(Pick)
+  | unbook(Pick)
 
 fn one_of<T: Copy + Owned>(items: [T], pick: Pick) -> T { items[pick % items.size] }
 
@@ -155,6 +158,7 @@ fn take_step(edit register: Register, edit now: Moment, step: Step) {
       id = one_of(register.shipments.keys(), pick)
       :save_shipment(id, Shipment { ..register.shipments[id], ready: day(days) })
     }
+    :unbook(pick) => :unbook(one_of(register.containers.keys(), pick))
     :unload(pick) => :unload([one_of(register.packages.keys(), pick)])
   }
 

@@ -3,7 +3,7 @@ import ../desk
 import ../frame { Frame }
 import ../parts/labels { ContainerLink }
 import ../parts/notice_card { NoticeCard }
-import ../parts/proposals { Proposals, explain_break }
+import ../parts/proposals { LeftBehind, Proposals, explain_break }
 import ../rules/cargo { ContainerId }
 import ../rules/words
 
@@ -49,6 +49,7 @@ view Rebooking(id: ContainerId) {
     </header>
     <p class="remark danger"><Icon name={icons.unlink}/>{reason}</p>
     <Proposals id={id}/>
+    <LeftBehind id={id}/>
   </article>
 }
 

@@ -122,3 +122,31 @@ fn Register.rebook(edit self, id: ContainerId, onward: [VoyageId], now: Moment) 
   @containers[id] = Container { ..container, route }
   proof departed_legs_stay(old self, self, id, now)
 }
+
+// Its first sailing has closed without it, so it's still at its origin.
+pub fn Register.is_left_behind(self, id: ContainerId, now: Moment) -> Bool {
+  @is_closed(id, now) and @journey(id).carried_legs().is_empty()
+}
+
+// This opens a container that was left behind, even if there's nothing to rebook it on.
+fn Register.unbook(edit self, id: ContainerId, now: Moment) {
+  claim if fails { identical(self, old self) }
+  claim keeps_departed_legs(old self, self, now)
+  claim identical(self, Register { ..old self, containers: @containers })
+  claim every other, before in old @containers { other == id or @containers.get(other) == before }
+
+  // It's never taken off a ship that it has sailed on.
+  claim if succeeds {
+    (before, after) = (old @containers[id], @containers[id])
+    sailed_legs(before.route, old @start_of(id), @voyages, now).is_empty()
+      and identical(after.details, before.details)
+      and after.route.legs == departed_legs(before.route, @voyages, now)
+      and after.route.booked().is_empty()
+  }
+
+  container = @containers.get(id) else fail Refusal.gone
+  if not @is_left_behind(id, now) { fail Refusal.not_left_behind }
+  route = rebooking.unbooked(container.route, @voyages, now)
+  @containers[id] = Container { ..container, route }
+  proof departed_legs_stay(old self, self, id, now)
+}

@@ -38,7 +38,7 @@ fn Register.save_port(edit self, code: PortCode, port: Port, now: Moment) {
   @ports[code] = port
   @voyages = with_cutoff(@voyages, code, port.cutoff_hours, now)
   prove every _, it in @containers {
-    it.route.legs.is_empty()
+    it.route.booked().is_empty()
       or is_chain(it.route.booked(), it.details.origin, it.details.destination, @voyages)
   } by {
     chain_is_kept(it, old @voyages, @voyages)
@@ -103,7 +103,7 @@ fn Register.save_voyage(edit self, id: VoyageId, voyage: Voyage, now: Moment) {
 
   @voyages[id] = Voyage { ..voyage, cutoff_hours }
   prove every _, it in @containers {
-    it.route.legs.is_empty()
+    it.route.booked().is_empty()
       or is_chain(it.route.booked(), it.details.origin, it.details.destination, @voyages)
   } by {
     chain_is_kept(it, old @voyages, @voyages)
