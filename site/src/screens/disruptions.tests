@@ -39,3 +39,25 @@ test "a slower rebooking loses a second promise, and outdates an edited notice" 
   tab.click("Draft it again")
   expect tab.value(notice).contains("12 April 2027")
 }
+
+test "a notice opens in email to each of its addresses, however many it has" {
+  (first, second, expected) = each(
+    ("", "", ""),
+    ("", "r&d@hem.example", "r%26d@hem.example"),
+    ("a+b@hem.example", "r&d@hem.example", "a%2Bb@hem.example,r%26d@hem.example"),
+  )
+  tab = open_tab("/")
+  for (shipment, address) in [("/shipments/1", first), ("/shipments/2", second)] {
+    tab.visit(shipment)
+    tab.click("Edit")
+    tab.type("Customer", "Nordlys Hem")
+    tab.type("Email for notices", address)
+    tab.type("Promised by", "2027-03-20")
+    tab.click("Save")
+  }
+
+  tab.visit("/disruptions")
+  tab.type(notice, "Q&A: 100% #1?")
+  expect tab.attribute("Open in email", "href")
+    == "mailto:{expected}?subject=Delay%20to%20S-1001%2C%20S-1002&body=Q%26A%3A%20100%25%20%231%3F"
+}
