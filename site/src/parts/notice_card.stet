@@ -55,12 +55,19 @@ pub view NoticeCard(draft: Draft) {
       <button class="primary" disabled={@is_outdated or @body.is_blank()} on.click={mark_sent()}>
         "Mark as sent"
       </button>
-      <a class="button" href="mailto:{draft.emails.join(",")}?subject={draft.subject}&body={@body}">
+      <a class="button" href={mail_link(draft, @body)}>
         <Icon name={icons.mail}/>"Open in email"
       </a>
       <button on.click={copy_text(@body)}><Icon name={icons.copy_icon}/>"Copy"</button>
     </footer>
   </article>
+}
+
+// A hole in a link takes just one address, so this one is put together by hand.
+fn mail_link(draft: Draft, body: Str) -> Href {
+  to = draft.emails.map(it => it.percent_encode().replace("%40", "@")).join(",")
+  safe_href("mailto:{to}?subject={draft.subject.percent_encode()}&body={body.percent_encode()}")
+    else panic("every part of the link is encoded")
 }
 
 action copy_text(text: Text) {
