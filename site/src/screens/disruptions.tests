@@ -61,3 +61,14 @@ test "a notice opens in email to each of its addresses, however many it has" {
   expect tab.attribute("Open in email", "href")
     == "mailto:{expected}?subject=Delay%20to%20S-1001%2C%20S-1002&body=Q%26A%3A%20100%25%20%231%3F"
 }
+
+const rebook_for_6_april = "Rebook TERU 481220-6 on Northern Petrel 09W, then Skagen 403N"
+const rebook_for_12_april = "Rebook TERU 481220-6 on Straits Voyager 05W, then Skagen 404N"
+
+test "a notice that was copied with one date can't be marked as sent with another" {
+  tab = open_tab("/disruptions")
+  tab.click("Copy")
+  tab.click(rebook_for_12_april)
+  expect tab.value(notice) == tab.copied()
+  expect tab.count(css(".notice button:disabled")) == 1
+}
