@@ -72,3 +72,20 @@ test "a notice that was copied with one date can't be marked as sent with anothe
   expect tab.value(notice) == tab.copied()
   expect tab.count(css(".notice button:disabled")) == 1
 }
+
+test "however a notice is taken up, those words are recorded, and only while their date holds" {
+  tab = open_tab("/disruptions")
+  step = each("Copy", "Open in email", notice)
+  if step == notice { tab.type(notice, "Sorry, it's 6 April.") } else { tab.click(step) }
+  words = tab.value(notice)
+
+  rebooking = each(rebook_for_6_april, rebook_for_12_april)
+  (if each(true, false) { tab } else { open_tab("/disruptions") }).click(rebooking)
+  mark_sent = css(".notice:first-of-type button.primary")
+  expect tab.is_enabled(mark_sent) == (rebooking == rebook_for_6_april)
+  if rebooking == rebook_for_6_april {
+    tab.click(mark_sent)
+    tab.click(css("summary"))
+    expect tab.texts(css(".letter")) == [words.replace("\n\n", " ")]
+  }
+}
