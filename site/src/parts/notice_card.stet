@@ -1,32 +1,33 @@
 import icons { Icon }
 import widgets/toasts
 import ../desk
-import ../rules/cargo { SentNotice }
+import ../rules/cargo { News, SentNotice }
 import ../rules/notices { Draft }
 
-// `original` is the draft that the operator began from.
-data Rewording { body: Text, original: Draft }
+// A notice that the operator has edited, copied or opened in email, and the news that it began with.
+data Letter { body: Text, news: List<News> }
 
 // These are by customer, and outlast a visit to another screen.
-var rewordings = Map<Text, Rewording>()
+var letters = Map<Text, Letter>()
 
 pub view NoticeCard(draft: Draft) {
-  live rewording = @rewordings.get(draft.customer)
-  live body = @rewording?.body else draft.body
+  live letter = @letters.get(draft.customer) else Letter { body: draft.body, news: draft.news }
 
-  // An operator's own words aren't thrown away when the dates move, but nor do they count as news.
-  live is_outdated = @rewording is some(own) and own.original.news != draft.news
+  // A letter isn't thrown away when the dates move, but nor does it count as news of them.
+  live is_outdated = @letter.news != draft.news
+
+  fn keep(body: Str) { @letters[draft.customer] = Letter { ..@letter, body } }
 
   fn mark_sent() {
     notice = SentNotice {
       customer: draft.customer,
       sent: Clock.now(),
-      body: @body,
+      body: @letter.body,
       news: draft.news,
     }
 
     if desk.attempt(:record_notice(notice), "The notice to {draft.customer} is marked as sent.") {
-      @rewordings.swap_remove(draft.customer)
+      @letters.swap_remove(draft.customer)
     }
   }
 
@@ -37,28 +38,23 @@ pub view NoticeCard(draft: Draft) {
     </header>
     <textarea
       aria-label="Notice to {draft.customer}"
-      value={@body}
-      on.input={@rewordings[draft.customer] = Rewording {
-        body: value,
-        original: @rewording?.original else draft,
-      }}
+      value={@letter.body}
+      on.input={keep(value)}
     ></textarea>
     if @is_outdated {
-      <p class="alert warning">
-        "The dates have changed since you edited this. "
-        <button class="link" on.click={@rewordings.swap_remove(draft.customer)}>
-          "Draft it again"
-        </button>
-      </p>
+      <p class="alert warning">"The dates have changed since you edited, copied or opened this."</p>
     }
     <footer>
-      <button class="primary" disabled={@is_outdated or @body.is_blank()} on.click={mark_sent()}>
+      <button class="primary" disabled={@is_outdated or @letter.body.is_blank()} on.click={mark_sent()}>
         "Mark as sent"
       </button>
-      <a class="button" href={mail_link(draft, @body)}>
+      <a class="button" href={mail_link(draft, @letter.body)} on.click={keep(@letter.body)}>
         <Icon name={icons.mail}/>"Open in email"
       </a>
-      <button on.click={copy_text(@body)}><Icon name={icons.copy_icon}/>"Copy"</button>
+      <button on.click={keep(@letter.body); copy_text(@letter.body)}><Icon name={icons.copy_icon}/>"Copy"</button>
+      if @is_outdated or @letter.body != draft.body {
+        <button class="ghost" on.click={@letters.swap_remove(draft.customer)}>"Draft it again"</button>
+      }
     </footer>
   </article>
 }

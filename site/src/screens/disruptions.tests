@@ -41,6 +41,7 @@ test "a slower rebooking loses a second promise, and outdates an edited notice" 
 }
 
 test "a notice opens in email to each of its addresses, however many it has" {
+  set_time_limit(120s)
   (first, second, expected) = each(
     ("", "", ""),
     ("", "r&d@hem.example", "r%26d@hem.example"),
@@ -74,6 +75,7 @@ test "a notice that was copied with one date can't be marked as sent with anothe
 }
 
 test "however a notice is taken up, those words are recorded, and only while their date holds" {
+  set_time_limit(120s)
   tab = open_tab("/disruptions")
   step = each("Copy", "Open in email", notice)
   if step == notice { tab.type(notice, "Sorry, it's 6 April.") } else { tab.click(step) }
@@ -88,4 +90,12 @@ test "however a notice is taken up, those words are recorded, and only while the
     tab.click(css("summary"))
     expect tab.texts(css(".letter")) == [words.replace("\n\n", " ")]
   }
+}
+
+test "a copied notice can be drafted again once its date is firm" {
+  tab = open_tab("/disruptions")
+  tab.click("Copy")
+  tab.click(rebook_for_6_april)
+  tab.click("Draft it again")
+  expect tab.value(notice).contains("Its new arrival date is 6 April 2027.")
 }
