@@ -99,3 +99,10 @@ test "a copied notice can be drafted again once its date is firm" {
   tab.click("Draft it again")
   expect tab.value(notice).contains("Its new arrival date is 6 April 2027.")
 }
+
+test "an edited notice is still there after a reload" {
+  tab = open_tab("/disruptions")
+  tab.type(notice, "Sorry, it's 6 April.")
+  tab.reload()
+  expect tab.value(notice) == "Sorry, it's 6 April."
+}
