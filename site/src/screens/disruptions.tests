@@ -1,4 +1,4 @@
-import test_tabs { css, open_tab }
+import test_tabs { BrowserTab, css, open_tab }
 
 with test_tabs
 
@@ -105,4 +105,40 @@ test "an edited notice is still there after a reload" {
   tab.type(notice, "Sorry, it's 6 April.")
   tab.reload()
   expect tab.value(notice) == "Sorry, it's 6 April."
+}
+
+type Mishap = reload | close_the_tab | undo_marking_it | recase_the_name | undo_starting_empty
+
+fn suffer(edit tab: BrowserTab, mishap: Mishap) {
+  match mishap {
+    :reload => tab.reload()
+    :close_the_tab => {
+      tab.close()
+      tab = open_tab("/disruptions")
+    }
+    :undo_marking_it => for button in ["Mark as sent", "Undo"] { tab.click(button) }
+    :recase_the_name => {
+      other = open_tab("/shipments/1")
+      other.click("Edit")
+      other.type("Customer", "NORDLYS HEM")
+      other.click("Save")
+    }
+    :undo_starting_empty => {
+      other = open_tab("/setup")
+      for button in ["Start empty", "Replace", "Undo"] { other.click(button) }
+    }
+  }
+}
+
+test "an operator's words stay for as long as their notice is still to send" {
+  set_time_limit(120s)
+  var tab = open_tab("/disruptions")
+  tab.type(notice, "Sorry, it's 6 April.")
+  suffer(edit tab, Mishap.all[each(0..Mishap.all.size)])
+  expect tab.value(css("textarea")) == "Sorry, it's 6 April."
+
+  // The next notice starts afresh.
+  tab.click("Mark as sent")
+  tab.click(rebook_for_12_april)
+  expect tab.value(css(".notice:first-of-type textarea")).contains("is 12 April 2027.")
 }
