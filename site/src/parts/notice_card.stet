@@ -1,34 +1,54 @@
 import icons { Icon }
+import json { Json }
+import storage
+import unicode
 import widgets/toasts
 import ../desk
 import ../rules/cargo { News, SentNotice }
 import ../rules/notices { Draft }
 
 // A notice that the operator has edited, copied or opened in email, and the news that it began with.
-data Letter { body: Text, news: List<News> }
+// It stays after it's marked as sent, in case that's undone.
+data Letter { body: Text, news: List<News>, marked: Moment? = none }
+Letter is Json
 
-// These are by customer, and outlast a visit to another screen.
-var letters = Map<Text, Letter>()
+// These are by the key of the customer's name.
+live letters = storage.slot("letters", Map<Text, Letter>(), area: :unsent)
+
+fn Letter.is_sent(self) -> Bool {
+  desk.register.notices.any(it => it.sent == @marked and it.body == @body)
+}
 
 pub view NoticeCard(draft: Draft) {
-  live letter = @letters.get(draft.customer) else Letter { body: draft.body, news: draft.news }
+  live letter = if @letters.value.get(unicode.name_key(draft.customer)) is some(kept) and not kept.is_sent() {
+    kept
+  } else {
+    Letter { body: draft.body, news: draft.news }
+  }
 
   // A letter isn't thrown away when the dates move, but nor does it count as news of them.
   live is_outdated = @letter.news != draft.news
 
-  fn keep(body: Str) { @letters[draft.customer] = Letter { ..@letter, body } }
+  fn keep(body: Str, marked: Moment? = none) {
+    (customer, kept) = (unicode.name_key(draft.customer), Letter { ..@letter, body, marked })
+    @letters.change(it => it[customer] = kept)
+  }
+
+  fn draft_again() {
+    customer = unicode.name_key(draft.customer)
+    @letters.change(it => { _ = it.swap_remove(customer) })
+  }
 
   fn mark_sent() {
     notice = SentNotice {
       customer: draft.customer,
       sent: Clock.now(),
       body: @letter.body,
-      news: draft.news,
+      news: @letter.news,
     }
 
-    if desk.attempt(:record_notice(notice), "The notice to {draft.customer} is marked as sent.") {
-      @letters.swap_remove(draft.customer)
-    }
+    keep(notice.body, marked: notice.sent)
+    desk.attempt(:record_notice(notice), "The notice to {draft.customer} is marked as sent.")
   }
 
   <article class="card notice">
@@ -53,7 +73,7 @@ pub view NoticeCard(draft: Draft) {
       </a>
       <button on.click={keep(@letter.body); copy_text(@letter.body)}><Icon name={icons.copy_icon}/>"Copy"</button>
       if @is_outdated or @letter.body != draft.body {
-        <button class="ghost" on.click={@letters.swap_remove(draft.customer)}>"Draft it again"</button>
+        <button class="ghost" on.click={draft_again()}>"Draft it again"</button>
       }
     </footer>
   </article>
