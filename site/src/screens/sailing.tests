@@ -95,3 +95,13 @@ test "canceling the last ship to Sydney doesn't take away unassigned cargo's not
 
   expect tab.value("Notice to Paddington Home").contains("We don't have a new date yet")
 }
+
+test "a link to an affected customer asks before it drops a slip that isn't saved" {
+  tab = open_tab("/sailings/6")
+  tab.type(slider, "3")
+  tab.click("Bondi Roasters S-1007")
+  expect tab.address() == "/sailings/6" and tab.value(slider) == "3"
+  tab.click("Discard")
+  tab.click("Bondi Roasters S-1007")
+  expect tab.address() == "/shipments/7"
+}
