@@ -123,6 +123,33 @@ test "a new record doesn't take the place of one that another tab has just added
   expect tab.count(css("tbody tr")) == 3
 }
 
+// A test's tab says no when it's asked whether to leave.
+test "every form asks before Back loses what has been entered, and no longer once it's dropped" {
+  set_time_limit(120s)
+  tab = open_tab("/")
+  for (clicks, field, entry, way_out) in [
+    ("Shipments/New shipment", "Customer", "Utrecht Books", "Cancel"),
+    ("Shipments/Brabant Toys S-1010/Edit", "To", "Sydney", "Cancel"),
+    ("Shipments/Brabant Toys S-1010/Add packages", "Contents", "Atlases", "Cancel"),
+    ("Shipments/Brabant Toys S-1010/Edit Building blocks", "Weight (kg)", "5", "Cancel"),
+    ("Containers/New container", "Number", "ABCU 1", "Cancel"),
+    ("Sailings/New sailing", "Vessel and voyage number", "Tern", "Cancel"),
+    ("Sailings/Skagen 404N/Edit", "Vessel and voyage number", "Tern", "Cancel"),
+    ("Sailings/Skagen 404N", "Arrival date", "2027-05-01", "Discard"),
+    ("Setup/New port", "Name", "Hamburg", "Cancel"),
+  ] {
+    tab.click("Overview")
+    for target in clicks.split('/') { tab.click(target) }
+    tab.type(field, entry)
+    (address, entered) = (tab.address(), tab.value(field))
+    tab.back()
+    expect tab.address() == address and tab.value(field) == entered
+    tab.click(way_out)
+    tab.back()
+    expect tab.address() != address
+  }
+}
+
 test "clicking and typing at random never breaks the page" {
   set_time_limit(120s)
   open_tab(each("/", "/shipments/10", "/containers/3", "/sailings/6", "/disruptions", "/setup"))
