@@ -138,7 +138,7 @@ test "every form asks before Back loses what has been entered, and no longer onc
     ("Sailings/Skagen 404N", "Arrival date", "2027-05-01", "Discard"),
     ("Setup/New port", "Name", "Hamburg", "Cancel"),
   ] {
-    tab.click("Overview")
+    tab.click(css("nav a", showing: "Disruptions"))
     for target in clicks.split('/') { tab.click(target) }
     tab.type(field, entry)
     (address, entered) = (tab.address(), tab.value(field))

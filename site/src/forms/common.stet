@@ -1,14 +1,23 @@
 // The pieces that the forms share.
 import calls
 import icons { Icon }
+import router
 import time
 import widgets/dialog
 import ../desk
 import ../rules/voyages { PortCode }
 
-// A stray click outside it doesn't throw away what has been typed.
+// Neither a stray click outside it, nor Back or a reload, throws away what has been typed.
 pub view FormDialog(title: Str, on.close, children: view()) {
-  <dialog.AlertDialog aria-label={title} on.close={on.close()}>
+  var has_entries = false
+
+  task guard_entries {
+    run while @has_entries
+
+    await router.ask_before_leaving("Leave without saving this form?")
+  }
+
+  <dialog.AlertDialog aria-label={title} on.input={@has_entries = true} on.close={on.close()}>
     <h2>{title}</h2>
     children()
   </dialog.AlertDialog>

@@ -7,8 +7,8 @@ import ../desk
 import ../rules/cargo { News, SentNotice }
 import ../rules/notices { Draft }
 
-// A notice that the operator has edited, copied or opened in email, and the news that it began with.
-// It stays after it's marked as sent, in case that's undone.
+// A notice that the operator has edited, copied or opened in email, and the news that it began
+// with. It stays after it's marked as sent, in case that's undone.
 data Letter { body: Text, news: List<News>, marked: Moment? = none }
 Letter is Json
 
@@ -20,7 +20,8 @@ fn Letter.is_sent(self) -> Bool {
 }
 
 pub view NoticeCard(draft: Draft) {
-  live letter = if @letters.value.get(unicode.name_key(draft.customer)) is some(kept) and not kept.is_sent() {
+  live letter = if @letters.value.get(unicode.name_key(draft.customer)) is some(kept)
+      and not kept.is_sent() {
     kept
   } else {
     Letter { body: draft.body, news: draft.news }
@@ -65,13 +66,24 @@ pub view NoticeCard(draft: Draft) {
       <p class="alert warning">"The dates have changed since you edited, copied or opened this."</p>
     }
     <footer>
-      <button class="primary" disabled={@is_outdated or @letter.body.is_blank()} on.click={mark_sent()}>
+      <button
+        class="primary"
+        disabled={@is_outdated or @letter.body.is_blank()}
+        on.click={mark_sent()}
+      >
         "Mark as sent"
       </button>
       <a class="button" href={mail_link(draft, @letter.body)} on.click={keep(@letter.body)}>
         <Icon name={icons.mail}/>"Open in email"
       </a>
-      <button on.click={keep(@letter.body); copy_text(@letter.body)}><Icon name={icons.copy_icon}/>"Copy"</button>
+      <button
+        on.click={
+          keep(@letter.body)
+          copy_text(@letter.body)
+        }
+      >
+        <Icon name={icons.copy_icon}/>"Copy"
+      </button>
       if @is_outdated or @letter.body != draft.body {
         <button class="ghost" on.click={draft_again()}>"Draft it again"</button>
       }

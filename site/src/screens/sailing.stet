@@ -77,6 +77,12 @@ view Reschedule(id: VoyageId, saved: Voyage) {
   live preview = preview_of(id, saved, @dates)
   live slip = (@dates.arrives - saved.arrives) / 24h
 
+  task guard_dates {
+    run while @is_changed
+
+    await router.ask_before_leaving("Leave without saving this sailing's changes?")
+  }
+
   fn slip_by(days: Int) {
     @dates.arrives = saved.arrives + days * 24h
     if not @has_left { @dates.departs = saved.departs + days * 24h }
