@@ -45,3 +45,14 @@ test "a pair is marked from either side, unless a container already mixes it" {
   tab.press_in("Keep Oxidizer apart from", "backspace")
   expect tab.count(css(".chip")) == 10
 }
+
+test "renaming a port keeps the cutoff that another tab has just given it" {
+  (ours, theirs) = (open_tab("/setup"), open_tab("/setup"))
+  ours.click("Edit Singapore")
+  ours.type("Name", "Singapura")
+  theirs.click("Edit Singapore")
+  theirs.type("Cutoff, in hours before departure", "85")
+  theirs.click("Save")
+  ours.click("Save")
+  expect ours.texts(css("tbody tr"))[4] == "Singapura SGSIN 85 h"
+}
