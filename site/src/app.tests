@@ -123,6 +123,31 @@ test "a new record doesn't take the place of one that another tab has just added
   expect tab.count(css("tbody tr")) == 3
 }
 
+test "every open form keeps its own entry, and follows another tab's edit to its other field" {
+  set_time_limit(120s)
+  (address, button, one, other) = each(
+    ("/shipments/10", "Edit", ("Customer", "Zeno Toys"), ("Email for notices", "a@zeno.example")),
+    ("/shipments/10", "Edit Building blocks", ("Weight (kg)", "5"), ("Volume (m³)", "1.25")),
+    ("/containers/3", "Edit", ("Number", "ABCU 1"), ("Weight limit (kg)", "20000")),
+    ("/sailings/17", "Edit", ("Vessel and voyage number", "Tern"), ("To", "AUSYD")),
+    (
+      "/setup",
+      "Edit Singapore",
+      ("Name", "Singapura"),
+      ("Cutoff, in hours before departure", "85"),
+    ),
+  )
+  (our_entry, their_entry) = each((one, other), (other, one))
+  (ours, theirs) = (open_tab(address), open_tab(address))
+  for (tab, (field, entry)) in [(ours, our_entry), (theirs, their_entry)] {
+    tab.click(button)
+    tab.type(field, entry)
+  }
+
+  theirs.click("Save")
+  for (field, entry) in [one, other] { expect ours.value(field) == entry }
+}
+
 // A test's tab says no when it's asked whether to leave.
 test "every form asks before Back loses what has been entered, and no longer once it's dropped" {
   set_time_limit(120s)
