@@ -11,7 +11,7 @@ pub Row is fields.Fields
 
 pub view Ports() {
   var is_adding = false
-  var editing: Row? = none
+  var editing: PortCode? = none
   live rows = desk.register.ports.map((code, port) => Row {
     code,
     name: port.name,
@@ -40,7 +40,7 @@ pub view Ports() {
         match field {
           "cutoff_hours" => "{row.cutoff_hours} h"
           "actions" => <div class="actions">
-            <IconButton icon={icons.pencil} label="Edit {row.name}" on.click={@editing = row}/>
+            <IconButton icon={icons.pencil} label="Edit {row.name}" on.click={@editing = row.code}/>
             <IconButton
               icon={icons.trash_2}
               label="Remove {row.name}"
@@ -54,7 +54,9 @@ pub view Ports() {
     if @table.page_count > 1 { <data_table.Footer table={@table}/> }
     <div><button on.click={@is_adding = true}><Icon name={icons.plus}/>"New port"</button></div>
     if @is_adding { <PortForm saved={none} on.close={@is_adding = false}/> }
-    if @editing is some(row) { <PortForm saved={row} on.close={@editing = none}/> }
+    if @rows.first_where(it => it.code == @editing) is some(row) {
+      <PortForm saved={row} on.close={@editing = none}/>
+    }
   </section>
 }
 
