@@ -65,6 +65,16 @@ test "cargo that will now be ready too late breaks its container's booking" {
   ]
 }
 
+test "cargo can be held up past its promised day, and its customer then gets a notice" {
+  tab = open_tab("/shipments/5")
+  tab.click("Edit")
+  tab.type("Ready date", "2027-04-20")
+  tab.click("Save")
+  expect tab.texts(css(".field-error")).is_empty()
+  tab.visit("/disruptions")
+  expect tab.value("Notice to Delft Lighting").contains("was promised for 14 April 2027.")
+}
+
 test "removing a ticked package, and then its shipment, frees their room" {
   tab = open_tab("/shipments/4")
   tab.click(css("thead input"))
