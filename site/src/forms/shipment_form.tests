@@ -75,6 +75,18 @@ test "cargo can be held up past its promised day, and its customer then gets a n
   expect tab.value("Notice to Delft Lighting").contains("was promised for 14 April 2027.")
 }
 
+// Shipment 10 was promised for 10 April.
+test "a promise that stands goes with any ready date, and a new one can't be before it" {
+  set_time_limit(120s)
+  (ready, promised) = (each(9..=11), each(9..=11))
+  tab = open_tab("/shipments/10")
+  tab.click("Edit")
+  tab.type("Ready date", "2027-04-{ready.zero_pad(2)}")
+  tab.type("Promised by", "2027-04-{promised.zero_pad(2)}")
+  tab.click("Save")
+  expect tab.is_visible("Edit shipment") == (promised != 10 and promised < ready)
+}
+
 test "removing a ticked package, and then its shipment, frees their room" {
   tab = open_tab("/shipments/4")
   tab.click(css("thead input"))
