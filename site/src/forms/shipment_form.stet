@@ -15,7 +15,9 @@ pub view ShipmentForm(id: ShipmentId? = none, on.close) {
 
   fn save(customer: Name, address: Email?, lane: Lane, ready: When, promised: time.Date) {
     lane.check()
-    if promised < ready.date {
+
+    // Cargo may be held up past a promise that has already been made.
+    if promised < ready.date and promised != @saved?.promised {
       fail calls.invalid("That's before the cargo is ready.", field: "promised")
     }
 
