@@ -27,7 +27,7 @@ test "a downloaded copy brings back everything, and each screen copes with nothi
 
 test "some other JSON file isn't taken for an empty register" {
   tab = open_tab("/setup")
-  tab.add_file("other.json", "application/json", `{"name": "left-pad"}`.bytes)
+  tab.add_file("other.json", "application/json", each(`{"name": "left-pad"}`, `{}`).bytes)
   tab.type(css("input[type=file]"), "other.json")
   expect tab.has_text(css(".toast"), "That file isn't a register")
 }
