@@ -234,6 +234,15 @@ test "the register moves on at each booked cutoff and departure" {
     == [false, true, true, false]
 }
 
+// Without its "clashes", say, it would open with no cargo marked as incompatible.
+test "a copy is refused if any part of the register is left out of it" {
+  parts = json.decode<Map<Text, json.Tree>>(json.encode(each(Register(), loaded_register())))
+  expect read_copy(json.encode(parts)) is not none
+  for left_out, _ in parts {
+    expect read_copy(json.encode(parts.filter((name, _) => name != left_out))) is none
+  }
+}
+
 type Few = Int where 1 <= it <= 4
 
 // With so few ids and ports, edits often meet each other's records.
