@@ -83,10 +83,19 @@ pub type Change =
 
 pub fn Register.new() -> Register { Register {} }
 
-// This is strict, or else any JSON object would read as an empty register.
+// Each of these has a default, so a file without one would read as if it were empty.
+const parts_of_a_copy: List<Text> = [
+  "ports", "voyages", "containers", "shipments", "packages", "clashes", "notices", "last_shipment",
+]
+
 pub fn read_copy(text: Str) -> Register? {
   register = json.decode_strict<Register>(text) catch _ { return none }
-  if register.is_well_numbered() { register } else { none }
+  parts = try json.try_decode<Map<Text, json.RawJson>>(text)
+  if parts_of_a_copy.all(name => parts.has(name)) and register.is_well_numbered() {
+    register
+  } else {
+    none
+  }
 }
 
 // The page counts ids up from 1, so it never gets this far, and one more can't overflow.
