@@ -1,4 +1,5 @@
 import test_tabs { css, in_row, open_tab, role }
+import ./helpers { open_later }
 
 with test_tabs
 
@@ -47,4 +48,12 @@ test "a ticked package moves to another container, and can be unloaded" {
 
 test "cargo at sea is sealed" {
   expect open_tab("/shipments/3").texts(css("div.actions")) == ["Sealed", "Sealed"]
+}
+
+test "a package in the only open container on its route isn't told that there's none" {
+  tab = open_tab("/shipments/7")
+  tab.click(in_row("Cashews", role(:checkbox)))
+  expect tab.texts(css("p.empty")) == ["No other open container goes Haiphong → Sydney."]
+  expect open_later(6 * 24h, "/shipments/12").texts(css("p.empty"))
+    == ["No open container goes Haiphong → Sydney."]
 }
