@@ -20,7 +20,10 @@ pub view FitList(shipment: Shipment, chosen: [PackageId], on.load) {
     }
   </div>
   if @candidates.is_empty() {
-    <p class="empty">"No open container goes {labels.lane(shipment.lane())}."</p>
+    is_loaded = chosen.any(id => desk.register.packages[id].container is not none)
+    <p class="empty">
+      "No {if is_loaded { "other " } else { "" }}open container goes {labels.lane(shipment.lane())}."
+    </p>
   } else if @left_out > 0 {
     <p class="muted">
       "Not shown: {@left_out.with_noun("container that's", "containers that are")} closed or going elsewhere."

@@ -54,6 +54,7 @@ test "a package in the only open container on its route isn't told that there's 
   tab = open_tab("/shipments/7")
   tab.click(in_row("Cashews", role(:checkbox)))
   expect tab.texts(css("p.empty")) == ["No other open container goes Haiphong → Sydney."]
+  tab.close()
   expect open_later(6 * 24h, "/shipments/12").texts(css("p.empty"))
     == ["No open container goes Haiphong → Sydney."]
 }
