@@ -22,6 +22,15 @@ pub fn Fit.is_candidate(self) -> Bool { not @obstacles.any(it => it is :wrong_la
 pub fn fits(register: Register, chosen: [PackageId], now: Moment) -> List<Fit> {
   claim every it in result { is_honest(it, register, chosen, now) }
 
+  // Only a container that has all of them already is left out.
+  claim every container, _ in register.containers {
+    if any id in chosen {
+      register.packages.get(id) is some(it) and it.container != container
+    } {
+      any it in result { it.container == container }
+    }
+  }
+
   register.containers
     .map((id, _) => fit(register, chosen, id, now))
     .filter(it => not it.incoming.is_empty())
@@ -33,6 +42,12 @@ pub fn fits(register: Register, chosen: [PackageId], now: Moment) -> List<Fit> {
 fn fit(register: Register, chosen: [PackageId], container: ContainerId, now: Moment) -> Fit {
   claim result.is_suitable() == register.obstacles(result.incoming, container, now).is_empty()
   claim is_honest(result, register, chosen, now)
+  claim result.container == container
+  claim every id in chosen {
+    if register.packages.get(id) is some(it) and it.container != container {
+      result.incoming.has(id)
+    }
+  }
 
   incoming = chosen.filter(id => register.packages[id].container != container)
   obstacles = register.obstacles(incoming, container, now)

@@ -157,6 +157,18 @@ pub fn forecast(register: Register, id: ShipmentId, now: Moment) -> Forecast {
     }
   }
 
+  // Nobody is given a date that one of their packages is booked to arrive after, or a firm one
+  // while any isn't booked.
+  claim every _, package in register.packages {
+    if package.shipment == id {
+      if booked_arrival(register, package.container) is some(booked) {
+        if result.arrival is some(given) { booked <= given }
+      } else {
+        not result.is_firm
+      }
+    }
+  }
+
   shipment = register.shipments[id]
   combine(
     places_of(register, id).map(place => part_in(register, shipment, place, now)),
@@ -165,9 +177,13 @@ pub fn forecast(register: Register, id: ShipmentId, now: Moment) -> Forecast {
   )
 }
 
-spec fn booked_date(register: Register, place: ContainerId?) -> time.Date? {
+spec fn booked_arrival(register: Register, place: ContainerId?) -> Moment? {
   id = try place
-  if register.containers.has(id) { time.date(try register.arrival_of(id)) } else { none }
+  if register.containers.has(id) { register.arrival_of(id) } else { none }
+}
+
+spec fn booked_date(register: Register, place: ContainerId?) -> time.Date? {
+  time.date(try booked_arrival(register, place))
 }
 
 fn combine(parts: [Part], shipment: Shipment, now: Moment) -> Forecast {

@@ -137,6 +137,26 @@ pub fn Register.apply(edit self, change: Change, now: Moment) fails Refusal {
     }
   }
 
+  // Nothing is made to fit by raising a container's limits, or by altering a package's goods.
+  claim every id, container in old @containers {
+    if @containers.has(id) and not (change is :save_container(saved, _) and saved == id) {
+      @containers[id].details == container.details
+    }
+  }
+
+  claim every id, package in old @packages {
+    if @packages.has(id) and not (change is :save_package(saved, _, _) and saved == id) {
+      @packages[id].goods == package.goods
+    }
+  }
+
+  // Nor is a promise kept by moving it.
+  claim every id, shipment in old @shipments {
+    if @shipments.has(id) and not (change is :save_shipment(saved, _) and saved == id) {
+      @shipments[id] == shipment
+    }
+  }
+
   // Two kinds of cargo stay incompatible until that very pair is allowed.
   claim every clash in old @clashes {
     @clashes.has(clash)
