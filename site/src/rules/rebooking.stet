@@ -22,6 +22,12 @@ pub fn Options.new(journey: Journey, timetable: Timetable, now: Moment) -> Optio
     timetable.get(id) == voyage and not voyage.has_departed(now)
   }
 
+  claim every id, voyage in result.open {
+    voyage.is_canceled
+      or now <= voyage.departs - voyage.cutoff_hours * 1h
+      or any leg in journey.legs { leg.id == id }
+  }
+
   claim if are_from(journey.legs, timetable) {
     result.sailed == gone(carried_ids(journey.legs), timetable, now)
       and result.from == reached(result.sailed, journey.start, timetable)
@@ -84,6 +90,19 @@ pub spec fn sailed_legs(
   gone(boarded(route.booked(), start, timetable), timetable, now)
 }
 
+// No cutoff has passed, unless it's of a leg that's on the route already.
+pub spec fn are_in_time(
+  onward: [VoyageId],
+  route: Route,
+  timetable: Timetable,
+  now: Moment,
+) -> Bool {
+  every id in onward {
+    route.legs.has(id)
+      or (timetable.get(id) is some(it) and now <= it.departs - it.cutoff_hours * 1h)
+  }
+}
+
 spec fn gone(legs: [VoyageId], timetable: Timetable, now: Moment) -> [VoyageId] {
   legs.filter(id => is_gone(id, timetable, now))
 }
@@ -123,6 +142,8 @@ pub fn rebooked(
   claim if result is some(new) {
     sailed_legs(new, start, timetable, now) == sailed_legs(route, start, timetable, now)
   }
+
+  claim if result is not none { are_in_time(onward, route, timetable, now) }
 
   options = Options(route.follow(start, timetable), timetable, now)
   if not options.allows(onward, destination) { return none }

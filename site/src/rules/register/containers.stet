@@ -96,6 +96,10 @@ fn Register.rebook(edit self, id: ContainerId, onward: [VoyageId], now: Moment) 
         == sailed_legs(before.route, start, @voyages, now)
   }
 
+  claim if succeeds {
+    rebooking.are_in_time(onward, old @containers[id].route, @voyages, now)
+  }
+
   // And it now makes every connection to its destination.
   claim if succeeds {
     (booked, start) = (@containers[id].route.booked(), old @start_of(id))
