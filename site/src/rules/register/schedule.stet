@@ -129,4 +129,10 @@ fn Register.remove_voyage(edit self, id: VoyageId) {
 
   if @is_booked(id) { fail Refusal.voyage_in_use }
   @voyages.swap_remove(id)
+  prove every _, it in @containers {
+    it.route.booked().is_empty()
+      or is_chain(it.route.booked(), it.details.origin, it.details.destination, @voyages)
+  } by {
+    chain_is_kept(it, old @voyages, @voyages)
+  }
 }
