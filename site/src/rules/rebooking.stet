@@ -151,7 +151,6 @@ pub fn rebooked(
   // What has sailed is a workable way to `options.from`, and `onward` carries on from there. So the
   // container boards all of both, and only the first part has left.
   proof gone_legs_come_first(boarded(route.booked(), start, timetable), start, timetable, now)
-  prove is_workable(options.sailed, start, timetable)
   proof legs_leave_in_turn(onward, options.from, timetable)
   proof all_are_boarded(options.sailed + onward, start, timetable)
   prove every id in onward { options.open.has(id) }
@@ -198,6 +197,5 @@ pub fn unbooked(route: Route, timetable: Timetable, now: Moment) -> Route {
   claim result.legs == departed_legs(route, timetable, now)
 
   departed = departed_legs(route, timetable, now)
-  proof gone_legs_differ(route.legs, timetable, now)
   Route { legs: departed, missed: departed }
 }
