@@ -97,6 +97,19 @@ fn Register.save_package(
     fail Refusal.unsafe_load(hazard)
   }
 
+  // No other package has changed, so only its own container could have become mixed.
+  prove every other, it in packages {
+    it.container == before.container or @packages.get(other) == it
+  }
+
+  prove every box, _ in @containers {
+    box != before.container or is_segregated(packages, box, @clashes)
+  }
+
+  prove every box, _ in @containers {
+    box == before.container or is_segregated(packages, box, @clashes)
+  }
+
   @packages = packages
 }
 
