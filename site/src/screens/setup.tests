@@ -1,4 +1,5 @@
-import test_tabs { css, open_tab, role }
+import test_tabs { BrowserTab, css, open_tab, role }
+import ./helpers { open_later }
 
 with test_tabs
 
@@ -55,4 +56,40 @@ test "renaming a port keeps the cutoff that another tab has just given it" {
   theirs.click("Save")
   ours.click("Save")
   expect ours.texts(css("tbody tr"))[4] == "Singapura SGSIN 85 h"
+}
+
+fn change_cutoff(tab: BrowserTab, port: Str, hours: Int) {
+  tab.click("Edit {port}")
+  tab.type("Cutoff, in hours before departure", "{hours}")
+  tab.click("Save")
+}
+
+fn heading_at(tab: BrowserTab, address: Str) -> Text {
+  tab.visit(address)
+  tab.texts(css("main > header p"))[0]
+}
+
+test "a shorter cutoff doesn't unseal a container, even once its ship is edited" {
+  tab = open_later(4 * 24h, "/setup")
+  change_cutoff(tab, "Shanghai", 24)
+  expect heading_at(tab, "/sailings/8") == "Open Shanghai → Rotterdam · Cutoff Tue 9 Mar, 18:00"
+  expect heading_at(tab, "/sailings/4") == "Closed Shanghai → Singapore · Cutoff Thu 4 Mar, 18:00"
+  tab.type("Arrival date", "2027-03-13")
+  tab.click("Save changes")
+  tab.visit("/containers/3")
+  expect tab.texts(css("div.actions")) == ["Sealed", "Sealed", "Sealed"]
+}
+
+test "a longer cutoff doesn't close a ship, or put a container off one that has closed" {
+  (days, stage) = each((5, "Closed"), (4, "Open"))
+  tab = open_later(days * 24h, "/setup")
+  change_cutoff(tab, "Haiphong", 120)
+  expect heading_at(tab, "/sailings/6") == "{stage} Haiphong → Singapore · Cutoff Sat 6 Mar, 06:00"
+  expect heading_at(tab, "/sailings/11") == "Open Haiphong → Singapore · Cutoff Wed 10 Mar, 18:00"
+  tab.visit("/containers/6")
+  expect tab.texts(css(".route a")) == ["Red River 61S", "Atlas Regent 47W"]
+  expect tab.texts(css(".route .badge")) == ["Booked", "Booked"]
+  tab.visit("/disruptions")
+  expect tab.texts(css(".notice h3")).has("Nordlys Hem")
+  expect not tab.texts(css(".notice h3")).has("Zeeland Tires")
 }
