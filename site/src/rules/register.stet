@@ -123,6 +123,8 @@ pub fn Register.apply(edit self, change: Change, now: Moment) fails Refusal {
   claim keeps_sealed_cargo(old self, self, now)
   claim keeps_sealed_cargo_ready(old self, self, now)
   claim @last_shipment >= old @last_shipment
+  claim keeps_cutoff_hours(old self, self, now)
+  claim if change is :save_port(_, _) { opens_and_closes_nothing(old self, self, now) }
 
   // A package only leaves the register, or its place, by an edit that asks for that.
   claim every id, package in old @packages {
@@ -208,6 +210,29 @@ spec fn keeps_departed_legs(before: Register, after: Register, now: Moment) -> B
           and voyage.to == was.to
       }
     }
+  }
+}
+
+// While a voyage leaves from the same port, its hours only change along with that port's, and only
+// if it's open both before and after.
+spec fn keeps_cutoff_hours(before: Register, after: Register, now: Moment) -> Bool {
+  every id, was in before.voyages {
+    if after.voyages.get(id) is some(voyage)
+        and voyage.from == was.from
+        and voyage.cutoff_hours != was.cutoff_hours {
+      after.ports[was.from].cutoff_hours != before.ports[was.from].cutoff_hours
+        and not was.is_closed(now)
+        and not voyage.is_closed(now)
+    }
+  }
+}
+
+// Nor does the cutoff of a closed voyage move.
+spec fn opens_and_closes_nothing(before: Register, after: Register, now: Moment) -> Bool {
+  every id, was in before.voyages {
+    after.voyages.get(id) is some(voyage)
+      and voyage.is_closed(now) == was.is_closed(now)
+      and if was.is_closed(now) { voyage.cutoff() == was.cutoff() }
   }
 }
 
