@@ -5,6 +5,7 @@ import extra/data_table { column }
 import ../desk
 import ../forms/common { FormButtons, FormDialog, IconButton }
 import ../rules/voyages { CutoffHours, Name, Port, PortCode }
+import ../rules/words
 
 data Row { code: PortCode, name: Text, cutoff_hours: Int }
 pub Row is fields.Fields
@@ -12,6 +13,7 @@ pub Row is fields.Fields
 pub view Ports() {
   var is_adding = false
   var editing: PortCode? = none
+  var last_saved: PortCode? = none
   live rows = desk.register.ports.map((code, port) => Row {
     code,
     name: port.name,
@@ -30,6 +32,7 @@ pub view Ports() {
     <hgroup>
       <h2>"Ports"</h2><p>"Each stops accepting cargo this long before a ship leaves."</p>
     </hgroup>
+    if @last_saved is some(code) { <KeptCutoffs code={code}/> }
     <data_table.Table
       table={@table}
       label="Ports"
@@ -55,12 +58,20 @@ pub view Ports() {
     <div><button on.click={@is_adding = true}><Icon name={icons.plus}/>"New port"</button></div>
     if @is_adding { <PortForm saved={none} on.close={@is_adding = false}/> }
     if @rows.first_where(it => it.code == @editing) is some(row) {
-      <PortForm saved={row} on.close={@editing = none}/>
+      <PortForm saved={row} on.save={@last_saved = row.code} on.close={@editing = none}/>
     }
   </section>
 }
 
-view PortForm(saved: Row?, on.close) {
+view KeptCutoffs(code: PortCode) {
+  for index, voyage in desk.register.voyages_with_own_hours(code, desk.now) key index {
+    <p role="alert" class="alert warning">
+      "{voyage.vessel} keeps its {voyage.cutoff_hours} h, so its cutoff stays {words.moment(voyage.cutoff())}."
+    </p>
+  }
+}
+
+view PortForm(saved: Row?, on.save, on.close) {
   fn save(name: Name, letters: Text, cutoff_hours: CutoffHours) {
     code = PortCode.of(letters.trim().upper_ascii())
       else fail calls.invalid("Enter five letters or digits, such as NLRTM.", field: "letters")
@@ -69,6 +80,7 @@ view PortForm(saved: Row?, on.close) {
     }
 
     desk.submit([:save_port(code, Port { name: name.trim(), cutoff_hours })], "Saved {name}.")
+    on.save()
     on.close()
   }
 

@@ -11,15 +11,53 @@ fn Register.refuses(self, change: Change, today: Int = 1) -> Refusal? {
   none
 }
 
-test "a port's new cutoff applies to the voyages that haven't left" {
-  register = booked_register()
-    .after([:save_port(shanghai, Port { name: "Shanghai", cutoff_hours: 72 })], day(6))
-  expect register.voyages.map((_, it) => Int(it.cutoff_hours)) == [24, 72, 24, 24, 72]
-  late = register.after([:save_voyage(feeder, sailing(shanghai, 5, singapore, 11))], day(6))
+fn shanghai_closing(hours: CutoffHours) -> Change {
+  :save_port(shanghai, Port { name: "Shanghai", cutoff_hours: hours })
+}
+
+// Voyages 1, 5 and 2 leave Shanghai on days 5, 8 and 12.
+test "a port's new cutoff applies to the voyages that are open under both the old and the new" {
+  cases: List<(CutoffHours, Moment, List<Int>)> = [
+    (72, day(2), [72, 72, 24, 24, 72]),
+    (72, day(2) + 1s, [24, 72, 24, 24, 72]),
+    (72, day(6), [24, 72, 24, 24, 24]),
+    (0, day(4), [0, 0, 24, 24, 0]),
+    (0, day(4) + 1s, [24, 0, 24, 24, 0]),
+  ]
+  feeding = Voyage { ..booked_register().voyages[feeder], is_canceled: each(false, true) }
+  register = booked_register().after([:save_voyage(feeder, feeding)], day(1))
+  for (hours, now, expected) in cases {
+    expect register.after([shanghai_closing(hours)], now).voyages
+        .map((_, it) => Int(it.cutoff_hours))
+      == expected
+  }
+}
+
+test "a voyage that has left keeps its hours when its arrival is corrected" {
+  late = booked_register().after(
+    [shanghai_closing(72), :save_voyage(feeder, sailing(shanghai, 5, singapore, 11))],
+    day(6),
+  )
   expect late.voyages[feeder].cutoff_hours == 24
 }
 
-test "a saved voyage gets its port's cutoff, whichever it came with" {
+test "a delay opens a voyage again, with its own hours until the port's next change" {
+  now = day(4) + 1h
+  slipped = booked_register()
+    .after([shanghai_closing(72), :save_voyage(feeder, sailing(shanghai, 9, singapore, 14))], now)
+  expect slipped.cutoff_of(first_box) == day(8) and not slipped.is_closed(first_box, now)
+  expect slipped.after([shanghai_closing(72)], now).cutoff_of(first_box) == day(8)
+  expect slipped.after([shanghai_closing(48)], now).cutoff_of(first_box) == day(7)
+}
+
+test "a voyage that's added to a port, or moved there, takes its hours" {
+  id = VoyageId(each(9, 4))
+  register = booked_register()
+    .after([shanghai_closing(72), :save_voyage(id, sailing(shanghai, 3, singapore, 9))], day(1))
+  expect register.voyages[id].cutoff_hours == 72
+}
+
+test "an edited voyage keeps its hours, whichever it came with" {
   stale = Voyage { ..sailing(shanghai, 5, singapore, 10), cutoff_hours: each(0, 72) }
   expect booked_register().after([:save_voyage(feeder, stale)], day(1)).voyages[feeder].cutoff_hours
     == 24

@@ -16,7 +16,7 @@ pub data Port { name: Name, cutoff_hours: CutoffHours }
 pub data Position { port: PortCode, time: Moment }
 
 // One ship's sailing from one port to the next. It has a copy of its port's cutoff, so that a later
-// change to the port can't alter what was aboard when it left.
+// change to the port can't alter what it had accepted when it closed.
 pub data Voyage {
   vessel: Name,
   from: PortCode,
@@ -39,7 +39,16 @@ pub fn Voyage.has_departed(self, now: Moment) -> Bool { not @is_canceled and @de
 pub fn Voyage.is_closed(self, now: Moment) -> Bool {
   claim if @has_departed(now) { result }
 
-  not @is_canceled and (@cutoff() < now or @departs <= now)
+  not @is_canceled and @is_past_cutoff(now)
+}
+
+fn Voyage.is_past_cutoff(self, now: Moment) -> Bool { @cutoff() < now or @departs <= now }
+
+// It keeps its own hours if it has closed under them, or would have under the new ones. A canceled
+// voyage goes by its dates too, since it may be put back on.
+pub fn Voyage.following(self, cutoff_hours: CutoffHours, now: Moment) -> Voyage {
+  changed = Voyage { ..self, cutoff_hours }
+  if @is_past_cutoff(now) or changed.is_past_cutoff(now) { self } else { changed }
 }
 
 pub fn Voyage.accepts(self, cargo: Position) -> Bool {

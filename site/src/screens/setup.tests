@@ -72,6 +72,8 @@ fn heading_at(tab: BrowserTab, address: Str) -> Text {
 test "a shorter cutoff doesn't unseal a container, even once its ship is edited" {
   tab = open_later(4 * 24h, "/setup")
   change_cutoff(tab, "Shanghai", 24)
+  expect tab.texts(css(".alert"))
+    == ["Jade Meridian 208S keeps its 48 h, so its cutoff stays Thu 4 Mar, 18:00."]
   expect heading_at(tab, "/sailings/8") == "Open Shanghai → Rotterdam · Cutoff Tue 9 Mar, 18:00"
   expect heading_at(tab, "/sailings/4") == "Closed Shanghai → Singapore · Cutoff Thu 4 Mar, 18:00"
   tab.type("Arrival date", "2027-03-13")
@@ -84,6 +86,8 @@ test "a longer cutoff doesn't close a ship, or put a container off one that has 
   (days, stage) = each((5, "Closed"), (4, "Open"))
   tab = open_later(days * 24h, "/setup")
   change_cutoff(tab, "Haiphong", 120)
+  expect tab.texts(css(".alert"))
+    == ["Red River 61S keeps its 36 h, so its cutoff stays Sat 6 Mar, 06:00."]
   expect heading_at(tab, "/sailings/6") == "{stage} Haiphong → Singapore · Cutoff Sat 6 Mar, 06:00"
   expect heading_at(tab, "/sailings/11") == "Open Haiphong → Singapore · Cutoff Wed 10 Mar, 18:00"
   tab.visit("/containers/6")
@@ -92,4 +96,15 @@ test "a longer cutoff doesn't close a ship, or put a container off one that has 
   tab.visit("/disruptions")
   expect tab.texts(css(".notice h3")).has("Nordlys Hem")
   expect not tab.texts(css(".notice h3")).has("Zeeland Tires")
+}
+
+test "saving a port names each ship that keeps its hours, for as long as that's so" {
+  tab = open_tab("/setup")
+  change_cutoff(tab, "Shanghai", 240)
+  expect tab.texts(css(".alert")) == [
+    "Jade Meridian 208S keeps its 48 h, so its cutoff stays Thu 4 Mar, 18:00.",
+    "Silk Horizon 73W keeps its 48 h, so its cutoff stays Mon 8 Mar, 18:00.",
+  ]
+  tab.click("Undo")
+  expect tab.count(css(".alert")) == 0
 }

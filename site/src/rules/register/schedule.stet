@@ -30,13 +30,37 @@ pub fn Register.has_moved_on(self, since: Moment, now: Moment) -> Bool {
   )
 }
 
-// A new cutoff applies to the voyages that have yet to leave.
+// The voyages that have yet to leave a port, and have kept other hours than the port's.
+pub fn Register.voyages_with_own_hours(self, code: PortCode, now: Moment) -> List<Voyage> {
+  port = @ports.get(code) else return []
+  @voyages.values()
+    .filter(it => it.from == code and it.cutoff_hours != port.cutoff_hours)
+    .filter(it => it.stage(now) is :open | :closed)
+    .sorted_by(it => it.departs)
+}
+
 fn Register.save_port(edit self, code: PortCode, port: Port, now: Moment) {
   claim identical(self, Register { ..old self, ports: @ports, voyages: @voyages })
   claim keeps_departed_legs(old self, self, now)
+  claim keeps_cutoff_hours(old self, self, now)
+  claim opens_and_closes_nothing(old self, self, now)
 
+  // New hours do reach each of the port's voyages whose cutoff is still to come under both.
+  claim every id, was in old @voyages {
+    if was.from == code
+        and (old @ports)[code].cutoff_hours != port.cutoff_hours
+        and now < was.departs - was.cutoff_hours * 1h
+        and now < was.departs - port.cutoff_hours * 1h {
+      @voyages[id].cutoff_hours == port.cutoff_hours
+    }
+  }
+
+  has_new_hours = @ports.get(code)?.cutoff_hours != port.cutoff_hours
   @ports[code] = port
-  @voyages = with_cutoff(@voyages, code, port.cutoff_hours, now)
+  if has_new_hours {
+    @voyages = with_cutoff(@voyages, code, port.cutoff_hours, now)
+  }
+
   prove every _, it in @containers {
     it.route.booked().is_empty()
       or is_chain(it.route.booked(), it.details.origin, it.details.destination, @voyages)
@@ -53,28 +77,21 @@ fn with_cutoff(
 ) -> Timetable {
   claim every id, _ in result { timetable.has(id) }
   claim every id, voyage in timetable {
-    result.get(id)
-      == if voyage.from == code and not voyage.has_departed(now) {
-        Voyage { ..voyage, cutoff_hours }
-      } else {
-        voyage
-      }
+    result.get(id) == if voyage.from == code { voyage.following(cutoff_hours, now) } else { voyage }
   }
 
   var changed = copy timetable
   for id, voyage in timetable {
     invariant every other, it in timetable {
       changed.get(other)
-        == if it.from == code and not it.has_departed(now) and not _rest.has(other) {
-          Voyage { ..it, cutoff_hours }
+        == if it.from == code and not _rest.has(other) {
+          it.following(cutoff_hours, now)
         } else {
           it
         }
     }
 
-    if voyage.from == code and not voyage.has_departed(now) {
-      changed[id] = Voyage { ..voyage, cutoff_hours }
-    }
+    if voyage.from == code { changed[id] = voyage.following(cutoff_hours, now) }
   }
 
   changed
@@ -93,12 +110,17 @@ fn Register.save_voyage(edit self, id: VoyageId, voyage: Voyage, now: Moment) {
   claim identical(self, Register { ..old self, voyages: @voyages })
   claim keeps_departed_legs(old self, self, now)
 
+  // A voyage that's new to a port takes that port's hours.
+  claim if succeeds and (old @voyages).get(id)?.from != voyage.from {
+    @voyages[id].cutoff_hours == @ports[voyage.from].cutoff_hours
+  }
+
   port = @ports.get(voyage.from) else fail Refusal.gone
   if not @ports.has(voyage.to) { fail Refusal.gone }
   var cutoff_hours = port.cutoff_hours
-  if @voyages.get(id) is some(before) and @is_booked(id) {
-    check_booked_voyage(before, voyage, now)
-    if before.has_departed(now) { cutoff_hours = before.cutoff_hours }
+  if @voyages.get(id) is some(before) {
+    if @is_booked(id) { check_booked_voyage(before, voyage, now) }
+    if before.from == voyage.from { cutoff_hours = before.cutoff_hours }
   }
 
   @voyages[id] = Voyage { ..voyage, cutoff_hours }
