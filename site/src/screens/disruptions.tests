@@ -142,3 +142,37 @@ test "an operator's words stay for as long as their notice is still to send" {
   tab.click(rebook_for_12_april)
   expect tab.value(css(".notice:first-of-type textarea")).contains("is 12 April 2027.")
 }
+
+fn move_feeder(tab: BrowserTab, arrival: Str) {
+  tab.visit("/sailings/2")
+  tab.type("Arrival date", arrival)
+  tab.click("Save changes")
+  tab.visit("/disruptions")
+}
+
+test "a customer hears that their shipment is back on time, and again if it's then late" {
+  tab = open_tab("/disruptions")
+  tab.click("Mark as sent")
+  move_feeder(tab, "2027-03-02")
+  expect tab.texts(css(".notice h3")) == ["Nordlys Hem"]
+  for words in ["S-1001", "is back on time", "Its arrival date is 1 April 2027."] {
+    expect tab.value(notice).contains(words)
+  }
+
+  tab.click("Mark as sent")
+  expect tab.is_visible("No customer is waiting for news.")
+  move_feeder(tab, "2027-03-04")
+  expect tab.value(notice).contains("The earliest that it can now arrive is 6 April 2027")
+}
+
+test "a date that we had yet to confirm is confirmed, once" {
+  tab = open_tab("/disruptions")
+  tab.click("Mark as sent")
+  tab.click(rebook_for_6_april)
+  expect tab.texts(css(".notice h3")) == ["Nordlys Hem"]
+  expect tab.value(notice).contains("We can now confirm its arrival date of 6 April 2027.")
+  tab.click("Mark as sent")
+  expect tab.is_visible("No customer is waiting for news.")
+  tab.reload()
+  expect tab.is_visible("No customer is waiting for news.")
+}
