@@ -1,6 +1,8 @@
+import time
 import ./cargo { PackageId }
 import ./fixtures { adding, day, delayed, first_box, goods, legs, loaded_register, shipment_for }
 import ./register { Change }
+import ./voyages { Voyage, VoyageId }
 
 // Ada's two shipments share the first box with one of Bo's, who was promised day 40.
 fn sharing() -> Register {
@@ -9,10 +11,10 @@ fn sharing() -> Register {
   loaded_register().after(changes, day(1))
 }
 
-fn all_sent(register: Register) -> Register {
-  notices = drafts(register, day(1))
-    .map(it => SentNotice { customer: it.customer, sent: day(1), body: it.body, news: it.news })
-  register.after(notices.map(notice => :record_notice(notice)), day(1))
+fn all_sent(register: Register, now: Moment = day(1)) -> Register {
+  notices = drafts(register, now)
+    .map(it => SentNotice { customer: it.customer, sent: now, body: it.body, news: it.news })
+  register.after(notices.map(notice => :record_notice(notice)), now)
 }
 
 test "a slip that loses no promise needs no notice" {
@@ -72,5 +74,66 @@ test "a late shipment that passes to another customer is news to them" {
   for (customer, expected) in [("Cy", "Cy"), ("ADA", "")] {
     passed = told.after([:save_shipment(ShipmentId(1), shipment_for(customer, 2, 35))], day(1))
     expect drafts(passed, day(1)).map(it => it.customer).join(" ") == expected
+  }
+}
+
+type Pick = Int where 0 <= it <= 2
+type Event = arrive | cancel | rebook | promise | rename | unload | load | wait
+
+// Each of these moves the date of the first box's cargo, makes it firm or doubtful, or changes who
+// was promised what.
+fn happen(edit register: Register, edit now: Moment, event: Event, which: Pick, how: Pick) {
+  (leg, id, package) = (legs([1, 3, 4])[which], ShipmentId(which + 1), PackageId(which * 10 + 10))
+  (voyage, shipment) = (register.voyages[leg], register.shipments[id])
+  change: Change = match event {
+    :arrive => :save_voyage(leg, Voyage { ..voyage, arrives: day([10, 32, 39][which] + how * 4) })
+    :cancel => :save_voyage(leg, Voyage { ..voyage, is_canceled: how == 0 })
+    :rebook =>
+      :rebook(first_box, (forecasts.proposals(register, first_box, now).first() else return).legs)
+    :promise =>
+      :save_shipment(id, Shipment { ..shipment, promised: time.date(day([31, 36, 47][how])) })
+    :rename => :save_shipment(id, Shipment { ..shipment, customer: ["Ada", "ADA", "Bo"][how] })
+    :unload => :unload([package])
+    :load => :load([package], first_box)
+    :wait => {
+      now += how * which * 72h
+      return
+    }
+  }
+
+  register.apply(change, now) catch _ {}
+}
+
+// A plain model of who is owed news, from how things stood when they last heard and stand now.
+fn is_news(heard: forecasts.Forecast?, present: forecasts.Forecast) -> Bool {
+  before = heard else return present.outlook == :late
+  if before.outlook != :late { return present.outlook == :late }
+  has_moved = before.date() != present.date()
+  if present.is_firm {
+    has_moved or not before.is_firm
+  } else {
+    has_moved and present.outlook == :late
+  }
+}
+
+test "whatever happens, each customer's one draft has all that they're owed, and no more" (
+  steps: [(Event, Pick, Pick, Bool); 24],
+) {
+  var register = sharing(), now = day(1)
+  var heard = Map<(Text, ShipmentId), forecasts.Forecast>()
+  for (event, which, how, is_sent) in steps {
+    happen(edit register, edit now, event, which, how)
+    var owed = Map<Text, List<ShipmentId>>()
+    for id, shipment in register.shipments {
+      (name, present) = (shipment.customer.lower_ascii(), forecasts.forecast(register, id, now))
+      if not is_news(heard.get((name, id)), present) { continue }
+      owed.get_or_insert(name, []).push(id)
+      if is_sent { heard[(name, id)] = present }
+    }
+
+    expect drafts(register, now)
+        .map(it => (it.customer.lower_ascii(), it.news.map(news => news.shipment)))
+      == owed.map((name, ids) => (name, ids))
+    if is_sent { register = all_sent(register, now) }
   }
 }
