@@ -27,7 +27,7 @@ pub view NoticeCard(draft: Draft) {
     Letter { body: draft.body, news: draft.news }
   }
 
-  // A letter isn't thrown away when the dates move, but nor does it count as news of them.
+  // A letter isn't thrown away when the news changes, but nor does it count as that news.
   live is_outdated = @letter.news != draft.news
 
   fn keep(body: Str, marked: Moment? = none) {
@@ -63,7 +63,9 @@ pub view NoticeCard(draft: Draft) {
       on.input={keep(value)}
     ></textarea>
     if @is_outdated {
-      <p class="alert warning">"The dates have changed since you edited, copied or opened this."</p>
+      <p class="alert warning">
+        "The dates have changed since you edited, copied or opened this." " Becoming firm, or no longer being so, counts as a change."
+      </p>
     }
     <footer>
       <button

@@ -48,8 +48,15 @@ pub data ContainerDetails {
 
 pub data Container { details: ContainerDetails, route: Route = Route {} }
 
-// What a customer is told of one shipment. If `arrival` is none, there's no new date yet.
-pub data News { shipment: ShipmentId, arrival: time.Date? }
+pub type NewsKind =
+  | delay         // It's late, with a firm date or none at all.
+  | estimate      // It's late, with a date that we have yet to confirm.
+  | confirmation  // It's late, and the date that we estimated is now firm.
+  | back_on_time  // It has a firm date that keeps the promise after all.
+
+// What a customer is told of one shipment. If `arrival` is none, there's no new date yet. A date
+// that was saved with no `kind` counts as confirmed.
+pub data News { shipment: ShipmentId, arrival: time.Date?, kind: NewsKind = :delay }
 
 pub data SentNotice { customer: Text, sent: Moment, body: Text, news: List<News> }
 

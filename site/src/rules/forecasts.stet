@@ -169,12 +169,24 @@ pub fn forecast(register: Register, id: ShipmentId, now: Moment) -> Forecast {
     }
   }
 
+  claim if result.is_firm {
+    result.arrival is not none and is_wholly_booked(register, id)
+  }
+
   shipment = register.shipments[id]
   combine(
     places_of(register, id).map(place => part_in(register, shipment, place, now)),
     shipment,
     now,
   )
+}
+
+// It has packages, and each is in a container whose booked sailings take it all the way.
+pub spec fn is_wholly_booked(register: Register, id: ShipmentId) -> Bool {
+  (any _, package in register.packages { package.shipment == id })
+    and every _, package in register.packages {
+      if package.shipment == id { booked_arrival(register, package.container) is not none }
+    }
 }
 
 spec fn booked_arrival(register: Register, place: ContainerId?) -> Moment? {

@@ -1,7 +1,8 @@
-// Drafts a notice for each customer who has lost a promised date, and hasn't heard the latest.
+// Drafts a notice for each customer who has lost a promised date, or was last told so, and hasn't
+// heard the latest.
 import unicode
-import ./cargo { News, SentNotice, Shipment, ShipmentId }
-import ./forecasts
+import ./cargo { News, NewsKind, SentNotice, Shipment, ShipmentId }
+import ./forecasts { Forecast }
 import ./register { Register }
 import ./words
 
@@ -24,9 +25,13 @@ pub fn drafts(register: Register, now: Moment) -> List<Draft> {
   // Nobody has two drafts.
   claim result.all_distinct(it => unicode.name_key(it.customer))
 
+  // Nobody is reassured about cargo that still has to be loaded, booked or rebooked.
+  claim every it in result { only_reassures_if_booked(it.news, register) }
+
   var by_customer = Map<Text, List<News>>()
   for id, shipment in register.shipments {
     invariant every customer, news in by_customer { is_for(news, customer, register, now) }
+    invariant every _, news in by_customer { only_reassures_if_booked(news, register) }
     invariant every done, it in register.shipments {
       if not _rest.has(done) and is_owed(register, done, now) {
         by_customer.get(unicode.name_key(it.customer)) is some(news) and is_about(news, done)
@@ -34,13 +39,26 @@ pub fn drafts(register: Register, now: Moment) -> List<Draft> {
     }
 
     forecast = forecasts.forecast(register, id, now)
-    news = News { shipment: id, arrival: forecast.date() }
-    if forecast.outlook != :late { continue }
-    if last_told(register.notices, id, shipment.customer) == news { continue }
+    kind = kind_owed(last_told(register.notices, id, shipment.customer), forecast) else continue
+    news = News { shipment: id, arrival: forecast.date(), kind }
     by_customer.get_or_insert(unicode.name_key(shipment.customer), []).push(news)
   }
 
-  by_customer.map((_, news) => draft(register, news, now))
+  by_customer.map((_, news) => draft(register, news))
+}
+
+// Returns none if there's nothing to add to what the customer was last told.
+fn kind_owed(told: News?, forecast: Forecast) -> NewsKind? {
+  is_late = forecast.outlook == :late
+  if told is some(last) and last.kind != :back_on_time {
+    is_same_date = last.arrival == forecast.date()
+    if is_same_date and not (last.kind == :estimate and forecast.is_firm) { return none }
+    if forecast.is_firm and not is_late { return :back_on_time }
+    if is_same_date { return :confirmation }
+  }
+
+  if not is_late { return none }
+  if forecast.is_firm or forecast.arrival is none { :delay } else { :estimate }
 }
 
 // What some other customer was told doesn't count, since a shipment's customer can be edited.
@@ -55,7 +73,7 @@ fn last_told(notices: [SentNotice], id: ShipmentId, customer: Str) -> News? {
   none
 }
 
-fn draft(register: Register, news: [News], now: Moment) -> Draft {
+fn draft(register: Register, news: [News]) -> Draft {
   claim identical(result.news[..], news) and is_addressed(result, register)
   claim news.first() is some(first)
     and register.shipments.get(first.shipment)?.customer == result.customer
@@ -63,20 +81,38 @@ fn draft(register: Register, news: [News], now: Moment) -> Draft {
   shipments = news.map(it => register.shipments[it.shipment])
   prove every i, it in news { register.shipments.get(it.shipment) == shipments[i] }
   customer = shipments[0].customer
-  dates = if news.size == 1 { "date" } else { "dates" }
-  var paragraphs: List<Text> = [
-    "Dear {customer},",
-    "We're sorry to tell you that we can't keep the {dates} that we promised you.",
-  ]
-  paragraphs += news.map(it => paragraph(register, it.shipment, now))
+  delays = news.filter(it => it.kind is :delay | :estimate)
+  in_order = delays + news.filter(it => it.kind is :confirmation | :back_on_time)
+  var paragraphs: List<Text> = ["Dear {customer},"]
+  if not delays.is_empty() {
+    dates = if delays.size == 1 { "date" } else { "dates" }
+    paragraphs.push("We're sorry to tell you that we can't keep the {dates} that we promised you.")
+  }
+
+  paragraphs += in_order.map(it => paragraph(register, it))
   paragraphs.push("We'll write again if anything changes.")
   Draft {
     customer,
     emails: addresses(shipments),
-    subject: "Delay to {news.map(it => it.shipment.reference()).join(", ")}",
+    subject: subject(in_order),
     body: paragraphs.join("\n\n"),
     news,
   }
+}
+
+fn subject(news: [News]) -> Text {
+  var by_topic = Map<Text, List<Text>>()
+  for it in news {
+    by_topic.get_or_insert(topic(it.kind), []).push(it.shipment.reference())
+  }
+
+  by_topic.map((lead, references) => "{lead} {references.join(", ")}").join("; ")
+}
+
+table topic(kind: NewsKind) -> Str {
+  :delay or :estimate => "Delay to"
+  :confirmation       => "Date confirmed for"
+  :back_on_time       => "Back on time:"
 }
 
 fn addresses(shipments: [Shipment]) -> List<Text> {
@@ -88,14 +124,19 @@ fn addresses(shipments: [Shipment]) -> List<Text> {
   Set.of(shipments.map(it => it.email).filter(it => not it.is_blank())).into_list()
 }
 
-fn paragraph(register: Register, id: ShipmentId, now: Moment) -> Text {
+fn paragraph(register: Register, news: News) -> Text {
+  id = news.shipment
   shipment = register.shipments[id]
-  forecast = forecasts.forecast(register, id, now)
-  outcome = match forecast.date() {
-    none => "We don't have a new date yet, and are looking for another sailing."
-    some(date) if not forecast.is_firm =>
-      "The earliest that it can now arrive is {words.full_day(date)}, which we have yet to confirm."
-    some(date) => "Its new arrival date is {words.full_day(date)}."
+  outcome = if news.arrival is some(arrival) {
+    day = words.full_day(arrival)
+    match news.kind {
+      :delay => "Its new arrival date is {day}."
+      :estimate => "The earliest that it can now arrive is {day}, which we have yet to confirm."
+      :confirmation => "We can now confirm its arrival date of {day}."
+      :back_on_time => "We're glad to tell you that it is back on time. Its arrival date is {day}."
+    }
+  } else {
+    "We don't have a new date yet, and are looking for another sailing."
   }
 
   lane = "from {register.port_name(shipment.origin)} to {register.port_name(shipment.destination)}"
@@ -104,13 +145,37 @@ fn paragraph(register: Register, id: ShipmentId, now: Moment) -> Text {
 
 // The rest of this file is for the claims.
 
-// Its promise is lost, and the latest that its customer was sent isn't how things stand now.
+// Either its promise is lost, and its customer hasn't heard so with this date. Or they last heard
+// that it's late, and it now has a firm date that they haven't been given as firm.
 spec fn is_owed(register: Register, id: ShipmentId, now: Moment) -> Bool {
   shipment = register.shipments.get(id) else return false
   forecast = forecasts.forecast(register, id, now)
-  forecast.outlook == :late
-    and latest_news(register.notices, id, shipment.customer)
-      != News { shipment: id, arrival: forecast.date() }
+  if latest_news(register.notices, id, shipment.customer) is some(told)
+      and told.kind != :back_on_time {
+    has_moved = told.arrival != forecast.date()
+    (forecast.outlook == :late and has_moved)
+      or (forecast.is_firm and (has_moved or told.kind == :estimate))
+  } else {
+    forecast.outlook == :late
+  }
+}
+
+// It has the right date, and is right about whether that's firm and whether it's late. It confirms
+// a late date just if that's the one in the last notice of a delay.
+spec fn is_true(news: News, forecast: Forecast, told: News?) -> Bool {
+  is_repeated = told is some(last) and last.kind != :back_on_time and last.arrival == news.arrival
+  news.arrival == forecast.date()
+    and (news.kind == :back_on_time) == (forecast.outlook != :late)
+    and (news.kind == :confirmation) == (forecast.outlook == :late and is_repeated)
+    and (news.kind != :estimate and news.arrival is not none) == forecast.is_firm
+}
+
+spec fn only_reassures_if_booked(news: [News], register: Register) -> Bool {
+  every it in news {
+    if it.kind is :confirmation | :back_on_time {
+      it.arrival is not none and forecasts.is_wholly_booked(register, it.shipment)
+    }
+  }
 }
 
 spec fn latest_news(notices: [SentNotice], id: ShipmentId, customer: Str) -> News? {
@@ -132,7 +197,11 @@ spec fn is_for(news: [News], name_key: Str, register: Register, now: Moment) -> 
     register.shipments.get(it.shipment) is some(shipment)
       and unicode.name_key(shipment.customer) == name_key
       and is_owed(register, it.shipment, now)
-      and it.arrival == forecasts.forecast(register, it.shipment, now).date()
+      and is_true(
+        it,
+        forecasts.forecast(register, it.shipment, now),
+        latest_news(register.notices, it.shipment, shipment.customer),
+      )
   }
 }
 

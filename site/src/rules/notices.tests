@@ -1,3 +1,4 @@
+import json
 import time
 import ./cargo { PackageId }
 import ./fixtures { adding, day, delayed, first_box, goods, legs, loaded_register, shipment_for }
@@ -75,6 +76,85 @@ test "a late shipment that passes to another customer is news to them" {
     passed = told.after([:save_shipment(ShipmentId(1), shipment_for(customer, 2, 35))], day(1))
     expect drafts(passed, day(1)).map(it => it.customer).join(" ") == expected
   }
+}
+
+fn promising(register: Register, number: Int, promised: Int) -> Register {
+  id = ShipmentId(number)
+  shipment = Shipment { ..register.shipments[id], promised: time.date(day(promised)) }
+  register.after([:save_shipment(id, shipment)], day(1))
+}
+
+test "a draft that's all good news announces no delay" {
+  found = drafts(delayed(all_sent(delayed(sharing(), 3, 5)), 3, -5), day(1))
+  expect found.map(it => it.subject) == ["Back on time: S-1001, S-1003"]
+  expect found[0].body == """
+    Dear Ada,
+
+    Shipment S-1001, from Shanghai to Rotterdam, was promised for 4 April 2027. We're glad to tell you that it is back on time. Its arrival date is 1 April 2027.
+
+    Shipment S-1003, from Shanghai to Rotterdam, was promised for 5 April 2027. We're glad to tell you that it is back on time. Its arrival date is 1 April 2027.
+
+    We'll write again if anything changes.
+    """
+}
+
+test "one draft has every kind of news, and only apologizes for the new delay" {
+  rebooked = all_sent(delayed(sharing(), 1, 2)).after(
+    [:rebook(first_box, legs([1, 4])), :save_shipment(ShipmentId(2), shipment_for("Ada", 3, 30))],
+    day(1),
+  )
+  found = drafts(promising(rebooked, 1, 39), day(1))
+  expect found.map(it => it.subject)
+    == ["Delay to S-1002; Back on time: S-1001; Date confirmed for S-1003"]
+  expect found[0].body == """
+    Dear Ada,
+
+    We're sorry to tell you that we can't keep the date that we promised you.
+
+    Shipment S-1002, from Shanghai to Rotterdam, was promised for 30 March 2027. The earliest that it can now arrive is 8 April 2027, which we have yet to confirm.
+
+    Shipment S-1001, from Shanghai to Rotterdam, was promised for 8 April 2027. We're glad to tell you that it is back on time. Its arrival date is 8 April 2027.
+
+    Shipment S-1003, from Shanghai to Rotterdam, was promised for 5 April 2027. We can now confirm its arrival date of 8 April 2027.
+
+    We'll write again if anything changes.
+    """
+}
+
+test "there's no good news of a shipment that's only on time at best, or has been emptied" {
+  recovered = delayed(all_sent(delayed(loaded_register(), 3, 5)), 3, -5)
+  expect drafts(recovered, day(1)).size == 1
+  change = each(Change.unload([PackageId(10)]), Change.remove_package(PackageId(10)))
+  expect drafts(recovered.after([change], day(1)), day(1)).is_empty()
+}
+
+test "a customer who was given no date hears once there's a firm one" {
+  told = all_sent(delayed(loaded_register(), 1, 2), now: day(20))
+  expect told.notices[0].body.contains("We don't have a new date yet")
+  corrected = Voyage { ..told.voyages[VoyageId(1)], arrives: day(10) }
+  caught = told.after([:save_voyage(VoyageId(1), corrected)], day(20))
+  expect drafts(caught, day(20)).map(it => it.subject) == ["Back on time: S-1001"]
+}
+
+test "after good news, nothing is drafted until the promise is lost again, even on that date" {
+  told = all_sent(delayed(all_sent(delayed(loaded_register(), 3, 5)), 3, -5))
+  expect drafts(delayed(told, 3, each(0, 3)), day(1)).is_empty()
+  for lost in [delayed(told, 3, 5), promising(told, 1, 31)] {
+    expect drafts(lost, day(1)).map(it => it.subject) == ["Delay to S-1001"]
+  }
+}
+
+test "a date in a notice that was saved with no kind counts as confirmed" {
+  broken = delayed(loaded_register(), 1, 2)
+  saved = json.encode(broken).replace(
+    `"notices":[]`,
+    `"notices":[{"customer":"Ada","sent":"2027-03-01T00:00:00Z","body":"","news":[{"shipment":1,"arrival":"2027-04-08"}]}]`,
+  )
+  told = register.read_copy(saved) else panic("the copy didn't open")
+  expect json.try_decode<Register>(saved) == told
+  expect drafts(told, day(1)).is_empty()
+  expect drafts(told.after([:rebook(first_box, legs([1, 4]))], day(1)), day(1)).is_empty()
+  expect drafts(delayed(told, 1, -2), day(1)).map(it => it.subject) == ["Back on time: S-1001"]
 }
 
 type Pick = Int where 0 <= it <= 2

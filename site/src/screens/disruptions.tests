@@ -74,30 +74,44 @@ test "a notice that was copied with one date can't be marked as sent with anothe
   expect tab.count(css(".notice button:disabled")) == 1
 }
 
+fn take_up_notice(tab: BrowserTab, step: Str) {
+  if step == notice { tab.type(notice, "Sorry, it's 6 April.") } else { tab.click(step) }
+}
+
 test "however a notice is taken up, those words are recorded, and only while their date holds" {
   set_time_limit(120s)
   tab = open_tab("/disruptions")
-  step = each("Copy", "Open in email", notice)
-  if step == notice { tab.type(notice, "Sorry, it's 6 April.") } else { tab.click(step) }
+  take_up_notice(tab, each("Copy", "Open in email", notice))
   words = tab.value(notice)
 
-  rebooking = each(rebook_for_6_april, rebook_for_12_april)
-  (if each(true, false) { tab } else { open_tab("/disruptions") }).click(rebooking)
-  mark_sent = css(".notice:first-of-type button.primary")
-  expect tab.is_enabled(mark_sent) == (rebooking == rebook_for_6_april)
-  if rebooking == rebook_for_6_april {
-    tab.click(mark_sent)
-    tab.click(css("summary"))
-    expect tab.texts(css(".letter")) == [words.replace("\n\n", " ")]
-  }
+  rebooker = if each(true, false) { tab } else { open_tab("/disruptions") }
+  rebooker.click(each(rebook_for_6_april, rebook_for_12_april))
+  expect tab.is_disabled(css(".notice:first-of-type button.primary"))
+  rebooker.click("Undo")
+  tab.click("Mark as sent")
+  tab.click(css("summary"))
+  expect tab.texts(css(".letter")) == [words.replace("\n\n", " ")]
 }
 
-test "a copied notice can be drafted again once its date is firm" {
+test "a notice that has been taken up goes out of date when its date stops being firm" {
+  set_time_limit(120s)
+  tab = open_tab("/disruptions")
+  tab.click(rebook_for_6_april)
+  take_up_notice(tab, each("Copy", "Open in email", notice))
+  expect tab.is_enabled("Mark as sent")
+  tab.click("Undo")
+  expect tab.is_disabled("Mark as sent")
+}
+
+test "a copied notice has to be drafted again once its date is firm" {
   tab = open_tab("/disruptions")
   tab.click("Copy")
   tab.click(rebook_for_6_april)
+  expect tab.is_disabled("Mark as sent")
   tab.click("Draft it again")
   expect tab.value(notice).contains("Its new arrival date is 6 April 2027.")
+  tab.click("Mark as sent")
+  expect tab.is_visible("No customer is waiting for news.")
 }
 
 test "an edited notice is still there after a reload" {
