@@ -1,5 +1,5 @@
 import json
-import test_tabs { BrowserTab, open_tab, wait }
+import test_tabs { BrowserTab, css, open_tab, wait }
 import ../rules/fixtures { day }
 import ../rules/register { Change }
 import ../rules/sample { sample }
@@ -11,4 +11,10 @@ pub fn open_later(delay: Duration, address: Str, changes: [Change] = []) -> Brow
   tab.close()
   wait(delay)
   open_tab(address)
+}
+
+pub fn jump_to(tab: BrowserTab, name: Str) {
+  tab.press("ctrl+k")
+  tab.type(css("dialog [role=combobox]"), name)
+  tab.press("enter")
 }

@@ -1,4 +1,5 @@
 import test_tabs { css, open_blank_tab, open_tab, role }
+import ./helpers { jump_to }
 
 with test_tabs
 
@@ -104,4 +105,18 @@ test "a link to an affected customer asks before it drops a slip that isn't save
   tab.click("Discard")
   tab.click("Bondi Roasters S-1007")
   expect tab.address() == "/shipments/7"
+}
+
+test "a jump to another ship asks before it drops a slip that isn't saved" {
+  tab = open_tab("/sailings/4")
+  tab.type(slider, "3")
+  jump_to(tab, "Tasman Light 40S")
+  expect tab.address() == "/sailings/4" and tab.value(slider) == "3"
+  expect tab.is_visible("This is a preview, and isn't saved yet.")
+  expect tab.browser_messages() == ["Leave without saving this sailing's changes?"]
+  tab.set_allowed(:dialogs, true)
+  jump_to(tab, "Tasman Light 40S")
+  expect tab.texts(css("h1")) == ["Tasman Light 40S"] and tab.value(slider) == "0"
+  jump_to(tab, "Jade Meridian 208S")
+  expect tab.value("Departure date") == "2027-03-06" and tab.browser_messages().size == 2
 }
