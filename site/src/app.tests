@@ -1,6 +1,6 @@
 // These tests open the sample register, on Monday 1 March 2027 just after 09:00.
 import test_tabs { BrowserTab, css, in_row, open_tab, role, wait }
-import ./screens/helpers { open_later }
+import ./screens/helpers { jump_to, open_later }
 
 with test_tabs
 
@@ -75,9 +75,7 @@ test "Undo never takes back another tab's work" {
 
 test "the search box jumps to a record" {
   tab = open_tab("/shipments")
-  tab.press("ctrl+k")
-  tab.type(css("dialog input"), "tasman")
-  tab.press("enter")
+  jump_to(tab, "tasman")
   expect tab.address() == "/sailings/13"
 }
 
@@ -148,9 +146,15 @@ test "every open form keeps its own entry, and follows another tab's edit to its
   for (field, entry) in [one, other] { expect ours.value(field) == entry }
 }
 
+// This goes Back, unless it's given a record to jump to.
+fn leave(tab: BrowserTab, record: Str) {
+  if record.is_empty() { tab.back() } else { jump_to(tab, record) }
+}
+
 // A test's tab says no when it's asked whether to leave.
-test "every form asks before Back loses what has been entered, and no longer once it's dropped" {
+test "every form asks before Back or a jump loses its entries, and no longer once it's dropped" {
   set_time_limit(120s)
+  record = each("", "Vinga Cykel", "TERU 530718-2", "Tasman Light")
   tab = open_tab("/")
   for (clicks, field, entry, way_out) in [
     ("Shipments/New shipment", "Customer", "Utrecht Books", "Cancel"),
@@ -167,10 +171,10 @@ test "every form asks before Back loses what has been entered, and no longer onc
     for target in clicks.split('/') { tab.click(target) }
     tab.type(field, entry)
     (address, entered) = (tab.address(), tab.value(field))
-    tab.back()
+    leave(tab, record)
     expect tab.address() == address and tab.value(field) == entered
     tab.click(way_out)
-    tab.back()
+    leave(tab, record)
     expect tab.address() != address
   }
 }

@@ -15,6 +15,6 @@ pub fn open_later(delay: Duration, address: Str, changes: [Change] = []) -> Brow
 
 pub fn jump_to(tab: BrowserTab, name: Str) {
   tab.press("ctrl+k")
-  tab.type(css("dialog [role=combobox]"), name)
+  tab.type(css("dialog:not(:has(form)) input"), name)
   tab.press("enter")
 }
