@@ -1,16 +1,18 @@
 // The keyboard shortcuts, and what the search box can jump to.
-import router
 import widgets/shortcuts { Command }
 import ./desk
 import ./parts/labels
+import ./unsaved
 
 pub type Action = search | undo | redo | shipment(Int) | container(Int) | sailing(Int)
 
 var is_searching = false
 
+pub const search = Command { id: Action.search, label: "Find anything", keys: "mod+k" }
+
 pub fn keyed() -> List<Command<Action>> {
   [
-    Command { id: Action.search, label: "Find anything", keys: "mod+k" },
+    search,
     Command { id: Action.undo, label: "Undo", keys: "mod+z" },
     Command { id: Action.redo, label: "Redo", keys: "mod+shift+z" },
   ]
@@ -36,9 +38,9 @@ pub fn perform(chosen: Action) {
     :search => @is_searching = true
     :undo => desk.undo_change()
     :redo => desk.redo_change()
-    :shipment(number) => router.push("/shipments/{number}")
-    :container(number) => router.push("/containers/{number}")
-    :sailing(number) => router.push("/sailings/{number}")
+    :shipment(number) => unsaved.jump("/shipments/{number}")
+    :container(number) => unsaved.jump("/containers/{number}")
+    :sailing(number) => unsaved.jump("/sailings/{number}")
   }
 }
 

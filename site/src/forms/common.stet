@@ -1,23 +1,35 @@
 // The pieces that the forms share.
 import calls
 import icons { Icon }
-import router
 import time
 import widgets/dialog
+import widgets/shortcuts
+import ../commands
 import ../desk
 import ../rules/voyages { PortCode }
+import ../unsaved
 
-// Neither a stray click outside it, nor Back or a reload, throws away what has been typed.
+// Neither a stray click outside it, nor Back, a jump or a reload, throws away what has been typed.
 pub view FormDialog(title: Str, on.close, children: view()) {
   var has_entries = false
+
+  // A key press never leaves a dialog, so the frame wouldn't hear Ctrl+K.
+  var listener = shortcuts.Listener()
 
   task guard_entries {
     run while @has_entries
 
-    await router.ask_before_leaving("Leave without saving this form?")
+    await unsaved.guard("Leave without saving this form?")
   }
 
-  <dialog.AlertDialog aria-label={title} on.input={@has_entries = true} on.close={on.close()}>
+  <dialog.AlertDialog
+    aria-label={title}
+    on.input={@has_entries = true}
+    on.keydown={
+      if @listener.press(event, [commands.search]) is some(chosen) { commands.perform(chosen) }
+    }
+    on.close={on.close()}
+  >
     <h2>{title}</h2>
     children()
   </dialog.AlertDialog>

@@ -10,6 +10,7 @@ import ../rules/impact { Impact }
 import ../rules/register { Register }
 import ../rules/voyages { Voyage, VoyageId }
 import ../rules/words
+import ../unsaved
 
 view SailingScreen(number: Int) at "/sailings/{number}" in Frame {
   id = VoyageId(number)
@@ -80,7 +81,7 @@ view Reschedule(id: VoyageId, saved: Voyage) {
   task guard_dates {
     run while @is_changed
 
-    await router.ask_before_leaving("Leave without saving this sailing's changes?")
+    await unsaved.guard("Leave without saving this sailing's changes?")
   }
 
   fn slip_by(days: Int) {

@@ -120,3 +120,27 @@ test "a jump to another ship asks before it drops a slip that isn't saved" {
   jump_to(tab, "Jade Meridian 208S")
   expect tab.value("Departure date") == "2027-03-06" and tab.browser_messages().size == 2
 }
+
+test "a slip is still asked about once a form over it has closed, unless the jump goes nowhere" {
+  tab = open_tab("/sailings/4")
+  tab.type(slider, "3")
+  tab.click("Edit")
+  tab.type("Vessel and voyage number", "Tern")
+  tab.click("Cancel")
+  jump_to(tab, "Jade Meridian 208S")
+  expect tab.browser_messages().is_empty()
+  jump_to(tab, "Tasman Light 40S")
+  expect tab.browser_messages().size == 1 and tab.value(slider) == "3"
+}
+
+test "a form that's left by a jump isn't saved, and doesn't come along" {
+  tab = open_tab("/sailings/4")
+  tab.set_allowed(:dialogs, true)
+  tab.click("Edit")
+  tab.type("Vessel and voyage number", "Tern")
+  jump_to(tab, "Tasman Light 40S")
+  expect tab.address() == "/sailings/13" and tab.count(css("dialog")) == 0
+  jump_to(tab, "Jade Meridian 208S")
+  expect tab.texts(css("h1")) == ["Jade Meridian 208S"]
+  expect tab.browser_messages() == ["Leave without saving this form?"]
+}
