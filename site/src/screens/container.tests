@@ -78,3 +78,18 @@ test "however and whenever a container was left at its origin, its cargo can be 
   expect tab.texts(css(".route .badge")) == List.filled(departed, Text("Left without it"))
   expect tab.is_visible("It's empty. Open a shipment to load it.")
 }
+
+test "removing a container asks first, and can still be undone" {
+  tab = open_tab("/containers/3")
+  tab.click("Remove")
+  expect tab.texts(css("dialog :is(h2, p)"))
+    == ["Remove KELU 207745-1?", "Its 3 packages will be unloaded. Its booking will go."]
+  tab.click("Cancel")
+  expect tab.count(css("tbody tr")) == 3 and tab.is_disabled("Undo")
+  for button in ["Remove", "Remove it"] { tab.click(button) }
+
+  expect tab.address() == "/containers" and tab.count(css("article")) == 6
+  for button in ["Undo", "KELU 207745-1"] { tab.click(button) }
+
+  expect tab.count(css("tbody tr")) == 3 and tab.count(css(".route a")) == 2
+}

@@ -58,3 +58,18 @@ test "a package in the only open container on its route isn't told that there's 
   expect open_later(6 * 24h, "/shipments/12").texts(css("p.empty"))
     == ["No open container goes Haiphong → Sydney."]
 }
+
+test "removing a shipment asks first, and can still be undone" {
+  tab = open_tab("/shipments/4")
+  tab.click("Remove")
+  expect tab.texts(css("dialog :is(h2, p)"))
+    == ["Remove S-1004 for Van Oord Tea?", "Its 2 packages will go too. No booking will go."]
+  tab.click("Cancel")
+  expect tab.count(css("tbody tr")) == 2 and tab.is_disabled("Undo")
+  for button in ["Remove", "Remove it"] { tab.click(button) }
+
+  expect tab.address() == "/shipments" and tab.count(css("tbody tr")) == 11
+  for button in ["Undo", "Van Oord Tea S-1004"] { tab.click(button) }
+
+  expect tab.texts(css("tbody a")) == ["KELU 207745-1", "KELU 207745-1"]
+}
