@@ -15,4 +15,11 @@ import ./screens/shipments
 // The whole register is never replaced without asking.
 claim before desk.replace_register(_) { dialog.confirm returned true }
 
+// Nor is a shipment or a container removed.
+claim before desk.commit(changes, _) {
+  if changes.any(it => it is :remove_shipment(_) | :remove_container(_)) {
+    dialog.confirm returned true
+  }
+}
+
 view Lost(_error: CallError) at else in Frame { <NotFound what="page"/> }
