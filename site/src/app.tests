@@ -23,6 +23,7 @@ test "a change can be undone and redone" {
 test "undoing the record that's on the screen leaves a way out" {
   tab = open_tab("/containers/4")
   tab.click("Remove")
+  tab.click("Remove it")
   tab.click("Undo")
   tab.click("KELU 119034-8")
   tab.click("Redo")

@@ -2,6 +2,7 @@
 import calls
 import storage
 import extra/undo
+import widgets/dialog
 import widgets/toasts
 import ./rules/forecasts
 import ./rules/notices
@@ -76,6 +77,28 @@ pub fn attempt(change: Change, news: Str) -> ignorable Bool {
   }
 
   true
+}
+
+// This asks first, unless the removal would be refused anyway.
+pub fn ask_to_remove(change: Change, question: Str, detail: Str, news: Str) -> Bool {
+  seen = copy @register
+  _ = seen.after([change], Clock.now()) catch refusal {
+    toasts.show(refusal.message(), kind: :error)
+    return false
+  }
+
+  if not await dialog.confirm(question, detail, accept: "Remove it", is_destructive: true) {
+    return false
+  }
+
+  // The yes was only to what the question said would go.
+  @saved.read_again()
+  if @register != seen {
+    toasts.show("Another tab has just changed the register. Remove it again.", kind: :error)
+    return false
+  }
+
+  attempt(change, news)
 }
 
 // This is for a form, which shows a refusal at its end and keeps what was typed.

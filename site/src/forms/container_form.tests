@@ -31,6 +31,7 @@ test "an open container can be removed, but not one that's at sea" {
   expect tab.has_text(css(".toast"), "whose cutoff has passed")
   tab.visit("/containers/4")
   tab.click("Remove")
+  tab.click("Remove it")
   expect tab.count(css("article")) == 6
   tab.visit("/shipments/6")
   expect tab.is_visible("For the 2 packages still unassigned, best first.")

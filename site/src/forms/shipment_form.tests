@@ -93,6 +93,7 @@ test "removing a ticked package, and then its shipment, frees their room" {
   tab.click("Remove Oolong tea")
   expect tab.is_visible("For the 1 package ticked, best first.")
   tab.click("Remove")
+  tab.click("Remove it")
   expect tab.count(css("tbody tr")) == 11
   tab.visit("/containers/3")
   expect tab.texts(css(".gauge"))[0] == "4,800 of 26,700 kg"

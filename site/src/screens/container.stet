@@ -12,6 +12,7 @@ import ../parts/route { Route }
 import ../parts/timeline { Timeline }
 import ../rules/cargo { ContainerDetails, ContainerId }
 import ../rules/forecasts
+import ../rules/words
 
 view ContainerScreen(number: Int) at "/containers/{number}" in Frame {
   id = ContainerId(number)
@@ -29,7 +30,8 @@ view Heading(id: ContainerId, details: ContainerDetails) {
   var is_editing = false
 
   fn remove() {
-    if desk.attempt(:remove_container(id), "Removed {details.number}.") {
+    (question, news) = ("Remove {details.number}?", "Removed {details.number}.")
+    if await desk.ask_to_remove(:remove_container(id), question, what_goes_with(id), news) {
       router.replace("/containers")
     }
   }
@@ -43,9 +45,21 @@ view Heading(id: ContainerId, details: ContainerDetails) {
         " {labels.lane(details.lane())} · {labels.timing(id)}"
       </p>
     </hgroup>
-    <RecordButtons on.edit={@is_editing = true} on.remove={remove()}/>
+    <RecordButtons on.edit={@is_editing = true} on.remove={await remove()}/>
   </header>
   if @is_editing { <ContainerForm id={id} on.close={@is_editing = false}/> }
+}
+
+fn what_goes_with(id: ContainerId) -> Text {
+  count = desk.register.packages_in(id).size
+  packages = if count == 0 {
+    "It has no packages."
+  } else {
+    "Its {words.packages(count)} will be unloaded."
+  }
+
+  is_booked = not desk.register.containers[id].route.booked().is_empty()
+  "{packages} {if is_booked { "Its booking will go." } else { "It has no booking." }}"
 }
 
 view Sailings(id: ContainerId) {

@@ -1,6 +1,6 @@
 import test_tabs { css, open_tab }
-import ../rules/cargo { Shipment, ShipmentId }
-import ../rules/fixtures { day, shanghai }
+import ../rules/cargo { ContainerId, Shipment, ShipmentId }
+import ../rules/fixtures { day, shanghai, small_box }
 import ../rules/register { Change }
 import ../rules/sample { sample }
 import ../rules/voyages { Port, Voyage, VoyageId }
@@ -92,4 +92,20 @@ test "removing a container asks first, and can still be undone" {
   for button in ["Undo", "KELU 207745-1"] { tab.click(button) }
 
   expect tab.count(css("tbody tr")) == 3 and tab.count(css(".route a")) == 2
+}
+
+test "an empty container with no booking is asked about too" {
+  tab = open_later(0s, "/containers/8", changes: [:save_container(ContainerId(8), small_box(8))])
+  tab.click("Remove")
+  expect tab.texts(css("dialog p")) == ["It has no packages. It has no booking."]
+}
+
+test "a yes doesn't cover what another tab has loaded since the question" {
+  (ours, theirs) = (open_tab("/containers/3"), open_tab("/shipments/10"))
+  ours.click("Remove")
+  theirs.click("Load 2 packages into KELU 207745-1")
+  ours.click("Remove it")
+  expect ours.has_text(css(".toast"), "Another tab")
+  ours.click("Remove")
+  expect ours.has_text(css("dialog p"), "Its 5 packages")
 }

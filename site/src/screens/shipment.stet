@@ -32,7 +32,21 @@ view Heading(id: ShipmentId, shipment: Shipment) {
   var is_editing = false
 
   fn remove() {
-    if desk.attempt(:remove_shipment(id), "Removed {id.reference()}.") {
+    question = "Remove {id.reference()} for {shipment.customer}?"
+    count = desk.register.packages_of(id).size
+    packages = if count == 0 {
+      "It has no packages."
+    } else {
+      "Its {words.packages(count)} will go too."
+    }
+
+    detail = "{packages} No booking will go."
+    if await desk.ask_to_remove(
+      :remove_shipment(id),
+      question,
+      detail,
+      "Removed {id.reference()}.",
+    ) {
       router.replace("/shipments")
     }
   }
@@ -43,7 +57,7 @@ view Heading(id: ShipmentId, shipment: Shipment) {
       <h1>{shipment.customer}</h1>
       <p>"{id.reference()} · {labels.lane(shipment.lane())}"</p>
     </hgroup>
-    <RecordButtons on.edit={@is_editing = true} on.remove={remove()}/>
+    <RecordButtons on.edit={@is_editing = true} on.remove={await remove()}/>
   </header>
   if @is_editing { <ShipmentForm id={id} on.close={@is_editing = false}/> }
 }

@@ -73,3 +73,12 @@ test "removing a shipment asks first, and can still be undone" {
 
   expect tab.texts(css("tbody a")) == ["KELU 207745-1", "KELU 207745-1"]
 }
+
+test "a shipment with one package, or none, is asked about too" {
+  tab = open_tab("/shipments/11")
+  tab.click("Remove")
+  expect tab.texts(css("dialog p")) == ["Its 1 package will go too. No booking will go."]
+  for button in ["Cancel", "Remove Lithium tool packs", "Remove"] { tab.click(button) }
+
+  expect tab.texts(css("dialog p")) == ["It has no packages. No booking will go."]
+}
