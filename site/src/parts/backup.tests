@@ -55,3 +55,25 @@ test "the page says when what's saved can't be read" {
   tab.reload()
   expect tab.has_text(css(".alert"), "couldn't be read")
 }
+
+const download_unread = "Download the unread text"
+const discard_unread = "Discard the unread text"
+
+test "a register that can't be read can be downloaded, until it's discarded" {
+  tab = open_tab("/")
+  tab.store(:unsent, "register", "scribble")
+  tab.reload()
+  tab.click(download_unread)
+  tab.visit("/setup")
+  tab.click("Edit Sydney")
+  tab.type("Cutoff, in hours before departure", "12")
+  tab.click("Save")
+  tab.reload()
+  tab.click(download_unread)
+  expect tab.downloads().map(it => it.body.utf8_lossy()) == ["scribble", "scribble"]
+  for button in [discard_unread, "Cancel", discard_unread, "Discard"] { tab.click(button) }
+
+  expect not tab.is_visible(download_unread)
+  tab.reload()
+  expect not tab.is_visible(download_unread) and tab.is_visible("Sydney AUSYD 12 h")
+}
