@@ -1,4 +1,4 @@
-import test_tabs { css, open_tab }
+import test_tabs { BrowserTab, css, open_tab }
 
 with test_tabs
 
@@ -76,4 +76,36 @@ test "a register that can't be read can be downloaded, until it's discarded" {
   expect not tab.is_visible(download_unread)
   tab.reload()
   expect not tab.is_visible(download_unread) and tab.is_visible("Sydney AUSYD 12 h")
+}
+
+// Downloads each unread text that Setup offers.
+fn offered(tab: BrowserTab) -> List<Text> {
+  earlier = tab.downloads().size
+  for place in 1..=tab.count(css(".unread li")) {
+    tab.click(css(".unread li:nth-child({place}) button", text: download_unread))
+  }
+
+  tab.downloads()[earlier..].map(it => it.body.utf8_lossy())
+}
+
+test "each unread text is offered exactly, whatever is saved over it, until it's discarded" {
+  set_time_limit(120s)
+  (first, second) =
+    each(("", "\u{feff} \{\"ports\": \"Göteborg\r\n\u{0}"), (`{"ports":7}`, "null\n"))
+  clicks = each("Edit Sydney/Save", "Start empty/Replace/Undo")
+  tab = open_tab("/setup")
+  editor = if each(true, false) { tab } else { open_tab("/setup") }
+  tab.store(:unsent, "register", first)
+  for button in clicks.split('/') { editor.click(button) }
+
+  tab.store(:unsent, "register", second)
+  expect offered(tab) == [first, second]
+  for button in clicks.split('/') { editor.click(button) }
+
+  expect offered(tab) == [first, second]
+  editor.click(css(".unread li:first-child button", text: discard_unread))
+  editor.click("Discard")
+  expect offered(tab) == [second]
+  tab.reload()
+  expect offered(tab) == [second]
 }
