@@ -2,6 +2,7 @@ import calls { CallError }
 import widgets/dialog
 import ./desk
 import ./frame { Frame, NotFound }
+import ./parts/unread
 import ./screens/container
 import ./screens/containers
 import ./screens/disruptions
@@ -21,5 +22,8 @@ claim before desk.commit(changes, _) {
     dialog.confirm returned true
   }
 }
+
+// Nor is the text of a register that couldn't be read discarded.
+claim before unread.discard(_) { dialog.confirm returned true }
 
 view Lost(_error: CallError) at else in Frame { <NotFound what="page"/> }

@@ -9,6 +9,8 @@ import ./rules/notices
 import ./rules/register { Change, Register }
 import ./rules/sample { sample }
 
+pub const register_key = "register"
+
 // The register as it was, until a change was made or undone.
 data Version { register: Register, until: Moment }
 
@@ -19,7 +21,7 @@ var history = undo.History<Version>.new(max_steps: 50)
 var first_visit = sample(Clock.now())
 
 live saved =
-  storage.slot("register", @first_visit, area: :unsent, on.outside_change: forget_history())
+  storage.slot(register_key, @first_visit, area: :unsent, on.outside_change: forget_history())
 
 pub live register = @saved.value
 pub live is_untouched = @saved.found is none

@@ -8,6 +8,7 @@ import widgets/tooltips
 import ./commands { Search, perform }
 import ./desk
 import ./forms/common { IconButton }
+import ./parts/unread { UnreadWarning }
 import ./rules/words
 
 pub view Frame(children: view()) {
@@ -52,11 +53,7 @@ pub view Frame(children: view()) {
       </div>
     </header>
     <main class="flow">
-      if desk.is_unreadable {
-        <p class="alert danger">
-          "The saved register couldn't be read, so this is the sample. You can open a copy in Setup."
-        </p>
-      }
+      <UnreadWarning/>
       children()
     </main>
     <Search/>

@@ -75,7 +75,8 @@ test "a register that can't be read can be downloaded, until it's discarded" {
 
   expect not tab.is_visible(download_unread)
   tab.reload()
-  expect not tab.is_visible(download_unread) and tab.is_visible("Sydney AUSYD 12 h")
+  expect not tab.is_visible(download_unread)
+    and tab.texts(css("tbody tr"))[5] == "Sydney AUSYD 12 h"
 }
 
 // Downloads each unread text that Setup offers.
@@ -88,24 +89,62 @@ fn offered(tab: BrowserTab) -> List<Text> {
   tab.downloads()[earlier..].map(it => it.body.utf8_lossy())
 }
 
+fn save_over(tab: BrowserTab, is_edit: Bool) {
+  if is_edit {
+    tab.click("Edit Sydney")
+    field = "Cutoff, in hours before departure"
+    tab.type(field, if tab.value(field) == "1" { "2" } else { "1" })
+    tab.click("Save")
+  } else {
+    for button in ["Start empty", "Replace", "Undo"] { tab.click(button) }
+  }
+}
+
 test "each unread text is offered exactly, whatever is saved over it, until it's discarded" {
   set_time_limit(120s)
   (first, second) =
     each(("", "\u{feff} \{\"ports\": \"Göteborg\r\n\u{0}"), (`{"ports":7}`, "null\n"))
-  clicks = each("Edit Sydney/Save", "Start empty/Replace/Undo")
+  is_edit = each(true, false)
   tab = open_tab("/setup")
   editor = if each(true, false) { tab } else { open_tab("/setup") }
   tab.store(:unsent, "register", first)
-  for button in clicks.split('/') { editor.click(button) }
-
+  save_over(editor, is_edit)
   tab.store(:unsent, "register", second)
   expect offered(tab) == [first, second]
-  for button in clicks.split('/') { editor.click(button) }
-
+  save_over(editor, is_edit)
   expect offered(tab) == [first, second]
   editor.click(css(".unread li:first-child button", text: discard_unread))
   editor.click("Discard")
   expect offered(tab) == [second]
   tab.reload()
   expect offered(tab) == [second]
+}
+
+test "a text that's discarded before any edit doesn't come back with the first" {
+  tab = open_tab("/setup")
+  tab.store(:unsent, "register", "scribble")
+  for button in [discard_unread, "Discard"] { tab.click(button) }
+
+  expect tab.count(css(".alert")) == 0
+  for button in ["Edit Sydney", "Save"] { tab.click(button) }
+
+  expect offered(tab).is_empty() and tab.stored_keys(:unsent) == ["register"]
+}
+
+test "discarding a text spares the register that another tab has saved in its place" {
+  (ours, theirs) = (open_tab("/setup"), open_tab("/shipments/4"))
+  ours.store(:unsent, "register", "scribble")
+  ours.click(discard_unread)
+  theirs.click("Remove Oolong tea")
+  ours.click("Discard")
+  theirs.reload()
+  expect offered(ours).is_empty() and theirs.count(css("tbody tr")) == 1
+}
+
+test "a text that's only found as it's saved over is offered too" {
+  tab = open_tab("/shipments/4")
+  tab.store(:unsent, "register", "scribble", is_heard: false)
+  for button in ["Remove Oolong tea", "Setup"] { tab.click(button) }
+
+  expect offered(tab) == ["scribble"]
 }

@@ -2,6 +2,7 @@ import ../frame { Frame }
 import ../parts/backup { Backup }
 import ../parts/cargo_rules { CargoRules }
 import ../parts/ports { Ports }
+import ../parts/unread { UnreadTexts }
 
 view Setup() at "/setup" in Frame {
   <title>"Setup"</title>
@@ -11,4 +12,5 @@ view Setup() at "/setup" in Frame {
     <CargoRules/>
   </div>
   <Backup/>
+  <UnreadTexts/>
 }
