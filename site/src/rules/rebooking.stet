@@ -108,7 +108,9 @@ spec fn gone(legs: [VoyageId], timetable: Timetable, now: Moment) -> [VoyageId] 
 }
 
 spec fn is_gone(id: VoyageId, timetable: Timetable, now: Moment) -> Bool {
-  timetable.get(id) is some(voyage) and voyage.departs <= now and not voyage.is_canceled
+  timetable.get(id) is some(voyage)
+    and (voyage.is_confirmed or voyage.departs <= now)
+    and not voyage.is_canceled
 }
 
 // Puts `onward` in place of the legs that haven't departed. Returns none if it isn't a workable way
@@ -147,6 +149,9 @@ pub fn rebooked(
 
   options = Options(route.follow(start, timetable), timetable, now)
   if not options.allows(onward, destination) { return none }
+
+  // Only a clock that's behind can say that a leg is still to leave when a later one is confirmed.
+  if not route.booked().starts_with(options.sailed) { return none }
 
   // What has sailed is a workable way to `options.from`, and `onward` carries on from there. So the
   // container boards all of both, and only the first part has left.

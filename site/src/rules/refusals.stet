@@ -7,6 +7,10 @@ pub type Refusal =
   | voyage_in_use
   | voyage_has_departed
   | voyage_has_not_departed
+  | voyage_is_confirmed
+  | not_presumed
+  | departure_to_come
+  | departure_after_arrival
   | number_taken
   | container_in_use
   | unworkable_route
@@ -29,6 +33,11 @@ pub fn Refusal.message(self) -> Text {
       "This ship has left, so its departure can only be corrected to a later time that has passed."
     :voyage_has_not_departed =>
       "A container is booked on this sailing, so it can't be moved into the past."
+    :voyage_is_confirmed => "This ship's departure is confirmed, so that and its ports are fixed, and it can't be canceled."
+    :not_presumed => "This ship isn't presumed to have left."
+    :departure_to_come => "A real departure has to be at a time that has passed."
+    :departure_after_arrival =>
+      "It has to have left before it arrives. If its arrival is wrong, correct that first."
     :number_taken => "Another container has that number."
     :container_in_use => "This container has cargo or sailings, so its ports can't change."
     :unworkable_route => "Those sailings no longer work for this container."

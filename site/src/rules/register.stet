@@ -10,7 +10,8 @@ import ./refusals { Refusal }
 import ./stowage { Hazard, Packages, is_move, is_segregated, is_within_limits }
 import ./voyages { CutoffHours, Port, PortCode, Position, Voyage, VoyageId }
 
-part register/schedule, register/containers, register/shipments, register/loading, lemmas/register
+part register/schedule, register/departures, register/containers, register/shipments
+part register/loading, lemmas/register
 
 pub type Register {
   pub readonly ports: Map<PortCode, Port> = Map(),
@@ -55,6 +56,8 @@ pub type Register {
     it.route.booked().is_empty()
       or is_chain(it.route.booked(), it.details.origin, it.details.destination, @voyages)
   }
+  // No ship has both left and been canceled.
+  claim every _, it in @voyages { not (it.is_confirmed and it.is_canceled) }
   // The next shipment's number is free.
   claim every id, _ in @shipments { Int(id) <= @last_shipment }
 
@@ -67,6 +70,7 @@ pub type Change =
   | remove_port(PortCode)
   | save_voyage(VoyageId, Voyage)
   | remove_voyage(VoyageId)
+  | confirm(VoyageId, Moment)
   | save_container(ContainerId, ContainerDetails)
   | remove_container(ContainerId)
   | rebook(ContainerId, List<VoyageId>)
@@ -118,7 +122,8 @@ fn Register.is_well_numbered(self) -> Bool {
 
 pub fn Register.apply(edit self, change: Change, now: Moment) fails Refusal {
   claim if fails { identical(self, old self) }
-  claim keeps_departed_legs(old self, self, now)
+  claim if change is not :confirm(_, _) { keeps_departed_legs(old self, self, now) }
+  claim keeps_confirmed_departures(old self, self)
   claim if change is not (:rebook(_, _) | :unbook(_)) { keeps_routes(old self, self) }
   claim keeps_sealed_cargo(old self, self, now)
   claim keeps_sealed_cargo_ready(old self, self, now)
@@ -170,6 +175,7 @@ pub fn Register.apply(edit self, change: Change, now: Moment) fails Refusal {
     :remove_port(code) => @remove_port(code)
     :save_voyage(id, voyage) => @save_voyage(id, voyage, now)
     :remove_voyage(id) => @remove_voyage(id)
+    :confirm(id, departs) => @confirm(id, departs, now)
     :save_container(id, details) => @save_container(id, details)
     :remove_container(id) => @remove_container(id, now)
     :rebook(id, onward) => @rebook(id, onward, now)
@@ -194,21 +200,37 @@ pub fn Register.after(self, changes: [Change], now: Moment) -> Register fails Re
   changed
 }
 
-// No change of any kind takes a departed leg off a route, or brings its ship back to port. Nor does
-// one make its departure or its cutoff earlier, which could leave behind cargo that's aboard.
+// No departed leg is taken off a route, or has its ship brought back to port. Nor is its departure
+// or its cutoff made earlier, which could leave behind cargo that's aboard.
 spec fn keeps_departed_legs(before: Register, after: Register, now: Moment) -> Bool {
   every id, container in before.containers {
     every leg in container.route.legs {
       was = before.voyages[leg]
-      if was.departs <= now and not was.is_canceled and after.containers.has(id) {
+      if (was.is_confirmed or was.departs <= now)
+          and not was.is_canceled
+          and after.containers.has(id) {
         after.containers[id].route.legs.has(leg)
           and after.voyages.get(leg) is some(voyage)
-          and was.departs <= voyage.departs <= now
+          and was.departs <= voyage.departs <= max(now, was.departs)
           and voyage.cutoff_hours == was.cutoff_hours
           and not voyage.is_canceled
           and voyage.from == was.from
           and voyage.to == was.to
       }
+    }
+  }
+}
+
+// Only its vessel's name and its arrival can change, for as long as it's in the register.
+spec fn keeps_confirmed_departures(before: Register, after: Register) -> Bool {
+  every id, was in before.voyages {
+    if was.is_confirmed and after.voyages.get(id) is some(voyage) {
+      voyage.is_confirmed
+        and not voyage.is_canceled
+        and voyage.departs == was.departs
+        and voyage.cutoff_hours == was.cutoff_hours
+        and voyage.from == was.from
+        and voyage.to == was.to
     }
   }
 }

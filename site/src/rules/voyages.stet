@@ -16,7 +16,8 @@ pub data Port { name: Name, cutoff_hours: CutoffHours }
 pub data Position { port: PortCode, time: Moment }
 
 // One ship's sailing from one port to the next. It has a copy of its port's cutoff, so that a later
-// change to the port can't alter what it had accepted when it closed.
+// change to the port can't alter what it had accepted when it closed. Once it `is_confirmed`,
+// `departs` is when it really left.
 pub data Voyage {
   vessel: Name,
   from: PortCode,
@@ -25,6 +26,7 @@ pub data Voyage {
   arrives: Moment,
   cutoff_hours: CutoffHours = 0,
   is_canceled: Bool = false,
+  is_confirmed: Bool = false,
 } where from != to and departs < arrives
 
 // The last time at which cargo is accepted.
@@ -34,7 +36,13 @@ pub fn Voyage.cutoff(self) -> Moment {
   @departs - @cutoff_hours * 1h
 }
 
-pub fn Voyage.has_departed(self, now: Moment) -> Bool { not @is_canceled and @departs <= now }
+// A confirmation outranks the clock, which may be behind on another device.
+pub fn Voyage.has_departed(self, now: Moment) -> Bool {
+  not @is_canceled and (@is_confirmed or @departs <= now)
+}
+
+// Only the clock says that it has left.
+pub fn Voyage.is_presumed(self, now: Moment) -> Bool { @has_departed(now) and not @is_confirmed }
 
 pub fn Voyage.is_closed(self, now: Moment) -> Bool {
   claim if @has_departed(now) { result }
@@ -42,7 +50,9 @@ pub fn Voyage.is_closed(self, now: Moment) -> Bool {
   not @is_canceled and @is_past_cutoff(now)
 }
 
-fn Voyage.is_past_cutoff(self, now: Moment) -> Bool { @cutoff() < now or @departs <= now }
+fn Voyage.is_past_cutoff(self, now: Moment) -> Bool {
+  @is_confirmed or @cutoff() < now or @departs <= now
+}
 
 // It keeps its own hours if it has closed under them, or would have under the new ones. A canceled
 // voyage goes by its dates too, since it may be put back on.

@@ -48,6 +48,7 @@ fn Register.save_port(edit self, code: PortCode, port: Port, now: Moment) {
   // New hours do reach each of the port's voyages whose cutoff is still to come under both.
   claim every id, was in old @voyages {
     if was.from == code
+        and not was.is_confirmed
         and (old @ports)[code].cutoff_hours != port.cutoff_hours
         and now < was.departs - was.cutoff_hours * 1h
         and now < was.departs - port.cutoff_hours * 1h {
@@ -117,19 +118,29 @@ fn Register.save_voyage(edit self, id: VoyageId, voyage: Voyage, now: Moment) {
 
   port = @ports.get(voyage.from) else fail Refusal.gone
   if not @ports.has(voyage.to) { fail Refusal.gone }
-  var cutoff_hours = port.cutoff_hours
+  var cutoff_hours = port.cutoff_hours, is_confirmed = false
   if @voyages.get(id) is some(before) {
-    if @is_booked(id) { check_booked_voyage(before, voyage, now) }
+    is_confirmed = before.is_confirmed
+    if is_confirmed and not is_same_departure(before, voyage) { fail Refusal.voyage_is_confirmed }
+    if @is_booked(id) and not is_confirmed {
+      check_booked_voyage(before, Voyage { ..voyage, is_confirmed }, now)
+    }
+
     if before.from == voyage.from { cutoff_hours = before.cutoff_hours }
   }
 
-  @voyages[id] = Voyage { ..voyage, cutoff_hours }
+  @voyages[id] = Voyage { ..voyage, cutoff_hours, is_confirmed }
   prove every _, it in @containers {
     it.route.booked().is_empty()
       or is_chain(it.route.booked(), it.details.origin, it.details.destination, @voyages)
   } by {
     chain_is_kept(it, old @voyages, @voyages)
   }
+}
+
+fn is_same_departure(before: Voyage, after: Voyage) -> Bool {
+  (after.from, after.to, after.departs) == (before.from, before.to, before.departs)
+    and not after.is_canceled
 }
 
 // If an edit could bring a ship back to port, it would be a way to rebook a leg that has departed.

@@ -1,0 +1,100 @@
+import json
+import ./fixtures {
+  booked_register, day, first_box, legs, loaded_register, rotterdam, sailing, shanghai, singapore,
+}
+import ./refusals { Refusal }
+import ./register { Change, Register, read_copy }
+import ./voyages { Port, Voyage, VoyageId }
+
+// The first box is booked on the feeder, from day 5 to day 10, and then on the liner, from day 12.
+// Nothing is booked on the spare, which leaves Shanghai on day 12.
+const feeder = VoyageId(1)
+const spare = VoyageId(2)
+const liner = VoyageId(3)
+
+fn refusal_of(register: Register, change: Change, now: Moment) -> Refusal? {
+  _ = register.after([change], now) catch refusal { return refusal }
+  none
+}
+
+fn confirmed(register: Register, ids: [VoyageId], now: Moment) -> Register {
+  register.after(ids.map(id => Change.confirm(id, register.voyages[id].departs)), now)
+}
+
+test "a real departure may be early or late, but has passed and is before the arrival" {
+  cases: List<(Moment, Moment, Refusal?)> = [
+    (day(5), day(5), none),
+    (day(3), day(5), none),
+    (day(7), day(7), none),
+    (day(7) + 1s, day(7), :departure_to_come),
+    (day(10) - 1s, day(11), none),
+    (day(10), day(11), :departure_after_arrival),
+    (day(3), day(5) - 1s, :not_presumed),
+  ]
+  for (departs, now, refusal) in cases {
+    expect refusal_of(booked_register(), :confirm(feeder, departs), now) == refusal
+  }
+}
+
+test "a canceled ship can't be confirmed, nor any ship twice" {
+  canceled = Voyage { ..booked_register().voyages[feeder], is_canceled: true }
+  register = booked_register().after([:save_voyage(feeder, canceled)], day(1))
+  expect refusal_of(register, :confirm(feeder, day(5)), day(6)) == :not_presumed
+  expect refusal_of(confirmed(register, [spare], day(12)), :confirm(spare, day(11)), day(12))
+    == :voyage_is_confirmed
+}
+
+test "a confirmed ship keeps its hours, so its cutoff goes with its real departure" {
+  changes: List<Change> = [
+    :save_port(shanghai, Port { name: "Shanghai", cutoff_hours: 72 }),
+    :confirm(feeder, day(6)),
+  ]
+  expect booked_register().after(changes, day(6)).cutoff_of(first_box) == day(5)
+}
+
+test "only a confirmed ship's name and arrival can change, whether or not it's booked" {
+  id = each(feeder, spare)
+  register = confirmed(booked_register(), [id], day(13))
+  was = register.voyages[id]
+  for edited in [
+    Voyage { ..was, departs: was.departs + 1s },
+    Voyage { ..was, departs: was.departs - 1s },
+    Voyage { ..was, from: rotterdam },
+    Voyage { ..was, to: rotterdam },
+    Voyage { ..was, is_canceled: true },
+  ] {
+    expect refusal_of(register, :save_voyage(id, edited), day(13)) == :voyage_is_confirmed
+  }
+
+  corrected = Voyage { ..was, vessel: "Skua", arrives: day(20) }
+  expect register.after([:save_voyage(id, corrected)], day(13)).voyages[id] == corrected
+}
+
+test "saving a voyage neither confirms it nor takes that back" {
+  plain = booked_register().voyages[feeder]
+  claimed = Change.save_voyage(feeder, Voyage { ..plain, is_confirmed: true })
+  expect booked_register().after([claimed], day(each(1, 6))).voyages[feeder] == plain
+  expect confirmed(booked_register(), [feeder], day(6))
+    .after([:save_voyage(feeder, plain)], day(6)).voyages[feeder].is_confirmed
+}
+
+test "a confirmed ship has left, even if the clock is behind" {
+  register = confirmed(loaded_register(), [feeder], day(6))
+  expect register.is_closed(first_box, day(1))
+  expect refusal_of(register, :rebook(first_box, legs([2, 4])), day(1)) == :unworkable_route
+  expect register.after([:rebook(first_box, legs([4]))], day(1)).containers[first_box].route.legs
+    == legs([1, 4])
+
+  // By this clock, the container has yet to start for a ship that has left with it.
+  ahead = confirmed(loaded_register(), [liner], day(13))
+  expect refusal_of(ahead, :rebook(first_box, legs([2, 4])), day(1)) == :unworkable_route
+}
+
+test "a copy has its confirmations, an older one has none, and none is of a canceled ship" {
+  register = confirmed(booked_register(), [feeder], day(6))
+  saved = json.encode(register)
+  expect read_copy(saved) == register
+  older = saved.replace(`,"is_confirmed":true`, "").replace(`,"is_confirmed":false`, "")
+  expect not older.contains("confirmed") and read_copy(older) == booked_register()
+  expect read_copy(saved.replace(`false,"is_confirmed":true`, `true,"is_confirmed":true`)) is none
+}
