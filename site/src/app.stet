@@ -23,6 +23,11 @@ claim before desk.commit(changes, _) {
   }
 }
 
+// Nor is a ship that's presumed to have left brought back to port.
+claim before desk.commit(changes, _) {
+  if changes.any(it => it is :recall(_, _)) { dialog.confirm returned true }
+}
+
 // Nor is the text of a register that couldn't be read discarded.
 claim before unread.discard(_) { dialog.confirm returned true }
 

@@ -81,22 +81,26 @@ pub fn attempt(change: Change, news: Str) -> ignorable Bool {
   true
 }
 
-// This asks first, unless the removal would be refused anyway.
 pub fn ask_to_remove(change: Change, question: Str, detail: Str, news: Str) -> Bool {
+  await ask_first(change, question, detail, "Remove it", "Remove it again.", news)
+}
+
+// This asks first, unless the change would be refused anyway.
+pub fn ask_first(change: Change, question: Str, detail: Str, accept: Str, retry: Str, news: Str) -> Bool {
   seen = copy @register
   _ = seen.after([change], Clock.now()) catch refusal {
     toasts.show(refusal.message(), kind: :error)
     return false
   }
 
-  if not await dialog.confirm(question, detail, accept: "Remove it", is_destructive: true) {
+  if not await dialog.confirm(question, detail, accept: accept, is_destructive: true) {
     return false
   }
 
-  // The yes was only to what the question said would go.
+  // The yes was only to what the question said.
   @saved.read_again()
   if @register != seen {
-    toasts.show("Another tab has just changed the register. Remove it again.", kind: :error)
+    toasts.show("Another tab has just changed the register. {retry}", kind: :error)
     return false
   }
 

@@ -1,6 +1,7 @@
 import json
 import ./fixtures {
-  booked_register, day, first_box, legs, loaded_register, rotterdam, sailing, shanghai, singapore,
+  booked_register, day, delayed, first_box, legs, loaded_register, rotterdam, sailing, shanghai,
+  singapore,
 }
 import ./refusals { Refusal }
 import ./register { Change, Register, read_copy }
@@ -97,4 +98,31 @@ test "a copy has its confirmations, an older one has none, and none is of a canc
   older = saved.replace(`,"is_confirmed":true`, "").replace(`,"is_confirmed":false`, "")
   expect not older.contains("confirmed") and read_copy(older) == booked_register()
   expect read_copy(saved.replace(`false,"is_confirmed":true`, `true,"is_confirmed":true`)) is none
+}
+
+test "only a presumed ship can be recalled, and only to the future or by canceling it" {
+  register = booked_register()
+  later = Change.recall(feeder, sailing(shanghai, 7, singapore, 11))
+  expect refusal_of(register, later, day(5) - 1s) == :not_presumed
+  expect refusal_of(register, later, day(7) - 1s) is none
+  expect refusal_of(register, later, day(7)) == :departure_has_passed
+  expect refusal_of(confirmed(register, [feeder], day(5)), later, day(5)) == :voyage_is_confirmed
+  expect refusal_of(register, :save_voyage(spare, sailing(shanghai, 14, singapore, 17)), day(13))
+    == :voyage_has_departed
+}
+
+test "a recall leaves the register as a slip that was entered in time would" {
+  was = loaded_register().voyages[feeder]
+  edited = each(sailing(shanghai, 8, singapore, 13), Voyage { ..was, is_canceled: true })
+  recalled = loaded_register().after([:recall(feeder, edited)], day(6))
+  expect recalled == loaded_register().after([:save_voyage(feeder, edited)], day(1))
+  expect not recalled.is_closed(first_box, day(6))
+}
+
+test "a container that was booked away from a recalled ship loses it, and can be booked on it again" {
+  rebooked = delayed(loaded_register(), 1, 2).after([:rebook(first_box, legs([4]))], day(13))
+  recalled = rebooked.after([:recall(liner, sailing(singapore, 15, rotterdam, 35))], day(13))
+  route = recalled.containers[first_box].route
+  expect route.legs == legs([1, 4]) and route.missed.is_empty()
+  expect recalled.after([:rebook(first_box, [liner])], day(13)).arrival_of(first_box) == day(35)
 }

@@ -158,10 +158,11 @@ test "no setback gives back a promise that unbooked cargo has lost" (
 
 fn suffer(edit register: Register, edit now: Moment, setback: Setback) {
   change: Change = match setback {
-    :canceled(number) => :save_voyage(VoyageId(number), Voyage {
-      ..register.voyages[VoyageId(number)],
-      is_canceled: true,
-    })
+    :canceled(number) => {
+      (id, was) = (VoyageId(number), register.voyages[VoyageId(number)])
+      canceled = Voyage { ..was, is_canceled: true }
+      if was.has_departed(now) { :recall(id, canceled) } else { :save_voyage(id, canceled) }
+    }
     :arrives_later(number) => {
       was = register.voyages[VoyageId(number)]
       :save_voyage(VoyageId(number), Voyage { ..was, arrives: was.arrives + 72h })

@@ -3,8 +3,8 @@ import ./voyages { PortCode, Position, Voyage, VoyageId }
 
 pub type Timetable = Map<VoyageId, Voyage>
 
-// A leg that has departed stays in `legs` for good. `missed` has those that left without the
-// container, and that it has since been rebooked from.
+// A leg that has departed stays in `legs`. `missed` has those that left without the container, and
+// that it has since been rebooked from.
 pub data Route { legs: List<VoyageId> = [], missed: List<VoyageId> = [] }
 
 pub type LegState =
@@ -38,6 +38,19 @@ pub fn is_chain(legs: [VoyageId], from: PortCode, to: PortCode, timetable: Timet
 
 // The legs that the container is meant to be aboard.
 pub fn Route.booked(self) -> List<VoyageId> { @legs.filter(id => not @missed.has(id)) }
+
+// A ship that never left can't have been missed.
+pub fn Route.forgetting(self, id: VoyageId) -> Route {
+  claim result.booked() == @booked()
+  claim result.legs == @legs.filter(leg => leg != id or not @missed.has(leg))
+  claim not result.missed.has(id)
+
+  Route {
+    ..self,
+    legs: @legs.filter(leg => leg != id or not @missed.has(leg)),
+    missed: @missed.filter(leg => leg != id),
+  }
+}
 
 pub fn Route.follow(self, start: Position, timetable: Timetable) -> Journey {
   require @is_in(timetable)

@@ -9,6 +9,7 @@ pub type Refusal =
   | voyage_has_not_departed
   | voyage_is_confirmed
   | not_presumed
+  | departure_has_passed
   | departure_to_come
   | departure_after_arrival
   | number_taken
@@ -29,12 +30,12 @@ pub fn Refusal.message(self) -> Text {
     :port_in_use => "A sailing, a container or a shipment still uses this port."
     :voyage_in_use =>
       "A container is booked on this sailing, so it has to stay, between the same ports."
-    :voyage_has_departed =>
-      "This ship has left, so its departure can only be corrected to a later time that has passed."
+    :voyage_has_departed => "This ship is presumed to have left. If it left earlier than planned, confirm it with that time."
     :voyage_has_not_departed =>
       "A container is booked on this sailing, so it can't be moved into the past."
     :voyage_is_confirmed => "This ship's departure is confirmed, so that and its ports are fixed, and it can't be canceled."
     :not_presumed => "This ship isn't presumed to have left."
+    :departure_has_passed => "A ship that hasn't left needs a departure that's still to come."
     :departure_to_come => "A real departure has to be at a time that has passed."
     :departure_after_arrival =>
       "It has to have left before it arrives. If its arrival is wrong, correct that first."

@@ -70,6 +70,7 @@ pub type Change =
   | remove_port(PortCode)
   | save_voyage(VoyageId, Voyage)
   | remove_voyage(VoyageId)
+  | recall(VoyageId, Voyage)  // It never left after all, and has these dates or is canceled.
   | confirm(VoyageId, Moment)
   | save_container(ContainerId, ContainerDetails)
   | remove_container(ContainerId)
@@ -122,9 +123,16 @@ fn Register.is_well_numbered(self) -> Bool {
 
 pub fn Register.apply(edit self, change: Change, now: Moment) fails Refusal {
   claim if fails { identical(self, old self) }
-  claim if change is not :confirm(_, _) { keeps_departed_legs(old self, self, now) }
+  claim if change is not (:recall(_, _) | :confirm(_, _)) {
+    keeps_departed_legs(old self, self, now)
+  }
+
+  claim if change is not :recall(_, _) { brings_back_no_ship(old self, self, now) }
   claim keeps_confirmed_departures(old self, self)
-  claim if change is not (:rebook(_, _) | :unbook(_)) { keeps_routes(old self, self) }
+  claim if change is not (:rebook(_, _) | :unbook(_) | :recall(_, _)) {
+    keeps_routes(old self, self)
+  }
+
   claim keeps_sealed_cargo(old self, self, now)
   claim keeps_sealed_cargo_ready(old self, self, now)
   claim @last_shipment >= old @last_shipment
@@ -175,6 +183,7 @@ pub fn Register.apply(edit self, change: Change, now: Moment) fails Refusal {
     :remove_port(code) => @remove_port(code)
     :save_voyage(id, voyage) => @save_voyage(id, voyage, now)
     :remove_voyage(id) => @remove_voyage(id)
+    :recall(id, voyage) => @recall(id, voyage, now)
     :confirm(id, departs) => @confirm(id, departs, now)
     :save_container(id, details) => @save_container(id, details)
     :remove_container(id) => @remove_container(id, now)
@@ -218,6 +227,13 @@ spec fn keeps_departed_legs(before: Register, after: Register, now: Moment) -> B
           and voyage.to == was.to
       }
     }
+  }
+}
+
+// This covers those that nothing is booked on, too.
+spec fn brings_back_no_ship(before: Register, after: Register, now: Moment) -> Bool {
+  every id, was in before.voyages {
+    if was.has_departed(now) and after.voyages.get(id) is some(voyage) { voyage.has_departed(now) }
   }
 }
 

@@ -95,7 +95,7 @@ test "one sailing, container or shipment is enough to keep a port, at either end
   }
 }
 
-test "a ship that has left can be late, but can't be brought back" {
+test "a ship that has left can be late, but saving it can't bring it back" {
   register = booked_register()
   canceled = Voyage { ..register.voyages[feeder], is_canceled: true }
   expect register.refuses(:save_voyage(feeder, sailing(shanghai, 6, singapore, 15)), today: 6)
@@ -294,6 +294,7 @@ fn some_changes(one: Few, other: Few, today: Int) -> List<Change> {
     :remove_port(to),
     :save_voyage(VoyageId(one + other), sailing(from, today + 2, to, today + 5)),
     :remove_voyage(VoyageId(one)),
+    :recall(VoyageId(one), sailing(from, today + other, to, today + 5)),
     :confirm(VoyageId(one + other - 1), day(today - other + 1)),
     :save_container(box, ContainerDetails { ..small_box(other), origin: from, destination: to }),
     :remove_container(box),

@@ -7,7 +7,7 @@ import ../frame { Frame, NotFound }
 import ../parts/impact_report { ImpactReport }
 import ../parts/labels { StageBadge }
 import ../rules/impact { Impact }
-import ../rules/register { Register }
+import ../rules/register { Change, Register }
 import ../rules/voyages { Voyage, VoyageId }
 import ../rules/words
 import ../unsaved
@@ -53,6 +53,10 @@ fn Dates.new(voyage: Voyage) -> Dates {
   Dates { departs: voyage.departs, arrives: voyage.arrives, is_canceled: voyage.is_canceled }
 }
 
+fn is_recall(saved: Voyage, dates: Dates) -> Bool {
+  saved.is_presumed(desk.now) and (dates.is_canceled or dates.departs > desk.now)
+}
+
 type Preview = accepted(Register) | refused(Text)
 
 fn preview_of(id: VoyageId, saved: Voyage, dates: Dates) -> Preview {
@@ -64,7 +68,13 @@ fn preview_of(id: VoyageId, saved: Voyage, dates: Dates) -> Preview {
     is_canceled: dates.is_canceled,
   }
 
-  changed = desk.register.after([:save_voyage(id, voyage)], desk.now) catch refusal {
+  change: Change = if is_recall(saved, dates) {
+    :recall(id, voyage)
+  } else {
+    :save_voyage(id, voyage)
+  }
+
+  changed = desk.register.after([change], desk.now) catch refusal {
     return :refused(refusal.message())
   }
 
@@ -92,14 +102,26 @@ view Reschedule(id: VoyageId, saved: Voyage) {
   fn save() {
     :accepted(changed) = copy @preview else return
     impact = Impact(id, desk.register, changed, desk.now)
-    is_saved =
-      desk.attempt(:save_voyage(id, changed.voyages[id]), "Saved the changes to {saved.vessel}.")
+    news = "Saved the changes to {saved.vessel}."
+    is_saved = if is_recall(saved, @dates) {
+      await desk.ask_first(
+        :recall(id, changed.voyages[id]),
+        "Did {saved.vessel} never leave?",
+        "It's presumed to have left on {words.moment(saved.departs)}. Its cargo may open again.",
+        "Yes, it never left",
+        "Save again.",
+        news,
+      )
+    } else {
+      desk.attempt(:save_voyage(id, changed.voyages[id]), news)
+    }
+
     if is_saved and (not impact.broken.is_empty() or impact.lost_promises() > 0) {
       router.push("/disruptions")
     }
   }
 
-  <form class="card reschedule" on.submit={save()}>
+  <form class="card reschedule" on.submit={await save()}>
     <label class="slip">
       <span>
         if @has_left { "Delay the arrival " } else { "Slip this sailing " }
@@ -117,7 +139,7 @@ view Reschedule(id: VoyageId, saved: Voyage) {
     <MomentInput label="Departure" moment={edit @dates.departs}/>
     <MomentInput label="Arrival" moment={edit @dates.arrives}/>
     <footer>
-      if not @has_left {
+      if not saved.is_confirmed {
         <label><input type="checkbox" checked={edit @dates.is_canceled}/>"Canceled"</label>
       }
       <span class="warning unsaved">

@@ -63,8 +63,8 @@ test "impossible dates are explained, and can't be saved" {
   expect tab.texts(css(".alert")) == ["It has to arrive after it departs."]
   tab.type(slider, "1")
   expect tab.value("Departure date") == "2027-02-20" and tab.is_enabled("Save changes")
-  tab.type("Departure date", "2027-03-02")
-  expect tab.has_text(css(".alert"), "This ship has left") and tab.is_disabled("Save changes")
+  tab.type("Departure date", "2027-02-19")
+  expect tab.has_text(css(".alert"), "presumed to have left") and tab.is_disabled("Save changes")
 }
 
 test "times are in UTC wherever the operator is" {

@@ -118,18 +118,15 @@ fn Register.save_voyage(edit self, id: VoyageId, voyage: Voyage, now: Moment) {
 
   port = @ports.get(voyage.from) else fail Refusal.gone
   if not @ports.has(voyage.to) { fail Refusal.gone }
-  var cutoff_hours = port.cutoff_hours, is_confirmed = false
+  var saved = Voyage { ..voyage, cutoff_hours: port.cutoff_hours, is_confirmed: false }
   if @voyages.get(id) is some(before) {
-    is_confirmed = before.is_confirmed
-    if is_confirmed and not is_same_departure(before, voyage) { fail Refusal.voyage_is_confirmed }
-    if @is_booked(id) and not is_confirmed {
-      check_booked_voyage(before, Voyage { ..voyage, is_confirmed }, now)
-    }
-
-    if before.from == voyage.from { cutoff_hours = before.cutoff_hours }
+    saved.is_confirmed = before.is_confirmed
+    if before.from == voyage.from { saved.cutoff_hours = before.cutoff_hours }
+    check_departure(before, saved, now)
+    if @is_booked(id) { check_booked_voyage(before, saved, now) }
   }
 
-  @voyages[id] = Voyage { ..voyage, cutoff_hours, is_confirmed }
+  @voyages[id] = saved
   prove every _, it in @containers {
     it.route.booked().is_empty()
       or is_chain(it.route.booked(), it.details.origin, it.details.destination, @voyages)
@@ -138,18 +135,17 @@ fn Register.save_voyage(edit self, id: VoyageId, voyage: Voyage, now: Moment) {
   }
 }
 
-fn is_same_departure(before: Voyage, after: Voyage) -> Bool {
-  (after.from, after.to, after.departs) == (before.from, before.to, before.departs)
-    and not after.is_canceled
+// Only a recall brings a ship back to port, since that's a way to rebook a leg that had departed.
+fn check_departure(before: Voyage, after: Voyage, now: Moment) {
+  is_same = (after.from, after.to, after.departs) == (before.from, before.to, before.departs)
+  if before.is_confirmed and (after.is_canceled or not is_same) { fail Refusal.voyage_is_confirmed }
+  if before.has_departed(now) and not after.has_departed(now) { fail Refusal.voyage_has_departed }
 }
 
-// If an edit could bring a ship back to port, it would be a way to rebook a leg that has departed.
 fn check_booked_voyage(before: Voyage, after: Voyage, now: Moment) {
   if after.from != before.from or after.to != before.to { fail Refusal.voyage_in_use }
   if before.has_departed(now) {
-    if not after.has_departed(now) or after.departs < before.departs {
-      fail Refusal.voyage_has_departed
-    }
+    if after.departs < before.departs { fail Refusal.voyage_has_departed }
   } else if after.has_departed(now) {
     fail Refusal.voyage_has_not_departed
   }
