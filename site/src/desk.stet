@@ -86,7 +86,14 @@ pub fn ask_to_remove(change: Change, question: Str, detail: Str, news: Str) -> B
 }
 
 // This asks first, unless the change would be refused anyway.
-pub fn ask_first(change: Change, question: Str, detail: Str, accept: Str, retry: Str, news: Str) -> Bool {
+pub fn ask_first(
+  change: Change,
+  question: Str,
+  detail: Str,
+  accept: Str,
+  retry: Str,
+  news: Str,
+) -> Bool {
   seen = copy @register
   _ = seen.after([change], Clock.now()) catch refusal {
     toasts.show(refusal.message(), kind: :error)

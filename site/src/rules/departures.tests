@@ -1,7 +1,8 @@
 import json
+import ./cargo { PackageId, Shipment, ShipmentId }
 import ./fixtures {
-  booked_register, day, delayed, first_box, legs, loaded_register, rotterdam, sailing, shanghai,
-  singapore,
+  second_box, booked_register, day, delayed, first_box, legs, loaded_register, rotterdam, sailing,
+  shanghai, singapore,
 }
 import ./refusals { Refusal }
 import ./register { Change, Register, read_copy }
@@ -95,8 +96,13 @@ test "a copy has its confirmations, an older one has none, and none is of a canc
   register = confirmed(booked_register(), [feeder], day(6))
   saved = json.encode(register)
   expect read_copy(saved) == register
-  older = saved.replace(`,"is_confirmed":true`, "").replace(`,"is_confirmed":false`, "")
-  expect not older.contains("confirmed") and read_copy(older) == booked_register()
+  older = saved
+    .replace(`,"is_confirmed":true`, "")
+    .replace(`,"is_confirmed":false`, "")
+    .replace(`,"marks":{"aboard":[],"left_behind":[]}`, "")
+  expect not older.contains("confirmed")
+    and not older.contains("marks")
+    and read_copy(older) == booked_register()
   expect read_copy(saved.replace(`false,"is_confirmed":true`, `true,"is_confirmed":true`)) is none
 }
 
@@ -125,4 +131,105 @@ test "a container that was booked away from a recalled ship loses it, and can be
   route = recalled.containers[first_box].route
   expect route.legs == legs([1, 4]) and route.missed.is_empty()
   expect recalled.after([:rebook(first_box, [liner])], day(13)).arrival_of(first_box) == day(35)
+}
+
+fn aboard(ship: VoyageId) -> Change { :mark(first_box, ship, :aboard) }
+
+fn left_by(ship: VoyageId) -> Change { :mark(first_box, ship, :left_behind) }
+
+fn ready_at(ready: Moment) -> Change {
+  :save_shipment(ShipmentId(1), Shipment { ..loaded_register().shipments[ShipmentId(1)], ready })
+}
+
+fn feeder_arriving(arrives: Moment) -> Change {
+  :save_voyage(feeder, Voyage { ..loaded_register().voyages[feeder], arrives })
+}
+
+// Both of the first box's ships are confirmed, after these changes were made in good time.
+fn both_confirmed(changes: [Change] = []) -> Register {
+  confirmed(loaded_register().after(changes, day(1)), [feeder, liner], day(13))
+}
+
+test "a container is marked once, on a confirmed ship that it's booked on" {
+  change = each(aboard(feeder), left_by(feeder))
+  expect refusal_of(loaded_register(), change, day(13)) == :not_confirmed
+  marked = both_confirmed().after([each(aboard(feeder), left_by(feeder))], day(13))
+  expect refusal_of(marked, change, day(13)) == :already_marked("BOX 1")
+  expect refusal_of(marked, :mark(second_box, feeder, :aboard), day(13)) == :not_booked("BOX 2")
+}
+
+test "a ship is to be confirmed while it has left, and has a booked container that's unmarked" {
+  direct = VoyageId(5)
+  expect booked_register().to_confirm(day(5) - 1s).is_empty()
+  expect both_confirmed().to_confirm(day(13)) == [feeder, direct, liner]
+  expect both_confirmed().after([aboard(feeder), left_by(liner)], day(13)).to_confirm(day(13))
+    == [direct]
+  rebooked = delayed(loaded_register(), 1, 2).after([:rebook(first_box, legs([4]))], day(13))
+  expect rebooked.to_confirm(day(13)) == [feeder, direct]
+}
+
+test "aboard outranks the cutoff, up to the very moment of departure" {
+  just_in_time = both_confirmed(changes: [ready_at(day(5)), feeder_arriving(day(12))])
+  expect just_in_time.arrival_of(first_box) is none
+  expect just_in_time.after([aboard(feeder), aboard(liner)], day(13)).arrival_of(first_box)
+    == day(32)
+  expect refusal_of(both_confirmed(changes: [ready_at(day(5) + 1s)]), aboard(feeder), day(13))
+    == :not_reached("BOX 1")
+  late = both_confirmed(changes: [feeder_arriving(day(12) + 1s)]).after([aboard(feeder)], day(13))
+  expect refusal_of(late, aboard(liner), day(13)) == :not_reached("BOX 1")
+}
+
+test "a container has to be marked aboard its earlier legs first" {
+  for register in [both_confirmed(), both_confirmed().after([left_by(feeder)], day(13))] {
+    expect refusal_of(register, aboard(liner), day(13)) == :earlier_leg_unmarked("BOX 1")
+  }
+}
+
+test "an edit that would make a mark untrue is refused, naming the container" {
+  register = both_confirmed().after([aboard(feeder), aboard(liner)], day(13))
+  expect refusal_of(register, feeder_arriving(day(12)), day(13)) is none
+  for change in [feeder_arriving(day(12) + 1s), ready_at(day(5) + 1s)] {
+    expect refusal_of(register, change, day(13)) == :belies_mark("BOX 1")
+  }
+}
+
+test "a container that's left at its origin is sealed until it's rebooked or unbooked, and keeps its mark" {
+  register = confirmed(loaded_register(), [feeder], day(6)).after([left_by(feeder)], day(6))
+  expect register.journey(first_box).broken_leg()?.id == feeder
+  expect refusal_of(register, :unload([PackageId(10)]), day(6)) == :sealed
+  freed =
+    register.after([each(Change.rebook(first_box, legs([2, 4])), Change.unbook(first_box))], day(6))
+  expect not freed.is_closed(first_box, day(6))
+  expect freed.journey(first_box).legs[0].mark == :left_behind
+}
+
+test "a container that's left on the way is rebooked from there" {
+  register = both_confirmed().after([left_by(liner), :rebook(first_box, legs([4]))], day(13))
+  expect register.journey(first_box).legs.map(leg => leg.state) == [:carried, :missed, :carried]
+  expect register.is_closed(first_box, day(13))
+}
+
+test "a copy has its marks, and is refused if they break the rules" {
+  register = both_confirmed().after([aboard(feeder), aboard(liner)], day(13))
+  saved = json.encode(register)
+  expect read_copy(saved) == register
+  marks = `"aboard":[1,3],"left_behind":[]`
+  for (good, altered, opens) in [
+    (marks, `"aboard":[1],"left_behind":[3]`, true),
+    (marks, `"aboard":[],"left_behind":[3]`, true),
+    (marks, `"aboard":[3],"left_behind":[]`, false),
+    (marks, `"aboard":[3,1],"left_behind":[]`, false),
+    (marks, `"aboard":[1,3],"left_behind":[3]`, false),
+    (marks, `"aboard":[1,3],"left_behind":[99]`, false),
+    (`"aboard":[],"left_behind":[]`, `"aboard":[],"left_behind":[1]`, false),
+    (`"aboard":[],"left_behind":[]`, `"aboard":[],"left_behind":[5]`, false),
+    (`"aboard":[],"left_behind":[]`, `"aboard":[5],"left_behind":[]`, false),
+    (`"missed":[],"marks":{"aboard":[1,3]`, `"missed":[1,3],"marks":{"aboard":[1,3]`, false),
+    (`"arrives":"2027-03-10T00:00:00`, `"arrives":"2027-03-12T00:00:00`, true),
+    (`"arrives":"2027-03-10T00:00:00`, `"arrives":"2027-03-12T00:00:01`, false),
+    (`"ready":"2027-03-02T00:00:00`, `"ready":"2027-03-05T00:00:00`, true),
+    (`"ready":"2027-03-02T00:00:00`, `"ready":"2027-03-05T00:00:01`, false),
+  ] {
+    expect saved.contains(good) and (read_copy(saved.replace(good, altered)) is not none) == opens
+  }
 }

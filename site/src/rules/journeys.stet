@@ -3,9 +3,28 @@ import ./voyages { PortCode, Position, Voyage, VoyageId }
 
 pub type Timetable = Map<VoyageId, Voyage>
 
+pub type Mark = aboard | left_behind
+
+// What the operator has recorded of a container, on ships that are confirmed to have left. `aboard`
+// is in the order that it sailed.
+pub data Marks { aboard: List<VoyageId> = [], left_behind: List<VoyageId> = [] }
+
+pub const no_marks = Marks {}
+
+pub fn Marks.on(self, id: VoyageId) -> Mark? {
+  if @left_behind.has(id) { :left_behind } else if @aboard.has(id) { :aboard } else { none }
+}
+
+pub fn Marks.adding(self, id: VoyageId, mark: Mark) -> Marks {
+  match mark {
+    :aboard => Marks { ..self, aboard: @aboard + [id] }
+    :left_behind => Marks { ..self, left_behind: @left_behind + [id] }
+  }
+}
+
 // A leg that has departed stays in `legs`. `missed` has those that left without the container, and
 // that it has since been rebooked from.
-pub data Route { legs: List<VoyageId> = [], missed: List<VoyageId> = [] }
+pub data Route { legs: List<VoyageId> = [], missed: List<VoyageId> = [], marks: Marks = Marks {} }
 
 pub type LegState =
   | carried  // The container is, was or will be aboard.
@@ -14,7 +33,7 @@ pub type LegState =
   | missed   // This left without it, and it has been rebooked since.
 
 // `cargo` is where the container is when this leg's turn comes.
-pub data Leg { key id: VoyageId, voyage: Voyage, cargo: Position, state: LegState }
+pub data Leg { key id: VoyageId, voyage: Voyage, cargo: Position, state: LegState, mark: Mark? }
 
 // `end` is as far as the container gets.
 pub data Journey { start: Position, legs: List<Leg>, end: Position }
@@ -36,8 +55,30 @@ pub fn is_chain(legs: [VoyageId], from: PortCode, to: PortCode, timetable: Timet
     and every i in 1..legs.size { timetable[legs[i]].from == timetable[legs[i - 1]].to }
 }
 
+pub fn Marks.are_on_confirmed_ships(self, timetable: Timetable) -> Bool {
+  (@aboard.all(id => timetable.get(id) is some(it) and it.is_confirmed))
+    and @left_behind.all(id => timetable.get(id) is some(it) and it.is_confirmed)
+}
+
+// Each ship that it's marked aboard had got in by the time that the next one left.
+pub fn Marks.are_in_turn(self, timetable: Timetable) -> Bool {
+  every i in 1..@aboard.size {
+    timetable.get(@aboard[i - 1]) is some(one)
+      and timetable.get(@aboard[i]) is some(next)
+      and one.arrives <= next.departs
+  }
+}
+
+// It's marked aboard the first few of its booked legs, and only left behind by other legs.
+pub fn Route.bears_out_marks(self) -> Bool {
+  @booked().starts_with(@marks.aboard)
+    and @marks.left_behind.all(id => @legs.has(id) and not @marks.aboard.has(id))
+}
+
 // The legs that the container is meant to be aboard.
 pub fn Route.booked(self) -> List<VoyageId> { @legs.filter(id => not @missed.has(id)) }
+
+pub fn Route.unmarked(self) -> List<VoyageId> { @booked().filter(id => @marks.on(id) is none) }
 
 // A ship that never left can't have been missed.
 pub fn Route.forgetting(self, id: VoyageId) -> Route {
@@ -46,7 +87,7 @@ pub fn Route.forgetting(self, id: VoyageId) -> Route {
   claim not result.missed.has(id)
 
   Route {
-    ..self,
+    ..copy self,
     legs: @legs.filter(leg => leg != id or not @missed.has(leg)),
     missed: @missed.filter(leg => leg != id),
   }
@@ -57,14 +98,14 @@ pub fn Route.follow(self, start: Position, timetable: Timetable) -> Journey {
   claim result.legs.map(leg => leg.id) == @legs
   claim identical(result.start, start)
   claim are_from(result.legs, timetable)
-  claim carried_ids(result.legs) == boarded(@booked(), start, timetable)
-  claim result.end == reached(boarded(@booked(), start, timetable), start, timetable)
+  claim carried_ids(result.legs) == boarded(@booked(), start, timetable, @marks)
+  claim result.end == reached(boarded(@booked(), start, timetable, @marks), start, timetable)
   claim (any leg in result.legs { leg.state == :broken })
-    == (boarded(@booked(), start, timetable).size < @booked().size)
+    == (boarded(@booked(), start, timetable, @marks).size < @booked().size)
   claim every leg in result.legs {
-    match leg.state {
-      :carried => leg.voyage.accepts(leg.cargo)
-      :broken => not leg.voyage.accepts(leg.cargo)
+    leg.mark == @marks.on(leg.id) and match leg.state {
+      :carried => takes(leg.voyage, leg.cargo, leg.mark)
+      :broken => not takes(leg.voyage, leg.cargo, leg.mark)
       :cut_off | :missed => true
     }
   }
@@ -76,22 +117,31 @@ pub fn Route.follow(self, start: Position, timetable: Timetable) -> Journey {
     invariant carried_ids(legs).size <= @legs[..at].filter(it => not @missed.has(it)).size
     invariant is_stuck
       == (carried_ids(legs).size < @legs[..at].filter(it => not @missed.has(it)).size)
-    invariant boarded(@booked(), start, timetable)
+    invariant boarded(@booked(), start, timetable, @marks)
       == carried_ids(legs)
         + if is_stuck {
           []
         } else {
-          boarded(@legs[at..].filter(it => not @missed.has(it)), cargo, timetable)
+          boarded(@legs[at..].filter(it => not @missed.has(it)), cargo, timetable, @marks)
         }
 
     voyage = timetable[id]
-    state = leg_state(@missed.has(id), is_stuck, voyage.accepts(cargo))
-    legs.push(Leg { id, voyage, cargo, state })
+    mark = @marks.on(id)
+    state = leg_state(@missed.has(id), is_stuck, takes(voyage, cargo, mark))
+    legs.push(Leg { id, voyage, cargo, state, mark })
     if state == :carried { cargo = voyage.arrival() }
     if state == :broken { is_stuck = true }
   }
 
   Journey { start, legs, end: cargo }
+}
+
+fn takes(voyage: Voyage, cargo: Position, mark: Mark?) -> Bool {
+  match mark {
+    none => voyage.accepts(cargo)
+    some(:aboard) => voyage.is_reached_by(cargo)
+    some(:left_behind) => false
+  }
 }
 
 table leg_state(was_missed: Bool, is_stuck: Bool, is_accepted: Bool) -> LegState {
@@ -112,11 +162,17 @@ pub fn Journey.arrival_at(self, destination: PortCode) -> Moment? {
 
 // The rest of this file defines a connection for the claims, apart from the code that finds one.
 
-pub spec fn can_board(id: VoyageId, cargo: Position, timetable: Timetable) -> Bool {
+pub spec fn can_board(id: VoyageId, cargo: Position, timetable: Timetable, marks: Marks) -> Bool {
   timetable.get(id) is some(voyage)
     and not voyage.is_canceled
     and voyage.from == cargo.port
-    and cargo.time <= voyage.departs - voyage.cutoff_hours * 1h
+    and not marks.left_behind.has(id)
+    and cargo.time
+      <= if marks.aboard.has(id) {
+        voyage.departs
+      } else {
+        voyage.departs - voyage.cutoff_hours * 1h
+      }
 }
 
 pub spec fn landing(voyage: Voyage) -> Position {
@@ -124,20 +180,35 @@ pub spec fn landing(voyage: Voyage) -> Position {
 }
 
 // Cargo that's at `start` makes every one of these legs in turn.
-pub spec fn is_workable(legs: [VoyageId], start: Position, timetable: Timetable) -> Bool {
+pub spec fn is_workable(
+  legs: [VoyageId],
+  start: Position,
+  timetable: Timetable,
+  marks: Marks,
+) -> Bool {
   (every id in legs { timetable.has(id) }) and every i in 0..legs.size {
-    can_board(legs[i], if i == 0 { start } else { landing(timetable[legs[i - 1]]) }, timetable)
+    can_board(
+      legs[i],
+      if i == 0 { start } else { landing(timetable[legs[i - 1]]) },
+      timetable,
+      marks,
+    )
   }
 }
 
 // The legs that cargo gets aboard, which are those before the first that it can't.
-pub spec fn boarded(legs: [VoyageId], start: Position, timetable: Timetable) -> [VoyageId] {
+pub spec fn boarded(
+  legs: [VoyageId],
+  start: Position,
+  timetable: Timetable,
+  marks: Marks,
+) -> [VoyageId] {
   claim result.is_prefix_of(legs)
-  claim is_workable(result, start, timetable)
+  claim is_workable(result, start, timetable, marks)
 
   id = legs.first() else return []
-  if not can_board(id, start, timetable) { return [] }
-  [id] + boarded(legs[1..], landing(timetable[id]), timetable)
+  if not can_board(id, start, timetable, marks) { return [] }
+  [id] + boarded(legs[1..], landing(timetable[id]), timetable, marks)
 }
 
 // Where cargo is after these legs.

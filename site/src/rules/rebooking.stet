@@ -1,7 +1,7 @@
 // Moving a container to other sailings, from wherever it has got to.
 import ./journeys {
-  Journey, Leg, Route, Timetable, are_from, boarded, carried_ids, has_no_repeats, is_workable,
-  landing, reached,
+  Journey, Leg, Marks, Route, Timetable, are_from, boarded, carried_ids, has_no_repeats,
+  is_workable, landing, no_marks, reached,
 }
 import ./search { Itinerary }
 import ./voyages { PortCode, Position, VoyageId }
@@ -60,7 +60,7 @@ pub fn Options.proposals(self, destination: PortCode) -> List<Itinerary> {
 pub fn Options.allows(self, onward: [VoyageId], destination: PortCode) -> Bool {
   claim result
     == (not onward.is_empty()
-      and is_workable(onward, @from, @open)
+      and is_workable(onward, @from, @open, no_marks)
       and reached(onward, @from, @open).port == destination)
 
   if onward.is_empty() or not onward.all(id => @open.has(id)) { return false }
@@ -87,7 +87,7 @@ pub spec fn sailed_legs(
   timetable: Timetable,
   now: Moment,
 ) -> [VoyageId] {
-  gone(boarded(route.booked(), start, timetable), timetable, now)
+  gone(boarded(route.booked(), start, timetable, route.marks), timetable, now)
 }
 
 // No cutoff has passed, unless it's of a leg that's on the route already.
@@ -125,7 +125,7 @@ pub fn rebooked(
 ) -> Route? {
   require route.is_in(timetable)
   proved require has_no_repeats(route.legs)
-  claim if result is some(new) { new.is_in(timetable) }
+  claim if result is some(new) { new.is_in(timetable) and identical(new.marks, route.marks) }
   claim if result is some(new) { new.legs == departed_legs(route, timetable, now) + onward }
   claim if result is some(new) {
     departed_legs(new, timetable, now) == departed_legs(route, timetable, now)
@@ -137,7 +137,7 @@ pub fn rebooked(
 
   claim if result is some(new) {
     new.booked() == sailed_legs(route, start, timetable, now) + onward
-      and is_workable(new.booked(), start, timetable)
+      and is_workable(new.booked(), start, timetable, new.marks)
       and reached(new.booked(), start, timetable).port == destination
   }
 
@@ -155,9 +155,15 @@ pub fn rebooked(
 
   // What has sailed is a workable way to `options.from`, and `onward` carries on from there. So the
   // container boards all of both, and only the first part has left.
-  proof gone_legs_come_first(boarded(route.booked(), start, timetable), start, timetable, now)
-  proof legs_leave_in_turn(onward, options.from, timetable)
-  proof all_are_boarded(options.sailed + onward, start, timetable)
+  proof gone_legs_come_first(
+    boarded(route.booked(), start, timetable, route.marks),
+    start,
+    timetable,
+    route.marks,
+    now,
+  )
+  proof legs_leave_in_turn(onward, options.from, timetable, no_marks)
+  proof all_are_boarded(options.sailed + onward, start, timetable, route.marks)
   prove every id in onward { options.open.has(id) }
   proof only_first_are_gone(options.sailed, onward, timetable, now)
   keep_departed(route, options.sailed, onward, timetable, now)
@@ -174,7 +180,7 @@ fn keep_departed(
   proved require has_no_repeats(route.legs) and has_no_repeats(onward)
   proved require sailed.is_prefix_of(route.booked())
   proved require every id in sailed { is_gone(id, timetable, now) }
-  claim result.is_in(timetable)
+  claim result.is_in(timetable) and identical(result.marks, route.marks)
   claim has_no_repeats(result.legs) and every id in result.missed { result.legs.has(id) }
   claim result.booked() == sailed + onward
   claim result.legs == departed_legs(route, timetable, now) + onward
@@ -189,18 +195,18 @@ fn keep_departed(
   proof filter_join(kept, onward, id => not missed.has(id))
   proof gone_legs_differ(route.legs, timetable, now)
   proof joined_legs_differ(kept, onward, legs)
-  Route { legs, missed }
+  Route { ..route, legs, missed }
 }
 
 // The route of a container that's on none of its ships. Those that have gone are marked as missed,
 // or else taking out its late cargo would put it aboard them.
 pub fn unbooked(route: Route, timetable: Timetable, now: Moment) -> Route {
   proved require has_no_repeats(route.legs)
-  claim result.is_in(timetable)
+  claim result.is_in(timetable) and identical(result.marks, route.marks)
   claim has_no_repeats(result.legs) and every id in result.missed { result.legs.has(id) }
   claim result.booked().is_empty()
   claim result.legs == departed_legs(route, timetable, now)
 
   departed = departed_legs(route, timetable, now)
-  Route { legs: departed, missed: departed }
+  Route { ..route, legs: departed, missed: departed }
 }

@@ -12,6 +12,12 @@ pub type Refusal =
   | departure_has_passed
   | departure_to_come
   | departure_after_arrival
+  | not_confirmed
+  | not_booked(container: Text)
+  | already_marked(container: Text)
+  | earlier_leg_unmarked(container: Text)
+  | not_reached(container: Text)
+  | belies_mark(container: Text)
   | number_taken
   | container_in_use
   | unworkable_route
@@ -39,6 +45,13 @@ pub fn Refusal.message(self) -> Text {
     :departure_to_come => "A real departure has to be at a time that has passed."
     :departure_after_arrival =>
       "It has to have left before it arrives. If its arrival is wrong, correct that first."
+    :not_confirmed => "This ship's departure has to be confirmed first."
+    :not_booked(container) => "{container} isn't booked on this ship."
+    :already_marked(container) => "{container} is already marked for this ship, and that's final."
+    :earlier_leg_unmarked(container) => "{container} isn't marked aboard its earlier ships."
+    :not_reached(container) =>
+      "{container} wasn't ready at the port by the time that this ship left."
+    :belies_mark(container) => "{container} is marked aboard a ship that would then have left before it was ready at the port."
     :number_taken => "Another container has that number."
     :container_in_use => "This container has cargo or sailings, so its ports can't change."
     :unworkable_route => "Those sailings no longer work for this container."

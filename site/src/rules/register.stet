@@ -4,7 +4,9 @@ import ./cargo {
   Cargo, Clash, Container, ContainerDetails, ContainerId, Goods, Package, PackageId, SentNotice,
   Shipment, ShipmentId,
 }
-import ./journeys { Journey, Route, Timetable, has_no_repeats, is_chain, is_workable, reached }
+import ./journeys {
+  Journey, Mark, Route, Timetable, has_no_repeats, is_chain, is_workable, reached,
+}
 import ./rebooking { departed_legs, sailed_legs }
 import ./refusals { Refusal }
 import ./stowage { Hazard, Packages, is_move, is_segregated, is_within_limits }
@@ -56,6 +58,19 @@ pub type Register {
     it.route.booked().is_empty()
       or is_chain(it.route.booked(), it.details.origin, it.details.destination, @voyages)
   }
+  // A container is only marked on confirmed ships of its own route.
+  claim every _, it in @containers { it.route.marks.are_on_confirmed_ships(@voyages) }
+  claim every _, it in @containers { it.route.bears_out_marks() }
+  // It had reached each ship that it's marked aboard, and hadn't yet got to its destination.
+  claim every _, it in @containers { it.route.marks.are_in_turn(@voyages) }
+  claim every _, package in @packages {
+    if package.container is some(id) and @containers[id].route.marks.aboard.first() is some(leg) {
+      @shipments[package.shipment].ready <= @voyages[leg].departs
+    }
+  }
+  claim every _, it in @containers {
+    every leg in it.route.marks.aboard { @voyages[leg].from != it.details.destination }
+  }
   // No ship has both left and been canceled.
   claim every _, it in @voyages { not (it.is_confirmed and it.is_canceled) }
   // The next shipment's number is free.
@@ -72,6 +87,7 @@ pub type Change =
   | remove_voyage(VoyageId)
   | recall(VoyageId, Voyage)  // It never left after all, and has these dates or is canceled.
   | confirm(VoyageId, Moment)
+  | mark(ContainerId, VoyageId, Mark)
   | save_container(ContainerId, ContainerDetails)
   | remove_container(ContainerId)
   | rebook(ContainerId, List<VoyageId>)
@@ -129,7 +145,8 @@ pub fn Register.apply(edit self, change: Change, now: Moment) fails Refusal {
 
   claim if change is not :recall(_, _) { brings_back_no_ship(old self, self, now) }
   claim keeps_confirmed_departures(old self, self)
-  claim if change is not (:rebook(_, _) | :unbook(_) | :recall(_, _)) {
+  claim keeps_marks(old self, self)
+  claim if change is not (:rebook(_, _) | :unbook(_) | :recall(_, _) | :mark(_, _, _)) {
     keeps_routes(old self, self)
   }
 
@@ -185,6 +202,7 @@ pub fn Register.apply(edit self, change: Change, now: Moment) fails Refusal {
     :remove_voyage(id) => @remove_voyage(id)
     :recall(id, voyage) => @recall(id, voyage, now)
     :confirm(id, departs) => @confirm(id, departs, now)
+    :mark(id, ship, mark) => @mark(id, ship, mark)
     :save_container(id, details) => @save_container(id, details)
     :remove_container(id) => @remove_container(id, now)
     :rebook(id, onward) => @rebook(id, onward, now)
@@ -247,6 +265,16 @@ spec fn keeps_confirmed_departures(before: Register, after: Register) -> Bool {
         and voyage.cutoff_hours == was.cutoff_hours
         and voyage.from == was.from
         and voyage.to == was.to
+    }
+  }
+}
+
+// A container's marks can be added to, and that's all.
+spec fn keeps_marks(before: Register, after: Register) -> Bool {
+  every id, container in before.containers {
+    if after.containers.get(id) is some(it) {
+      container.route.marks.aboard.is_prefix_of(it.route.marks.aboard)
+        and container.route.marks.left_behind.is_prefix_of(it.route.marks.left_behind)
     }
   }
 }

@@ -1,6 +1,6 @@
 // Finds chains of sailings from one port to another. It only proposes them, and rebooking.stet
 // checks the one that's chosen.
-import ./journeys { Timetable, is_workable, reached }
+import ./journeys { Timetable, is_workable, no_marks, reached }
 import ./voyages { PortCode, Position, Voyage, VoyageId }
 
 pub data Itinerary { legs: List<VoyageId>, arrives: Moment }
@@ -10,7 +10,7 @@ fn Itinerary.rank(self) -> (Moment, Int) { (@arrives, @legs.size) }
 // Cargo that's at `start` makes every connection, and gets to `port` when this says that it does.
 pub spec fn Itinerary.works(self, start: Position, port: PortCode, timetable: Timetable) -> Bool {
   not @legs.is_empty()
-    and is_workable(@legs, start, timetable)
+    and is_workable(@legs, start, timetable, no_marks)
     and reached(@legs, start, timetable) == Position { port, time: @arrives }
 }
 
@@ -40,7 +40,7 @@ fn fastest_from(
   destination: PortCode,
 ) -> Itinerary? {
   claim every start: Position {
-    if result is some(it) and journeys.can_board(first, start, timetable) {
+    if result is some(it) and journeys.can_board(first, start, timetable, no_marks) {
       it.works(start, destination, timetable)
     }
   }
@@ -49,7 +49,7 @@ fn fastest_from(
   fastest[timetable[first].to] = Itinerary { legs: [first], arrives: timetable[first].arrives }
   for id in by_departure {
     invariant every start: Position {
-      if journeys.can_board(first, start, timetable) {
+      if journeys.can_board(first, start, timetable, no_marks) {
         every port, it in fastest { it.works(start, port, timetable) }
       }
     }

@@ -68,6 +68,11 @@ pub fn Voyage.accepts(self, cargo: Position) -> Bool {
   not @is_canceled and cargo.port == @from and cargo.time <= @cutoff()
 }
 
+// Ships do wait, so this is all that it takes to be marked aboard.
+pub fn Voyage.is_reached_by(self, cargo: Position) -> Bool {
+  not @is_canceled and cargo.port == @from and cargo.time <= @departs
+}
+
 pub fn Voyage.arrival(self) -> Position { Position { port: @to, time: @arrives } }
 
 pub table Stage | label: Str {

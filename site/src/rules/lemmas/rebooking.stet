@@ -1,31 +1,34 @@
 part of rebooking
 
-proof fn legs_leave_in_turn(legs: [VoyageId], start: Position, timetable: Timetable) {
-  require is_workable(legs, start, timetable)
+proof fn legs_leave_in_turn(legs: [VoyageId], start: Position, timetable: Timetable, marks: Marks) {
+  require is_workable(legs, start, timetable, marks)
   claim every later in 0..legs.size {
     every earlier in 0..later {
       timetable[legs[earlier]].departs < timetable[legs[later]].departs
     }
   }
 
-  if legs.size > 0 { legs_leave_in_turn(legs[..legs.size - 1], start, timetable) }
+  if legs.size > 0 {
+    legs_leave_in_turn(legs[..legs.size - 1], start, timetable, marks)
+  }
 }
 
 proof fn gone_legs_come_first(
   legs: [VoyageId],
   start: Position,
   timetable: Timetable,
+  marks: Marks,
   now: Moment,
 ) {
-  require is_workable(legs, start, timetable)
+  require is_workable(legs, start, timetable, marks)
   claim gone(legs, timetable, now).is_prefix_of(legs)
 
-  legs_leave_in_turn(legs, start, timetable)
+  legs_leave_in_turn(legs, start, timetable, marks)
   if legs.last() is some(last) {
     if is_gone(last, timetable, now) {
       filter_all(legs, id => is_gone(id, timetable, now))
     } else {
-      gone_legs_come_first(legs[..legs.size - 1], start, timetable, now)
+      gone_legs_come_first(legs[..legs.size - 1], start, timetable, marks, now)
     }
   }
 }
@@ -39,16 +42,22 @@ pub proof fn first_leg_sails_first(route: Route, timetable: Timetable, now: Mome
   prove every start: Position {
     sailed_legs(route, start, timetable, now).is_prefix_of(route.booked())
   } by {
-    gone_legs_come_first(boarded(route.booked(), start, timetable), start, timetable, now)
+    gone_legs_come_first(
+      boarded(route.booked(), start, timetable, route.marks),
+      start,
+      timetable,
+      route.marks,
+      now,
+    )
   }
 }
 
-proof fn all_are_boarded(legs: [VoyageId], start: Position, timetable: Timetable) {
-  require is_workable(legs, start, timetable)
-  claim boarded(legs, start, timetable) == legs
+proof fn all_are_boarded(legs: [VoyageId], start: Position, timetable: Timetable, marks: Marks) {
+  require is_workable(legs, start, timetable, marks)
+  claim boarded(legs, start, timetable, marks) == legs
 
   if legs.first() is some(id) {
-    all_are_boarded(legs[1..], landing(timetable[id]), timetable)
+    all_are_boarded(legs[1..], landing(timetable[id]), timetable, marks)
   }
 }
 

@@ -1,7 +1,13 @@
 part of register
 
-proof fn workable_is_chain(legs: [VoyageId], start: Position, to: PortCode, timetable: Timetable) {
-  require not legs.is_empty() and is_workable(legs, start, timetable)
+proof fn workable_is_chain(
+  legs: [VoyageId],
+  start: Position,
+  to: PortCode,
+  timetable: Timetable,
+  marks: journeys.Marks,
+) {
+  require not legs.is_empty() and is_workable(legs, start, timetable, marks)
   require reached(legs, start, timetable).port == to
   claim is_chain(legs, start.port, to, timetable)
 }

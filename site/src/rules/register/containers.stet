@@ -12,7 +12,9 @@ pub fn Register.journey(self, id: ContainerId) -> Journey {
   @containers[id].route.follow(@start_of(id), @voyages)
 }
 
-// A container is ready when the last of its cargo is.
+const earliest = Moment.from_seconds(-576_460_752_304)
+
+// A container is ready when the last of its cargo is, and an empty one always has been.
 fn Register.start_of(self, id: ContainerId) -> Position {
   claim @containers.has(id) and result.port == @containers[id].details.origin
   claim every _, package in @packages {
@@ -20,7 +22,7 @@ fn Register.start_of(self, id: ContainerId) -> Position {
   }
 
   ready = @packages_in(id).map(package => @shipment_of(package).ready).max()
-  Position { port: @containers[id].details.origin, time: ready else Moment.epoch() }
+  Position { port: @containers[id].details.origin, time: ready else earliest }
 }
 
 // When a container gets to its destination, if the sailings that it's booked on take it there.
@@ -28,7 +30,11 @@ pub fn Register.arrival_of(self, id: ContainerId) -> Moment? {
   require @containers.has(id)
   spec container = @containers[id]
   spec start = @start_of(id)
-  spec end = reached(journeys.boarded(container.route.booked(), start, @voyages), start, @voyages)
+  spec end = reached(
+    journeys.boarded(container.route.booked(), start, @voyages, container.route.marks),
+    start,
+    @voyages,
+  )
   claim result == if end.port == container.details.destination { some(end.time) } else { none }
 
   @journey(id).arrival_at(@containers[id].details.destination)
@@ -103,7 +109,7 @@ fn Register.rebook(edit self, id: ContainerId, onward: [VoyageId], now: Moment) 
   // And it now makes every connection to its destination.
   claim if succeeds {
     (booked, start) = (@containers[id].route.booked(), old @start_of(id))
-    is_workable(booked, start, @voyages)
+    is_workable(booked, start, @voyages, @containers[id].route.marks)
       and reached(booked, start, @voyages).port == @containers[id].details.destination
   }
 
@@ -116,7 +122,13 @@ fn Register.rebook(edit self, id: ContainerId, onward: [VoyageId], now: Moment) 
     @voyages,
     now,
   ) else fail Refusal.unworkable_route
-  proof workable_is_chain(route.booked(), @start_of(id), container.details.destination, @voyages)
+  proof workable_is_chain(
+    route.booked(),
+    @start_of(id),
+    container.details.destination,
+    @voyages,
+    route.marks,
+  )
   prove every leg in container.route.legs {
     if @voyages[leg].has_departed(now) {
       departed_legs(container.route, @voyages, now).has(leg) and route.legs.has(leg)

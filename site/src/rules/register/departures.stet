@@ -1,5 +1,17 @@
 part of register
 
+// The ships that have left with a container still booked on them and unmarked, oldest first.
+pub fn Register.to_confirm(self, now: Moment) -> List<VoyageId> {
+  unmarked = @containers.values().flat_map(it => it.route.unmarked())
+  @voyages.keys()
+    .filter(id => @voyages[id].has_departed(now) and unmarked.has(id))
+    .sorted_by(id => @voyages[id].departs)
+}
+
+pub fn Register.unmarked_on(self, ship: VoyageId) -> List<ContainerId> {
+  @containers_on(ship).filter(id => @containers[id].route.marks.on(ship) is none)
+}
+
 fn Register.recall(edit self, id: VoyageId, voyage: Voyage, now: Moment) {
   claim if fails { identical(self, old self) }
   claim identical(self, Register { ..old self, voyages: @voyages, containers: @containers })
@@ -65,6 +77,74 @@ fn Register.confirm(edit self, id: VoyageId, departs: Moment, now: Moment) {
   if departs > now { fail Refusal.departure_to_come }
   if departs >= before.arrives { fail Refusal.departure_after_arrival }
   @voyages[id] = Voyage { ..before, departs, is_confirmed: true }
+}
+
+fn Register.mark(edit self, id: ContainerId, ship: VoyageId, mark: Mark) {
+  claim if fails { identical(self, old self) }
+  claim identical(self, Register { ..old self, containers: @containers })
+  claim every other, before in old @containers { other == id or @containers.get(other) == before }
+  claim keeps_marks(old self, self)
+
+  // It gets that mark and no other, and its booking stays as it was.
+  claim if succeeds {
+    (before, after) = (old @containers[id], @containers[id])
+    identical(after, Container {
+      ..before,
+      route: Route { ..before.route, marks: after.route.marks },
+    })
+      and every leg: VoyageId {
+        after.route.marks.on(leg)
+          == if leg == ship { some(mark) } else { before.route.marks.on(leg) }
+      }
+  }
+
+  container = @containers.get(id) else fail Refusal.gone
+  voyage = @voyages.get(ship) else fail Refusal.gone
+  number = container.details.number
+  if not voyage.is_confirmed { fail Refusal.not_confirmed }
+  place = container.route.booked().find(ship) else fail Refusal.not_booked(number)
+  if container.route.marks.on(ship) is not none { fail Refusal.already_marked(number) }
+  if mark == :aboard {
+    if place != container.route.marks.aboard.size { fail Refusal.earlier_leg_unmarked(number) }
+    if not @had_reached(id, voyage) { fail Refusal.not_reached(number) }
+  }
+
+  @containers[id].route.marks = container.route.marks.adding(ship, mark)
+}
+
+// Whether the container was at the ship's port when it left, going by its marks alone.
+fn Register.had_reached(self, id: ContainerId, voyage: Voyage) -> Bool {
+  container = @containers[id]
+  cargo = if container.route.marks.aboard.last() is some(leg) {
+    @voyages[leg].arrival()
+  } else {
+    @start_of(id)
+  }
+
+  voyage.is_reached_by(cargo) and cargo.port != container.details.destination
+}
+
+// A ship can't have got in after the next one that its containers are marked aboard had left.
+fn Register.check_arrival(self, ship: VoyageId, arrives: Moment) {
+  for _, container in @containers {
+    aboard = container.route.marks.aboard
+    if any i in 1..aboard.size {
+      aboard[i - 1] == ship and @voyages[aboard[i]].departs < arrives
+    } {
+      fail Refusal.belies_mark(container.details.number)
+    }
+  }
+}
+
+// Nor can cargo have been ready after its first ship had.
+fn Register.check_ready(self, shipment: ShipmentId, ready: Moment) {
+  for _, package in @packages {
+    if package.shipment != shipment { continue }
+    container = @containers[package.container else continue]
+    if container.route.marks.aboard.first() is some(leg) and @voyages[leg].departs < ready {
+      fail Refusal.belies_mark(container.details.number)
+    }
+  }
 }
 
 spec fn keeps_other_voyages(before: Register, after: Register, id: VoyageId) -> Bool {

@@ -124,6 +124,7 @@ fn Register.save_voyage(edit self, id: VoyageId, voyage: Voyage, now: Moment) {
     if before.from == voyage.from { saved.cutoff_hours = before.cutoff_hours }
     check_departure(before, saved, now)
     if @is_booked(id) { check_booked_voyage(before, saved, now) }
+    @check_arrival(id, saved.arrives)
   }
 
   @voyages[id] = saved

@@ -47,6 +47,7 @@ fn Register.save_shipment(edit self, id: ShipmentId, shipment: Shipment, now: Mo
   if @shipments.get(id) is some(before) {
     is_loaded = @packages.any((_, it) => it.shipment == id and it.container is not none)
     if is_loaded and shipment.lane() != before.lane() { fail Refusal.shipment_in_use }
+    @check_ready(id, shipment.ready)
     is_sealed = @packages.any((_, it) => it.shipment == id and @is_sealed(it, now))
     if is_sealed and shipment.ready != before.ready { fail Refusal.sealed }
   }
