@@ -92,9 +92,15 @@ nav .count {
 /* A dialog may be opened from a table's cell, whose text styles it would inherit. */
 dialog { text-align: start; white-space: normal }
 dialog:has(.pair) { width: min(34rem, 100%) }
+dialog:has(.record) { width: min(60rem, 100%) }
+dialog form.record { max-width: none }
+.marks { display: grid; grid-template-columns: repeat(auto-fill, minmax(min(100%, 15rem), 1fr)); align-items: start; gap: 0.75rem 1.5rem }
+.marks > * { margin: 0 }
 
 .pair { display: grid; grid-template-columns: repeat(2, minmax(0, 1fr)); align-items: start; gap: 0 1rem }
 .pair :is(input, select) { width: 100% }
+
+.moment { display: flex; gap: 0.5rem }
 
 /* A field's message comes after its label, and would otherwise take the next field's place. */
 .pair > label { grid-row: 1 }

@@ -166,6 +166,12 @@ test "every form asks before Back or a jump loses its entries, and no longer onc
     ("Sailings/New sailing", "Vessel and voyage number", "Tern", "Cancel"),
     ("Sailings/Skagen 404N/Edit", "Vessel and voyage number", "Tern", "Cancel"),
     ("Sailings/Skagen 404N", "Arrival date", "2027-05-01", "Discard"),
+    (
+      "Sailings/Silk Dawn 70W/Confirm departure of Silk Dawn 70W",
+      "Real departure time",
+      "19:00",
+      "Cancel",
+    ),
     ("Setup/New port", "Name", "Hamburg", "Cancel"),
   ] {
     tab.click(css("nav a", showing: "Disruptions"))

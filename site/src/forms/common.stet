@@ -97,3 +97,26 @@ pub view WhenFields(name: Literal, label: Str, initial: Moment) {
     </label>
   </div>
 }
+
+// A datetime-local field would be read in the device's time zone, and not in UTC.
+pub view MomentInput(label: Str, edit moment: Moment) {
+  live date = time.date(@moment)
+  live clock = time.time_of_day(@moment)
+
+  <div class="moment">
+    <label>
+      "{label} date"
+      <input type="date" required value={@date} on.input={@moment = value.at(@clock)}/>
+    </label>
+    <label>
+      "Time (UTC)"
+      <input
+        type="time"
+        required
+        aria-label="{label} time"
+        value={@clock}
+        on.input={@moment = @date.at(value)}
+      />
+    </label>
+  </div>
+}

@@ -1,4 +1,4 @@
-// What follows from a voyage's dates, before or after they're saved.
+// What follows from a voyage's dates and marks, before or after they're saved.
 import fields
 import icons { Icon }
 import time
@@ -7,13 +7,34 @@ import ../desk
 import ../rules/cargo { ContainerId, ShipmentId }
 import ../rules/forecasts { Outlook }
 import ../rules/impact { Affected, Impact }
-import ../rules/register { Register }
+import ../rules/register { Change, Register }
+import ../rules/voyages { VoyageId }
 import ../rules/words
 import ./labels { ContainerLink, OutlookBadge, ShipmentLink }
 import ./proposals { explain_break }
 import ./timeline { Timeline }
 
-pub view ImpactReport(impact: Impact, register: Register) {
+pub type Preview = accepted(Register) | refused(Text)
+
+pub fn Preview.new(changes: [Change]) -> Preview {
+  :accepted(desk.register.after(changes, desk.now) catch refusal {
+    return :refused(refusal.message())
+  })
+}
+
+pub view PreviewReport(voyage: VoyageId, preview: Preview) {
+  <section>
+    match preview {
+      :accepted(changed) => <ImpactReport
+        impact={Impact(voyage, desk.register, changed, desk.now)}
+        register={changed}
+      />
+      :refused(reason) => <p role="alert" class="alert danger">{reason}</p>
+    }
+  </section>
+}
+
+view ImpactReport(impact: Impact, register: Register) {
   <header>
     <h2>"Who's affected"</h2>
     <p role="status" class="row verdict">

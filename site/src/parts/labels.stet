@@ -81,3 +81,8 @@ table stage_tone(stage: Stage) -> Literal {
 pub view StageBadge(stage: Stage) {
   <span class="badge {stage_tone(stage)}">{stage.label}</span>
 }
+
+// This goes after the stage of a ship that's only presumed to have left.
+pub view Unconfirmed() {
+  " " <span class="badge warning">"Unconfirmed"</span>
+}

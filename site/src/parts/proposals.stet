@@ -14,6 +14,7 @@ pub fn explain_break(journey: Journey) -> Text? {
   leg = try journey.broken_leg()
   if leg.voyage.is_canceled { return "{leg.voyage.vessel} is canceled." }
   port = desk.register.port_name(leg.cargo.port)
+  if leg.mark == :left_behind { return "{leg.voyage.vessel} left {port} without it." }
   what = if leg.cargo == journey.start {
     "Its cargo is ready in {port}"
   } else {

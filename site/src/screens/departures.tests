@@ -1,5 +1,5 @@
 // Each of these starts from the sample, as it was saved on Monday 1 March 2027 at 09:00.
-import test_tabs { BrowserTab, css, open_tab }
+import test_tabs { BrowserTab, css, open_tab, wait }
 import ./helpers { open_later }
 
 with test_tabs
@@ -16,6 +16,22 @@ fn enter_dates(tab: BrowserTab, departure: Str, arrival: Str) {
   tab.type("Arrival date", arrival)
 }
 
+// Opens a sailing's form, to confirm it or to mark its containers.
+fn open_form(tab: BrowserTab, number: Int) {
+  tab.visit("/sailings/{number}")
+  tab.click(css(".departure button"))
+}
+
+fn confirm_as_suggested(tab: BrowserTab, number: Int) {
+  open_form(tab, number)
+  tab.click(record)
+}
+
+fn verdict(tab: BrowserTab) -> List<Text> { tab.texts(css("dialog .verdict .badge")) }
+
+fn can_be_aboard(tab: BrowserTab) -> Bool { tab.count(css("option[value=aboard]:disabled")) == 0 }
+
+const record = "Record it"
 const never_left = "Yes, it never left"
 
 test "a slip that's heard of an hour too late works like one that was entered in time" {
@@ -65,4 +81,118 @@ test "a yes does nothing if another tab has changed the register since the quest
   theirs.click("Unload Oolong tea")
   ours.click(never_left)
   expect ours.has_text(css(".toast"), "Another tab") and ours.has_text(css("hgroup"), "At sea")
+}
+
+test "an ordinary departure is one form, and then only its arrival can change" {
+  tab = open_later(march_6_at_19, "/shipments")
+  forecasts = tab.texts(css("tbody tr"))
+  open_form(tab, 1)
+  expect tab.has_text(css("hgroup"), "At sea Unconfirmed")
+  expect (tab.value("Real departure date"), tab.value("Real departure time"))
+    == ("2027-02-20", "18:00")
+  expect tab.value("Mark for TERU 530718-2") == "aboard"
+  expect verdict(tab) == ["0 connections broken", "0 promises lost"]
+  expect tab.has_text(css("dialog"), "This is final.")
+  tab.click(record)
+  tab.visit("/shipments")
+  expect tab.texts(css("tbody tr")) == forecasts
+  tab.visit("/sailings/1")
+  expect tab.texts(css(".departure")) == ["It's confirmed to have left on Sat 20 Feb, 18:00."]
+  expect not tab.is_visible("Unconfirmed") and not tab.is_visible("Canceled")
+  for date in ["2027-02-19", "2027-02-21", "2027-03-09"] {
+    tab.type("Departure date", date)
+    expect tab.has_text(css(".alert"), "departure is confirmed") and tab.is_disabled("Save changes")
+  }
+
+  enter_dates(tab, "2027-02-20", "2027-03-23")
+  tab.click("Save changes")
+  tab.visit("/containers/2")
+  expect tab.has_text(css("hgroup"), "Arrives Tue 23 Mar")
+}
+
+test "a ship that has been confirmed can't be said not to have left" {
+  tab = open_later(march_6_at_19, "/")
+  confirm_as_suggested(tab, 4)
+  enter_dates(tab, "2027-03-09", "2027-03-15")
+  expect tab.has_text(css(".alert"), "departure is confirmed") and tab.is_disabled("Save changes")
+}
+
+const teru = "Mark for TERU 481220-6"
+
+test "a ship that waited brings a shipment back on time, and fixes how late its feeder was" {
+  tab = open_later(0s, "/disruptions")
+  tab.click("Mark as sent")
+  tab.close()
+  wait(march_5)
+  later = open_tab("/")
+  open_form(later, 3)
+  later.type("Real departure time", "20:00")
+  expect later.value(teru) == "left_behind" and not can_be_aboard(later)
+  expect later.is_visible("TERU 481220-6 isn't marked aboard its earlier ships.")
+  later.type(teru, "Not marked yet")
+  later.click(record)
+  confirm_as_suggested(later, 2)
+  open_form(later, 3)
+  later.type(teru, "Aboard")
+  expect verdict(later) == ["0 connections broken", "0 promises lost"]
+  later.click(record)
+  later.visit("/disruptions")
+  for words in ["S-1001", "is back on time", "Its arrival date is 1 April 2027."] {
+    expect later.value("Notice to Nordlys Hem").contains(words)
+  }
+
+  later.visit("/sailings/2")
+  later.type("Arrival time", "20:01")
+  expect later.has_text(css(".alert"), "TERU 481220-6") and later.is_disabled("Save changes")
+  later.type("Arrival time", "20:00")
+  later.click("Save changes")
+  expect later.has_text(css(".toast"), "Saved the changes")
+}
+
+test "a ship that left before a container came can only have left it behind, until Undo" {
+  tab = open_later(march_5, "/")
+  confirm_as_suggested(tab, 2)
+  open_form(tab, 3)
+  expect can_be_aboard(tab)
+  tab.type("Real departure date", "2027-03-05")
+  tab.type("Real departure time", "10:00")
+  expect tab.has_text(css("dialog .alert.danger"), "has passed") and tab.is_disabled(record)
+  tab.type("Real departure date", "2027-03-04")
+  tab.type("Real departure time", "11:00")
+  expect tab.value(teru) == "left_behind" and not can_be_aboard(tab)
+  expect verdict(tab) == ["1 connection broken", "1 promise lost"]
+  tab.click(record)
+  expect tab.value("Departure time") == "11:00" and not tab.is_visible("Unconfirmed")
+  tab.click("Undo")
+  expect tab.value("Departure time") == "18:00" and tab.is_visible("Unconfirmed")
+}
+
+// Atlas Regent 47W leaves on 15 March, with two containers whose feeders are still unconfirmed.
+test "a container that's presumed aboard, and can't yet be marked so, isn't suggested as left behind" {
+  tab = open_later(15 * 24h, "/")
+  open_form(tab, 12)
+  expect tab.value("Mark for KELU 207745-1") == "" and tab.value("Mark for ORCU 774310-9") == ""
+  tab.click(record)
+  open_form(tab, 12)
+  expect tab.is_disabled(record)
+}
+
+test "two tabs can't give one container two marks" {
+  (ours, theirs) = (open_later(0s, "/"), open_tab("/"))
+  confirm_as_suggested(theirs, 1)
+  marked = theirs.stored(:unsent, "register")
+  theirs.click("Undo")
+  open_form(ours, 1)
+  ours.type("Mark for TERU 530718-2", "Left behind")
+  ours.store(:unsent, "register", marked, is_heard: false)
+  ours.click(record)
+  expect ours.has_text(css("dialog"), "Another tab") and ours.is_disabled(record)
+  expect ours.stored(:unsent, "register") == marked
+}
+
+test "the form doesn't follow a link to another ship" {
+  tab = open_later(march_5, "/")
+  open_form(tab, 2)
+  tab.click(css(`dialog a[href="/sailings/3"]`))
+  expect tab.texts(css("h1")) == ["Atlas Crown 31W"] and tab.count(css("dialog")) == 0
 }

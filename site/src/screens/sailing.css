@@ -8,7 +8,8 @@
 .slip output { color: var(--primary-text); font-size: 1.3rem; font-weight: 700; line-height: 1 }
 .slip input { width: 100%; min-height: 2rem }
 
-.moment { display: flex; gap: 0.5rem }
+.departure { display: flex; flex-flow: row wrap; align-items: center; gap: 0.75rem 1.5rem }
+.departure > p { flex: 1 1 16rem; max-width: none; margin: 0 }
 
 @media (width < 40rem) {
   .unsaved { flex-basis: 100%; order: 1 }

@@ -1,23 +1,28 @@
 import router
-import time
 import ../desk
-import ../forms/common { RecordButtons }
+import ../forms/common { MomentInput, RecordButtons }
+import ../forms/departure_form { DepartureButton, DepartureForm }
 import ../forms/voyage_form { EditVoyageForm }
 import ../frame { Frame, NotFound }
-import ../parts/impact_report { ImpactReport }
-import ../parts/labels { StageBadge }
+import ../parts/impact_report { Preview, PreviewReport }
+import ../parts/labels { StageBadge, Unconfirmed }
 import ../rules/impact { Impact }
-import ../rules/register { Change, Register }
+import ../rules/register { Change }
 import ../rules/voyages { Voyage, VoyageId }
 import ../rules/words
 import ../unsaved
 
 view SailingScreen(number: Int) at "/sailings/{number}" in Frame {
+  var is_recording = false
+
   id = VoyageId(number)
 
   if desk.register.voyages.get(id) is some(voyage) {
     <Heading id={id} voyage={voyage}/>
-    <Reschedule id={id} saved={voyage} key={Dates(voyage)}/>
+    <Reschedule id={id} saved={voyage} key={Dates(voyage)} on.record={@is_recording = true}/>
+    if @is_recording {
+      <DepartureForm id={id} saved={voyage} on.close={@is_recording = false}/>
+    }
   } else {
     <NotFound what="sailing"/>
   }
@@ -36,6 +41,7 @@ view Heading(id: VoyageId, voyage: Voyage) {
       <h1>{voyage.vessel}</h1>
       <p>
         <StageBadge stage={voyage.stage(desk.now)}/>
+        if voyage.is_presumed(desk.now) { <Unconfirmed/> }
         " {labels.lane((voyage.from, voyage.to))} · Cutoff {words.moment(voyage.cutoff())}"
       </p>
     </hgroup>
@@ -57,8 +63,6 @@ fn is_recall(saved: Voyage, dates: Dates) -> Bool {
   saved.is_presumed(desk.now) and (dates.is_canceled or dates.departs > desk.now)
 }
 
-type Preview = accepted(Register) | refused(Text)
-
 fn preview_of(id: VoyageId, saved: Voyage, dates: Dates) -> Preview {
   if dates.arrives <= dates.departs { return :refused("It has to arrive after it departs.") }
   voyage = Voyage {
@@ -74,14 +78,10 @@ fn preview_of(id: VoyageId, saved: Voyage, dates: Dates) -> Preview {
     :save_voyage(id, voyage)
   }
 
-  changed = desk.register.after([change], desk.now) catch refusal {
-    return :refused(refusal.message())
-  }
-
-  :accepted(changed)
+  Preview([change])
 }
 
-view Reschedule(id: VoyageId, saved: Voyage) {
+view Reschedule(id: VoyageId, saved: Voyage, on.record) {
   var dates = Dates(saved)
   live is_changed = @dates != Dates(saved)
   live has_left = saved.has_departed(desk.now)
@@ -121,6 +121,9 @@ view Reschedule(id: VoyageId, saved: Voyage) {
     }
   }
 
+  if @has_left {
+    <Departure id={id} voyage={saved} has_unsaved_dates={@is_changed} on.record={on.record()}/>
+  }
   <form class="card reschedule" on.submit={await save()}>
     <label class="slip">
       <span>
@@ -153,36 +156,22 @@ view Reschedule(id: VoyageId, saved: Voyage) {
       </button>
     </footer>
   </form>
-  <section>
-    match @preview {
-      :accepted(changed) => <ImpactReport
-        impact={Impact(id, desk.register, changed, desk.now)}
-        register={changed}
-      />
-      :refused(reason) => <p role="alert" class="alert danger">{reason}</p>
-    }
-  </section>
+  <PreviewReport voyage={id} preview={@preview}/>
 }
 
-// A datetime-local field would be read in the device's time zone, and not in UTC.
-view MomentInput(label: Str, edit moment: Moment) {
-  live date = time.date(@moment)
-  live clock = time.time_of_day(@moment)
-
-  <div class="moment">
-    <label>
-      "{label} date"
-      <input type="date" required value={@date} on.input={@moment = value.at(@clock)}/>
-    </label>
-    <label>
-      "Time (UTC)"
-      <input
-        type="time"
-        required
-        aria-label="{label} time"
-        value={@clock}
-        on.input={@moment = @date.at(value)}
-      />
-    </label>
+// A real departure would start the sailing's own form afresh, so that has to be dealt with first.
+view Departure(id: VoyageId, voyage: Voyage, has_unsaved_dates: Bool, on.record) {
+  <div class="card departure">
+    <p>
+      if voyage.is_confirmed {
+        "It's confirmed to have left on {words.moment(voyage.departs)}."
+      } else {
+        "It's presumed to have left on {words.moment(voyage.departs)}. "
+        "If it hasn't, give it a departure that's still to come, or cancel it."
+      }
+    </p>
+    if not voyage.is_confirmed or not desk.register.unmarked_on(id).is_empty() {
+      <DepartureButton voyage={voyage} disabled={has_unsaved_dates} on.click={on.record()}/>
+    }
   </div>
 }

@@ -4,7 +4,7 @@ import ../desk
 import ../forms/common { AddButton }
 import ../forms/voyage_form { NewVoyageForm }
 import ../frame { Frame }
-import ../parts/labels { StageBadge }
+import ../parts/labels { StageBadge, Unconfirmed }
 import ../rules/voyages { Stage, Voyage, VoyageId }
 import ../rules/words
 
@@ -17,6 +17,7 @@ data Row {
   arrives: Moment,
   booked: Int,
   stage: Stage,
+  is_presumed: Bool,
 }
 
 pub Row is fields.Fields
@@ -31,6 +32,7 @@ fn row_for(id: VoyageId, voyage: Voyage) -> Row {
     arrives: voyage.arrives,
     booked: desk.register.containers_on(id).size,
     stage: voyage.stage(desk.now),
+    is_presumed: voyage.is_presumed(desk.now),
   }
 }
 
@@ -68,7 +70,10 @@ view Sailings() at "/sailings" in Frame {
         "cutoff" => "{words.moment(row.cutoff)}"
         "departs" => "{words.moment(row.departs)}"
         "arrives" => "{words.moment(row.arrives)}"
-        "stage" => <StageBadge stage={row.stage}/>
+        "stage" => <span>
+          <StageBadge stage={row.stage}/>
+          if row.is_presumed { <Unconfirmed/> }
+        </span>
         else => "{@table.cell_text(row, field)}"
       }
     }

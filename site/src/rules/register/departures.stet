@@ -102,14 +102,31 @@ fn Register.mark(edit self, id: ContainerId, ship: VoyageId, mark: Mark) {
   voyage = @voyages.get(ship) else fail Refusal.gone
   number = container.details.number
   if not voyage.is_confirmed { fail Refusal.not_confirmed }
-  place = container.route.booked().find(ship) else fail Refusal.not_booked(number)
+  if not container.route.booked().has(ship) { fail Refusal.not_booked(number) }
   if container.route.marks.on(ship) is not none { fail Refusal.already_marked(number) }
-  if mark == :aboard {
-    if place != container.route.marks.aboard.size { fail Refusal.earlier_leg_unmarked(number) }
-    if not @had_reached(id, voyage) { fail Refusal.not_reached(number) }
+  if mark == :aboard and @why_not_aboard(id, ship) is some(refusal) { fail refusal }
+  @containers[id].route.marks = container.route.marks.adding(ship, mark)
+}
+
+// What stops a container from being marked aboard a confirmed ship that it's booked on.
+pub fn Register.why_not_aboard(self, id: ContainerId, ship: VoyageId) -> Refusal? {
+  container = @containers[id]
+  if container.route.booked().get(container.route.marks.aboard.size) != ship {
+    return :earlier_leg_unmarked(container.details.number)
   }
 
-  @containers[id].route.marks = container.route.marks.adding(ship, mark)
+  if @had_reached(id, @voyages[ship]) { none } else { :not_reached(container.details.number) }
+}
+
+// This is what was presumed, unless that can't be marked once the register is as in `confirmed`.
+pub fn Register.suggested_mark(
+  self,
+  id: ContainerId,
+  ship: VoyageId,
+  confirmed: Register,
+) -> Mark? {
+  if not @journey(id).carried_legs().any(leg => leg.id == ship) { return :left_behind }
+  if confirmed.why_not_aboard(id, ship) is none { :aboard } else { none }
 }
 
 // Whether the container was at the ship's port when it left, going by its marks alone.

@@ -1,0 +1,120 @@
+// Recording when a ship really left, and which containers it took.
+import ../desk
+import ../parts/impact_report { Preview, PreviewReport }
+import ../rules/cargo { ContainerId }
+import ../rules/journeys { Mark }
+import ../rules/register { Change }
+import ../rules/voyages { Voyage, VoyageId }
+import ../rules/words
+import ./common { FormDialog, MomentInput }
+
+fn title_for(voyage: Voyage) -> Text {
+  "{if voyage.is_confirmed { "Mark containers on" } else { "Confirm departure of" }} {voyage.vessel}"
+}
+
+// The screen draws the form, so that it stays to say so if another tab has got there first.
+pub view DepartureButton(voyage: Voyage, ...button) {
+  <button aria-label={title_for(voyage)} ...>
+    if voyage.is_confirmed { "Mark containers" } else { "Confirm departure" }
+  </button>
+}
+
+// `obstacle` says why the container can't be marked aboard.
+data Row { key container: ContainerId, mark: Mark?, obstacle: Text? }
+
+fn rows_for(ship: VoyageId, confirmation: [Change], chosen: Map<ContainerId, Mark?>) -> List<Row> {
+  // The preview says so if the time is refused.
+  confirmed = desk.register.after(confirmation, desk.now) catch _ { desk.register }
+  desk.register.unmarked_on(ship).map(id => Row {
+    container: id,
+    mark: chosen.get(id) else desk.register.suggested_mark(id, ship, confirmed),
+    obstacle: confirmed.why_not_aboard(id, ship).map(refusal => refusal.message()),
+  })
+}
+
+fn confirming(id: VoyageId, saved: Voyage, departs: Moment) -> List<Change> {
+  if saved.is_confirmed { [] } else { [:confirm(id, departs)] }
+}
+
+fn marking(ship: VoyageId, rows: [Row]) -> List<Change> {
+  rows.filter_map(row => row.mark.map(mark => Change.mark(row.container, ship, mark)))
+}
+
+pub view DepartureForm(id: VoyageId, saved: Voyage, on.close) {
+  var departs = saved.departs
+  var chosen = Map<ContainerId, Mark?>()
+  live rows = rows_for(id, confirming(id, saved, @departs), @chosen)
+  live changes = confirming(id, saved, @departs) + marking(id, @rows)
+
+  task follow_saved_time {
+    restart on saved.departs
+
+    @departs = saved.departs
+  }
+
+  <RecordForm
+    title={title_for(saved)}
+    ship={id}
+    changes={@changes}
+    news="Recorded the departure of {saved.vessel}."
+    on.close={on.close()}
+  >
+    if saved.is_confirmed {
+      <p>"It left on {words.moment(saved.departs)}."</p>
+    } else {
+      <MomentInput label="Real departure" moment={edit @departs}/>
+    }
+    <div class="marks">
+      for row in @rows {
+        <MarkField row={row} on.choose={@chosen[row.container] = value}/>
+      }
+    </div>
+  </RecordForm>
+}
+
+view MarkField(row: Row, on.choose: Mark?) {
+  number = desk.register.containers[row.container].details.number
+
+  <label>
+    {number}
+    <select aria-label="Mark for {number}" value={row.mark} on.change={on.choose(value)}>
+      <option value="aboard" disabled={row.obstacle is not none}>"Aboard"</option>
+      <option value="left_behind">"Left behind"</option>
+      <option value="">"Not marked yet"</option>
+    </select>
+    if row.obstacle is some(reason) { <small>{reason}</small> }
+  </label>
+}
+
+// `children` are the form's fields. `ship` is the one whose cargo the preview shows.
+view RecordForm(
+  title: Str,
+  ship: VoyageId,
+  changes: [Change],
+  news: Str,
+  on.close,
+  children: view(),
+) {
+  live preview = Preview(changes)
+
+  fn save() {
+    desk.submit(changes, news)
+    on.close()
+  }
+
+  <FormDialog title={title} on.close={on.close()}>
+    <form class="record" on.submit={save()}>
+      <p class="alert warning">
+        "This is final. Only Undo takes it back, until a reload or the next cutoff or departure."
+      </p>
+      children()
+      <PreviewReport voyage={ship} preview={@preview}/>
+      <footer>
+        <button type="button" on.click={on.close()}>"Cancel"</button>
+        <button class="primary" disabled={changes.is_empty() or @preview is :refused(_)}>
+          "Record it"
+        </button>
+      </footer>
+    </form>
+  </FormDialog>
+}
