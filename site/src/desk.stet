@@ -34,6 +34,7 @@ pub live containers = @register.containers.keys()
   .sorted_by(id => (Int(forecasts.progress(@register, id, @now)), Int(id)))
 
 pub live to_rebook = @containers.filter(id => forecasts.should_rebook(@register, id, @now))
+pub live to_confirm = @register.to_confirm(@now)
 pub live drafts = notices.drafts(@register, @now)
 
 task keep_time {

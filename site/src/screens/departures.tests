@@ -27,6 +27,11 @@ fn confirm_as_suggested(tab: BrowserTab, number: Int) {
   tab.click(record)
 }
 
+fn to_confirm(tab: BrowserTab) -> List<Text> {
+  tab.visit("/disruptions")
+  tab.texts(css(".departures a"))
+}
+
 fn verdict(tab: BrowserTab) -> List<Text> { tab.texts(css("dialog .verdict .badge")) }
 
 fn can_be_aboard(tab: BrowserTab) -> Bool { tab.count(css("option[value=aboard]:disabled")) == 0 }
@@ -43,7 +48,7 @@ test "a slip that's heard of an hour too late works like one that was entered in
   tab.click("Cancel")
   expect tab.is_disabled("Undo") and tab.value("Departure date") == "2027-03-09"
   press_all(tab, ["Save changes", never_left])
-  expect tab.address() == "/disruptions"
+  expect tab.address() == "/disruptions" and not to_confirm(tab).has("Jade Meridian 208S")
   tab.visit("/sailings/4")
   expect tab.texts(css("hgroup p")) == ["Open Shanghai → Singapore · Cutoff Sun 7 Mar, 18:00"]
   tab.visit("/containers/3")
@@ -195,4 +200,48 @@ test "the form doesn't follow a link to another ship" {
   open_form(tab, 2)
   tab.click(css(`dialog a[href="/sailings/3"]`))
   expect tab.texts(css("h1")) == ["Atlas Crown 31W"] and tab.count(css("dialog")) == 0
+}
+
+test "departures are listed oldest first and counted, until their containers are marked" {
+  tab = open_later(march_6_at_19, "/")
+  ships: List<Text> = [
+    "Silk Dawn 70W", "Coral Trader 114S", "Atlas Crown 31W", "Jade Meridian 208S",
+  ]
+  expect tab.texts(css(".tile"))[2].starts_with("Departures to confirm 4 ")
+    and to_confirm(tab) == ships
+  press_all(tab, ["Confirm departure of Silk Dawn 70W", record])
+  expect tab.texts(css(".departures a")) == ships[1..] and tab.count(css("dialog")) == 0
+  tab.reload()
+  expect to_confirm(tab) == ships[1..]
+  for ship in ships[1..] { press_all(tab, ["Confirm departure of {ship}", record]) }
+
+  expect tab.is_visible("Every container on a ship that has left is marked.")
+  tab.click("Overview")
+  expect tab.texts(css(".tile"))[2] == "Departures to confirm 0 Nothing to do"
+}
+
+test "a container that was rolled is rebooked from its origin, and only its customer is told" {
+  tab = open_later(7 * 24h, "/disruptions")
+  tab.click("Confirm departure of Red River 61S")
+  expect tab.value("Mark for ORCU 774310-9") == "aboard"
+  tab.type("Mark for ORCU 662901-4", "Not marked yet")
+  tab.click(record)
+  expect tab.texts(css(".departures li")).last()
+    == "Red River 61S Left Haiphong Sun 7 Mar, 18:00 · 1 container to mark Mark containers"
+  tab.click("Mark containers on Red River 61S")
+  expect tab.count(css("dialog .marks select")) == 1
+  tab.type("Mark for ORCU 662901-4", "Left behind")
+  expect verdict(tab) == ["1 connection broken", "1 promise lost"]
+  tab.click(record)
+  expect not to_confirm(tab).has("Red River 61S")
+  expect tab.value("Notice to Bondi Roasters")
+    .contains("2 April 2027, which we have yet to confirm")
+  expect not tab.is_visible("Notice to Zeeland Tires")
+  tab.visit("/containers/5")
+  expect tab.texts(css(".alert")) == ["Red River 61S left Haiphong without it."]
+  expect tab.texts(css("div.actions")) == ["Sealed", "Sealed"]
+  expect tab.texts(css(".proposals strong"))[0] == "Red River 62S, then Tasman Light 40S"
+  tab.click("Rebook ORCU 662901-4 on Red River 62S, then Tasman Light 40S")
+  expect tab.texts(css("div.actions")) == ["Unload", "Unload"]
+  expect tab.texts(css(".route .badge")) == ["Left without it", "Booked", "Booked"]
 }

@@ -1,10 +1,12 @@
 import icons { Icon }
 import ../desk
+import ../forms/departure_form { DepartureButton, DepartureForm }
 import ../frame { Frame }
 import ../parts/labels { ContainerLink }
 import ../parts/notice_card { NoticeCard }
 import ../parts/proposals { LeftBehind, Proposals, explain_break }
 import ../rules/cargo { ContainerId }
+import ../rules/voyages { VoyageId }
 import ../rules/words
 
 view Disruptions() at "/disruptions" in Frame {
@@ -15,6 +17,7 @@ view Disruptions() at "/disruptions" in Frame {
       <p>"Rebook first, so that each notice can give a firm date."</p>
     </hgroup>
   </header>
+  <Departures/>
   <section>
     <h2>"Containers to rebook"</h2>
     for id in desk.to_rebook { <Rebooking id={id}/> }
@@ -36,6 +39,40 @@ view Disruptions() at "/disruptions" in Frame {
       }
     </section>
   }
+}
+
+view Departures() {
+  var recording: VoyageId? = none
+
+  <section>
+    <h2>"Departures to confirm"</h2>
+    if desk.to_confirm.is_empty() {
+      <AllClear text="Every container on a ship that has left is marked."/>
+    } else {
+      <ul class="list departures">
+        for id in desk.to_confirm { <Departure id={id} on.record={@recording = id}/> }
+      </ul>
+    }
+    if @recording is some(id) and desk.register.voyages.get(id) is some(voyage) {
+      <DepartureForm id={id} saved={voyage} on.close={@recording = none}/>
+    }
+  </section>
+}
+
+view Departure(id: VoyageId, on.record) {
+  voyage = desk.register.voyages[id]
+  left = if voyage.is_confirmed { "Left" } else { "Presumed to have left" }
+  unmarked = desk.register.unmarked_on(id).size.with_noun("container", "containers")
+
+  <li>
+    <div>
+      <a href="/sailings/{Int(id)}">{voyage.vessel}</a>
+      <small>
+        "{left} {desk.register.port_name(voyage.from)} {words.moment(voyage.departs)} · {unmarked} to mark"
+      </small>
+    </div>
+    <DepartureButton voyage={voyage} on.click={on.record()}/>
+  </li>
 }
 
 view Rebooking(id: ContainerId) {

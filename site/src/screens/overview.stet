@@ -69,6 +69,13 @@ view ToDo() {
       class.urgent={not desk.drafts.is_empty()}
     />
     <Tile
+      href="/disruptions"
+      icon={icons.anchor}
+      label="Departures to confirm"
+      figure="{desk.to_confirm.size}"
+      detail={desk.to_confirm.map(id => desk.register.voyages[id].vessel).join(", ")}
+    />
+    <Tile
       href={first_to_place}
       icon={icons.package}
       label="Shipments to load"

@@ -27,12 +27,16 @@ test "the tiles say what there is to do, and follow the work" {
   expect tab.texts(css(".tile")) == [
     "Containers to rebook 1 TERU 481220-6",
     "Notices to send 1 Nordlys Hem",
+    "Departures to confirm 2 Silk Dawn 70W, Coral Trader 114S",
     "Shipments to load 3 Brabant Toys, Maas Machinery, Paddington Home",
     "Next cutoff 3 d 8 h KELU 207745-1",
   ]
   tab.click(css(".tile", showing: "Shipments to load"))
   tab.click("Load 2 packages into KELU 345562-0")
   tab.click("Overview")
-  expect tab.texts(css(".tile small"))[1..3]
-    == ["Nordlys Hem, Brabant Toys", "Maas Machinery, Paddington Home"]
+  expect tab.texts(css(".tile small"))[1..4] == [
+    "Nordlys Hem, Brabant Toys",
+    "Silk Dawn 70W, Coral Trader 114S",
+    "Maas Machinery, Paddington Home",
+  ]
 }
