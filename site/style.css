@@ -68,8 +68,8 @@ input.search { max-width: 20rem }
 
 .card.unsuitable { border-style: dashed; background: none; box-shadow: none }
 
-:is(.proposals, .departures) > li { flex-wrap: wrap }
-:is(.proposals, .departures) > li > div { flex: 1 1 16rem }
+:is(.proposals, .departures, .route) > li { flex-wrap: wrap }
+:is(.proposals, .departures, .route) > li > div { flex: 1 1 16rem }
 
 .letter { white-space: pre-line }
 .notice textarea { width: 100%; max-width: none; max-height: none; line-height: 1.5 }

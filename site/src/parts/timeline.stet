@@ -4,7 +4,7 @@ import zone
 import ../desk
 import ../rules/cargo { ContainerId, Shipment, ShipmentId }
 import ../rules/forecasts
-import ../rules/journeys { Leg }
+import ../rules/journeys { Leg, Mark }
 import ../rules/register { Register }
 import ../rules/scale { Scale }
 import ../rules/voyages { Voyage, VoyageId }
@@ -28,6 +28,8 @@ pub view Timeline(register: Register, containers: [ContainerId]) {
     }
     <figcaption>
       <span><i class="leg carried"></i>"Booked"</span>
+      <span><i class="leg carried presumed"></i>"Presumed aboard"</span>
+      <span><i class="leg carried aboard"></i>"Aboard"</span>
       <span><i class="leg broken"></i>"Can't board"</span>
       <span><i class="leg proposed"></i>"Proposed"</span>
       <span><i class="cutoff"></i>"Past cutoff"</span>
@@ -80,6 +82,7 @@ view JourneyRow(register: Register, id: ContainerId, scale: Scale) {
           id={leg.id}
           voyage={register.voyages[leg.id]}
           look={look_of(leg, proposed)}
+          mark={leg.mark}
           scale={scale}
         />
       }
@@ -110,7 +113,14 @@ fn look_of(leg: Leg, proposed: [VoyageId]) -> Look {
   }
 }
 
-view Sailing(id: VoyageId, voyage: Voyage, look: Look, scale: Scale) {
+view Sailing(id: VoyageId, voyage: Voyage, look: Look, mark: Mark? = none, scale: Scale) {
+  label: Text = match mark {
+    some(:aboard) => "Aboard {voyage.vessel}"
+    some(:left_behind) => "Left without it: {voyage.vessel}"
+    none if voyage.is_presumed(desk.now) => "{look.label} {voyage.vessel} (unconfirmed)"
+    none => "{look.label} {voyage.vessel}"
+  }
+
   <i
     class="cutoff {look.name}"
     style.left="{scale.at(voyage.cutoff())}%"
@@ -118,11 +128,13 @@ view Sailing(id: VoyageId, voyage: Voyage, look: Look, scale: Scale) {
   ></i>
   <a
     class="leg {look.name}"
+    class.aboard={mark == :aboard}
+    class.presumed={mark is none and voyage.has_departed(desk.now)}
     href="/sailings/{Int(id)}"
     style.left="{scale.at(voyage.departs)}%"
     style.width="{scale.between(voyage.departs, voyage.arrives)}%"
-    aria-label="{look.label} {voyage.vessel}"
-    data-tip="{look.label} {voyage.vessel}, {labels.crossing(voyage)}"
+    aria-label={label}
+    data-tip="{label}, {labels.crossing(voyage)}"
   >
     <span>{voyage.vessel}</span>
   </a>

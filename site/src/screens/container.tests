@@ -20,8 +20,7 @@ test "a broken connection is explained, and rebooking leaves the departed leg al
     "Straits Voyager 05W, then Skagen 404N Leaves Singapore Sun 7 Mar · arrives Mon 12 Apr Misses 2 of 2 promises Rebook",
     "Atlas Regent 47W, then Skagen 404N Leaves Singapore Mon 15 Mar · arrives Mon 12 Apr Misses 2 of 2 promises Rebook",
   ]
-  departed =
-    "Coral Trader 114S Shanghai → Singapore · Wed 24 Feb, 18:00 to Thu 4 Mar, 12:00 Departed"
+  departed = "Coral Trader 114S Shanghai → Singapore · Wed 24 Feb, 18:00 to Thu 4 Mar, 12:00 Presumed, ship unconfirmed Departed"
   expect tab.texts(css(".route li"))[0] == departed
   tab.click(best)
   expect tab.texts(css(".route li"))[0] == departed

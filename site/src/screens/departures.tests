@@ -245,3 +245,27 @@ test "a container that was rolled is rebooked from its origin, and only its cust
   expect tab.texts(css("div.actions")) == ["Unload", "Unload"]
   expect tab.texts(css(".route .badge")) == ["Left without it", "Booked", "Booked"]
 }
+
+fn certainties(tab: BrowserTab) -> List<Text> {
+  tab.visit("/containers/1")
+  tab.texts(css(".route :is(.certainty, .badge)"))
+}
+
+test "a route and the chart tell confirmed legs from presumed ones" {
+  tab = open_later(march_5, "/")
+  unconfirmed = "Presumed, ship unconfirmed"
+  expect certainties(tab)
+    == [unconfirmed, "Departed", unconfirmed, "Left without it", "Can't board"]
+  expect tab.name_of(css("a.carried.presumed")) == "Booked on Coral Trader 114S (unconfirmed)"
+  open_form(tab, 2)
+  tab.type(teru, "Not marked yet")
+  tab.click(record)
+  expect certainties(tab)[..2] == ["Presumed, container unmarked", "Departed"]
+  expect tab.name_of(css("a.carried.presumed")) == "Booked on Coral Trader 114S"
+  for number in [2, 3] { confirm_as_suggested(tab, number) }
+
+  expect certainties(tab) == ["Confirmed", "Aboard", "Confirmed", "Left without it", "Can't board"]
+  expect tab.name_of(css("a.aboard")) == "Aboard Coral Trader 114S"
+    and tab.count(css("a.presumed")) == 0
+  expect tab.name_of(css(`a.broken[href="/sailings/3"]`)) == "Left without it: Atlas Crown 31W"
+}
