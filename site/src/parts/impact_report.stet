@@ -56,7 +56,7 @@ view ImpactReport(impact: Impact, register: Register) {
 }
 
 view Break(id: ContainerId, register: Register) {
-  reason = explain_break(register.journey(id)) else return
+  reason = explain_break(register, id) else return
   remedy = match forecasts.proposals(register, id, desk.now).first() {
     some(best) => "It could take {labels.vessels(best.legs)}."
     none => "No other sailings get it there."

@@ -3,15 +3,20 @@ import time
 import ../desk
 import ../rules/cargo { ContainerId }
 import ../rules/forecasts
-import ../rules/journeys { Journey }
+import ../rules/register { Register }
 import ../rules/search { Itinerary }
 import ../rules/words
 import ./labels
 
 const shown_at_first = 3
 
-pub fn explain_break(journey: Journey) -> Text? {
-  leg = try journey.broken_leg()
+pub fn explain_break(register: Register, id: ContainerId) -> Text? {
+  journey = register.journey(id)
+  leg = journey.broken_leg() else {
+    if forecasts.progress(register, id, desk.now) != :broken { return none }
+    return "It has no booking onward from {register.port_name(journey.end.port)}."
+  }
+
   if leg.voyage.is_canceled { return "{leg.voyage.vessel} is canceled." }
   port = desk.register.port_name(leg.cargo.port)
   if leg.mark == :left_behind { return "{leg.voyage.vessel} left {port} without it." }

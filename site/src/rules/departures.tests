@@ -1,8 +1,9 @@
 import json
-import ./cargo { PackageId, Shipment, ShipmentId }
+import ./cargo { ContainerId, PackageId, Shipment, ShipmentId }
+import ./forecasts
 import ./fixtures {
-  second_box, booked_register, day, delayed, first_box, legs, loaded_register, rotterdam, sailing,
-  shanghai, singapore,
+  colombo, small_box, second_box, booked_register, day, delayed, first_box, legs, loaded_register,
+  rotterdam, sailing, shanghai, singapore,
 }
 import ./refusals { Refusal }
 import ./register { Change, Register, read_copy }
@@ -13,6 +14,9 @@ import ./voyages { Port, Voyage, VoyageId }
 const feeder = VoyageId(1)
 const spare = VoyageId(2)
 const liner = VoyageId(3)
+
+// The second box is booked on this, which leaves Shanghai for Rotterdam on day 8.
+const direct = VoyageId(5)
 
 fn refusal_of(register: Register, change: Change, now: Moment) -> Refusal? {
   _ = register.after([change], now) catch refusal { return refusal }
@@ -159,7 +163,6 @@ test "a container is marked once, on a confirmed ship that it's booked on" {
 }
 
 test "a ship is to be confirmed while it has left, and has a booked container that's unmarked" {
-  direct = VoyageId(5)
   expect booked_register().to_confirm(day(5) - 1s).is_empty()
   expect both_confirmed().to_confirm(day(13)) == [feeder, direct, liner]
   expect both_confirmed().after([aboard(feeder), left_by(liner)], day(13)).to_confirm(day(13))
@@ -232,4 +235,73 @@ test "a copy has its marks, and is refused if they break the rules" {
   ] {
     expect saved.contains(good) and (read_copy(saved.replace(good, altered)) is not none) == opens
   }
+}
+
+fn all_confirmed(register: Register, now: Moment) -> Register {
+  confirmed(register, register.voyages.filter((_, it) => it.departs <= now).keys(), now)
+}
+
+test "a container can only board another ship while it's waiting, and never one on its route" {
+  register = all_confirmed(loaded_register(), day(13))
+  expect register.ships_to_board(first_box, day(13)).is_empty()
+  expect refusal_of(register, :board(first_box, spare), day(13)) == :not_waiting("BOX 1")
+  left = register.after([left_by(feeder)], day(13))
+  expect left.ships_to_board(first_box, day(13)) == [spare, direct]
+  for waiting in [left, left.after([:unbook(first_box)], day(13))] {
+    expect refusal_of(waiting, :board(first_box, feeder), day(13)) == :on_route("BOX 1")
+  }
+
+  expect refusal_of(left, :board(first_box, VoyageId(4)), day(13)) == :not_confirmed
+}
+
+test "a container can board from where its marks took it, if it was there in time" {
+  (arrives, ships) = each((day(19), legs([4])), (day(19) + 1s, legs([])))
+  register = all_confirmed(loaded_register().after([feeder_arriving(arrives)], day(1)), day(20))
+  expect register.ships_to_board(first_box, day(20)).is_empty()
+  expect register.after([aboard(feeder)], day(20)).ships_to_board(first_box, day(20)) == ships
+}
+
+test "a container that has got to its destination boards nothing more" {
+  onward = Change.save_voyage(VoyageId(6), sailing(rotterdam, 35, shanghai, 50))
+  register = all_confirmed(loaded_register().after([onward], day(1)), day(40))
+    .after([aboard(feeder), aboard(liner)], day(40))
+  expect refusal_of(register, :board(first_box, VoyageId(6)), day(40)) == :not_reached("BOX 1")
+  altered = json.encode(register)
+    .replace(`"legs":[1,3]`, `"legs":[1,3,6]`)
+    .replace(`"aboard":[1,3]`, `"aboard":[1,3,6]`)
+  expect read_copy(altered) is none
+}
+
+// The extra ship goes from Shanghai to Colombo. The liner has left by day 13, but not by day 9.
+test "bookings from the ship's next port stay, and of the others, only ships that have left do" {
+  extra = VoyageId(6)
+  changes: List<Change> = [
+    :save_port(colombo, Port { name: "Colombo", cutoff_hours: 0 }),
+    :save_voyage(extra, sailing(shanghai, 6, colombo, 14)),
+  ]
+  cases: List<(VoyageId, Int, List<Int>, List<Int>, forecasts.Progress)> = [
+    (spare, 13, [1, 2, 3], [1], :broken),
+    (direct, 9, [1, 5], [1], :at_sea),
+    (direct, 13, [1, 3, 5], [1, 3], :at_sea),
+    (extra, 9, [1, 6], [1], :broken),
+  ]
+  for (ship, today, expected, missed, progress) in cases {
+    register = all_confirmed(loaded_register().after(changes, day(1)), day(today))
+      .after([left_by(feeder), :board(first_box, ship)], day(today))
+    route = register.containers[first_box].route
+    expect (route.legs, route.missed, route.marks.aboard) == (legs(expected), legs(missed), [ship])
+    expect forecasts.progress(register, first_box, day(today)) == progress
+    expect read_copy(json.encode(register)) == register
+  }
+}
+
+test "an open container is sealed by boarding, and with no booking onward is rebooked from there" {
+  box = ContainerId(3)
+  changes: List<Change> = [:save_container(box, small_box(3)), :load([PackageId(21)], box)]
+  register = all_confirmed(loaded_register().after(changes, day(1)), day(6))
+    .after([:board(box, feeder)], day(6))
+  expect register.is_closed(box, day(6)) and forecasts.should_rebook(register, box, day(6))
+  expect refusal_of(register, :unbook(box), day(6)) == :not_left_behind
+  expect forecasts.proposals(register, box, day(6)).map(it => it.legs) == [legs([3]), legs([4])]
+  expect register.after([:rebook(box, [liner])], day(6)).arrival_of(box) == day(32)
 }

@@ -33,7 +33,12 @@ pub fn Forecast.date(self) -> time.Date? { time.date(try @arrival) }
 pub fn progress(register: Register, id: ContainerId, now: Moment) -> Progress {
   journey = register.journey(id)
   if journey.broken_leg() is not none { return :broken }
-  arrival = register.arrival_of(id) else return :unbooked
+
+  // It may have sailed on a ship from whose next port it has no booking.
+  arrival = register.arrival_of(id) else {
+    return if journey.carried_legs().is_empty() { :unbooked } else { :broken }
+  }
+
   if arrival <= now { return :arrived }
   if journey.carried_legs().last_where(leg => leg.voyage.has_departed(now)) is some(leg) {
     return if now < leg.voyage.arrives { :at_sea } else { :in_port }

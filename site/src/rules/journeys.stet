@@ -55,6 +55,17 @@ pub fn is_chain(legs: [VoyageId], from: PortCode, to: PortCode, timetable: Timet
     and every i in 1..legs.size { timetable[legs[i]].from == timetable[legs[i - 1]].to }
 }
 
+// Its booked legs, if it has any, lead from one port to the other. They may only stop short with a
+// ship that it's marked aboard.
+pub fn Route.is_joined(self, from: PortCode, to: PortCode, timetable: Timetable) -> Bool {
+  booked = @booked()
+  last = booked.last() else return true
+  is_chain(booked, from, to, timetable)
+    or (@marks.aboard.has(last)
+      and timetable.has(last)
+      and is_chain(booked, from, timetable[last].to, timetable))
+}
+
 pub fn Marks.are_on_confirmed_ships(self, timetable: Timetable) -> Bool {
   (@aboard.all(id => timetable.get(id) is some(it) and it.is_confirmed))
     and @left_behind.all(id => timetable.get(id) is some(it) and it.is_confirmed)

@@ -210,3 +210,16 @@ pub fn unbooked(route: Route, timetable: Timetable, now: Moment) -> Route {
   departed = departed_legs(route, timetable, now)
   Route { ..route, legs: departed, missed: departed }
 }
+
+// The route of a container that went on `ship` from wherever its marks had taken it. Its bookings
+// from that ship's next port stay, and any other leg that has departed is marked as missed.
+pub fn diverted(route: Route, ship: VoyageId, timetable: Timetable, now: Moment) -> Route {
+  ahead = route.booked()[route.marks.aboard.size..]
+  onward = ahead[ahead.find_where(id => timetable[id].from == timetable[ship].to) else ahead.size..]
+  kept = departed_legs(route, timetable, now).filter(id => not onward.has(id))
+  Route {
+    legs: kept + [ship] + onward,
+    missed: kept.filter(id => not route.marks.aboard.has(id)),
+    marks: route.marks.adding(ship, :aboard),
+  }
+}

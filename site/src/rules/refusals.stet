@@ -17,6 +17,8 @@ pub type Refusal =
   | already_marked(container: Text)
   | earlier_leg_unmarked(container: Text)
   | not_reached(container: Text)
+  | not_waiting(container: Text)
+  | on_route(container: Text)
   | belies_mark(container: Text)
   | number_taken
   | container_in_use
@@ -51,6 +53,8 @@ pub fn Refusal.message(self) -> Text {
     :earlier_leg_unmarked(container) => "{container} isn't marked aboard its earlier ships."
     :not_reached(container) =>
       "{container} wasn't ready at the port by the time that this ship left."
+    :not_waiting(container) => "{container} is presumed to have sailed on another ship."
+    :on_route(container) => "This ship is already on the route of {container}."
     :belies_mark(container) => "{container} is marked aboard a ship that would then have left before it was ready at the port."
     :number_taken => "Another container has that number."
     :container_in_use => "This container has cargo or sailings, so its ports can't change."

@@ -53,10 +53,10 @@ pub type Register {
   claim every _, it in @containers {
     every leg in it.route.missed { it.route.legs.has(leg) }
   }
-  // Any legs that it hasn't missed lead from its container's origin to its destination.
+  // Any legs that it hasn't missed lead from its container's origin to its destination, or as far
+  // as it's marked aboard.
   claim every _, it in @containers {
-    it.route.booked().is_empty()
-      or is_chain(it.route.booked(), it.details.origin, it.details.destination, @voyages)
+    it.route.is_joined(it.details.origin, it.details.destination, @voyages)
   }
   // A container is only marked on confirmed ships of its own route.
   claim every _, it in @containers { it.route.marks.are_on_confirmed_ships(@voyages) }
@@ -88,6 +88,7 @@ pub type Change =
   | recall(VoyageId, Voyage)  // It never left after all, and has these dates or is canceled.
   | confirm(VoyageId, Moment)
   | mark(ContainerId, VoyageId, Mark)
+  | board(ContainerId, VoyageId)  // It's aboard a ship that it wasn't booked on.
   | save_container(ContainerId, ContainerDetails)
   | remove_container(ContainerId)
   | rebook(ContainerId, List<VoyageId>)
@@ -146,7 +147,11 @@ pub fn Register.apply(edit self, change: Change, now: Moment) fails Refusal {
   claim if change is not :recall(_, _) { brings_back_no_ship(old self, self, now) }
   claim keeps_confirmed_departures(old self, self)
   claim keeps_marks(old self, self)
-  claim if change is not (:rebook(_, _) | :unbook(_) | :recall(_, _) | :mark(_, _, _)) {
+  claim if change is not (:rebook(_, _)
+      | :unbook(_)
+      | :recall(_, _)
+      | :mark(_, _, _)
+      | :board(_, _)) {
     keeps_routes(old self, self)
   }
 
@@ -203,6 +208,7 @@ pub fn Register.apply(edit self, change: Change, now: Moment) fails Refusal {
     :recall(id, voyage) => @recall(id, voyage, now)
     :confirm(id, departs) => @confirm(id, departs, now)
     :mark(id, ship, mark) => @mark(id, ship, mark)
+    :board(id, ship) => @board(id, ship, now)
     :save_container(id, details) => @save_container(id, details)
     :remove_container(id) => @remove_container(id, now)
     :rebook(id, onward) => @rebook(id, onward, now)

@@ -294,6 +294,7 @@ fn some_changes(one: Few, other: Few, today: Int) -> List<Change> {
     :remove_port(to),
     :save_voyage(VoyageId(one + other), sailing(from, today + 2, to, today + 5)),
     :remove_voyage(VoyageId(one)),
+    :board(box, VoyageId(one + other)),
     :mark(box, VoyageId(other), if today % 2 == 0 { :aboard } else { :left_behind }),
     :recall(VoyageId(one), sailing(from, today + other, to, today + 5)),
     :confirm(VoyageId(one + other - 1), day(today - other + 1)),

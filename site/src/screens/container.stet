@@ -70,7 +70,7 @@ view Sailings(id: ContainerId) {
   if desk.register.arrival_of(id) is none {
     <section>
       <h2>"Workable sailings"</h2>
-      if explain_break(journey) is some(reason) { <p class="alert danger">{reason}</p> }
+      if explain_break(desk.register, id) is some(reason) { <p class="alert danger">{reason}</p> }
       <Proposals id={id}/>
       <LeftBehind id={id}/>
     </section>

@@ -76,7 +76,7 @@ view Departure(id: VoyageId, on.record) {
 }
 
 view Rebooking(id: ContainerId) {
-  reason = explain_break(desk.register.journey(id))
+  reason = explain_break(desk.register, id)
     else "It arrives too late for a customer, and other sailings are faster."
 
   <article class="card">

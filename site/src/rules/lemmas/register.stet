@@ -21,12 +21,12 @@ proof fn chain_is_kept(container: Container, before: Timetable, after: Timetable
       and after[id].to == before[id].to
   }
 
-  spec (legs, details) = (container.route.booked(), container.details)
-  claim if is_chain(legs, details.origin, details.destination, before) {
-    is_chain(legs, details.origin, details.destination, after)
+  spec (route, details) = (container.route, container.details)
+  claim if route.is_joined(details.origin, details.destination, before) {
+    route.is_joined(details.origin, details.destination, after)
   }
 
-  prove every id in legs { container.route.legs.has(id) }
+  prove every id in route.booked() { container.route.legs.has(id) }
 }
 
 proof fn departed_legs_stay(before: Register, after: Register, id: ContainerId, now: Moment) {

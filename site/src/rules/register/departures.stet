@@ -129,6 +129,56 @@ pub fn Register.suggested_mark(
   if confirmed.why_not_aboard(id, ship) is none { :aboard } else { none }
 }
 
+// The ships that a container could be recorded aboard without a booking, with the latest first.
+pub fn Register.ships_to_board(self, id: ContainerId, now: Moment) -> List<VoyageId> {
+  if not @is_waiting(id, now) { return [] }
+  @voyages.keys()
+    .filter(ship => @voyages[ship].is_confirmed and not @containers[id].route.legs.has(ship))
+    .filter(ship => @had_reached(id, @voyages[ship]))
+    .sorted_by(ship => @voyages[ship].departs)
+    .reversed()
+}
+
+// It isn't presumed to have sailed any further than its marks take it.
+fn Register.is_waiting(self, id: ContainerId, now: Moment) -> Bool {
+  @journey(id).carried_legs().all(leg => leg.mark == :aboard or not leg.voyage.has_departed(now))
+}
+
+fn Register.board(edit self, id: ContainerId, ship: VoyageId, now: Moment) {
+  claim if fails { identical(self, old self) }
+  claim identical(self, Register { ..old self, containers: @containers })
+  claim every other, before in old @containers { other == id or @containers.get(other) == before }
+  claim keeps_departed_legs(old self, self, now)
+  claim keeps_marks(old self, self)
+
+  // It gets that one mark. The ship wasn't on its route, so it can't have left without it.
+  claim if succeeds {
+    (before, after) = (old @containers[id], @containers[id])
+    identical(after.details, before.details)
+      and not before.route.legs.has(ship)
+      and after.route.marks.aboard == before.route.marks.aboard + [ship]
+      and after.route.marks.left_behind == before.route.marks.left_behind
+  }
+
+  // It's never taken off a ship that it's presumed to have sailed on.
+  claim if succeeds {
+    route = old @containers[id].route
+    every leg in sailed_legs(route, old @start_of(id), @voyages, now) {
+      route.marks.aboard.has(leg)
+    }
+  }
+
+  container = @containers.get(id) else fail Refusal.gone
+  voyage = @voyages.get(ship) else fail Refusal.gone
+  number = container.details.number
+  if not voyage.is_confirmed { fail Refusal.not_confirmed }
+  if container.route.legs.has(ship) { fail Refusal.on_route(number) }
+  if not @is_waiting(id, now) { fail Refusal.not_waiting(number) }
+  if not @had_reached(id, voyage) { fail Refusal.not_reached(number) }
+  route = rebooking.diverted(container.route, ship, @voyages, now)
+  @containers[id] = Container { ..container, route }
+}
+
 // Whether the container was at the ship's port when it left, going by its marks alone.
 fn Register.had_reached(self, id: ContainerId, voyage: Voyage) -> Bool {
   container = @containers[id]

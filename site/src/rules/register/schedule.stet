@@ -63,8 +63,7 @@ fn Register.save_port(edit self, code: PortCode, port: Port, now: Moment) {
   }
 
   prove every _, it in @containers {
-    it.route.booked().is_empty()
-      or is_chain(it.route.booked(), it.details.origin, it.details.destination, @voyages)
+    it.route.is_joined(it.details.origin, it.details.destination, @voyages)
   } by {
     chain_is_kept(it, old @voyages, @voyages)
   }
@@ -129,8 +128,7 @@ fn Register.save_voyage(edit self, id: VoyageId, voyage: Voyage, now: Moment) {
 
   @voyages[id] = saved
   prove every _, it in @containers {
-    it.route.booked().is_empty()
-      or is_chain(it.route.booked(), it.details.origin, it.details.destination, @voyages)
+    it.route.is_joined(it.details.origin, it.details.destination, @voyages)
   } by {
     chain_is_kept(it, old @voyages, @voyages)
   }
@@ -160,8 +158,7 @@ fn Register.remove_voyage(edit self, id: VoyageId) {
   if @is_booked(id) { fail Refusal.voyage_in_use }
   @voyages.swap_remove(id)
   prove every _, it in @containers {
-    it.route.booked().is_empty()
-      or is_chain(it.route.booked(), it.details.origin, it.details.destination, @voyages)
+    it.route.is_joined(it.details.origin, it.details.destination, @voyages)
   } by {
     chain_is_kept(it, old @voyages, @voyages)
   }
