@@ -1,6 +1,7 @@
 // Recording when a ship really left, and which containers it took.
 import ../desk
 import ../parts/impact_report { Preview, PreviewReport }
+import ../parts/labels
 import ../rules/cargo { ContainerId }
 import ../rules/journeys { Mark }
 import ../rules/register { Change }
@@ -84,6 +85,31 @@ view MarkField(row: Row, on.choose: Mark?) {
     </select>
     if row.obstacle is some(reason) { <small>{reason}</small> }
   </label>
+}
+
+// `first` is the ship that's chosen to begin with.
+pub view BoardingForm(id: ContainerId, first: VoyageId, on.close) {
+  var number = Int(first)
+  live ship = VoyageId(@number)
+  live container = desk.register.containers[id].details.number
+
+  <RecordForm
+    title="Record {@container} aboard a ship"
+    ship={@ship}
+    changes={[:board(id, @ship)]}
+    news="Recorded {@container} as aboard."
+    on.close={on.close()}
+  >
+    <label>
+      "Ship"
+      <select value={edit @number}>
+        for choice in desk.register.ships_to_board(id, desk.now) {
+          voyage = desk.register.voyages[choice]
+          <option value="{Int(choice)}">"{voyage.vessel} · {labels.crossing(voyage)}"</option>
+        }
+      </select>
+    </label>
+  </RecordForm>
 }
 
 // `children` are the form's fields. `ship` is the one whose cargo the preview shows.

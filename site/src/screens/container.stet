@@ -3,6 +3,7 @@ import extra/data_table { column }
 import ../desk
 import ../forms/common { RecordButtons }
 import ../forms/container_form { ContainerForm }
+import ../forms/departure_form { BoardingForm }
 import ../frame { Frame, NotFound }
 import ../parts/hold { Hold }
 import ../parts/labels { ProgressBadge }
@@ -12,6 +13,7 @@ import ../parts/route { Route }
 import ../parts/timeline { Timeline }
 import ../rules/cargo { ContainerDetails, ContainerId }
 import ../rules/forecasts
+import ../rules/voyages { VoyageId }
 import ../rules/words
 
 view ContainerScreen(number: Int) at "/containers/{number}" in Frame {
@@ -67,6 +69,7 @@ view Sailings(id: ContainerId) {
 
   <Timeline register={desk.register} containers={[id]}/>
   if not journey.legs.is_empty() { <Route journey={journey}/> }
+  <Boarding id={id}/>
   if desk.register.arrival_of(id) is none {
     <section>
       <h2>"Workable sailings"</h2>
@@ -79,6 +82,20 @@ view Sailings(id: ContainerId) {
       <summary>"Other sailings that would work"</summary>
       <Proposals id={id}/>
     </details>
+  }
+}
+
+view Boarding(id: ContainerId) {
+  var offered: VoyageId? = none
+
+  if desk.register.ships_to_board(id, desk.now).first() is some(latest) {
+    <p class="row">
+      <span class="muted">"Did it leave on a ship that it wasn't booked on?"</span>
+      <button on.click={@offered = latest}>"Record it aboard"</button>
+    </p>
+  }
+  if @offered is some(ship) {
+    <BoardingForm id={id} first={ship} on.close={@offered = none}/>
   }
 }
 

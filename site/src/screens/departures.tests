@@ -1,5 +1,7 @@
 // Each of these starts from the sample, as it was saved on Monday 1 March 2027 at 09:00.
 import test_tabs { BrowserTab, css, open_tab, wait }
+import ../rules/cargo { ContainerId, PackageId, Shipment }
+import ../rules/fixtures { adding, day, goods, shipment_for, small_box }
 import ./helpers { open_later }
 
 with test_tabs
@@ -268,4 +270,71 @@ test "a route and the chart tell confirmed legs from presumed ones" {
   expect tab.name_of(css("a.aboard")) == "Aboard Coral Trader 114S"
     and tab.count(css("a.presumed")) == 0
   expect tab.name_of(css(`a.broken[href="/sailings/3"]`)) == "Left without it: Atlas Crown 31W"
+}
+
+const board = "Record it aboard"
+
+fn ships_offered(tab: BrowserTab) -> List<Text> {
+  tab.texts(css("dialog label select:not([aria-label]) option")).map(it => it.cut_text(" · ").0)
+}
+
+test "a container that's already at sea is entered, and booked on from its next port" {
+  shipment = Shipment { ..shipment_for("Cy", 1, 33), ready: day(-6) + 9h }
+  box = ContainerId(8)
+  changes = adding(13, shipment, [goods(:general, 100, 1)])
+    + [:save_container(box, small_box(8)), :load([PackageId(130)], box)]
+  tab = open_later(0s, "/containers/8", changes: changes)
+  expect not tab.is_visible(board)
+  for number in [1, 2] { confirm_as_suggested(tab, number) }
+
+  tab.visit("/containers/8")
+  tab.click(board)
+  expect ships_offered(tab) == ["Coral Trader 114S"]
+    and tab.has_text(css("dialog"), "This is final.")
+
+  // The ship's other container has its own broken connection and lost promise.
+  expect verdict(tab) == ["2 connections broken", "1 promise lost"]
+  tab.click(record)
+  expect tab.texts(css("div.actions")) == ["Sealed"] and not tab.is_visible(board)
+  tab.visit("/shipments/13")
+  expect tab.texts(css(".facts dd"))
+    == ["At risk", "Mon 22 Feb, 09:00", "Fri 2 Apr", "Wed 31 Mar at best"]
+  tab.visit("/disruptions")
+  expect tab.is_visible("It has no booking onward from Singapore.")
+  tab.click(css("article:nth-of-type(2) .proposals button.primary"))
+  expect tab.has_text(css(".toast"), "BOX 8 is booked on Northern Petrel 09W.")
+  tab.visit("/shipments/13")
+  expect tab.texts(css(".facts dd")) == ["On time", "Mon 22 Feb, 09:00", "Fri 2 Apr", "Wed 31 Mar"]
+}
+
+test "a container that was rolled onto another ship keeps only its bookings from that ship's next port" {
+  tab = open_later(13 * 24h, "/")
+  for (number, container) in [(4, "KELU 207745-1"), (8, "KELU 119034-8"), (9, "KELU 345562-0")] {
+    open_form(tab, number)
+    tab.type("Mark for {container}", "Not marked yet")
+    tab.click(record)
+  }
+
+  tab.visit("/containers/3")
+  expect not tab.is_visible(board)
+  open_form(tab, 4)
+  tab.type("Mark for KELU 207745-1", "Left behind")
+  tab.click(record)
+  tab.visit("/containers/3")
+  tab.click(board)
+  expect ships_offered(tab) == ["Coral Trader 115S", "Silk Horizon 73W"]
+  tab.click(record)
+  expect tab.texts(css(".route :is(a, .badge)")) == [
+    "Jade Meridian 208S", "Left without it", "Coral Trader 115S", "Aboard", "Atlas Regent 47W",
+    "Can't board",
+  ]
+  expect tab.texts(css(".proposals li > div"))[0]
+    == "Northern Fulmar 22W Leaves Singapore Mon 22 Mar · arrives Tue 13 Apr"
+  press_all(tab, ["Undo", board])
+  tab.type("Ship", "8")
+  expect verdict(tab) == ["0 connections broken", "1 promise lost"]
+  tab.click(record)
+  expect tab.texts(css(".route a")) == ["Jade Meridian 208S", "Silk Horizon 73W"]
+  tab.visit("/disruptions")
+  expect tab.value("Notice to Van Oord Tea").contains("Its new arrival date is 9 April 2027.")
 }
