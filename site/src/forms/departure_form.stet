@@ -53,11 +53,17 @@ pub view DepartureForm(id: VoyageId, saved: Voyage, on.close) {
     @departs = saved.departs
   }
 
+  fn save() {
+    news = "Recorded the departure of {saved.vessel}."
+    desk.submit(confirming(id, saved, @departs) + marking(id, @rows), news)
+    on.close()
+  }
+
   <RecordForm
     title={title_for(saved)}
     ship={id}
     changes={@changes}
-    news="Recorded the departure of {saved.vessel}."
+    on.save={save()}
     on.close={on.close()}
   >
     if saved.is_confirmed {
@@ -93,11 +99,16 @@ pub view BoardingForm(id: ContainerId, first: VoyageId, on.close) {
   live ship = VoyageId(@number)
   live container = desk.register.containers[id].details.number
 
+  fn save() {
+    desk.submit([:board(id, @ship)], "Recorded {@container} as aboard.")
+    on.close()
+  }
+
   <RecordForm
     title="Record {@container} aboard a ship"
     ship={@ship}
     changes={[:board(id, @ship)]}
-    news="Recorded {@container} as aboard."
+    on.save={save()}
     on.close={on.close()}
   >
     <label>
@@ -117,19 +128,14 @@ view RecordForm(
   title: Str,
   ship: VoyageId,
   changes: [Change],
-  news: Str,
+  on.save,
   on.close,
   children: view(),
 ) {
   live preview = Preview(changes)
 
-  fn save() {
-    desk.submit(changes, news)
-    on.close()
-  }
-
   <FormDialog title={title} on.close={on.close()}>
-    <form class="record" on.submit={save()}>
+    <form class="record" on.submit={on.save()}>
       <p class="alert warning">
         "This is final. Only Undo takes it back, until a reload or the next cutoff or departure."
       </p>

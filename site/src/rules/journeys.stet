@@ -80,8 +80,17 @@ pub fn Marks.are_in_turn(self, timetable: Timetable) -> Bool {
   }
 }
 
+// It isn't marked aboard any ship that leaves from there.
+pub fn Marks.stop_at(self, port: PortCode, timetable: Timetable) -> Bool {
+  @aboard.all(id => timetable.get(id) is some(it) and it.from != port)
+}
+
 // It's marked aboard the first few of its booked legs, and only left behind by other legs.
 pub fn Route.bears_out_marks(self) -> Bool {
+  claim if result {
+    every id in @marks.aboard { @legs.has(id) }
+  }
+
   @booked().starts_with(@marks.aboard)
     and @marks.left_behind.all(id => @legs.has(id) and not @marks.aboard.has(id))
 }
@@ -90,19 +99,6 @@ pub fn Route.bears_out_marks(self) -> Bool {
 pub fn Route.booked(self) -> List<VoyageId> { @legs.filter(id => not @missed.has(id)) }
 
 pub fn Route.unmarked(self) -> List<VoyageId> { @booked().filter(id => @marks.on(id) is none) }
-
-// A ship that never left can't have been missed.
-pub fn Route.forgetting(self, id: VoyageId) -> Route {
-  claim result.booked() == @booked()
-  claim result.legs == @legs.filter(leg => leg != id or not @missed.has(leg))
-  claim not result.missed.has(id)
-
-  Route {
-    ..copy self,
-    legs: @legs.filter(leg => leg != id or not @missed.has(leg)),
-    missed: @missed.filter(leg => leg != id),
-  }
-}
 
 pub fn Route.follow(self, start: Position, timetable: Timetable) -> Journey {
   require @is_in(timetable)

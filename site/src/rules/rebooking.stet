@@ -113,6 +113,13 @@ spec fn is_gone(id: VoyageId, timetable: Timetable, now: Moment) -> Bool {
     and not voyage.is_canceled
 }
 
+// No ship is confirmed to have left at a time that's still to come, as it could be by a slow clock.
+pub spec fn agree_with_clock(legs: [VoyageId], timetable: Timetable, now: Moment) -> Bool {
+  every id in legs {
+    if timetable.get(id) is some(voyage) and voyage.is_confirmed { voyage.departs <= now }
+  }
+}
+
 // Puts `onward` in place of the legs that haven't departed. Returns none if it isn't a workable way
 // from where the container is to its destination.
 pub fn rebooked(
@@ -124,7 +131,7 @@ pub fn rebooked(
   now: Moment,
 ) -> Route? {
   require route.is_in(timetable)
-  proved require has_no_repeats(route.legs)
+  proved require has_no_repeats(route.legs) and route.marks.are_on_confirmed_ships(timetable)
   claim if result is some(new) { new.is_in(timetable) and identical(new.marks, route.marks) }
   claim if result is some(new) { new.legs == departed_legs(route, timetable, now) + onward }
   claim if result is some(new) {
@@ -155,16 +162,15 @@ pub fn rebooked(
 
   // What has sailed is a workable way to `options.from`, and `onward` carries on from there. So the
   // container boards all of both, and only the first part has left.
-  proof gone_legs_come_first(
-    boarded(route.booked(), start, timetable, route.marks),
-    start,
-    timetable,
-    route.marks,
-    now,
-  )
+  prove options.sailed.is_prefix_of(boarded(route.booked(), start, timetable, route.marks))
+  prove every id in onward { options.open.has(id) }
+  prove every id in onward {
+    not route.marks.aboard.has(id) and not route.marks.left_behind.has(id)
+  }
+
+  proof workable_legs_join(options.sailed, onward, start, timetable, route.marks)
   proof legs_leave_in_turn(onward, options.from, timetable, no_marks)
   proof all_are_boarded(options.sailed + onward, start, timetable, route.marks)
-  prove every id in onward { options.open.has(id) }
   proof only_first_are_gone(options.sailed, onward, timetable, now)
   keep_departed(route, options.sailed, onward, timetable, now)
 }
@@ -211,15 +217,77 @@ pub fn unbooked(route: Route, timetable: Timetable, now: Moment) -> Route {
   Route { ..route, legs: departed, missed: departed }
 }
 
-// The route of a container that went on `ship` from wherever its marks had taken it. Its bookings
-// from that ship's next port stay, and any other leg that has departed is marked as missed.
-pub fn diverted(route: Route, ship: VoyageId, timetable: Timetable, now: Moment) -> Route {
+// The bookings that a container has yet to be marked aboard, from the first that leaves `port`.
+pub fn bookings_from(route: Route, port: PortCode, timetable: Timetable) -> List<VoyageId> {
+  proved require route.is_in(timetable) and route.bears_out_marks()
+  spec at = route.booked().size - result.size
+  claim route.marks.aboard.size <= at and result == route.booked()[at..]
+  claim if result.first() is some(first) { timetable.get(first)?.from == port }
+  claim every i in route.marks.aboard.size..at { timetable.get(route.booked()[i])?.from != port }
+
   ahead = route.booked()[route.marks.aboard.size..]
-  onward = ahead[ahead.find_where(id => timetable[id].from == timetable[ship].to) else ahead.size..]
-  kept = departed_legs(route, timetable, now).filter(id => not onward.has(id))
-  Route {
-    legs: kept + [ship] + onward,
-    missed: kept.filter(id => not route.marks.aboard.has(id)),
-    marks: route.marks.adding(ship, :aboard),
+  ahead[ahead.find_where(id => timetable[id].from == port) else ahead.size..]
+}
+
+// The route of a container that went on `ship` from wherever its marks had taken it, and is still
+// booked on `onward`. Any other leg that has departed is marked as missed.
+pub fn diverted(
+  route: Route,
+  ship: VoyageId,
+  onward: [VoyageId],
+  timetable: Timetable,
+  now: Moment,
+) -> Route {
+  proved require has_no_repeats(route.legs) and route.is_in(timetable)
+  proved require timetable.has(ship) and not route.legs.has(ship)
+  proved require route.bears_out_marks()
+  proved require every id in route.marks.aboard { is_gone(id, timetable, now) }
+  proved require route.marks.aboard.size + onward.size <= route.booked().size
+  proved require onward == route.booked()[route.booked().size - onward.size..]
+  claim result.is_in(timetable)
+  claim has_no_repeats(result.legs) and every id in result.missed { result.legs.has(id) }
+  claim result.booked() == route.marks.aboard + [ship] + onward
+  claim every id in departed_legs(route, timetable, now) { result.legs.has(id) }
+  claim result.marks.aboard == route.marks.aboard + [ship]
+  claim result.marks.left_behind == route.marks.left_behind
+
+  departed = departed_legs(route, timetable, now)
+  kept = departed.filter(id => not onward.has(id))
+  legs = kept + [ship] + onward
+  missed = kept.filter(id => not route.marks.aboard.has(id))
+  proof filtered_legs_differ(route.legs, route.missed)
+  proof ends_differ(route.booked(), route.marks.aboard, onward)
+  prove every id in route.booked() { route.legs.has(id) }
+  prove every id in onward { route.legs.has(id) }
+  prove every id in kept { route.legs.has(id) }
+  prove every id in legs { id == ship or route.legs.has(id) }
+  proof diversion_is_booked(route, ship, onward, kept, missed, timetable, now)
+  proof gone_legs_differ(route.legs, timetable, now)
+  proof filtered_legs_differ(departed, onward)
+  proof joined_legs_differ(kept, [ship], kept + [ship])
+  proof joined_legs_differ(kept + [ship], onward, legs)
+  Route { legs, missed, marks: route.marks.adding(ship, :aboard) }
+}
+
+// A ship that never left can't have been missed, so it goes from a route that has it only as that.
+pub fn forgetting(route: Route, ship: VoyageId) -> Route {
+  claim result.booked() == route.booked() and identical(result.marks, route.marks)
+  claim result.legs == if route.missed.has(ship) { without(route.legs, ship) } else { route.legs }
+  claim every id: VoyageId {
+    result.missed.has(id) == (route.missed.has(id) and id != ship)
   }
+
+  claim if has_no_repeats(route.legs) { has_no_repeats(result.legs) }
+
+  if not route.missed.has(ship) { return route }
+  proof missed_leg_is_not_booked(route.legs, route.missed, ship)
+  Route { ..route, legs: without(route.legs, ship), missed: without(route.missed, ship) }
+}
+
+pub fn without(legs: [VoyageId], ship: VoyageId) -> List<VoyageId> {
+  claim every id: VoyageId { result.has(id) == (legs.has(id) and id != ship) }
+  claim if has_no_repeats(legs) { has_no_repeats(result) }
+
+  proof other_legs_differ(legs, ship)
+  legs.filter(id => id != ship)
 }

@@ -5,7 +5,7 @@ import ./cargo {
   Shipment, ShipmentId,
 }
 import ./journeys {
-  Journey, Mark, Route, Timetable, has_no_repeats, is_chain, is_workable, reached,
+  Journey, Mark, Marks, Route, Timetable, has_no_repeats, is_chain, is_workable, reached,
 }
 import ./rebooking { departed_legs, sailed_legs }
 import ./refusals { Refusal }
@@ -68,9 +68,7 @@ pub type Register {
       @shipments[package.shipment].ready <= @voyages[leg].departs
     }
   }
-  claim every _, it in @containers {
-    every leg in it.route.marks.aboard { @voyages[leg].from != it.details.destination }
-  }
+  claim every _, it in @containers { it.route.marks.stop_at(it.details.destination, @voyages) }
   // No ship has both left and been canceled.
   claim every _, it in @voyages { not (it.is_confirmed and it.is_canceled) }
   // The next shipment's number is free.

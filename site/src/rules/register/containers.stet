@@ -21,6 +21,10 @@ fn Register.start_of(self, id: ContainerId) -> Position {
     if package.container == id { @shipments[package.shipment].ready <= result.time }
   }
 
+  claim result.time == earliest or any _, package in @packages {
+    package.container == id and @shipments[package.shipment].ready == result.time
+  }
+
   ready = @packages_in(id).map(package => @shipment_of(package).ready).max()
   Position { port: @containers[id].details.origin, time: ready else earliest }
 }
@@ -80,10 +84,34 @@ fn Register.remove_container(edit self, id: ContainerId, now: Moment) {
   @containers.swap_remove(id)
 }
 
+// Every edit to one container's route ends here.
+fn Register.set_route(edit self, id: ContainerId, take route: Route) {
+  proved require @containers.has(id)
+  proved require route.is_in(@voyages) and has_no_repeats(route.legs)
+  proved require every leg in route.missed { route.legs.has(leg) }
+  proved require route.is_joined(
+    @containers[id].details.origin,
+    @containers[id].details.destination,
+    @voyages,
+  )
+  proved require route.bears_out_marks()
+  proved require @can_have(id, route.marks)
+  claim identical(self, Register { ..old self, containers: @containers })
+  claim @containers.has(id) and identical(@containers[id], Container {
+    details: old @containers[id].details,
+    route: old route,
+  })
+
+  claim every other, before in old @containers { other == id or @containers.get(other) == before }
+
+  @containers[id].route = route
+}
+
 // Booking a container for the first time is the same as rebooking it.
 fn Register.rebook(edit self, id: ContainerId, onward: [VoyageId], now: Moment) {
   claim if fails { identical(self, old self) }
   claim keeps_departed_legs(old self, self, now)
+  claim keeps_marks(old self, self)
 
   // Nothing changes but this container's route, so every voyage is as it was.
   claim identical(self, Register { ..old self, containers: @containers })
@@ -98,6 +126,7 @@ fn Register.rebook(edit self, id: ContainerId, onward: [VoyageId], now: Moment) 
 
     // It's aboard the same ones as before, so none becomes "Left without it", or stops being that.
     identical(after.details, before.details)
+      and identical(after.route.marks, before.route.marks)
       and sailed_legs(after.route, start, @voyages, now)
         == sailed_legs(before.route, start, @voyages, now)
   }
@@ -122,6 +151,7 @@ fn Register.rebook(edit self, id: ContainerId, onward: [VoyageId], now: Moment) 
     @voyages,
     now,
   ) else fail Refusal.unworkable_route
+  proof marked_legs_are_sailed(self, id, @start_of(id), now)
   proof workable_is_chain(
     route.booked(),
     @start_of(id),
@@ -135,7 +165,8 @@ fn Register.rebook(edit self, id: ContainerId, onward: [VoyageId], now: Moment) 
     }
   }
 
-  @containers[id] = Container { ..container, route }
+  proof marks_are_borne_out(container.route, route, @voyages, now)
+  @set_route(id, route)
   proof departed_legs_stay(old self, self, id, now)
 }
 
@@ -148,6 +179,7 @@ pub fn Register.is_left_behind(self, id: ContainerId, now: Moment) -> Bool {
 fn Register.unbook(edit self, id: ContainerId, now: Moment) {
   claim if fails { identical(self, old self) }
   claim keeps_departed_legs(old self, self, now)
+  claim keeps_marks(old self, self)
   claim identical(self, Register { ..old self, containers: @containers })
   claim every other, before in old @containers { other == id or @containers.get(other) == before }
 
@@ -156,13 +188,21 @@ fn Register.unbook(edit self, id: ContainerId, now: Moment) {
     (before, after) = (old @containers[id], @containers[id])
     sailed_legs(before.route, old @start_of(id), @voyages, now).is_empty()
       and identical(after.details, before.details)
+      and identical(after.route.marks, before.route.marks)
       and after.route.legs == departed_legs(before.route, @voyages, now)
       and after.route.booked().is_empty()
   }
 
   container = @containers.get(id) else fail Refusal.gone
   if not @is_left_behind(id, now) { fail Refusal.not_left_behind }
+  proof marked_legs_are_sailed(self, id, @start_of(id), now)
   route = rebooking.unbooked(container.route, @voyages, now)
-  @containers[id] = Container { ..container, route }
+  prove sailed_legs(container.route, @start_of(id), @voyages, now).is_empty()
+  prove every leg in container.route.legs {
+    if @voyages[leg].has_departed(now) { route.legs.has(leg) }
+  }
+
+  proof marks_are_borne_out(container.route, route, @voyages, now)
+  @set_route(id, route)
   proof departed_legs_stay(old self, self, id, now)
 }

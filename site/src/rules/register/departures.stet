@@ -36,7 +36,11 @@ fn Register.recall(edit self, id: VoyageId, voyage: Voyage, now: Moment) {
   // Every booking stands, and a route only loses this ship, if it had been booked away from it.
   claim every box, before in old @containers {
     @containers.get(box)
-      == if succeeds { Container { ..before, route: before.route.forgetting(id) } } else { before }
+      == if succeeds {
+        Container { ..before, route: rebooking.forgetting(before.route, id) }
+      } else {
+        before
+      }
   }
 
   before = @voyages.get(id) else fail Refusal.gone
@@ -50,8 +54,31 @@ fn Register.recall(edit self, id: VoyageId, voyage: Voyage, now: Moment) {
   }
 
   if recalled.has_departed(now) { fail Refusal.departure_has_passed }
-  @voyages[id] = recalled
-  for _, edit container in @containers { container.route = container.route.forgetting(id) }
+  @set_dates(id, recalled)
+  @containers = forgetting(@containers, id)
+}
+
+fn forgetting(
+  containers: Map<ContainerId, Container>,
+  ship: VoyageId,
+) -> Map<ContainerId, Container> {
+  claim every id, _ in result { containers.has(id) }
+  claim every id, it in containers {
+    result.get(id) == Container { ..it, route: rebooking.forgetting(it.route, ship) }
+  }
+
+  var changed = copy containers
+  for id, container in containers {
+    invariant every other, _ in changed { containers.has(other) }
+    invariant every other, it in containers {
+      _rest.has(other)
+        or changed.get(other) == Container { ..it, route: rebooking.forgetting(it.route, ship) }
+    }
+
+    changed[id] = Container { ..container, route: rebooking.forgetting(container.route, ship) }
+  }
+
+  changed
 }
 
 fn Register.confirm(edit self, id: VoyageId, departs: Moment, now: Moment) {
@@ -76,7 +103,24 @@ fn Register.confirm(edit self, id: VoyageId, departs: Moment, now: Moment) {
   if not before.has_departed(now) { fail Refusal.not_presumed }
   if departs > now { fail Refusal.departure_to_come }
   if departs >= before.arrives { fail Refusal.departure_after_arrival }
-  @voyages[id] = Voyage { ..before, departs, is_confirmed: true }
+  @set_dates(id, Voyage { ..before, departs, is_confirmed: true })
+}
+
+// No container is marked on an unconfirmed ship, so its dates can't make a mark untrue.
+fn Register.set_dates(edit self, id: VoyageId, voyage: Voyage) {
+  proved require @voyages.has(id) and not @voyages[id].is_confirmed
+  proved require voyage.from == @voyages[id].from and voyage.to == @voyages[id].to
+  proved require not (voyage.is_confirmed and voyage.is_canceled)
+  claim identical(self, Register { ..old self, voyages: @voyages })
+  claim keeps_other_voyages(old self, self, id) and @voyages.get(id) == voyage
+
+  @voyages[id] = voyage
+  prove every _, it in @containers {
+    it.route.is_joined(it.details.origin, it.details.destination, @voyages)
+      and it.route.marks.are_in_turn(@voyages)
+  } by {
+    route_is_kept(it, old @voyages, @voyages)
+  }
 }
 
 fn Register.mark(edit self, id: ContainerId, ship: VoyageId, mark: Mark) {
@@ -105,11 +149,20 @@ fn Register.mark(edit self, id: ContainerId, ship: VoyageId, mark: Mark) {
   if not container.route.booked().has(ship) { fail Refusal.not_booked(number) }
   if container.route.marks.on(ship) is not none { fail Refusal.already_marked(number) }
   if mark == :aboard and @why_not_aboard(id, ship) is some(refusal) { fail refusal }
-  @containers[id].route.marks = container.route.marks.adding(ship, mark)
+  route = Route { ..container.route, marks: container.route.marks.adding(ship, mark) }
+  proof mark_is_true(self, id, ship, mark, route.marks)
+  prove route.booked() == container.route.booked()
+  prove route.bears_out_marks()
+  @set_route(id, route)
 }
 
 // What stops a container from being marked aboard a confirmed ship that it's booked on.
 pub fn Register.why_not_aboard(self, id: ContainerId, ship: VoyageId) -> Refusal? {
+  require @containers.has(id) and @voyages.has(ship)
+  spec route = @containers[id].route
+  claim (result is none)
+    == (route.booked().get(route.marks.aboard.size) == ship and @was_there_for(id, @voyages[ship]))
+
   container = @containers[id]
   if container.route.booked().get(container.route.marks.aboard.size) != ship {
     return :earlier_leg_unmarked(container.details.number)
@@ -141,7 +194,11 @@ pub fn Register.ships_to_board(self, id: ContainerId, now: Moment) -> List<Voyag
 
 // It isn't presumed to have sailed any further than its marks take it.
 fn Register.is_waiting(self, id: ContainerId, now: Moment) -> Bool {
-  @journey(id).carried_legs().all(leg => leg.mark == :aboard or not leg.voyage.has_departed(now))
+  require @containers.has(id)
+  spec route = @containers[id].route
+  claim result == (sailed_legs(route, @start_of(id), @voyages, now) == route.marks.aboard)
+
+  rebooking.Options(@journey(id), @voyages, now).sailed == @containers[id].route.marks.aboard
 }
 
 fn Register.board(edit self, id: ContainerId, ship: VoyageId, now: Moment) {
@@ -158,6 +215,9 @@ fn Register.board(edit self, id: ContainerId, ship: VoyageId, now: Moment) {
       and not before.route.legs.has(ship)
       and after.route.marks.aboard == before.route.marks.aboard + [ship]
       and after.route.marks.left_behind == before.route.marks.left_behind
+      and after.route.booked()
+        == after.route.marks.aboard
+          + rebooking.bookings_from(before.route, @voyages[ship].to, @voyages)
   }
 
   // It's never taken off a ship that it's presumed to have sailed on.
@@ -175,12 +235,27 @@ fn Register.board(edit self, id: ContainerId, ship: VoyageId, now: Moment) {
   if container.route.legs.has(ship) { fail Refusal.on_route(number) }
   if not @is_waiting(id, now) { fail Refusal.not_waiting(number) }
   if not @had_reached(id, voyage) { fail Refusal.not_reached(number) }
-  route = rebooking.diverted(container.route, ship, @voyages, now)
-  @containers[id] = Container { ..container, route }
+  onward = rebooking.bookings_from(container.route, voyage.to, @voyages)
+  route = rebooking.diverted(container.route, ship, onward, @voyages, now)
+  proof rebooking.filtered_legs_differ(container.route.legs, container.route.missed)
+  proof diversion_is_joined(container, route, ship, onward, @voyages)
+  proof mark_is_true(self, id, ship, :aboard, route.marks)
+  prove every leg in container.route.legs {
+    if @voyages[leg].has_departed(now) {
+      departed_legs(container.route, @voyages, now).has(leg) and route.legs.has(leg)
+    }
+  }
+
+  proof marks_are_borne_out(container.route, route, @voyages, now)
+  @set_route(id, route)
+  proof departed_legs_stay(old self, self, id, now)
 }
 
 // Whether the container was at the ship's port when it left, going by its marks alone.
 fn Register.had_reached(self, id: ContainerId, voyage: Voyage) -> Bool {
+  require @containers.has(id)
+  claim result == @was_there_for(id, voyage)
+
   container = @containers[id]
   cargo = if container.route.marks.aboard.last() is some(leg) {
     @voyages[leg].arrival()
@@ -191,15 +266,48 @@ fn Register.had_reached(self, id: ContainerId, voyage: Voyage) -> Bool {
   voyage.is_reached_by(cargo) and cargo.port != container.details.destination
 }
 
+// It hadn't got to its destination, and its last marked ship was in, or else its cargo was ready.
+spec fn Register.was_there_for(self, id: ContainerId, voyage: Voyage) -> Bool {
+  container = @containers.get(id) else return false
+  if voyage.is_canceled or voyage.from == container.details.destination { return false }
+  if container.route.marks.aboard.last() is some(leg) {
+    @voyages.get(leg) is some(last) and last.to == voyage.from and last.arrives <= voyage.departs
+  } else {
+    voyage.from == container.details.origin and every _, package in @packages {
+      if package.container == id { @shipments[package.shipment].ready <= voyage.departs }
+    }
+  }
+}
+
+// These marks would be true of the container.
+spec fn Register.can_have(self, id: ContainerId, marks: Marks) -> Bool {
+  @containers.get(id) is some(container)
+    and marks.are_on_confirmed_ships(@voyages)
+    and marks.are_in_turn(@voyages)
+    and marks.stop_at(container.details.destination, @voyages)
+    and every _, package in @packages {
+      if package.container == id and marks.aboard.first() is some(leg) {
+        @shipments[package.shipment].ready <= @voyages[leg].departs
+      }
+    }
+}
+
 // A ship can't have got in after the next one that its containers are marked aboard had left.
 fn Register.check_arrival(self, ship: VoyageId, arrives: Moment) {
+  claim succeeds
+    == every _, it in @containers { is_in_time(it.route.marks, ship, arrives, @voyages) }
+
   for _, container in @containers {
-    aboard = container.route.marks.aboard
-    if any i in 1..aboard.size {
-      aboard[i - 1] == ship and @voyages[aboard[i]].departs < arrives
-    } {
+    if not is_in_time(container.route.marks, ship, arrives, @voyages) {
       fail Refusal.belies_mark(container.details.number)
     }
+  }
+}
+
+fn is_in_time(marks: Marks, ship: VoyageId, arrives: Moment, timetable: Timetable) -> Bool {
+  every i in 1..marks.aboard.size {
+    marks.aboard[i - 1] != ship
+      or (timetable.get(marks.aboard[i]) is some(next) and arrives <= next.departs)
   }
 }
 

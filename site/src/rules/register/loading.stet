@@ -2,12 +2,21 @@ part of register
 
 // Nothing goes in or out of a container once its first sailing's cutoff has passed.
 pub fn Register.is_closed(self, id: ContainerId, now: Moment) -> Bool {
-  // It's open until its own cutoff, and closed after that.
-  claim if result { @cutoff_of(id) is some(cutoff) and cutoff <= now }
+  // It's open until its own cutoff, and closed after that. A confirmation outranks a slow clock.
+  claim if result {
+    @cutoff_of(id) is some(cutoff) and (cutoff <= now or @starts_on_confirmed_ship(id))
+  }
+
   claim if @cutoff_of(id) is some(cutoff) and cutoff < now { result }
 
   // However closing is worked out, a container that has left on any ship is closed.
   claim if @containers.get(id) is some(container) and not result {
+    container.route.marks.aboard.is_empty()
+  }
+
+  claim if @containers.get(id) is some(container)
+      and not result
+      and rebooking.agree_with_clock(container.route.legs, @voyages, now) {
     every start: Position {
       sailed_legs(container.route, start, @voyages, now).is_empty()
     }
@@ -21,10 +30,19 @@ pub fn Register.is_closed(self, id: ContainerId, now: Moment) -> Bool {
 pub fn Register.is_sealed(self, package: Package, now: Moment) -> Bool {
   claim if package.container is some(id) and @containers.has(id) and @is_closed(id, now) { result }
   claim if result {
-    package.container is some(id) and @cutoff_of(id) is some(at) and at <= now
+    package.container is some(id)
+      and @cutoff_of(id) is some(at)
+      and (at <= now or @starts_on_confirmed_ship(id))
   }
 
   package.container is some(id) and @is_closed(id, now)
+}
+
+spec fn Register.starts_on_confirmed_ship(self, id: ContainerId) -> Bool {
+  @containers.get(id) is some(container)
+    and container.route.booked().first() is some(leg)
+    and @voyages.get(leg) is some(voyage)
+    and voyage.is_confirmed
 }
 
 // The cutoff of the sailing that a container is to start on.

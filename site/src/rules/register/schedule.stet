@@ -64,8 +64,9 @@ fn Register.save_port(edit self, code: PortCode, port: Port, now: Moment) {
 
   prove every _, it in @containers {
     it.route.is_joined(it.details.origin, it.details.destination, @voyages)
+      and it.route.marks.are_in_turn(@voyages)
   } by {
-    chain_is_kept(it, old @voyages, @voyages)
+    route_is_kept(it, old @voyages, @voyages)
   }
 }
 
@@ -129,8 +130,9 @@ fn Register.save_voyage(edit self, id: VoyageId, voyage: Voyage, now: Moment) {
   @voyages[id] = saved
   prove every _, it in @containers {
     it.route.is_joined(it.details.origin, it.details.destination, @voyages)
+      and it.route.marks.are_in_turn(@voyages)
   } by {
-    chain_is_kept(it, old @voyages, @voyages)
+    route_is_kept(it, old @voyages, @voyages)
   }
 }
 
@@ -159,7 +161,8 @@ fn Register.remove_voyage(edit self, id: VoyageId) {
   @voyages.swap_remove(id)
   prove every _, it in @containers {
     it.route.is_joined(it.details.origin, it.details.destination, @voyages)
+      and it.route.marks.are_in_turn(@voyages)
   } by {
-    chain_is_kept(it, old @voyages, @voyages)
+    route_is_kept(it, old @voyages, @voyages)
   }
 }
