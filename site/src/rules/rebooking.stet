@@ -288,6 +288,5 @@ pub fn without(legs: [VoyageId], ship: VoyageId) -> List<VoyageId> {
   claim every id: VoyageId { result.has(id) == (legs.has(id) and id != ship) }
   claim if has_no_repeats(legs) { has_no_repeats(result) }
 
-  proof other_legs_differ(legs, ship)
   legs.filter(id => id != ship)
 }

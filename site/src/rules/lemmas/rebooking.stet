@@ -69,11 +69,8 @@ pub proof fn marked_legs_come_first(
   require is_workable(route.marks.aboard, start, timetable, route.marks)
   claim route.marks.aboard.is_prefix_of(sailed_legs(route, start, timetable, now))
 
-  spec (aboard, all) = (route.marks.aboard, boarded(route.booked(), start, timetable, route.marks))
-  first_are_boarded(aboard, route.booked(), start, timetable, route.marks)
-  prove aboard + all[aboard.size..] == all
-  filter_all(aboard, id => is_gone(id, timetable, now))
-  filter_join(aboard, all[aboard.size..], id => is_gone(id, timetable, now))
+  first_are_boarded(route.marks.aboard, route.booked(), start, timetable, route.marks)
+  filter_all(route.marks.aboard, id => is_gone(id, timetable, now))
 }
 
 proof fn first_are_boarded(
@@ -186,12 +183,6 @@ proof fn left_out_in_turn(legs: [VoyageId], first: [VoyageId], second: [VoyageId
   if legs.size > 0 { left_out_in_turn(legs[..legs.size - 1], first, second) }
 }
 
-proof fn other_legs_differ(legs: [VoyageId], ship: VoyageId) {
-  claim if has_no_repeats(legs) { has_no_repeats(legs.filter(id => id != ship)) }
-
-  if legs.size > 0 { other_legs_differ(legs[..legs.size - 1], ship) }
-}
-
 proof fn missed_leg_is_not_booked(legs: [VoyageId], missed: [VoyageId], ship: VoyageId) {
   require missed.has(ship)
 
@@ -210,8 +201,6 @@ proof fn ends_differ(legs: [VoyageId], first: [VoyageId], last: [VoyageId]) {
   require first.is_prefix_of(legs) and last == legs[legs.size - last.size..]
   claim has_no_repeats(last)
   claim every id in last { legs.has(id) and not first.has(id) }
-
-  prove every i in 0..last.size { last[i] == legs[legs.size - last.size + i] }
 }
 
 // A container that was marked aboard, went on a ship and is still booked onward goes by those.

@@ -17,7 +17,6 @@ proof fn workable_is_chain(
 proof fn route_is_kept(container: Container, before: Timetable, after: Timetable) {
   spec route = container.route
   spec details = container.details
-  spec aboard = container.route.marks.aboard
 
   require route.is_joined(details.origin, details.destination, before)
   require route.bears_out_marks()
@@ -38,9 +37,7 @@ proof fn route_is_kept(container: Container, before: Timetable, after: Timetable
   claim route.marks.are_in_turn(after)
 
   prove every id in route.booked() { route.legs.has(id) }
-  prove every i in 0..aboard.size { route.legs.has(aboard[i]) and before[aboard[i]].is_confirmed }
   if route.booked().last() is some(last) {
-    chain_is_kept(route.booked(), details.origin, details.destination, before, after)
     chain_is_kept(route.booked(), details.origin, before[last].to, before, after)
   }
 }
@@ -179,10 +176,6 @@ proof fn marks_are_borne_out(before: Route, after: Route, timetable: Timetable, 
   }
 
   claim after.bears_out_marks()
-
-  prove every leg in before.marks.left_behind {
-    before.legs.has(leg) and timetable[leg].has_departed(now) and not after.marks.aboard.has(leg)
-  }
 }
 
 // A container's marks stay true with one more, if it's marked aboard only a ship that it had
@@ -207,10 +200,6 @@ proof fn mark_is_true(
   claim register.can_have(id, marks)
 
   prove before.are_in_turn(register.voyages)
-  prove every i in 0..before.aboard.size {
-    marks.aboard[i] == before.aboard[i] and register.voyages.has(before.aboard[i])
-  }
-
   prove marks.are_in_turn(register.voyages)
   prove every leg in marks.aboard { before.aboard.has(leg) or (leg == ship and mark == :aboard) }
 }

@@ -69,12 +69,6 @@ fn forgetting(
 
   var changed = copy containers
   for id, container in containers {
-    invariant every other, _ in changed { containers.has(other) }
-    invariant every other, it in containers {
-      _rest.has(other)
-        or changed.get(other) == Container { ..it, route: rebooking.forgetting(it.route, ship) }
-    }
-
     changed[id] = Container { ..container, route: rebooking.forgetting(container.route, ship) }
   }
 
