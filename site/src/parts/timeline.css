@@ -34,7 +34,7 @@
 
 .leg span { overflow: hidden; margin-inline: 0.4rem; text-overflow: ellipsis; white-space: nowrap }
 .leg.carried { background: var(--primary); color: var(--primary-foreground) }
-.leg.carried.presumed { border: 1.5px dashed var(--primary); background: var(--selected); color: var(--primary-text) }
+.leg.carried.presumed { border: 1.5px solid var(--primary); background: var(--selected); color: var(--primary-text) }
 .leg.carried.aboard { background: var(--foreground); color: var(--background) }
 .leg.broken { border: 1px solid; background: var(--destructive-soft); color: var(--destructive) }
 .leg:is(.replaced, .missed) { background: var(--accent); color: var(--muted-foreground); text-decoration: line-through }

@@ -71,6 +71,7 @@ view JourneyRow(register: Register, id: ContainerId, scale: Scale) {
       <i class="now" style.left="{scale.at(desk.now)}%"></i>
       for index, leg in legs key index {
         if look_of(leg, proposed) == :carried
+            and leg.cargo.time <= leg.voyage.cutoff()
             and leg.cargo.port != register.containers[id].details.origin {
           <i
             class="wait"

@@ -70,7 +70,7 @@ view Sailings() at "/sailings" in Frame {
         "cutoff" => "{words.moment(row.cutoff)}"
         "departs" => "{words.moment(row.departs)}"
         "arrives" => "{words.moment(row.arrives)}"
-        "stage" => <span>
+        "stage" => <span class="stage">
           <StageBadge stage={row.stage}/>
           if row.is_presumed { <Unconfirmed/> }
         </span>
