@@ -8,6 +8,7 @@ pub type Refusal =
   | voyage_has_departed
   | voyage_has_not_departed
   | voyage_is_confirmed
+  | cutoff_is_fixed
   | not_presumed
   | departure_has_passed
   | departure_to_come
@@ -42,6 +43,7 @@ pub fn Refusal.message(self) -> Text {
     :voyage_has_not_departed =>
       "A container is booked on this sailing, so it can't be moved into the past."
     :voyage_is_confirmed => "This ship's departure is confirmed, so that and its ports are fixed, and it can't be canceled."
+    :cutoff_is_fixed => "This ship has left, so its cutoff can't change. A container that it took late can be marked aboard."
     :not_presumed => "This ship isn't presumed to have left."
     :departure_has_passed => "A ship that hasn't left needs a departure that's still to come."
     :departure_to_come => "A real departure has to be at a time that has passed."

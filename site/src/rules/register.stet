@@ -82,6 +82,7 @@ pub type Change =
   | save_port(PortCode, Port)
   | remove_port(PortCode)
   | save_voyage(VoyageId, Voyage)
+  | set_cutoff(VoyageId, CutoffHours?)  // These are its own hours, or none for its port's.
   | remove_voyage(VoyageId)
   | recall(VoyageId, Voyage)  // It never left after all, and has these dates or is canceled.
   | confirm(VoyageId, Moment)
@@ -156,7 +157,7 @@ pub fn Register.apply(edit self, change: Change, now: Moment) fails Refusal {
   claim keeps_sealed_cargo(old self, self, now)
   claim keeps_sealed_cargo_ready(old self, self, now)
   claim @last_shipment >= old @last_shipment
-  claim keeps_cutoff_hours(old self, self, now)
+  claim if change is not :set_cutoff(_, _) { keeps_cutoff_hours(old self, self, now) }
   claim if change is :save_port(_, _) { opens_and_closes_nothing(old self, self, now) }
 
   // A package only leaves the register, or its place, by an edit that asks for that.
@@ -202,6 +203,7 @@ pub fn Register.apply(edit self, change: Change, now: Moment) fails Refusal {
     :save_port(code, port) => @save_port(code, port, now)
     :remove_port(code) => @remove_port(code)
     :save_voyage(id, voyage) => @save_voyage(id, voyage, now)
+    :set_cutoff(id, own_hours) => @set_cutoff(id, own_hours, now)
     :remove_voyage(id) => @remove_voyage(id)
     :recall(id, voyage) => @recall(id, voyage, now)
     :confirm(id, departs) => @confirm(id, departs, now)
@@ -259,7 +261,7 @@ spec fn brings_back_no_ship(before: Register, after: Register, now: Moment) -> B
   }
 }
 
-// Only its vessel's name and its arrival can change, for as long as it's in the register.
+// Its departure, its ports and its hours are fixed, for as long as it's in the register.
 spec fn keeps_confirmed_departures(before: Register, after: Register) -> Bool {
   every id, was in before.voyages {
     if was.is_confirmed and after.voyages.get(id) is some(voyage) {

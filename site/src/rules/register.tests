@@ -293,6 +293,7 @@ fn some_changes(one: Few, other: Few, today: Int) -> List<Change> {
     :save_port(from, Port { name: "Port", cutoff_hours: other * 12 }),
     :remove_port(to),
     :save_voyage(VoyageId(one + other), sailing(from, today + 2, to, today + 5)),
+    :set_cutoff(VoyageId(one), if one == other { none } else { some(other * 12) }),
     :remove_voyage(VoyageId(one)),
     :board(box, VoyageId(one + other)),
     :mark(box, VoyageId(other), if today % 2 == 0 { :aboard } else { :left_behind }),

@@ -16,8 +16,8 @@ pub data Port { name: Name, cutoff_hours: CutoffHours }
 pub data Position { port: PortCode, time: Moment }
 
 // One ship's sailing from one port to the next. It has a copy of its port's cutoff, so that a later
-// change to the port can't alter what it had accepted when it closed. Once it `is_confirmed`,
-// `departs` is when it really left.
+// change to the port can't alter what it had accepted when it closed. If it `has_own_cutoff`, those
+// hours were set for it alone. Once it `is_confirmed`, `departs` is when it really left.
 pub data Voyage {
   vessel: Name,
   from: PortCode,
@@ -27,6 +27,7 @@ pub data Voyage {
   cutoff_hours: CutoffHours = 0,
   is_canceled: Bool = false,
   is_confirmed: Bool = false,
+  has_own_cutoff: Bool = false,
 } where from != to and departs < arrives
 
 // The last time at which cargo is accepted.
@@ -54,9 +55,10 @@ fn Voyage.is_past_cutoff(self, now: Moment) -> Bool {
   @is_confirmed or @cutoff() < now or @departs <= now
 }
 
-// It keeps its own hours if it has closed under them, or would have under the new ones. A canceled
-// voyage goes by its dates too, since it may be put back on.
+// It keeps its hours if they're its own, if it has closed under them, or if it would have under the
+// new ones. A canceled voyage goes by its dates too, since it may be put back on.
 pub fn Voyage.following(self, cutoff_hours: CutoffHours, now: Moment) -> Voyage {
+  if @has_own_cutoff { return self }
   changed = Voyage { ..self, cutoff_hours }
   if @is_past_cutoff(now) or changed.is_past_cutoff(now) { self } else { changed }
 }

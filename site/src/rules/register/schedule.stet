@@ -45,10 +45,12 @@ fn Register.save_port(edit self, code: PortCode, port: Port, now: Moment) {
   claim keeps_cutoff_hours(old self, self, now)
   claim opens_and_closes_nothing(old self, self, now)
 
-  // New hours do reach each of the port's voyages whose cutoff is still to come under both.
+  // New hours do reach each voyage that follows the port, if its cutoff is still to come under
+  // both.
   claim every id, was in old @voyages {
     if was.from == code
         and not was.is_confirmed
+        and not was.has_own_cutoff
         and (old @ports)[code].cutoff_hours != port.cutoff_hours
         and now < was.departs - was.cutoff_hours * 1h
         and now < was.departs - port.cutoff_hours * 1h {
@@ -118,10 +120,20 @@ fn Register.save_voyage(edit self, id: VoyageId, voyage: Voyage, now: Moment) {
 
   port = @ports.get(voyage.from) else fail Refusal.gone
   if not @ports.has(voyage.to) { fail Refusal.gone }
-  var saved = Voyage { ..voyage, cutoff_hours: port.cutoff_hours, is_confirmed: false }
+  var saved = Voyage {
+    ..voyage,
+    cutoff_hours: port.cutoff_hours,
+    is_confirmed: false,
+    has_own_cutoff: false,
+  }
+
   if @voyages.get(id) is some(before) {
     saved.is_confirmed = before.is_confirmed
-    if before.from == voyage.from { saved.cutoff_hours = before.cutoff_hours }
+    if before.from == voyage.from {
+      saved.cutoff_hours = before.cutoff_hours
+      saved.has_own_cutoff = before.has_own_cutoff
+    }
+
     check_departure(before, saved, now)
     if @is_booked(id) { check_booked_voyage(before, saved, now) }
     @check_arrival(id, saved.arrives)
@@ -150,6 +162,16 @@ fn check_booked_voyage(before: Voyage, after: Voyage, now: Moment) {
   } else if after.has_departed(now) {
     fail Refusal.voyage_has_not_departed
   }
+}
+
+fn Register.set_cutoff(edit self, id: VoyageId, own_hours: CutoffHours?, now: Moment) {
+  before = @voyages.get(id) else fail Refusal.gone
+  cutoff_hours = own_hours else @ports[before.from].cutoff_hours
+
+  // Other hours would change which containers a departed ship is taken to have sailed with.
+  is_fixed = before.is_confirmed or (before.has_departed(now) and @is_booked(id))
+  if is_fixed and cutoff_hours != before.cutoff_hours { fail Refusal.cutoff_is_fixed }
+  @voyages[id] = Voyage { ..before, cutoff_hours, has_own_cutoff: own_hours is not none }
 }
 
 fn Register.remove_voyage(edit self, id: VoyageId) {
