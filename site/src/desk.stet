@@ -73,8 +73,10 @@ fn forget_history() {
 }
 
 // This is for a button. A refusal is shown in a toast.
-pub fn attempt(change: Change, news: Str) -> ignorable Bool {
-  commit([change], news) catch refusal {
+pub fn attempt(change: Change, news: Str) -> ignorable Bool { attempt_all([change], news) }
+
+pub fn attempt_all(changes: [Change], news: Str) -> Bool {
+  commit(changes, news) catch refusal {
     toasts.show(refusal.message(), kind: :error)
     return false
   }
@@ -83,12 +85,12 @@ pub fn attempt(change: Change, news: Str) -> ignorable Bool {
 }
 
 pub fn ask_to_remove(change: Change, question: Str, detail: Str, news: Str) -> Bool {
-  await ask_first(change, question, detail, "Remove it", "Remove it again.", news)
+  await ask_first([change], question, detail, "Remove it", "Remove it again.", news)
 }
 
-// This asks first, unless the change would be refused anyway.
+// This asks first, unless the changes would be refused anyway.
 pub fn ask_first(
-  change: Change,
+  changes: [Change],
   question: Str,
   detail: Str,
   accept: Str,
@@ -96,7 +98,7 @@ pub fn ask_first(
   news: Str,
 ) -> Bool {
   seen = copy @register
-  _ = seen.after([change], Clock.now()) catch refusal {
+  _ = seen.after(changes, Clock.now()) catch refusal {
     toasts.show(refusal.message(), kind: :error)
     return false
   }
@@ -112,7 +114,7 @@ pub fn ask_first(
     return false
   }
 
-  attempt(change, news)
+  attempt_all(changes, news)
 }
 
 // This is for a form, which shows a refusal at its end and keeps what was typed.

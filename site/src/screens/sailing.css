@@ -8,6 +8,10 @@
 .slip output { color: var(--primary-text); font-size: 1.3rem; font-weight: 700; line-height: 1 }
 .slip input { width: 100%; min-height: 2rem }
 
+.own-cutoff { display: flex; flex: 1 1 100%; flex-flow: row wrap; align-items: end; gap: 0.5rem 0.75rem }
+.own-cutoff > * { margin: 0 }
+.own-cutoff > p { padding-block: 0.4rem }
+
 .departure { display: flex; flex-flow: row wrap; align-items: center; gap: 0.75rem 1.5rem }
 .departure > p { flex: 1 1 16rem; max-width: none; margin: 0 }
 

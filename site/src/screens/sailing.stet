@@ -8,7 +8,7 @@ import ../parts/impact_report { Preview, PreviewReport }
 import ../parts/labels { StageBadge, Unconfirmed }
 import ../rules/impact { Impact }
 import ../rules/register { Change }
-import ../rules/voyages { Voyage, VoyageId }
+import ../rules/voyages { CutoffHours, Voyage, VoyageId }
 import ../rules/words
 import ../unsaved
 
@@ -63,8 +63,14 @@ fn is_recall(saved: Voyage, dates: Dates) -> Bool {
   saved.is_presumed(desk.now) and (dates.is_canceled or dates.departs > desk.now)
 }
 
-fn preview_of(id: VoyageId, saved: Voyage, dates: Dates) -> Preview {
-  if dates.arrives <= dates.departs { return :refused("It has to arrive after it departs.") }
+type Unsavable { reason: Text }
+
+// `hours` is what has been entered for the cutoff, if anything. A blank asks for the port's.
+fn changes_for(id: VoyageId, saved: Voyage, dates: Dates, hours: Text?) -> List<Change> {
+  if dates.arrives <= dates.departs {
+    fail Unsavable { reason: "It has to arrive after it departs." }
+  }
+
   voyage = Voyage {
     ..saved,
     departs: dates.departs,
@@ -72,20 +78,37 @@ fn preview_of(id: VoyageId, saved: Voyage, dates: Dates) -> Preview {
     is_canceled: dates.is_canceled,
   }
 
-  change: Change = if is_recall(saved, dates) {
-    :recall(id, voyage)
-  } else {
-    :save_voyage(id, voyage)
+  // The dates go first, since a ship has to be back in port before its cutoff can change.
+  var changes = List<Change>()
+  if is_recall(saved, dates) {
+    changes.push(:recall(id, voyage))
+  } else if voyage != saved {
+    changes.push(:save_voyage(id, voyage))
   }
 
-  Preview([change])
+  if hours is some(entry) { changes.push(:set_cutoff(id, read_hours(entry))) }
+  changes
+}
+
+fn read_hours(entry: Str) -> CutoffHours? {
+  if entry.is_blank() { return none }
+  if entry.trim().to_int() is some(number) and CutoffHours.of(number) is some(hours) {
+    return hours
+  }
+
+  fail Unsavable { reason: "Enter its cutoff in whole hours, from 0 to 720." }
+}
+
+fn preview_of(id: VoyageId, saved: Voyage, dates: Dates, hours: Text?) -> Preview {
+  Preview(changes_for(id, saved, dates, hours) catch it { return :refused(it.reason) })
 }
 
 view Reschedule(id: VoyageId, saved: Voyage, on.record) {
   var dates = Dates(saved)
-  live is_changed = @dates != Dates(saved)
+  var hours: Text? = none
+  live is_changed = @dates != Dates(saved) or @hours is not none
   live has_left = saved.has_departed(desk.now)
-  live preview = preview_of(id, saved, @dates)
+  live preview = preview_of(id, saved, @dates, @hours)
   live slip = (@dates.arrives - saved.arrives) / 24h
 
   task guard_dates {
@@ -99,13 +122,19 @@ view Reschedule(id: VoyageId, saved: Voyage, on.record) {
     if not @has_left { @dates.departs = saved.departs + days * 24h }
   }
 
+  fn discard() {
+    @dates = Dates(saved)
+    @hours = none
+  }
+
   fn save() {
     :accepted(changed) = copy @preview else return
+    changes = changes_for(id, saved, @dates, @hours) catch _ { panic("they were just previewed") }
     impact = Impact(id, desk.register, changed, desk.now)
     news = "Saved the changes to {saved.vessel}."
     is_saved = if is_recall(saved, @dates) {
       await desk.ask_first(
-        :recall(id, changed.voyages[id]),
+        changes,
         "Did {saved.vessel} never leave?",
         "It's presumed to have left on {words.moment(saved.departs)}. Its cargo may open again.",
         "Yes, it never left",
@@ -113,16 +142,16 @@ view Reschedule(id: VoyageId, saved: Voyage, on.record) {
         news,
       )
     } else {
-      desk.attempt(:save_voyage(id, changed.voyages[id]), news)
+      desk.attempt_all(changes, news)
     }
 
-    if is_saved and (not impact.broken.is_empty() or impact.lost_promises() > 0) {
-      router.push("/disruptions")
-    }
+    if not is_saved { return }
+    @hours = none
+    if not impact.broken.is_empty() or impact.lost_promises() > 0 { router.push("/disruptions") }
   }
 
   if @has_left {
-    <Departure id={id} voyage={saved} has_unsaved_dates={@is_changed} on.record={on.record()}/>
+    <Departure id={id} voyage={saved} has_unsaved_changes={@is_changed} on.record={on.record()}/>
   }
   <form class="card reschedule" on.submit={await save()}>
     <label class="slip">
@@ -141,6 +170,11 @@ view Reschedule(id: VoyageId, saved: Voyage, on.record) {
     </label>
     <MomentInput label="Departure" moment={edit @dates.departs}/>
     <MomentInput label="Arrival" moment={edit @dates.arrives}/>
+    <CutoffField
+      saved={saved}
+      previewed={if @preview is :accepted(changed) { changed.voyages.get(id) } else { none }}
+      hours={edit @hours}
+    />
     <footer>
       if not saved.is_confirmed {
         <label><input type="checkbox" checked={edit @dates.is_canceled}/>"Canceled"</label>
@@ -148,7 +182,7 @@ view Reschedule(id: VoyageId, saved: Voyage, on.record) {
       <span class="warning unsaved">
         if @is_changed { "This is a preview, and isn't saved yet." }
       </span>
-      <button type="button" class="end" disabled={not @is_changed} on.click={@dates = Dates(saved)}>
+      <button type="button" class="end" disabled={not @is_changed} on.click={discard()}>
         "Discard"
       </button>
       <button class="primary" disabled={not @is_changed or @preview is :refused(_)}>
@@ -159,8 +193,38 @@ view Reschedule(id: VoyageId, saved: Voyage, on.record) {
   <PreviewReport voyage={id} preview={@preview}/>
 }
 
+// The field is blank unless the cutoff is its own, so that the port's hours can be entered as that.
+view CutoffField(saved: Voyage, previewed: Voyage?, edit hours: Text?) {
+  live port_hours = desk.register.ports[saved.from].cutoff_hours
+  live saved_entry = if saved.has_own_cutoff { "{saved.cutoff_hours}" } else { "" }
+  live is_like_port = not saved.has_own_cutoff and saved.cutoff_hours == @port_hours
+
+  <div class="own-cutoff">
+    <label>
+      "Own cutoff, in hours before departure"
+      <input
+        inputmode="numeric"
+        placeholder="{previewed?.cutoff_hours else saved.cutoff_hours}"
+        value={@hours else @saved_entry}
+        on.input={@hours = if value == @saved_entry { none } else { some(value) }}
+      />
+    </label>
+    <button
+      type="button"
+      disabled={if @hours is some(entry) { entry.is_blank() } else { @is_like_port }}
+      on.click={@hours = if @is_like_port { none } else { some("") }}
+    >
+      "Use the port's cutoff"
+    </button>
+    <p class="muted">
+      if previewed is some(voyage) { "That makes it {words.moment(voyage.cutoff())}. " }
+      "The port's is {@port_hours} h."
+    </p>
+  </div>
+}
+
 // A real departure would start the sailing's own form afresh, so that has to be dealt with first.
-view Departure(id: VoyageId, voyage: Voyage, has_unsaved_dates: Bool, on.record) {
+view Departure(id: VoyageId, voyage: Voyage, has_unsaved_changes: Bool, on.record) {
   <div class="card departure">
     <p>
       if voyage.is_confirmed {
@@ -171,7 +235,7 @@ view Departure(id: VoyageId, voyage: Voyage, has_unsaved_dates: Bool, on.record)
       }
     </p>
     if not voyage.is_confirmed or not desk.register.unmarked_on(id).is_empty() {
-      <DepartureButton voyage={voyage} disabled={has_unsaved_dates} on.click={on.record()}/>
+      <DepartureButton voyage={voyage} disabled={has_unsaved_changes} on.click={on.record()}/>
     }
   </div>
 }

@@ -58,7 +58,7 @@ view Sailings() at "/sailings" in Frame {
   <title>"Sailings"</title>
   <header>
     <hgroup>
-      <h1>"Sailings"</h1><p>"Open one to change its dates and see who's affected."</p>
+      <h1>"Sailings"</h1><p>"Open one to change its dates or its cutoff, and see who's affected."</p>
     </hgroup>
     <AddButton label="New sailing" on.click={@is_adding = true}/>
   </header>
