@@ -71,7 +71,7 @@ input.search { max-width: 20rem }
 :is(.proposals, .departures, .route) > li { flex-wrap: wrap }
 :is(.proposals, .departures, .route) > li > div { flex: 1 1 16rem }
 
-.stage { display: inline-grid; justify-items: start; gap: 0.2rem }
+.stacked { display: inline-grid; justify-items: start; gap: 0.2rem }
 
 /* An older register may have hundreds, which would push the work below them out of sight. */
 .departures { max-height: 24rem; overflow-y: auto }

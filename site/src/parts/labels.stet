@@ -86,3 +86,8 @@ pub view StageBadge(stage: Stage) {
 pub view Unconfirmed() {
   " " <span class="badge warning">"Unconfirmed"</span>
 }
+
+// This goes after a cutoff that was set for one sailing.
+pub view OwnCutoff() {
+  " " <span class="badge primary">"Own cutoff"</span>
+}

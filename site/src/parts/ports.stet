@@ -64,9 +64,10 @@ pub view Ports() {
 }
 
 view KeptCutoffs(code: PortCode) {
-  for index, voyage in desk.register.voyages_with_own_hours(code, desk.now) key index {
+  for index, voyage in desk.register.voyages_keeping_hours(code, desk.now) key index {
+    whose = if voyage.has_own_cutoff { "its own" } else { "its" }
     <p role="alert" class="alert warning">
-      "{voyage.vessel} keeps its {voyage.cutoff_hours} h, so its cutoff stays {words.moment(voyage.cutoff())}."
+      "{voyage.vessel} keeps {whose} {voyage.cutoff_hours} h, so its cutoff stays {words.moment(voyage.cutoff())}."
     </p>
   }
 }

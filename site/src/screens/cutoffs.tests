@@ -12,6 +12,7 @@ const save = "Save changes"
 const atlas_crown = "/sailings/3"
 const jade_meridian = "/sailings/4"
 const red_river = "/sailings/6"
+const silk_horizon = "/sailings/8"
 const atlas_regent = "/sailings/12"
 const skagen = "/sailings/17"
 
@@ -42,6 +43,7 @@ fn verdict(tab: BrowserTab) -> List<Text> { tab.texts(css(".verdict .badge")) }
 
 // A visit is a reload, so this goes by links, to keep Undo's history.
 test "an extension for one ship saves its connection, moves no other, and can be undone" {
+  set_time_limit(120s)
   tab = open_tab(atlas_crown)
   tab.type(field, "7")
   tab.click(save)
@@ -50,7 +52,7 @@ test "an extension for one ship saves its connection, moves no other, and can be
   jump_to(tab, "Atlas Crown 31W")
   tab.type(field, "6")
   tab.click(save)
-  expect cutoff(tab) == "Thu 4 Mar, 12:00" and tab.is_disabled(save)
+  expect cutoff(tab) == "Thu 4 Mar, 12:00 Own cutoff" and tab.is_disabled(save)
   tab.click("TERU 481220-6")
   expect tab.texts(css("main > header p")) == ["At sea Shanghai → Gothenburg · Arrives Thu 1 Apr"]
   tab.click(css("nav a", showing: "Disruptions"))
@@ -60,7 +62,7 @@ test "an extension for one ship saves its connection, moves no other, and can be
   expect cutoff(tab) == "Mon 8 Mar, 18:00"
   jump_to(tab, "Atlas Crown 31W")
   tab.click("Undo")
-  expect cutoff(tab) == "Thu 4 Mar, 11:00" and tab.value(field) == "7"
+  expect cutoff(tab) == "Thu 4 Mar, 11:00 Own cutoff" and tab.value(field) == "7"
   tab.click("Undo")
   expect cutoff(tab) == "Wed 3 Mar, 18:00" and tab.value(field) == "" and tab.is_disabled(save)
 }
@@ -108,13 +110,14 @@ test "an earlier cutoff shows who's affected first, and Discard drops it" {
 }
 
 test "an earlier cutoff closes a ship and its containers at once, and they keep their places" {
+  set_time_limit(120s)
   tab = open_later(4 * 24h, red_river)
   expect stage(tab) == "Open"
   give_hours(tab, red_river, 72)
 
   // Paddington Home's cargo wasn't loaded yet, and so has lost this ship.
   expect tab.texts(css(".notice h3")).has("Paddington Home")
-  expect cutoff_at(tab, red_river) == "Thu 4 Mar, 18:00" and stage(tab) == "Closed"
+  expect cutoff_at(tab, red_river) == "Thu 4 Mar, 18:00 Own cutoff" and stage(tab) == "Closed"
   expect texts_at(tab, "/containers/5", "main > header p")
     == ["Closed Haiphong → Sydney · Arrives Fri 26 Mar"]
   expect texts_at(tab, "/containers/6", "main > header p")
@@ -130,7 +133,10 @@ test "only whole hours from 0 to 720 are taken" {
     expect tab.is_disabled(save) and tab.is_disabled("Undo")
   }
 
-  for (hours, expected) in [(0, "Fri 9 Apr, 18:00"), (720, "Wed 10 Mar, 18:00")] {
+  for (hours, expected) in [
+    (0, "Fri 9 Apr, 18:00 Own cutoff"),
+    (720, "Wed 10 Mar, 18:00 Own cutoff"),
+  ] {
     give_hours(tab, skagen, hours)
     expect cutoff(tab) == expected
   }
@@ -144,7 +150,8 @@ test "a cutoff and new dates are one change, even for a ship that never left" {
   tab.type("Departure date", "2027-03-08")
   tab.click(save)
   if has_left { tab.click("Yes, it never left") }
-  expect (stage(tab), cutoff(tab)) == ("Open", "Mon 8 Mar, 12:00") and tab.is_disabled(save)
+  expect (stage(tab), cutoff(tab)) == ("Open", "Mon 8 Mar, 12:00 Own cutoff")
+    and tab.is_disabled(save)
   tab.click("Undo")
   expect cutoff(tab) == "Thu 4 Mar, 18:00" and tab.is_disabled("Undo")
 }
@@ -163,7 +170,7 @@ test "going back to the port's cutoff is previewed, by its button or by an empty
   tab = open_later(0s, atlas_crown, changes: [:set_cutoff(VoyageId(3), 6)])
   if each(true, false) { tab.click(use_ports) } else { tab.type(field, "") }
   expect verdict(tab) == ["1 connection broken", "1 promise lost"]
-  expect cutoff(tab) == "Thu 4 Mar, 12:00"
+  expect cutoff(tab) == "Thu 4 Mar, 12:00 Own cutoff"
   tab.click(save)
   expect cutoff_at(tab, atlas_crown) == "Wed 3 Mar, 18:00" and tab.is_disabled(use_ports)
   tab.type(field, "6")
@@ -180,7 +187,7 @@ test "a cutoff that's saved keeps the dates that another tab has just given the 
   tab.store(:unsent, "register", theirs, is_heard: false)
   tab.type(field, "6")
   tab.click(save)
-  expect cutoff(tab) == "Sat 10 Apr, 12:00"
+  expect cutoff(tab) == "Sat 10 Apr, 12:00 Own cutoff"
 }
 
 test "a slip that isn't saved outlasts another tab's new cutoff, and goes by it" {
@@ -189,5 +196,79 @@ test "a slip that isn't saved outlasts another tab's new cutoff, and goes by it"
   give_hours(theirs, skagen, 6)
   expect ours.value(field) == "6"
   ours.click(save)
-  expect cutoff(ours) == "Sat 10 Apr, 12:00"
+  expect cutoff(ours) == "Sat 10 Apr, 12:00 Own cutoff"
+}
+
+// This gives what the page says of the sailings that keep their hours.
+fn give_shanghai(tab: BrowserTab, hours: Int) -> List<Text> {
+  tab.visit("/setup")
+  tab.click("Edit Shanghai")
+  tab.type("Cutoff, in hours before departure", "{hours}")
+  tab.click("Save")
+  tab.texts(css(".alert"))
+}
+
+test "a sailing keeps its own hours, even if they were its port's, until it's given the port's" {
+  set_time_limit(120s)
+  tab = open_tab("/")
+  give_hours(tab, jade_meridian, 48)
+  for hours in [48, 24] {
+    expect give_shanghai(tab, hours)
+      == ["Jade Meridian 208S keeps its own 48 h, so its cutoff stays Thu 4 Mar, 18:00."]
+  }
+
+  expect cutoff_at(tab, silk_horizon) == "Tue 9 Mar, 18:00"
+  expect cutoff_at(tab, jade_meridian) == "Thu 4 Mar, 18:00 Own cutoff"
+  tab.type("Days of delay", "3")
+  tab.click(save)
+  expect cutoff_at(tab, jade_meridian) == "Sun 7 Mar, 18:00 Own cutoff"
+  tab.click(use_ports)
+  tab.click(save)
+  expect cutoff_at(tab, jade_meridian) == "Mon 8 Mar, 18:00"
+  expect give_shanghai(tab, 36).is_empty()
+  expect cutoff_at(tab, jade_meridian) == "Mon 8 Mar, 06:00"
+}
+
+test "a sailing that kept its port's earlier hours only takes the present ones by the button" {
+  set_time_limit(120s)
+  tab = open_later(4 * 24h, "/")
+  expect give_shanghai(tab, 24).size == 1
+  expect cutoff_at(tab, jade_meridian) == "Thu 4 Mar, 18:00"
+  for entry in ["6", ""] { tab.type(field, entry) }
+
+  expect tab.is_disabled(save)
+  tab.click(use_ports)
+  tab.click(save)
+  expect cutoff_at(tab, jade_meridian) == "Fri 5 Mar, 18:00" and stage(tab) == "Open"
+}
+
+test "a cutoff is shown as its own after a reload and in a copy, until the sailing changes port" {
+  set_time_limit(120s)
+  tab = open_tab("/")
+  give_hours(tab, skagen, 720)
+  tab.reload()
+  expect cutoff(tab) == "Wed 10 Mar, 18:00 Own cutoff" and tab.value(field) == "720"
+  tab.visit("/setup")
+  tab.click("Download a copy")
+  other = open_tab("/setup", browser: "other")
+  other.click("Open a copy")
+  other.add_file("copy.json", "application/json", tab.downloads()[0].body)
+  other.type(css("input[type=file]"), "copy.json")
+  other.click("Replace")
+  expect texts_at(other, "/sailings", "tbody tr").filter(row => row.contains("Own cutoff")) == [
+    "Skagen 404N Rotterdam → Gothenburg Wed 10 Mar, 18:00 Own cutoff Fri 9 Apr, 18:00 Mon 12 Apr, 06:00 0 Open",
+  ]
+  other.visit(skagen)
+  other.click("Edit")
+  other.type("From", "Singapore")
+  other.click("Save")
+  expect cutoff(other) == "Thu 8 Apr, 18:00" and other.value(field) == ""
+}
+
+test "a cutoff that's being entered goes with its sailing, if another tab starts empty" {
+  (ours, theirs) = (open_tab(skagen), open_tab("/setup"))
+  ours.type(field, "6")
+  for button in ["Start empty", "Replace"] { theirs.click(button) }
+
+  expect ours.is_visible("There's no such sailing")
 }

@@ -5,7 +5,7 @@ import ../forms/departure_form { DepartureButton, DepartureForm }
 import ../forms/voyage_form { EditVoyageForm }
 import ../frame { Frame, NotFound }
 import ../parts/impact_report { Preview, PreviewReport }
-import ../parts/labels { StageBadge, Unconfirmed }
+import ../parts/labels { OwnCutoff, StageBadge, Unconfirmed }
 import ../rules/impact { Impact }
 import ../rules/register { Change }
 import ../rules/voyages { CutoffHours, Voyage, VoyageId }
@@ -43,6 +43,7 @@ view Heading(id: VoyageId, voyage: Voyage) {
         <StageBadge stage={voyage.stage(desk.now)}/>
         if voyage.is_presumed(desk.now) { <Unconfirmed/> }
         " {labels.lane((voyage.from, voyage.to))} · Cutoff {words.moment(voyage.cutoff())}"
+        if voyage.has_own_cutoff { <OwnCutoff/> }
       </p>
     </hgroup>
     <RecordButtons on.edit={@is_editing = true} on.remove={remove()}/>

@@ -4,7 +4,7 @@ import ../desk
 import ../forms/common { AddButton }
 import ../forms/voyage_form { NewVoyageForm }
 import ../frame { Frame }
-import ../parts/labels { StageBadge, Unconfirmed }
+import ../parts/labels { OwnCutoff, StageBadge, Unconfirmed }
 import ../rules/voyages { Stage, Voyage, VoyageId }
 import ../rules/words
 
@@ -13,6 +13,7 @@ data Row {
   vessel: Text,
   lane: Text,
   cutoff: Moment,
+  has_own_cutoff: Bool,
   departs: Moment,
   arrives: Moment,
   booked: Int,
@@ -28,6 +29,7 @@ fn row_for(id: VoyageId, voyage: Voyage) -> Row {
     vessel: voyage.vessel,
     lane: labels.lane((voyage.from, voyage.to)),
     cutoff: voyage.cutoff(),
+    has_own_cutoff: voyage.has_own_cutoff,
     departs: voyage.departs,
     arrives: voyage.arrives,
     booked: desk.register.containers_on(id).size,
@@ -58,7 +60,8 @@ view Sailings() at "/sailings" in Frame {
   <title>"Sailings"</title>
   <header>
     <hgroup>
-      <h1>"Sailings"</h1><p>"Open one to change its dates or its cutoff, and see who's affected."</p>
+      <h1>"Sailings"</h1>
+      <p>"Open one to change its dates or its cutoff, and see who's affected."</p>
     </hgroup>
     <AddButton label="New sailing" on.click={@is_adding = true}/>
   </header>
@@ -67,10 +70,13 @@ view Sailings() at "/sailings" in Frame {
     view cell(row, field) {
       match field {
         "vessel" => <a class="row-link" href="/sailings/{row.id}">{row.vessel}</a>
-        "cutoff" => "{words.moment(row.cutoff)}"
+        "cutoff" => <span class="stacked">
+          "{words.moment(row.cutoff)}"
+          if row.has_own_cutoff { <OwnCutoff/> }
+        </span>
         "departs" => "{words.moment(row.departs)}"
         "arrives" => "{words.moment(row.arrives)}"
-        "stage" => <span class="stage">
+        "stage" => <span class="stacked">
           <StageBadge stage={row.stage}/>
           if row.is_presumed { <Unconfirmed/> }
         </span>

@@ -30,11 +30,11 @@ pub fn Register.has_moved_on(self, since: Moment, now: Moment) -> Bool {
   )
 }
 
-// The voyages that have yet to leave a port, and have kept other hours than the port's.
-pub fn Register.voyages_with_own_hours(self, code: PortCode, now: Moment) -> List<Voyage> {
+// The voyages that have yet to leave a port, and have their own cutoff or the port's earlier hours.
+pub fn Register.voyages_keeping_hours(self, code: PortCode, now: Moment) -> List<Voyage> {
   port = @ports.get(code) else return []
   @voyages.values()
-    .filter(it => it.from == code and it.cutoff_hours != port.cutoff_hours)
+    .filter(it => it.from == code and (it.has_own_cutoff or it.cutoff_hours != port.cutoff_hours))
     .filter(it => it.stage(now) is :open | :closed)
     .sorted_by(it => it.departs)
 }
