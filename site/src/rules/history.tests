@@ -80,6 +80,7 @@ type Kind =
   | recall
   | cancel
   | arrive
+  | cutoff
   | ready
   | rebook
   | unbook
@@ -110,6 +111,7 @@ fn change_for(
     :cancel => :recall(ship, Voyage { ..was, is_canceled: true })
     :arrive =>
       :save_voyage(ship, Voyage { ..was, arrives: max(was.arrives + shift, was.departs + 1h) })
+    :cutoff => :set_cutoff(ship, if pick == 20 { none } else { some(pick * 6) })
     :ready => {
       id = try forecasts.shipments_in(register, box).first()
       :save_shipment(id, Shipment { ..register.shipments[id], ready: day(pick - 8) })
@@ -143,7 +145,7 @@ test "whatever is recorded, the register agrees with a plain model, and its copy
     }
 
     for id, _ in register.containers { expect_like_the_model(register, id, now) }
-    if kind is :rebook | :unbook {
+    if kind is :rebook | :unbook | :cutoff {
       expect walk(register, box, leg => register.voyages[leg].departs <= now)
         == walk(before, box, leg => before.voyages[leg].departs <= now)
     }

@@ -33,7 +33,8 @@ test "nothing is found once the last cutoff has passed" {
 fn earliest_by_trying_all(voyages: [Voyage], cargo: Position) -> Moment? {
   if cargo.port == rotterdam { return cargo.time }
   voyages
-    .filter(it => it.from == cargo.port and cargo.time + 24h <= it.departs and not it.is_canceled)
+    .filter(it => it.from == cargo.port and not it.is_canceled)
+    .filter(it => cargo.time + it.cutoff_hours * 1h <= it.departs)
     .filter_map(it => earliest_by_trying_all(voyages, Position { port: it.to, time: it.arrives }))
     .min()
 }
@@ -42,4 +43,16 @@ test "no chain arrives before the first one found" (sketches: [Sketch; 14], read
   voyages = sketches.map(sketch => sketch.voyage())
   found = itineraries(timetable_of(voyages), at(shanghai, ready - 2), rotterdam)
   expect found.first()?.arrives == earliest_by_trying_all(voyages, at(shanghai, ready - 2))
+}
+
+type Days = Int where 0 <= it <= 4
+
+// A ship that leaves later may then close earlier.
+test "nor does one when each sailing has its own cutoff" (
+  sketches: [(Sketch, Days); 14],
+  ready: SomeDay,
+) {
+  voyages = sketches.map(((sketch, days)) => Voyage { ..sketch.voyage(), cutoff_hours: days * 24 })
+  found = itineraries(timetable_of(voyages), at(shanghai, ready - 4), rotterdam)
+  expect found.first()?.arrives == earliest_by_trying_all(voyages, at(shanghai, ready - 4))
 }
