@@ -157,7 +157,12 @@ pub fn Register.apply(edit self, change: Change, now: Moment) fails Refusal {
   claim keeps_sealed_cargo(old self, self, now)
   claim keeps_sealed_cargo_ready(old self, self, now)
   claim @last_shipment >= old @last_shipment
-  claim if change is not :set_cutoff(_, _) { keeps_cutoff_hours(old self, self, now) }
+  claim if change is :set_cutoff(id, _) {
+    identical(@ports, old @ports) and keeps_other_voyages(old self, self, id)
+  } else {
+    keeps_cutoff_hours(old self, self, now) and keeps_own_cutoffs(old self, self)
+  }
+
   claim if change is :save_port(_, _) { opens_and_closes_nothing(old self, self, now) }
 
   // A package only leaves the register, or its place, by an edit that asks for that.
@@ -305,6 +310,17 @@ spec fn opens_and_closes_nothing(before: Register, after: Register, now: Moment)
     after.voyages.get(id) is some(voyage)
       and voyage.is_closed(now) == was.is_closed(now)
       and if was.is_closed(now) { voyage.cutoff() == was.cutoff() }
+  }
+}
+
+// While a voyage leaves from the same port, it neither gains a cutoff of its own nor loses one, and
+// that keeps its hours.
+spec fn keeps_own_cutoffs(before: Register, after: Register) -> Bool {
+  every id, was in before.voyages {
+    if after.voyages.get(id) is some(voyage) and voyage.from == was.from {
+      voyage.has_own_cutoff == was.has_own_cutoff
+        and if was.has_own_cutoff { voyage.cutoff_hours == was.cutoff_hours }
+    }
   }
 }
 

@@ -101,6 +101,7 @@ test "an earlier cutoff shows who's affected first, and Discard drops it" {
   expect tab.texts(css(".own-cutoff p")) == ["That makes it Thu 11 Mar, 18:00. The port's is 24 h."]
   expect verdict(tab) == ["1 connection broken", "1 promise lost"]
   expect tab.texts(css(".remark a")) == ["KELU 207745-1"]
+  expect tab.name_of(css("a.leg.broken")) == "Can't board Atlas Regent 47W"
   expect tab.texts(css("tbody tr:has(.danger) a")) == ["Van Oord Tea S-1004"]
   tab.click("Van Oord Tea S-1004")
   expect tab.address() == atlas_regent and tab.value(field) == "96"

@@ -44,6 +44,12 @@ fn Register.save_port(edit self, code: PortCode, port: Port, now: Moment) {
   claim keeps_departed_legs(old self, self, now)
   claim keeps_cutoff_hours(old self, self, now)
   claim opens_and_closes_nothing(old self, self, now)
+  claim keeps_own_cutoffs(old self, self)
+
+  // A voyage with its own cutoff is left just as it was.
+  claim every id, was in old @voyages {
+    if was.has_own_cutoff { @voyages.get(id) == was }
+  }
 
   // New hours do reach each voyage that follows the port, if its cutoff is still to come under
   // both.
@@ -113,9 +119,10 @@ fn Register.save_voyage(edit self, id: VoyageId, voyage: Voyage, now: Moment) {
   claim identical(self, Register { ..old self, voyages: @voyages })
   claim keeps_departed_legs(old self, self, now)
 
-  // A voyage that's new to a port takes that port's hours.
+  // A voyage that's new to a port takes that port's hours, and has none of its own.
   claim if succeeds and (old @voyages).get(id)?.from != voyage.from {
     @voyages[id].cutoff_hours == @ports[voyage.from].cutoff_hours
+      and not @voyages[id].has_own_cutoff
   }
 
   port = @ports.get(voyage.from) else fail Refusal.gone
@@ -165,6 +172,25 @@ fn check_booked_voyage(before: Voyage, after: Voyage, now: Moment) {
 }
 
 fn Register.set_cutoff(edit self, id: VoyageId, own_hours: CutoffHours?, now: Moment) {
+  claim if fails { identical(self, old self) }
+  claim identical(self, Register { ..old self, voyages: @voyages })
+  claim keeps_other_voyages(old self, self, id)
+  claim keeps_departed_legs(old self, self, now)
+
+  // It gets the hours that were asked for, and keeps everything else.
+  claim if succeeds {
+    was = old @voyages[id]
+    @voyages.get(id) == match own_hours {
+      some(hours) => Voyage { ..was, cutoff_hours: hours, has_own_cutoff: true }
+      none => Voyage { ..was, cutoff_hours: @ports[was.from].cutoff_hours, has_own_cutoff: false }
+    }
+  }
+
+  // It's never refused for a ship that has yet to leave, even one that has closed.
+  claim if (old @voyages).get(id) is some(was) and not was.is_confirmed and now < was.departs {
+    succeeds
+  }
+
   before = @voyages.get(id) else fail Refusal.gone
   cutoff_hours = own_hours else @ports[before.from].cutoff_hours
 
@@ -172,6 +198,12 @@ fn Register.set_cutoff(edit self, id: VoyageId, own_hours: CutoffHours?, now: Mo
   is_fixed = before.is_confirmed or (before.has_departed(now) and @is_booked(id))
   if is_fixed and cutoff_hours != before.cutoff_hours { fail Refusal.cutoff_is_fixed }
   @voyages[id] = Voyage { ..before, cutoff_hours, has_own_cutoff: own_hours is not none }
+  prove every _, it in @containers {
+    it.route.is_joined(it.details.origin, it.details.destination, @voyages)
+      and it.route.marks.are_in_turn(@voyages)
+  } by {
+    route_is_kept(it, old @voyages, @voyages)
+  }
 }
 
 fn Register.remove_voyage(edit self, id: VoyageId) {
