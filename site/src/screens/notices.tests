@@ -1,0 +1,86 @@
+// What becomes of notices, sent or unsent, as the register changes under them.
+import test_tabs { BrowserTab, css, in_row, open_tab, wait }
+
+with test_tabs
+
+fn edit_shipment(tab: BrowserTab, number: Int, field: Str, entry: Str) {
+  tab.visit("/shipments/{number}")
+  tab.click("Edit")
+  tab.type(field, entry)
+  tab.click("Save")
+  tab.click(css("nav a", showing: "Disruptions"))
+}
+
+fn has_draft(tab: BrowserTab, customer: Str) -> Bool {
+  expect tab.is_visible("Notices to send")
+  tab.texts(css(".notice h3")).has(customer)
+}
+
+fn subject_for(tab: BrowserTab, customer: Str) -> Text {
+  tab.texts(in_row(customer, css("header .muted")))[0].cut_text(" · ").0
+}
+
+test "a second lost promise gets a notice of its own, though there's still no date" {
+  set_time_limit(120s)
+  tab = open_tab("/")
+  edit_shipment(tab, 5, "Ready date", "2027-03-20")
+  tab.click(in_row("Van Oord Tea", "Mark as sent"))
+  for target in ["Sailings", "New sailing"] { tab.click(target) }
+
+  for (field, entry) in [
+    ("Vessel and voyage number", "Swift 1W"),
+    ("From", "Shanghai"),
+    ("To", "Rotterdam"),
+    ("Departure date", "2027-03-25"),
+    ("Arrival date", "2027-04-25"),
+  ] {
+    tab.type(field, entry)
+  }
+
+  tab.click("Save")
+  edit_shipment(tab, 4, "Promised by", "2027-04-30")
+  expect not has_draft(tab, "Van Oord Tea")
+  tab.visit("/shipments/4")
+  expect tab.texts(css(".facts .badge")) == ["At risk"]
+
+  for target in ["Sailings", "Swift 1W", "Canceled", "Save changes"] { tab.click(target) }
+
+  expect has_draft(tab, "Van Oord Tea") and subject_for(tab, "Van Oord Tea") == "Delay to S-1004"
+  expect tab.value("Notice to Van Oord Tea")
+    .contains("was promised for 30 April 2027. We don't have a new date yet")
+  tab.click(in_row("Van Oord Tea", "Mark as sent"))
+  expect not has_draft(tab, "Van Oord Tea")
+  tab.reload()
+  expect not has_draft(tab, "Van Oord Tea")
+}
+
+test "a second promise that's lost as its day passes gets a notice too" {
+  var tab = open_tab("/")
+  edit_shipment(tab, 10, "Ready date", "2027-03-20")
+  tab.click(in_row("Brabant Toys", "Mark as sent"))
+  edit_shipment(tab, 10, "Promised by", "2027-04-30")
+
+  // These reach 30 April and then 1 May.
+  for (days, is_owed) in [(60, false), (1, true)] {
+    tab.close()
+    wait(days * 24h)
+    tab = open_tab("/disruptions")
+    expect has_draft(tab, "Brabant Toys") == is_owed
+  }
+}
+
+const nordlys = "Notice to Nordlys Hem"
+
+test "a notice only stands for the promise that it named, though the arrival is the same" {
+  tab = open_tab("/disruptions")
+  tab.click("Rebook TERU 481220-6 on Northern Petrel 09W, then Skagen 403N")
+  tab.click("Mark as sent")
+  edit_shipment(tab, 1, "Promised by", "2027-04-05")
+  expect has_draft(tab, "Nordlys Hem") and subject_for(tab, "Nordlys Hem") == "Delay to S-1001"
+  expect tab.value(nordlys)
+    .contains("was promised for 5 April 2027. Its new arrival date is 6 April 2027.")
+  for promised in ["2027-04-03", "2027-04-10"] {
+    edit_shipment(tab, 1, "Promised by", promised)
+    expect not has_draft(tab, "Nordlys Hem")
+  }
+}
