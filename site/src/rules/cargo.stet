@@ -55,10 +55,20 @@ pub type NewsKind =
   | back_on_time  // It has a firm date that keeps the promise after all.
 
 // What a customer is told of one shipment. If `arrival` is none, there's no new date yet. A date
-// that was saved with no `kind` counts as confirmed.
-pub data News { shipment: ShipmentId, arrival: time.Date?, kind: NewsKind = :delay }
+// that was saved with no `kind` counts as confirmed. News that was sent with no `promised` counts as
+// naming the promise that its shipment has now.
+pub data News {
+  shipment: ShipmentId,
+  arrival: time.Date?,
+  kind: NewsKind = :delay,
+  promised: time.Date? = none,
+}
 
 pub data SentNotice { customer: Text, sent: Moment, body: Text, news: List<News> }
+
+pub fn News.promise_named(self, shipment: Shipment) -> time.Date {
+  @promised else shipment.promised
+}
 
 // A lane is an origin and a destination.
 pub fn ContainerDetails.lane(self) -> (PortCode, PortCode) { (@origin, @destination) }

@@ -22,6 +22,14 @@ pub fn drafts(register: Register, now: Moment) -> List<Draft> {
 
   claim every it in result { is_addressed(it, register) }
 
+  // Whoever has lost a promise has a draft, unless their last notice said that it's that one.
+  claim every id, shipment in register.shipments {
+    if forecasts.forecast(register, id, now).outlook == :late {
+      is_told_of_loss(latest_news(register.notices, id, shipment.customer), shipment)
+        or any it in result { is_about(it.news, id) }
+    }
+  }
+
   // Nobody has two drafts.
   claim result.all_distinct(it => unicode.name_key(it.customer))
 
@@ -40,7 +48,7 @@ pub fn drafts(register: Register, now: Moment) -> List<Draft> {
 
     forecast = forecasts.forecast(register, id, now)
     kind = kind_owed(last_told(register.notices, id, shipment.customer), forecast) else continue
-    news = News { shipment: id, arrival: forecast.date(), kind }
+    news = News { shipment: id, arrival: forecast.date(), kind, promised: shipment.promised }
     by_customer.get_or_insert(unicode.name_key(shipment.customer), []).push(news)
   }
 
@@ -145,26 +153,36 @@ fn paragraph(register: Register, news: News) -> Text {
 
 // The rest of this file is for the claims.
 
-// Either its promise is lost, and its customer hasn't heard so with this date. Or they last heard
-// that it's late, and it now has a firm date that they haven't been given as firm.
+spec fn is_told_of_loss(told: News?, shipment: Shipment) -> Bool {
+  told is some(last)
+    and last.kind != :back_on_time
+    and (last.promised is none or last.promised == shipment.promised)
+}
+
+// Either its promise is lost, and its customer hasn't heard so of this promise and with this date.
+// Or they last heard that it's late, and it now has a firm date that they haven't been given as
+// firm.
 spec fn is_owed(register: Register, id: ShipmentId, now: Moment) -> Bool {
   shipment = register.shipments.get(id) else return false
   forecast = forecasts.forecast(register, id, now)
   if latest_news(register.notices, id, shipment.customer) is some(told)
       and told.kind != :back_on_time {
     has_moved = told.arrival != forecast.date()
-    (forecast.outlook == :late and has_moved)
+    (forecast.outlook == :late and (has_moved or not is_told_of_loss(told, shipment)))
       or (forecast.is_firm and (has_moved or told.kind == :estimate))
   } else {
     forecast.outlook == :late
   }
 }
 
-// It has the right date, and is right about whether that's firm and whether it's late. It confirms
-// a late date just if that's the one in the last notice of a delay.
-spec fn is_true(news: News, forecast: Forecast, told: News?) -> Bool {
-  is_repeated = told is some(last) and last.kind != :back_on_time and last.arrival == news.arrival
-  news.arrival == forecast.date()
+// It has the right promise and date, and is right about whether that's firm and whether it's late.
+// It confirms a late date just if that's the one in the last notice, which said that this promise
+// was lost.
+spec fn is_true(news: News, shipment: Shipment, forecast: Forecast, told: News?) -> Bool {
+  is_repeated =
+    is_told_of_loss(told, shipment) and told is some(last) and last.arrival == news.arrival
+  news.promised == shipment.promised
+    and news.arrival == forecast.date()
     and (news.kind == :back_on_time) == (forecast.outlook != :late)
     and (news.kind == :confirmation) == (forecast.outlook == :late and is_repeated)
     and (news.kind != :estimate and news.arrival is not none) == forecast.is_firm
@@ -199,6 +217,7 @@ spec fn is_for(news: [News], name_key: Str, register: Register, now: Moment) -> 
       and is_owed(register, it.shipment, now)
       and is_true(
         it,
+        shipment,
         forecasts.forecast(register, it.shipment, now),
         latest_news(register.notices, it.shipment, shipment.customer),
       )

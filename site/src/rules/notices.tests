@@ -12,9 +12,15 @@ fn sharing() -> Register {
   loaded_register().after(changes, day(1))
 }
 
-fn all_sent(register: Register, now: Moment = day(1)) -> Register {
-  notices = drafts(register, now)
-    .map(it => SentNotice { customer: it.customer, sent: now, body: it.body, news: it.news })
+// An older page didn't record which promises a notice named.
+fn all_sent(register: Register, now: Moment = day(1), is_older_page: Bool = false) -> Register {
+  notices = drafts(register, now).map(it => SentNotice {
+    customer: it.customer,
+    sent: now,
+    body: it.body,
+    news: it.news.map(news => if is_older_page { News { ..news, promised: none } } else { news }),
+  })
+
   register.after(notices.map(notice => :record_notice(notice)), now)
 }
 
@@ -157,6 +163,19 @@ test "a date in a notice that was saved with no kind counts as confirmed" {
   expect drafts(delayed(told, 1, -2), day(1)).map(it => it.subject) == ["Back on time: S-1001"]
 }
 
+test "an older notice counts as naming the promise that its shipment has now, and no later one" {
+  saved = json.encode(promising(delayed(loaded_register(), 3, 5), 1, 33)).replace(
+    `"notices":[]`,
+    `"notices":[{"customer":"Ada","sent":"2027-03-01T00:00:00Z","body":"","news":[{"shipment":1,"arrival":"2027-04-06","kind":"delay"}]}]`,
+  )
+  told = register.read_copy(saved) else panic("the copy didn't open")
+  expect drafts(told, day(1)).is_empty()
+  promised_anew =
+    register.read_copy(json.encode(promising(told, 1, 36))) else panic("the copy didn't open")
+  expect drafts(promised_anew, day(1)).map(it => it.subject) == ["Delay to S-1001"]
+  expect drafts(promising(promised_anew, 1, 33), day(1)).is_empty()
+}
+
 type Pick = Int where 0 <= it <= 2
 type Event = arrive | cancel | rebook | promise | rename | unload | load | wait
 
@@ -184,10 +203,15 @@ fn happen(edit register: Register, edit now: Moment, event: Event, which: Pick, 
   register.apply(change, now) catch _ {}
 }
 
+data Standing { promised: time.Date, forecast: forecasts.Forecast }
+
 // A plain model of who is owed news, from how things stood when they last heard and stand now.
-fn is_news(heard: forecasts.Forecast?, present: forecasts.Forecast) -> Bool {
-  before = heard else return present.outlook == :late
+fn is_news(heard: Standing?, standing: Standing) -> Bool {
+  present = standing.forecast
+  last = heard else return present.outlook == :late
+  before = last.forecast
   if before.outlook != :late { return present.outlook == :late }
+  if present.outlook == :late and last.promised != standing.promised { return true }
   has_moved = before.date() != present.date()
   if present.is_firm {
     has_moved or not before.is_firm
@@ -197,15 +221,20 @@ fn is_news(heard: forecasts.Forecast?, present: forecasts.Forecast) -> Bool {
 }
 
 test "whatever happens, each customer's one draft has all that they're owed, and no more" (
-  steps: [(Event, Pick, Pick, Bool); 24],
+  steps: [(Event, Pick, Pick, Bool, Bool); 24],
 ) {
   var register = sharing(), now = day(1)
-  var heard = Map<(Text, ShipmentId), forecasts.Forecast>()
-  for (event, which, how, is_sent) in steps {
+  var heard = Map<(Text, ShipmentId), Standing>()
+  for (event, which, how, is_sent, is_older_page) in steps {
     happen(edit register, edit now, event, which, how)
     var owed = Map<Text, List<ShipmentId>>()
     for id, shipment in register.shipments {
-      (name, present) = (shipment.customer.lower_ascii(), forecasts.forecast(register, id, now))
+      name = shipment.customer.lower_ascii()
+      present = Standing {
+        promised: shipment.promised,
+        forecast: forecasts.forecast(register, id, now),
+      }
+
       if not is_news(heard.get((name, id)), present) { continue }
       owed.get_or_insert(name, []).push(id)
       if is_sent { heard[(name, id)] = present }
@@ -214,6 +243,6 @@ test "whatever happens, each customer's one draft has all that they're owed, and
     expect drafts(register, now)
         .map(it => (it.customer.lower_ascii(), it.news.map(news => news.shipment)))
       == owed.map((name, ids) => (name, ids))
-    if is_sent { register = all_sent(register, now) }
+    if is_sent { register = all_sent(register, now, is_older_page) }
   }
 }

@@ -198,6 +198,9 @@ pub fn Register.apply(edit self, change: Change, now: Moment) fails Refusal {
     }
   }
 
+  // Nor does a notice that has been sent come to stand for a later promise.
+  claim keeps_promises_named(old self, self)
+
   // Two kinds of cargo stay incompatible until that very pair is allowed.
   claim every clash in old @clashes {
     @clashes.has(clash)
@@ -320,6 +323,20 @@ spec fn keeps_own_cutoffs(before: Register, after: Register) -> Bool {
     if after.voyages.get(id) is some(voyage) and voyage.from == was.from {
       voyage.has_own_cutoff == was.has_own_cutoff
         and if was.has_own_cutoff { voyage.cutoff_hours == was.cutoff_hours }
+    }
+  }
+}
+
+spec fn keeps_promises_named(before: Register, after: Register) -> Bool {
+  every i, notice in before.notices {
+    every j, was in notice.news {
+      after.notices.get(i) is some(kept)
+        and kept.news.get(j) is some(news)
+        and news.shipment == was.shipment
+        and if before.shipments.has(was.shipment) and after.shipments.has(was.shipment) {
+          news.promise_named(after.shipments[was.shipment])
+            == was.promise_named(before.shipments[was.shipment])
+        }
     }
   }
 }
