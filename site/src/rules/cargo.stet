@@ -70,6 +70,14 @@ pub fn News.promise_named(self, shipment: Shipment) -> time.Date {
   @promised else shipment.promised
 }
 
+// An older notice has to be given a shipment's promise before that changes, or it would follow it.
+pub fn SentNotice.naming_promise(self, id: ShipmentId, shipment: Shipment) -> SentNotice {
+  news = @news.map(
+    it => if it.shipment == id { News { ..it, promised: it.promise_named(shipment) } } else { it }
+  )
+  SentNotice { ..self, news }
+}
+
 // A lane is an origin and a destination.
 pub fn ContainerDetails.lane(self) -> (PortCode, PortCode) { (@origin, @destination) }
 

@@ -47,7 +47,8 @@ pub fn drafts(register: Register, now: Moment) -> List<Draft> {
     }
 
     forecast = forecasts.forecast(register, id, now)
-    kind = kind_owed(last_told(register.notices, id, shipment.customer), forecast) else continue
+    told = last_told(register.notices, id, shipment.customer)
+    kind = kind_owed(told, shipment, forecast) else continue
     news = News { shipment: id, arrival: forecast.date(), kind, promised: shipment.promised }
     by_customer.get_or_insert(unicode.name_key(shipment.customer), []).push(news)
   }
@@ -56,9 +57,11 @@ pub fn drafts(register: Register, now: Moment) -> List<Draft> {
 }
 
 // Returns none if there's nothing to add to what the customer was last told.
-fn kind_owed(told: News?, forecast: Forecast) -> NewsKind? {
+fn kind_owed(told: News?, shipment: Shipment, forecast: Forecast) -> NewsKind? {
   is_late = forecast.outlook == :late
-  if told is some(last) and last.kind != :back_on_time {
+  if told is some(last)
+      and last.kind != :back_on_time
+      and not (is_late and last.promise_named(shipment) != shipment.promised) {
     is_same_date = last.arrival == forecast.date()
     if is_same_date and not (last.kind == :estimate and forecast.is_firm) { return none }
     if forecast.is_firm and not is_late { return :back_on_time }

@@ -42,6 +42,7 @@ fn Register.save_shipment(edit self, id: ShipmentId, shipment: Shipment, now: Mo
   claim if fails { identical(self, old self) }
   claim keeps_sealed_cargo_ready(old self, self, now)
   claim @last_shipment >= old @last_shipment
+  claim keeps_promises_named(old self, self)
 
   if not @ports.has(shipment.origin) or not @ports.has(shipment.destination) { fail Refusal.gone }
   if @shipments.get(id) is some(before) {
@@ -50,6 +51,7 @@ fn Register.save_shipment(edit self, id: ShipmentId, shipment: Shipment, now: Mo
     @check_ready(id, shipment.ready)
     is_sealed = @packages.any((_, it) => it.shipment == id and @is_sealed(it, now))
     if is_sealed and shipment.ready != before.ready { fail Refusal.sealed }
+    @notices = @notices.map(notice => notice.naming_promise(id, before))
   }
 
   @shipments[id] = shipment
