@@ -1,5 +1,7 @@
 .hold {
   --steel: color-mix(in oklab, #47728c 75%, var(--foreground));
+  /* A list of containers may have thousands of blocks, so only those in view are laid out. */
+  content-visibility: auto;
   display: flex;
   width: 100%;
   min-height: 5rem;

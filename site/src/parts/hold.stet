@@ -1,17 +1,17 @@
 // A container seen from the side, with each package as wide as its share of the volume.
 import ../desk
-import ../rules/cargo { ContainerId, PackageId }
-import ../rules/stowage
+import ../rules/cargo { ContainerId, CubicMeters, PackageId }
 import ../rules/words
 
 // `incoming` has packages that aren't loaded yet, and are drawn as if they were.
 pub view Hold(id: ContainerId, incoming: [PackageId] = []) {
   limits = desk.register.containers[id].details
-  stowed = stowage.moved(desk.register.packages, incoming, id)
-  (weight, volume) = (stowage.weight_in(stowed, id), stowage.volume_in(stowed, id))
+  stowed = desk.register.packages_in(id) + incoming
+  weight = stowed.sum(it => Int(desk.register.packages[it].goods.weight))
+  volume = CubicMeters.units(stowed.sum(it => desk.register.packages[it].goods.volume.units))
 
   <div class="hold" aria-hidden="true">
-    for package in desk.register.packages_in(id) + incoming {
+    for package in stowed {
       goods = desk.register.packages[package].goods
       <div
         class="block cargo-{goods.cargo.name}"

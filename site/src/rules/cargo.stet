@@ -55,8 +55,8 @@ pub type NewsKind =
   | back_on_time  // It has a firm date that keeps the promise after all.
 
 // What a customer is told of one shipment. If `arrival` is none, there's no new date yet. A date
-// that was saved with no `kind` counts as confirmed. News that was sent with no `promised` counts as
-// naming the promise that its shipment has now.
+// that was saved with no `kind` counts as confirmed. News that was sent with no `promised` counts
+// as naming the promise that its shipment has now.
 pub data News {
   shipment: ShipmentId,
   arrival: time.Date?,
@@ -72,9 +72,12 @@ pub fn News.promise_named(self, shipment: Shipment) -> time.Date {
 
 // An older notice has to be given a shipment's promise before that changes, or it would follow it.
 pub fn SentNotice.naming_promise(self, id: ShipmentId, shipment: Shipment) -> SentNotice {
-  news = @news.map(
-    it => if it.shipment == id { News { ..it, promised: it.promise_named(shipment) } } else { it }
-  )
+  news = @news.map(it => if it.shipment == id {
+    News { ..it, promised: it.promise_named(shipment) }
+  } else {
+    it
+  })
+
   SentNotice { ..self, news }
 }
 

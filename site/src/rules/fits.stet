@@ -1,7 +1,8 @@
 // Which containers some packages could go in.
-import ./cargo { ContainerId, PackageId }
+import ./cargo { ContainerDetails, ContainerId, PackageId }
 import ./refusals { Refusal }
 import ./register { Register }
+import ./stowage
 
 // `incoming` has the packages that aren't in this container yet, and `fitting` as many of those as
 // it can take, first come first served.
@@ -69,13 +70,24 @@ fn those_that_fit(
   claim every id in result { incoming.has(id) and register.suits(id, container) }
   claim result.is_empty() or register.obstacles(result, container, now).is_empty()
 
-  var fitting = List<PackageId>()
-  for id in incoming {
-    fitting.push(id)
-    if not register.obstacles(fitting, container, now).is_empty() { _ = fitting.pop() }
-  }
+  if register.is_closed(container, now) { return [] }
+  (limits, cutoff) = (register.containers[container].details, register.cutoff_of(container))
+  candidates = incoming.filter(id => can_go(register, id, limits, cutoff, now))
+  stowage.those_with_room(register.packages, candidates, container, limits, register.clashes)
+}
 
-  fitting
+// This leaves aside whether there's room for it.
+fn can_go(
+  register: Register,
+  id: PackageId,
+  box: ContainerDetails,
+  cutoff: Moment?,
+  now: Moment,
+) -> Bool {
+  shipment = register.shipment_of(id)
+  shipment.lane() == box.lane()
+    and not register.is_sealed(register.packages[id], now)
+    and not (cutoff is some(at) and shipment.ready > at)
 }
 
 // Whatever is offered was chosen, suits the container and would be accepted. A container that's

@@ -7,11 +7,11 @@ pub type Packages = Map<PackageId, Package>
 
 pub type Hazard = overweight(by: Int) | overfull(by: CubicMeters) | mixed(Clash)
 
-pub fn weight_in(packages: Packages, container: ContainerId) -> Int {
+fn weight_in(packages: Packages, container: ContainerId) -> Int {
   packages.values().sum(it => if it.container == container { Int(it.goods.weight) } else { 0 })
 }
 
-pub fn volume_in(packages: Packages, container: ContainerId) -> CubicMeters {
+fn volume_in(packages: Packages, container: ContainerId) -> CubicMeters {
   CubicMeters.units(hundredths_in(packages, container))
 }
 
@@ -60,14 +60,64 @@ pub fn hazards(
   found
 }
 
+// As many of the candidates as can safely join a container's cargo, first come first served. This
+// keeps running totals, since there may be thousands of them.
+pub fn those_with_room(
+  packages: Packages,
+  candidates: [PackageId],
+  id: ContainerId,
+  limits: ContainerDetails,
+  clashes: [Clash],
+) -> List<PackageId> {
+  spec was_safe = is_within_limits(packages, id, limits) and is_segregated(packages, id, clashes)
+  claim every it in result { candidates.has(it) }
+  claim if was_safe {
+    hazards(moved(packages, result, id), id, limits, clashes).is_empty()
+  }
+
+  var taken = List<PackageId>()
+  var weight = weight_in(packages, id), hundredths = hundredths_in(packages, id)
+  var kinds = Cargo.all.filter(kind => holds(packages, id, kind))
+  for candidate in candidates {
+    invariant every it in taken { candidates.has(it) }
+    invariant weight == weight_in(packages, id) + weight_of(packages, taken)
+    invariant hundredths == hundredths_in(packages, id) + hundredths_of(packages, taken)
+    invariant every other, it in packages {
+      if it.container == id or taken.has(other) { kinds.has(it.goods.cargo) }
+    }
+
+    invariant if was_safe {
+      weight <= limits.max_weight
+        and hundredths <= limits.max_volume.units
+        and every it in clashes { not (kinds.has(it.one) and kinds.has(it.other)) }
+    }
+
+    goods = packages[candidate].goods
+    if weight + goods.weight > limits.max_weight
+        or hundredths + goods.volume.units > limits.max_volume.units
+        or kinds.any(kind => clashes.any(it => it.is_between(kind, goods.cargo))) {
+      continue
+    }
+
+    taken.push(candidate)
+    weight += goods.weight
+    hundredths += goods.volume.units
+    if not kinds.has(goods.cargo) { kinds.push(goods.cargo) }
+  }
+
+  taken
+}
+
 // How the packages would be stowed if the chosen ones went to `target`, or out if that's none.
 pub fn moved(packages: Packages, chosen: [PackageId], target: ContainerId?) -> Packages {
   claim is_move(packages, result, chosen, target)
   claim every other: ContainerId { other == target or is_no_fuller(result, packages, other) }
+  claim if target is some(id) { gains_at_most(result, packages, id, chosen) }
 
   var after = copy packages
   for done, id in chosen {
     invariant is_move(packages, after, chosen[..done], target)
+    invariant if target is some(box) { gains_at_most(after, packages, box, chosen[..done]) }
 
     if packages.get(id) is some(package) { after[id] = Package { ..package, container: target } }
   }
@@ -107,4 +157,22 @@ pub fn without_shipment(packages: Packages, shipment: ShipmentId) -> Packages {
 pub spec fn is_no_fuller(after: Packages, before: Packages, id: ContainerId) -> Bool {
   weight_in(after, id) <= weight_in(before, id)
     and hundredths_in(after, id) <= hundredths_in(before, id)
+}
+
+spec fn gains_at_most(
+  after: Packages,
+  before: Packages,
+  id: ContainerId,
+  added: [PackageId],
+) -> Bool {
+  weight_in(after, id) <= weight_in(before, id) + weight_of(before, added)
+    and hundredths_in(after, id) <= hundredths_in(before, id) + hundredths_of(before, added)
+}
+
+spec fn weight_of(packages: Packages, ids: [PackageId]) -> Int {
+  ids.sum(id => if packages.get(id) is some(it) { Int(it.goods.weight) } else { 0 })
+}
+
+spec fn hundredths_of(packages: Packages, ids: [PackageId]) -> Int {
+  ids.sum(id => if packages.get(id) is some(it) { it.goods.volume.units } else { 0 })
 }

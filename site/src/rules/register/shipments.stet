@@ -33,9 +33,13 @@ fn Register.packages_where(self, is_wanted: fn(Package) -> Bool) -> List<Package
 
   claim every id in result { @packages.has(id) and is_wanted(@packages[id]) }
 
-  @packages
-    .filter_map((id, package) => if is_wanted(package) { some(id) } else { none })
-    .sorted_by(id => Int(id))
+  // Every forecast comes here, and in a browser this loop is several times as fast as `filter_map`.
+  var found = List<PackageId>()
+  for id, package in @packages {
+    if is_wanted(package) { found.push(id) }
+  }
+
+  found.sorted_by(id => Int(id))
 }
 
 fn Register.save_shipment(edit self, id: ShipmentId, shipment: Shipment, now: Moment) {
