@@ -47,6 +47,34 @@ test "a pair is marked from either side, unless a container already mixes it" {
   expect tab.count(css(".chip")) == 10
 }
 
+const foods_list = "Keep Food apart from"
+
+fn kept_from_food(tab: BrowserTab) -> List<Text> {
+  tab.texts(css(".rule:has(> .cargo-food) .chip")).map(it => it.replace("×", "").trim())
+}
+
+test "Backspace lifts no pair without a yes, and a yes lifts just the one that was named" {
+  tab = open_tab("/setup")
+  tab.type(foods_list, "ox")
+  for _ in 0..4 {
+    tab.press("backspace")
+    if tab.is_visible("Cancel") { tab.click("Cancel") }
+  }
+
+  expect kept_from_food(tab) == ["Strong odor", "Flammable", "Toxic"]
+  tab.reload()
+  expect kept_from_food(tab) == ["Strong odor", "Flammable", "Toxic"]
+
+  tab.click("Remove: Toxic")
+  expect tab.texts(css("dialog h2")) == ["Let Food and Toxic cargo share a container?"]
+  tab.click("Allow it")
+  expect kept_from_food(tab) == ["Strong odor", "Flammable"] and tab.count(css(".chip")) == 8
+  for (button, chips) in [("Undo", 10), ("Redo", 8)] {
+    tab.click(button)
+    expect tab.count(css(".chip")) == chips and tab.count(css("dialog")) == 0
+  }
+}
+
 test "renaming a port keeps the cutoff that another tab has just given it" {
   (ours, theirs) = (open_tab("/setup"), open_tab("/setup"))
   ours.click("Edit Singapore")
