@@ -28,6 +28,11 @@ claim before desk.commit(changes, _) {
   if changes.any(it => it is :recall(_, _)) { dialog.confirm returned true }
 }
 
+// Nor may two kinds of cargo that were incompatible share a container.
+claim before desk.commit(changes, _) {
+  if changes.any(it => it is :allow(_)) { dialog.confirm returned true }
+}
+
 // Nor is the text of a register that couldn't be read discarded.
 claim before unread.discard(_) { dialog.confirm returned true }
 

@@ -75,6 +75,28 @@ test "Backspace lifts no pair without a yes, and a yes lifts just the one that w
   }
 }
 
+test "however a pair is lifted, it's named first, and stays as it was without a yes" {
+  set_time_limit(120s)
+  (keys, named) = each(
+    ("backspace", "Toxic"),
+    ("left backspace", "Toxic"),
+    ("left left delete", "Flammable"),
+    ("left left left enter", "Strong odor"),
+  )
+  answer = each("Allow it", "Cancel", "escape")
+  tab = open_tab("/setup")
+  before = kept_from_food(tab)
+  tab.focus(foods_list)
+  for key in keys.words() { tab.press(key) }
+
+  expect tab.texts(css("dialog h2")) == ["Let Food and {named} cargo share a container?"]
+  if answer == "escape" { tab.press(answer) } else { tab.click(answer) }
+  after = before.filter(it => it != named or answer != "Allow it")
+  expect kept_from_food(tab) == after
+  tab.reload()
+  expect kept_from_food(tab) == after
+}
+
 test "renaming a port keeps the cutoff that another tab has just given it" {
   (ours, theirs) = (open_tab("/setup"), open_tab("/setup"))
   ours.click("Edit Singapore")
