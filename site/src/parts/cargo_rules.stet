@@ -23,14 +23,21 @@ view Rule(cargo: Cargo) {
   live options = @others.filter(other => text_search.contains(other.label, @search)).map(option_for)
 
   fn choose(wanted: [Option]) {
-    for other in copy @others {
-      is_wanted = wanted.has(option_for(other))
-      if is_wanted == desk.register.clash_between(cargo, other) { continue }
+    // The register may change while a question is open, so this is worked out first.
+    changed = @others.filter(it => wanted.has(option_for(it)) != @chosen.has(option_for(it)))
+    for other in changed {
       (clash, pair) = (Clash { one: cargo, other }, "{cargo.label} and {other.label} cargo")
-      if is_wanted {
+      if wanted.has(option_for(other)) {
         desk.attempt(:forbid(clash), "{pair} will be kept apart.")
       } else {
-        desk.attempt(:allow(clash), "{pair} may now share a container.")
+        _ = await desk.ask_first(
+          [:allow(clash)],
+          "Let {pair} share a container?",
+          "They'll no longer be kept apart.",
+          "Allow it",
+          "Lift the pair again.",
+          "{pair} may now share a container.",
+        )
       }
     }
   }
@@ -42,7 +49,7 @@ view Rule(cargo: Cargo) {
       chosen={@chosen}
       options={@options}
       on.search={@search = value}
-      on.change={choose(value)}
+      on.change={await choose(value)}
     />
   </div>
 }

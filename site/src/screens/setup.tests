@@ -44,6 +44,7 @@ test "a pair is marked from either side, unless a container already mixes it" {
   tab.click(role(:option, "Batteries"))
   expect tab.count(css(".chip")) == 12
   tab.press_in("Keep Oxidizer apart from", "backspace")
+  tab.click("Allow it")
   expect tab.count(css(".chip")) == 10
 }
 
