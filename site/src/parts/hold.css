@@ -1,7 +1,5 @@
 .hold {
   --steel: color-mix(in oklab, #47728c 75%, var(--foreground));
-  /* A list of containers may have thousands of blocks, so only those in view are laid out. */
-  content-visibility: auto;
   display: flex;
   width: 100%;
   min-height: 5rem;
@@ -14,11 +12,10 @@
   background: repeating-linear-gradient(90deg, var(--accent) 0 4px, var(--muted) 4px 11px);
 }
 
+/* A list of containers may have thousands of blocks, so only those in view are laid out. */
+.hold.crowded { content-visibility: auto }
+
 .block {
-  container-type: inline-size;
-  display: grid;
-  place-items: center;
-  overflow: hidden;
   border-radius: 3px 3px 0 0;
   background: var(--cargo-tint);
   box-shadow: inset 0 0 0 1px var(--cargo-edge);
@@ -28,6 +25,7 @@
   text-align: center;
 }
 
+.block.named { container-type: inline-size; display: grid; place-items: center; overflow: hidden }
 .block span { padding: 4px }
 
 .block.incoming {

@@ -10,16 +10,21 @@ pub view Hold(id: ContainerId, incoming: [PackageId] = []) {
   weight = stowed.sum(it => Int(desk.register.packages[it].goods.weight))
   volume = CubicMeters.units(stowed.sum(it => desk.register.packages[it].goods.volume.units))
 
-  <div class="hold" aria-hidden="true">
+  <div class="hold" class.crowded={stowed.size > 50} aria-hidden="true">
     for package in stowed {
       goods = desk.register.packages[package].goods
+      share = percent(goods.volume.units, limits.max_volume.units)
+
+      // There may be thousands of slivers, which are slow to lay out with a name that can't show.
+      is_named = share >= 1.0
       <div
         class="block cargo-{goods.cargo.name}"
-        class.incoming={incoming.has(package)}
-        style.width="{percent(goods.volume.units, limits.max_volume.units)}%"
+        class.incoming={desk.register.packages[package].container != id}
+        class.named={is_named}
+        style.width="{share}%"
         data-tip="{goods.description} for {desk.register.shipment_of(package).customer}, {words.volume(goods.volume)}"
       >
-        <span>{goods.description}</span>
+        if is_named { <span>{goods.description}</span> }
       </div>
     }
   </div>
