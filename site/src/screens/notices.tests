@@ -84,3 +84,30 @@ test "a notice only stands for the promise that it named, though the arrival is 
     expect not has_draft(tab, "Nordlys Hem")
   }
 }
+
+fn is_held(tab: BrowserTab, customer: Str) -> Bool {
+  is_warned = tab.count(in_row(customer, css(".alert"))) == 1
+  expect tab.is_disabled(in_row(customer, "Mark as sent")) == is_warned
+  is_warned
+}
+
+test "a copied notice is held once its shipment has another promise, until it's drafted again" {
+  tab = open_tab("/disruptions")
+  tab.click("Copy")
+  copied = tab.copied()
+  edit_shipment(tab, 1, "Promised by", "2027-03-30")
+  expect tab.value(nordlys) == copied and is_held(tab, "Nordlys Hem")
+  tab.click("Draft it again")
+  expect tab.value(nordlys).contains("was promised for 30 March 2027")
+  tab.click("Mark as sent")
+  expect not has_draft(tab, "Nordlys Hem")
+}
+
+test "a copied notice is held once its shipment has another destination" {
+  tab = open_tab("/")
+  edit_shipment(tab, 10, "Ready date", "2027-03-20")
+  tab.click(in_row("Brabant Toys", "Copy"))
+  edit_shipment(tab, 10, "To", "Gothenburg")
+  expect tab.value("Notice to Brabant Toys").contains("from Shanghai to Rotterdam")
+  expect is_held(tab, "Brabant Toys")
+}
