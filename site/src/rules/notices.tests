@@ -1,7 +1,10 @@
 import json
 import time
 import ./cargo { PackageId }
-import ./fixtures { adding, day, delayed, first_box, goods, legs, loaded_register, shipment_for }
+import ./fixtures {
+  adding, day, delayed, first_box, goods, legs, loaded_register, rotterdam, shanghai, shipment_for,
+  singapore,
+}
 import ./register { Change }
 import ./voyages { Voyage, VoyageId }
 
@@ -177,10 +180,10 @@ test "an older notice counts as naming the promise that its shipment has now, an
 }
 
 type Pick = Int where 0 <= it <= 2
-type Event = arrive | cancel | rebook | promise | rename | unload | load | wait
+type Event = arrive | cancel | rebook | promise | rename | divert | unload | load | wait
 
 // Each of these moves the date of the first box's cargo, makes it firm or doubtful, or changes who
-// was promised what.
+// was promised what, or between which ports.
 fn happen(edit register: Register, edit now: Moment, event: Event, which: Pick, how: Pick) {
   (leg, id, package) = (legs([1, 3, 4])[which], ShipmentId(which + 1), PackageId(which * 10 + 10))
   (voyage, shipment) = (register.voyages[leg], register.shipments[id])
@@ -192,6 +195,11 @@ fn happen(edit register: Register, edit now: Moment, event: Event, which: Pick, 
     :promise =>
       :save_shipment(id, Shipment { ..shipment, promised: time.date(day([31, 36, 47][how])) })
     :rename => :save_shipment(id, Shipment { ..shipment, customer: ["Ada", "ADA", "Bo"][how] })
+    :divert => {
+      (origin, destination) =
+        [(shanghai, rotterdam), (singapore, rotterdam), (shanghai, singapore)][how]
+      :save_shipment(id, Shipment { ..shipment, origin, destination })
+    }
     :unload => :unload([package])
     :load => :load([package], first_box)
     :wait => {
@@ -244,5 +252,24 @@ test "whatever happens, each customer's one draft has all that they're owed, and
         .map(it => (it.customer.lower_ascii(), it.news.map(news => news.shipment)))
       == owed.map((name, ids) => (name, ids))
     if is_sent { register = all_sent(register, now, is_older_page) }
+  }
+}
+
+// A notice that has been taken up is held by its news, so that has to cover all that it says.
+test "whatever happens, a shipment's news changes just when what's written of it does" (
+  steps: [(Event, Pick, Pick); 24],
+) {
+  var register = sharing().after([:unload([PackageId(20), PackageId(30)])], day(1)), now = day(1)
+  var seen = List<(News, Text)>()
+  for (event, which, how) in steps {
+    happen(edit register, edit now, event, which, how)
+    for it in drafts(register, now) {
+      for news in it.news {
+        written = it.body.lines().filter(line => line.contains(news.shipment.reference())).join("")
+        for (earlier, was_written) in seen { expect (news == earlier) == (written == was_written) }
+
+        seen.push((news, written))
+      }
+    }
   }
 }
