@@ -64,7 +64,7 @@ pub view NoticeCard(draft: Draft) {
     ></textarea>
     if @is_outdated {
       <p class="alert warning">
-        "The dates have changed since you edited, copied or opened this." " Becoming firm, or no longer being so, counts as a change."
+        "The dates have changed since you edited, copied or opened this." " Becoming firm, or no longer being so, counts as a change." " So does another promised date, origin or destination."
       </p>
     }
     <footer>

@@ -56,12 +56,13 @@ pub type NewsKind =
 
 // What a customer is told of one shipment. If `arrival` is none, there's no new date yet. A date
 // that was saved with no `kind` counts as confirmed. News that was sent with no `promised` counts
-// as naming the promise that its shipment has now.
+// as naming the promise that its shipment has now. Only older news has no `lane`.
 pub data News {
   shipment: ShipmentId,
   arrival: time.Date?,
   kind: NewsKind = :delay,
   promised: time.Date? = none,
+  lane: (PortCode, PortCode)? = none,
 }
 
 pub data SentNotice { customer: Text, sent: Moment, body: Text, news: List<News> }

@@ -49,7 +49,14 @@ pub fn drafts(register: Register, now: Moment) -> List<Draft> {
     forecast = forecasts.forecast(register, id, now)
     told = last_told(register.notices, id, shipment.customer)
     kind = kind_owed(told, shipment, forecast) else continue
-    news = News { shipment: id, arrival: forecast.date(), kind, promised: shipment.promised }
+    news = News {
+      shipment: id,
+      arrival: forecast.date(),
+      kind,
+      promised: shipment.promised,
+      lane: shipment.lane(),
+    }
+
     by_customer.get_or_insert(unicode.name_key(shipment.customer), []).push(news)
   }
 
@@ -178,13 +185,14 @@ spec fn is_owed(register: Register, id: ShipmentId, now: Moment) -> Bool {
   }
 }
 
-// It has the right promise and date, and is right about whether that's firm and whether it's late.
-// It confirms a late date just if that's the one in the last notice, which said that this promise
-// was lost.
+// It has the right promise, ports and date, and is right about whether that's firm and whether it's
+// late. It confirms a late date just if that's the one in the last notice, which said that this
+// promise was lost.
 spec fn is_true(news: News, shipment: Shipment, forecast: Forecast, told: News?) -> Bool {
   is_repeated =
     is_told_of_loss(told, shipment) and told is some(last) and last.arrival == news.arrival
   news.promised == shipment.promised
+    and news.lane == shipment.lane()
     and news.arrival == forecast.date()
     and (news.kind == :back_on_time) == (forecast.outlook != :late)
     and (news.kind == :confirmation) == (forecast.outlook == :late and is_repeated)
