@@ -1,10 +1,12 @@
 // The page's state: the register that's saved in this browser, and the time.
 import calls
 import storage
+import unicode
 import extra/undo
 import widgets/dialog
 import widgets/toasts
 import ./rules/forecasts
+import ./rules/letters { Letter, Letters }
 import ./rules/notices
 import ./rules/register { Change, Register }
 import ./rules/sample { sample }
@@ -22,6 +24,8 @@ var first_visit = sample(Clock.now())
 
 live saved =
   storage.slot(register_key, @first_visit, area: :unsent, on.outside_change: forget_history())
+
+live saved_letters = storage.slot("letters", Letters(), area: :unsent)
 
 pub live register = @saved.value
 pub live is_untouched = @saved.found is none
@@ -42,6 +46,26 @@ task keep_time {
     await sleep(1m)
     @now = Clock.now()
   }
+}
+
+// This comes before any edit, so that an older letter doesn't take on a later promise.
+task fill_in_letters {
+  run while not @is_unreadable
+
+  var filled = copy @saved_letters.value
+  for _, edit letter in filled { letter.fill_in(@register) }
+
+  if filled != @saved_letters.value { @saved_letters.set(filled) }
+}
+
+pub fn letter_to(customer: Str) -> Letter? { @saved_letters.value.get(unicode.name_key(customer)) }
+
+pub fn keep_letter(customer: Str, letter: Letter) {
+  @saved_letters.change(it => it[unicode.name_key(customer)] = letter)
+}
+
+pub fn drop_letter(customer: Str) {
+  @saved_letters.change(it => { _ = it.swap_remove(unicode.name_key(customer)) })
 }
 
 // All of the changes are made, or none. They're checked against what's saved and the present time,

@@ -1,27 +1,13 @@
 import icons { Icon }
-import json { Json }
-import storage
-import unicode
 import widgets/toasts
 import ../desk
-import ../rules/cargo { News, SentNotice }
+import ../rules/cargo { SentNotice }
+import ../rules/letters { Letter }
 import ../rules/notices { Draft }
 
-// A notice that the operator has edited, copied or opened in email, and the news that it began
-// with. It stays after it's marked as sent, in case that's undone.
-data Letter { body: Text, news: List<News>, marked: Moment? = none }
-Letter is Json
-
-// These are by the key of the customer's name.
-live letters = storage.slot("letters", Map<Text, Letter>(), area: :unsent)
-
-fn Letter.is_sent(self) -> Bool {
-  desk.register.notices.any(it => it.sent == @marked and it.body == @body)
-}
-
 pub view NoticeCard(draft: Draft) {
-  live letter = if @letters.value.get(unicode.name_key(draft.customer)) is some(kept)
-      and not kept.is_sent() {
+  live letter = if desk.letter_to(draft.customer) is some(kept)
+      and not kept.is_sent(desk.register) {
     kept
   } else {
     Letter { body: draft.body, news: draft.news }
@@ -31,13 +17,7 @@ pub view NoticeCard(draft: Draft) {
   live is_outdated = @letter.news != draft.news
 
   fn keep(body: Str, marked: Moment? = none) {
-    (customer, kept) = (unicode.name_key(draft.customer), Letter { ..@letter, body, marked })
-    @letters.change(it => it[customer] = kept)
-  }
-
-  fn draft_again() {
-    customer = unicode.name_key(draft.customer)
-    @letters.change(it => { _ = it.swap_remove(customer) })
+    desk.keep_letter(draft.customer, Letter { ..@letter, body, marked })
   }
 
   fn mark_sent() {
@@ -87,7 +67,7 @@ pub view NoticeCard(draft: Draft) {
         <Icon name={icons.copy_icon}/>"Copy"
       </button>
       if @is_outdated or @letter.body != draft.body {
-        <button class="ghost" on.click={draft_again()}>"Draft it again"</button>
+        <button class="ghost" on.click={desk.drop_letter(draft.customer)}>"Draft it again"</button>
       }
     </footer>
   </article>

@@ -143,8 +143,6 @@ fn addresses(shipments: [Shipment]) -> List<Text> {
 }
 
 fn paragraph(register: Register, news: News) -> Text {
-  id = news.shipment
-  shipment = register.shipments[id]
   outcome = if news.arrival is some(arrival) {
     day = words.full_day(arrival)
     match news.kind {
@@ -157,8 +155,13 @@ fn paragraph(register: Register, news: News) -> Text {
     "We don't have a new date yet, and are looking for another sailing."
   }
 
+  "{introduction(register, news.shipment)} {outcome}"
+}
+
+pub fn introduction(register: Register, id: ShipmentId) -> Text {
+  shipment = register.shipments[id]
   lane = "from {register.port_name(shipment.origin)} to {register.port_name(shipment.destination)}"
-  "Shipment {id.reference()}, {lane}, was promised for {words.full_day(shipment.promised)}. {outcome}"
+  "Shipment {id.reference()}, {lane}, was promised for {words.full_day(shipment.promised)}."
 }
 
 // The rest of this file is for the claims.

@@ -111,3 +111,20 @@ test "a copied notice is held once its shipment has another destination" {
   expect tab.value("Notice to Brabant Toys").contains("from Shanghai to Rotterdam")
   expect is_held(tab, "Brabant Toys")
 }
+
+test "a notice that an older page kept is ready, until its promise isn't the one that it gives" {
+  set_time_limit(120s)
+  (words, is_stale) = each(
+    ("Sorry, it's 6 April.", false),
+    ("Shipment S-1001, from Shanghai to Gothenburg, was promised for 3 April 2027.", false),
+    ("Shipment S-1001, from Shanghai to Gothenburg, was promised for 2 April 2027.", true),
+  )
+  tab = open_tab("/disruptions")
+  older = `{"nordlys hem":{"body":"WORDS","news":[{"shipment":1,"arrival":"2027-04-06","kind":"estimate"}]}}`
+  tab.store(:unsent, "letters", older.replace("WORDS", words))
+  tab.reload()
+  expect tab.value(nordlys) == words and is_held(tab, "Nordlys Hem") == is_stale
+  edit_shipment(tab, 1, "Promised by", "2027-03-30")
+  tab.reload()
+  expect tab.value(nordlys) == words and is_held(tab, "Nordlys Hem")
+}
