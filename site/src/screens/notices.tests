@@ -128,3 +128,34 @@ test "a notice that an older page kept is ready, until its promise isn't the one
   tab.reload()
   expect tab.value(nordlys) == words and is_held(tab, "Nordlys Hem")
 }
+
+fn download_copy(tab: BrowserTab) {
+  for target in ["Setup", "Download a copy"] { tab.click(target) }
+
+  tab.add_file("copy.json", "application/json", tab.downloads()[0].body)
+  tab.click(css("nav a", showing: "Disruptions"))
+}
+
+// `way` is the label of a button in Setup.
+fn replace_register(tab: BrowserTab, way: Str) {
+  tab.click("Setup")
+  if way == "Open a copy" { tab.type(css("input[type=file]"), "copy.json") } else { tab.click(way) }
+  tab.click("Replace")
+  tab.click(css("nav a", showing: "Disruptions"))
+}
+
+test "a copy opens with fresh drafts, and Undo brings my words back" {
+  tab = open_tab("/disruptions")
+  fresh = tab.value(nordlys)
+  expect fresh.starts_with("Dear Nordlys Hem,")
+  download_copy(tab)
+  tab.type(nordlys, "Just trying this out")
+  replace_register(tab, "Open a copy")
+  expect tab.value(nordlys) == fresh
+  tab.click("Undo")
+  expect tab.value(nordlys) == "Just trying this out"
+  replace_register(tab, "Start empty")
+  tab.reload()
+  replace_register(tab, "Open a copy")
+  expect tab.value(nordlys) == fresh
+}
