@@ -159,3 +159,39 @@ test "a copy opens with fresh drafts, and Undo brings my words back" {
   replace_register(tab, "Open a copy")
   expect tab.value(nordlys) == fresh
 }
+
+test "words stay with the register that they were typed in, in every tab, through Undo and Redo" {
+  set_time_limit(120s)
+  ways = each(
+    "Reload the sample",
+    "Open a copy",
+    "Start empty/Reload the sample",
+    "Start empty/Open a copy",
+  )
+  (tab, other) = (open_tab("/disruptions"), open_tab("/disruptions"))
+  writer = each(tab, other)
+  fresh = tab.value(nordlys)
+  download_copy(tab)
+  writer.type(nordlys, "For the first")
+  for way in ways.split('/') { replace_register(tab, way) }
+
+  expect_words([tab, other], fresh)
+  writer.type(nordlys, "For the second")
+
+  // Undoing an ordinary edit leaves the words alone.
+  tab.click("Rebook TERU 481220-6 on Northern Petrel 09W, then Skagen 403N")
+  writer.type(nordlys, "For the second, rebooked")
+  tab.click("Undo")
+  expect_words([tab, other], "For the second, rebooked")
+
+  for _ in ways.split('/') { tab.click("Undo") }
+
+  expect_words([tab, other], "For the first")
+  for _ in ways.split('/') { tab.click("Redo") }
+
+  expect_words([tab, other], "For the second, rebooked")
+}
+
+fn expect_words(tabs: [BrowserTab], words: Str) {
+  for tab in tabs { expect tab.value(nordlys) == words }
+}
