@@ -13,11 +13,14 @@ import ./rules/sample { sample }
 
 pub const register_key = "register"
 
-// The register as it was, until a change was made or undone.
-data Version { register: Register, until: Moment }
+// The register and its letters as they were, until a change was made or undone.
+data Version { register: Register, letters: Letters, edition: Int, until: Moment }
 
 pub var now = Clock.now()
 var history = undo.History<Version>.new(max_steps: 50)
+
+// This counts the replacements of the whole register that this tab has made and not undone.
+var edition = 0
 
 // The sample stands in until the first change, and so is fresh on every visit until then.
 var first_visit = sample(Clock.now())
@@ -55,7 +58,11 @@ task fill_in_letters {
   var filled = copy @saved_letters.value
   for _, edit letter in filled { letter.fill_in(@register) }
 
-  if filled != @saved_letters.value { @saved_letters.set(filled) }
+  set_letters(filled)
+}
+
+fn set_letters(letters: Letters) {
+  if letters != @saved_letters.value { @saved_letters.set(letters) }
 }
 
 pub fn letter_to(customer: Str) -> Letter? { @saved_letters.value.get(unicode.name_key(customer)) }
@@ -78,8 +85,13 @@ fn commit(changes: [Change], news: Str) {
     replace(edit it, changed)
   })
 
-  @history.record(Version { register: before, until: moment })
+  @history.record(version_of(before))
   announce(news)
+}
+
+fn version_of(register: Register) -> Version {
+  @saved_letters.read_again()
+  Version { register, letters: @saved_letters.value, edition: @edition, until: @now }
 }
 
 // Only the latest change has a toast, so that its button can't undo some other one.
@@ -156,7 +168,9 @@ pub fn submit(changes: [Change], news: Str) {
 pub fn replace_register(replacement: Register) {
   @saved.read_again()
   @now = Clock.now()
-  @history.record(Version { register: @register, until: @now })
+  @history.record(version_of(@register))
+  @edition += 1
+  set_letters(Letters())
   @saved.set(replacement)
   announce("The register has been replaced.")
 }
@@ -175,7 +189,7 @@ pub fn redo_change() {
 fn step_history(is_back: Bool) {
   @saved.read_again()
   @now = Clock.now()
-  var version = Version { register: @register, until: @now }
+  var version = version_of(@register)
   has_step = if is_back { @history.undo(edit version) } else { @history.redo(edit version) }
   if not has_step { return }
   if @register.has_moved_on(version.until, @now)
@@ -186,5 +200,12 @@ fn step_history(is_back: Bool) {
   }
 
   @saved.set(version.register)
+
+  // Typing isn't a step, so the letters only go back along with a whole register.
+  if version.edition != @edition {
+    @edition = version.edition
+    set_letters(version.letters)
+  }
+
   toasts.show(if is_back { "Undone." } else { "Redone." })
 }
