@@ -195,3 +195,23 @@ test "words stay with the register that they were typed in, in every tab, throug
 fn expect_words(tabs: [BrowserTab], words: Str) {
   for tab in tabs { expect tab.value(nordlys) == words }
 }
+
+test "removing another customer's shipment leaves an edited notice ready to mark as sent" {
+  set_time_limit(120s)
+  tab = open_tab("/")
+  edit_shipment(tab, 12, "Customer", "Bondi Roasters")
+  tab.visit("/sailings/6")
+  tab.type("Days of delay", "3")
+  tab.click("Save changes")
+  expect subject_for(tab, "Bondi Roasters") == "Delay to S-1007, S-1012"
+  tab.type("Notice to Bondi Roasters", "My own words")
+  tab.visit("/shipments/4")
+  for target in ["Remove", "Remove it", css("nav a", showing: "Disruptions")] { tab.click(target) }
+
+  expect tab.value("Notice to Bondi Roasters") == "My own words"
+  expect not is_held(tab, "Bondi Roasters")
+  tab.click(in_row("Bondi Roasters", "Mark as sent"))
+  expect not has_draft(tab, "Bondi Roasters")
+  tab.click(css("summary"))
+  expect tab.texts(css(".letter")) == ["My own words"]
+}
