@@ -14,7 +14,7 @@ pub view NoticeCard(draft: Draft) {
   }
 
   // A letter isn't thrown away when the news changes, but nor does it count as that news.
-  live is_outdated = @letter.news != draft.news
+  live is_outdated = not @letter.is_up_to_date(draft.news)
 
   fn keep(body: Str, marked: Moment? = none) {
     desk.keep_letter(draft.customer, Letter { ..@letter, body, marked })
