@@ -15,8 +15,8 @@ pub fn Letter.is_sent(self, register: Register) -> Bool {
   register.notices.any(it => it.sent == @marked and it.body == @body)
 }
 
-// `present` is the news in its customer's draft.
-pub fn Letter.is_up_to_date(self, present: [News]) -> Bool { @news == present }
+// `present` is the news in its customer's draft, whose order changes as shipments are removed.
+pub fn Letter.is_up_to_date(self, present: [News]) -> Bool { Set.of(@news) == Set.of(present) }
 
 // An older page didn't record a letter's promises and ports. They're taken to be the present ones,
 // unless its words still give others, and then it stays out of date.
