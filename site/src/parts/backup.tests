@@ -59,6 +59,24 @@ test "the page says when what's saved can't be read" {
 const download_unread = "Download the unread text"
 const discard_unread = "Discard the unread text"
 
+const sample_warning =
+  "The saved register couldn't be read, so this is the sample. You can open a copy in Setup."
+
+const own_warning = "The saved register couldn't be read, so this is the last register that could be read. You can open a copy in Setup."
+
+test "a tab whose register becomes unreadable goes on showing it, and doesn't call it the sample" {
+  tab = open_tab("/setup")
+  for target in ["Start empty", "Replace", "Sailings"] { tab.click(target) }
+
+  tab.store(:unsent, "register", "scribble")
+  expect tab.is_visible("There are no sailings yet.")
+  expect tab.texts(css(".alert span")) == [own_warning]
+  tab.click(download_unread)
+  expect tab.downloads().map(it => it.body.utf8_lossy()) == ["scribble"]
+  tab.reload()
+  expect tab.texts(css(".alert span")) == [sample_warning] and tab.count(css("tbody tr")) > 1
+}
+
 test "a register that can't be read can be downloaded, until it's discarded" {
   tab = open_tab("/")
   tab.store(:unsent, "register", "scribble")
