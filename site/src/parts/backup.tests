@@ -77,6 +77,42 @@ test "a tab whose register becomes unreadable goes on showing it, and doesn't ca
   expect tab.texts(css(".alert span")) == [sample_warning] and tab.count(css("tbody tr")) > 1
 }
 
+// The sample has six ports, and the operator's own register has none.
+test "however a register got here, the warning names it truly, and it outlasts the unread text" {
+  set_time_limit(120s)
+  (tab, other) = (open_tab("/setup"), open_tab("/setup"))
+  emptier = each(none, some(tab), some(other))
+  if emptier is some(it) {
+    for button in ["Start empty", "Replace"] { it.click(button) }
+  }
+
+  if each(true, false) { tab.reload() }
+  shown = tab.texts(css("tbody tr"))
+  for text in ["scribble", "more scribble"] {
+    tab.store(:unsent, "register", text)
+    expect tab.texts(css("tbody tr")) == shown
+    expect tab.texts(css(".alert span"))
+      == [if emptier is none { sample_warning } else { own_warning }]
+  }
+
+  for button in [discard_unread, "Discard"] { tab.click(button) }
+
+  expect tab.texts(css("tbody tr")) == shown and tab.count(css(".alert")) == 0
+  tab.reload()
+  expect tab.texts(css("tbody tr")) == shown and offered(tab).is_empty()
+}
+
+test "a register that there's no room to save is called neither the sample nor the last one read" {
+  tab = open_tab("/setup")
+  tab.store(:unsent, "register", "scribble")
+  tab.set_storage_full(true)
+  for button in ["Start empty", "Replace"] { tab.click(button) }
+
+  expect tab.texts(css(".alert span")) == [
+    "The saved register couldn't be read, and this one couldn't be saved in its place. You can download a copy in Setup.",
+  ]
+}
+
 test "a register that can't be read can be downloaded, until it's discarded" {
   tab = open_tab("/")
   tab.store(:unsent, "register", "scribble")
