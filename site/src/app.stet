@@ -35,5 +35,6 @@ claim before desk.commit(changes, _) {
 
 // Nor is the text of a register that couldn't be read discarded.
 claim before unread.discard(_) { dialog.confirm returned true }
+claim before desk.discard_saved_text() { dialog.confirm returned true }
 
 view Lost(_error: CallError) at else in Frame { <NotFound what="page"/> }

@@ -33,6 +33,7 @@ live saved_letters = storage.slot("letters", Letters(), area: :unsent)
 pub live register = @saved.value
 pub live is_untouched = @saved.found is none
 pub live is_unreadable = @saved.is_unreadable
+pub live is_unsaved = @saved.has_failed
 pub live can_undo = @history.can_undo()
 pub live can_redo = @history.can_redo()
 
@@ -173,6 +174,14 @@ pub fn replace_register(replacement: Register) {
   set_letters(Letters())
   @saved.set(replacement)
   announce("The register has been replaced.")
+}
+
+// This tab may have the only copy of the last register that could be read, so that's saved instead.
+pub fn discard_saved_text() {
+  shown = copy @saved.found
+  _ = Storage.set(:unsent, register_key, none)
+  @saved.read_again()
+  if shown is some(register) { @saved.set(register) }
 }
 
 pub fn undo_change() {

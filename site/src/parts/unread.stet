@@ -30,10 +30,11 @@ fn read_again() {
 
 // This goes by the text, since another tab may have saved a good register in its place.
 fn discard(text: Str) {
-  for key in set_aside_keys() + [Text(register_key)] {
+  for key in set_aside_keys() {
     if Storage.get(:unsent, key) == text { _ = Storage.set(:unsent, key, none) }
   }
 
+  if Storage.get(:unsent, register_key) == text { desk.discard_saved_text() }
   read_again()
 }
 
@@ -53,7 +54,14 @@ pub view UnreadWarning() {
   if @current is some(text) {
     <div class="alert danger row">
       <span>
-        "The saved register couldn't be read, so this is the sample. You can open a copy in Setup."
+        "The saved register couldn't be read, "
+        if desk.is_untouched {
+          "so this is the sample. You can open a copy in Setup."
+        } else if desk.is_unsaved {
+          "and this one couldn't be saved in its place. You can download a copy in Setup."
+        } else {
+          "so this is the last register that could be read. You can open a copy in Setup."
+        }
       </span>
       <DownloadButton text={text}/>
     </div>
