@@ -91,13 +91,14 @@ class Tab:
 
         # Chromium takes its orders on descriptor 3, and answers on 4.
         def connect():
-            for number, end in enumerate([fcntl.fcntl(it, fcntl.F_DUPFD, 10) for it in (its_input, its_output)]):
-                os.dup2(end, 3 + number)
+            ends = [fcntl.fcntl(it, fcntl.F_DUPFD, 10) for it in (its_input, its_output)]
+            os.dup2(ends[0], 3)
+            os.dup2(ends[1], 4)
 
         program = os.environ.get("CHROME_PATH") or shutil.which("chromium")
         self.browser = subprocess.Popen(
-            [program, "--headless", "--no-sandbox", "--remote-debugging-pipe",
-             "--disable-background-networking", "--window-size=1280,900", f"--user-data-dir={folder}"],
+            [program, "--headless", "--no-sandbox", "--disable-background-networking",
+             "--remote-debugging-pipe", "--window-size=1280,900", f"--user-data-dir={folder}"],
             preexec_fn=connect, close_fds=False, stderr=subprocess.DEVNULL, start_new_session=True,
         )
         self.orders, self.answers, self.unread = ours_out, ours_in, b""
@@ -149,7 +150,8 @@ class Tab:
 
 
 def showing(selector, text):
-    return f"[...document.querySelectorAll('{selector}')].filter(it => it.textContent.includes('{text}'))"
+    matches = f"[...document.querySelectorAll('{selector}')]"
+    return f"{matches}.filter(it => it.textContent.includes('{text}'))"
 
 
 def offers(count, label):
@@ -181,14 +183,15 @@ def play(tab, address, copy):
     tab.click("Replace")
     tab.wait_for(f"{showing('.toast', 'replaced')}.length")
 
-    visit = "history.pushState(null, '', '/shipments/1501'); dispatchEvent(new PopStateEvent('popstate'))"
+    visit = "history.pushState(null, '', '/shipments/1501'); dispatchEvent(new Event('popstate'))"
+    load = "document.querySelector('.fit button').click()"
     tick = "document.querySelector('tbody [type=checkbox]').click()"
     tab.time("Opening the shipment", visit, offers(40, "Load 127 of 1000"))
     tab.time("Ticking a package", tick, offers(40, "Load 1 package"))
     tab.time("Unticking it", tick, offers(40, "Load 127 of 1000"))
-    tab.time("Loading some", "document.querySelector('.fit button').click()", offers(39, "Load 127 of 873"))
+    tab.time("Loading some", load, offers(39, "Load 127 of 873"))
     clock = "document.querySelector('.tools small').textContent"
-    tab.time("A minute passing", f"window.shown = {clock}; passMinute()", f"{clock} != window.shown")
+    tab.time("A minute passing", f"shown = {clock}; passMinute()", f"{clock} != shown")
 
 
 def give_up(*_):
