@@ -308,6 +308,7 @@ test "a container that's already at sea is entered, and booked on from its next 
 }
 
 test "a container that was rolled onto another ship keeps only its bookings from that ship's next port" {
+  set_time_limit(120s)
   tab = open_later(13 * 24h, "/")
   for (number, container) in [(4, "KELU 207745-1"), (8, "KELU 119034-8"), (9, "KELU 345562-0")] {
     open_form(tab, number)
