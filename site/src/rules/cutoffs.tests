@@ -1,28 +1,19 @@
 import json
-import ./cargo { PackageId }
 import ./fixtures {
-  booked_register, day, first_box, legs, loaded_register, rotterdam, sailing, shanghai, singapore,
+  booked_register, day, feeder, first_box, food, legs, loaded_register, rotterdam, sailing,
+  shanghai, shanghai_closing, singapore, spare,
 }
 import ./refusals { Refusal }
 import ./register { Change, Register, read_copy }
 import ./voyages { CutoffHours, Port, Voyage, VoyageId }
-
-// Both leave Shanghai, whose cutoff is 24 hours. The first box is booked on the feeder, which
-// leaves on day 5. Nothing is booked on the spare, which leaves on day 12.
-const feeder = VoyageId(1)
-const spare = VoyageId(2)
 
 fn cutoff_after(changes: [Change], id: VoyageId, now: Moment) -> (Int, Bool) {
   voyage = booked_register().after(changes, now).voyages[id]
   (voyage.cutoff_hours, voyage.has_own_cutoff)
 }
 
-fn shanghai_closing(hours: CutoffHours) -> Change {
-  :save_port(shanghai, Port { name: "Shanghai", cutoff_hours: hours })
-}
-
 test "an extension opens a container again, and an earlier cutoff closes it at once" {
-  (now, unload) = (day(4) + 12h, Change.unload([PackageId(10)]))
+  (now, unload) = (day(4) + 12h, Change.unload([food]))
   expect loaded_register().after([:set_cutoff(feeder, 13), unload], now) fails Refusal.sealed
   expect loaded_register().after([:set_cutoff(feeder, 12), unload], now).packages_in(first_box)
     == []

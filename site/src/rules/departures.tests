@@ -2,26 +2,13 @@ import json
 import ./cargo { ContainerId, PackageId, Shipment, ShipmentId }
 import ./forecasts
 import ./fixtures {
-  colombo, small_box, second_box, booked_register, day, delayed, first_box, legs, loaded_register,
-  rotterdam, sailing, shanghai, singapore,
+  booked_register, colombo, day, delayed, direct, feeder, first_box, legs, liner, loaded_register,
+  refusal_of, rotterdam, sailing, second_box, shanghai, shanghai_closing, singapore, small_box,
+  spare,
 }
 import ./refusals { Refusal }
 import ./register { Change, Register, read_copy }
 import ./voyages { Port, Voyage, VoyageId }
-
-// The first box is booked on the feeder, from day 5 to day 10, and then on the liner, from day 12.
-// Nothing is booked on the spare, which leaves Shanghai on day 12.
-const feeder = VoyageId(1)
-const spare = VoyageId(2)
-const liner = VoyageId(3)
-
-// The second box is booked on this, which leaves Shanghai for Rotterdam on day 8.
-const direct = VoyageId(5)
-
-fn refusal_of(register: Register, change: Change, now: Moment) -> Refusal? {
-  _ = register.after([change], now) catch refusal { return refusal }
-  none
-}
 
 fn confirmed(register: Register, ids: [VoyageId], now: Moment) -> Register {
   register.after(ids.map(id => Change.confirm(id, register.voyages[id].departs)), now)
@@ -51,10 +38,7 @@ test "a canceled ship can't be confirmed, nor any ship twice" {
 }
 
 test "a confirmed ship keeps its hours, so its cutoff goes with its real departure" {
-  changes: List<Change> = [
-    :save_port(shanghai, Port { name: "Shanghai", cutoff_hours: 72 }),
-    :confirm(feeder, day(6)),
-  ]
+  changes: List<Change> = [shanghai_closing(72), :confirm(feeder, day(6))]
   expect booked_register().after(changes, day(6)).cutoff_of(first_box) == day(5)
 }
 

@@ -1,12 +1,9 @@
 import ./cargo { Cargo, Clash, ContainerDetails, CubicMeters, Shipment, ShipmentId }
 import ./fixtures {
-  booked_register, day, first_box, goods, legs, loaded_register, second_box, shipment_for,
-  singapore, small_box,
+  booked_register, bulky, day, first_box, goods, heavy, legs, loaded_register, second_box,
+  shipment_for, singapore, small_box,
 }
 import ./register { Change }
-
-const heavy = PackageId(21)
-const bulky = PackageId(22)
 
 test "suitable containers come by arrival, and one with no sailings comes last" {
   register = loaded_register().after([:save_container(ContainerId(0), small_box(0))], day(1))

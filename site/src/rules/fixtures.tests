@@ -2,9 +2,10 @@ import time
 import ./cargo {
   Cargo, ContainerDetails, ContainerId, Goods, PackageId, Shipment, ShipmentId, Volume, Weight,
 }
-import ./journeys { Timetable }
+import ./journeys { Journey, Timetable }
+import ./refusals { Refusal }
 import ./register { Change, Register }
-import ./voyages { Port, PortCode, Position, Voyage, VoyageId }
+import ./voyages { CutoffHours, Port, PortCode, Position, Voyage, VoyageId }
 
 pub const shanghai: PortCode = "CNSHA"
 pub const singapore: PortCode = "SGSIN"
@@ -49,6 +50,11 @@ pub fn usual_voyages() -> List<Voyage> {
   ]
 }
 
+pub const feeder = VoyageId(1)
+pub const spare = VoyageId(2)
+pub const liner = VoyageId(3)
+pub const direct = VoyageId(5)
+
 // Generated voyages share four ports and a few weeks, so that they often connect.
 pub data Sketch { from: Quarter, ports_on: Hops, departs: SomeDay, days: Hops, is_canceled: Bool }
 pub type Quarter = Int where 0 <= it <= 3
@@ -79,7 +85,8 @@ pub fn small_box(number: Int) -> ContainerDetails {
 pub const first_box = ContainerId(1)
 pub const second_box = ContainerId(2)
 
-// It has the usual voyages. The first box is booked on 1 and 3, and the second on 5.
+// It has the usual voyages. The first box is booked on the feeder and the liner, and the second on
+// the direct ship. Nothing is booked on the spare.
 pub fn booked_register() -> Register {
   var changes = List<Change>()
   for (code, name) in [(shanghai, "Shanghai"), (singapore, "Singapore"), (rotterdam, "Rotterdam")] {
@@ -117,6 +124,11 @@ pub fn adding(number: Int, shipment: Shipment, contents: [Goods]) -> List<Change
   changes
 }
 
+pub const food = PackageId(10)
+pub const poison = PackageId(20)
+pub const heavy = PackageId(21)
+pub const bulky = PackageId(22)
+
 // The first box has Ada's 600 kg of food. Bo has a toxic package and two general ones waiting.
 pub fn loaded_register() -> Register {
   var changes = adding(1, shipment_for("Ada", 2, 35), [goods(:food, 600, 4)])
@@ -131,4 +143,24 @@ pub fn delayed(register: Register, number: Int, days: Int) -> Register {
   was = register.voyages[VoyageId(number)]
   later = Voyage { ..was, departs: was.departs + days * 24h, arrives: was.arrives + days * 24h }
   register.after([:save_voyage(VoyageId(number), later)], day(1))
+}
+
+pub fn shanghai_closing(hours: CutoffHours) -> Change {
+  :save_port(shanghai, Port { name: "Shanghai", cutoff_hours: hours })
+}
+
+// Returns none if the change is accepted.
+pub fn refusal_of(register: Register, change: Change, now: Moment) -> Refusal? {
+  _ = register.after([change], now) catch refusal { return refusal }
+  none
+}
+
+pub fn sailed_on(journey: Journey, now: Moment) -> List<VoyageId> {
+  journey.legs.filter(leg => leg.state == :carried and leg.voyage.departs <= now).map(leg => leg.id)
+}
+
+pub type Pick = Int where 0 <= it <= 20
+
+pub fn one_of<T: Copy + Owned>(items: [T], pick: Pick) -> T? {
+  if items.is_empty() { none } else { items[pick % items.size] }
 }

@@ -1,7 +1,7 @@
 // Compares what can be recorded, and what follows from it, with a plain model of the rules.
 import json
 import ./cargo { ContainerId, Shipment }
-import ./fixtures { day }
+import ./fixtures { Pick, day, one_of, refusal_of }
 import ./forecasts
 import ./register { Change, Register, read_copy }
 import ./sample { sample }
@@ -52,24 +52,18 @@ fn expect_like_the_model(register: Register, id: ContainerId, now: Moment) {
     was_there = voyage.from == marked.port and marked.since <= voyage.departs
     is_waiting = sailed.ships == marked.ships and marked.port != destination
     can_board = was_there and is_waiting and not route.legs.has(ship)
-    expect offered.has(ship) == can_board and accepts(register, :board(id, ship), now) == can_board
+    expect offered.has(ship) == can_board
+    expect (refusal_of(register, :board(id, ship), now) is none) == can_board
     if not booked.has(ship) { continue }
     is_unmarked = not (route.marks.aboard + route.marks.left_behind).has(ship)
     is_next = booked.starts_with(marked.ships + [ship])
-    expect accepts(register, :mark(id, ship, :left_behind), now) == is_unmarked
-    expect accepts(register, :mark(id, ship, :aboard), now)
+    expect (refusal_of(register, :mark(id, ship, :left_behind), now) is none) == is_unmarked
+    expect (refusal_of(register, :mark(id, ship, :aboard), now) is none)
       == (is_unmarked and is_next and was_there)
   }
 
   expect offered.all(ship => register.voyages[ship].is_confirmed)
 }
-
-fn accepts(register: Register, change: Change, now: Moment) -> Bool {
-  _ = register.after([change], now) catch _ { return false }
-  true
-}
-
-type Pick = Int where 0 <= it <= 20
 
 type Kind =
   | wait
@@ -84,10 +78,6 @@ type Kind =
   | ready
   | rebook
   | unbook
-
-fn one_of<T: Copy + Owned>(items: [T], pick: Pick) -> T? {
-  if items.is_empty() { none } else { items[pick % items.size] }
-}
 
 // Most steps are about one container's ships, so that they build on each other.
 fn change_for(

@@ -1,12 +1,12 @@
 import ./fixtures {
-  at, day, legs, rotterdam, sailing, shanghai, singapore, timetable_of, usual_voyages,
+  at, day, feeder, legs, rotterdam, sailing, shanghai, singapore, timetable_of, usual_voyages,
 }
 
 fn states(journey: Journey) -> List<LegState> { journey.legs.map(leg => leg.state) }
 
 fn with_late_feeder() -> Timetable {
   var timetable = timetable_of(usual_voyages())
-  timetable[VoyageId(1)] = sailing(shanghai, 7, singapore, 12)
+  timetable[feeder] = sailing(shanghai, 7, singapore, 12)
   timetable
 }
 

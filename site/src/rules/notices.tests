@@ -2,8 +2,8 @@ import json
 import time
 import ./cargo { PackageId }
 import ./fixtures {
-  adding, day, delayed, first_box, goods, legs, loaded_register, rotterdam, shanghai, shipment_for,
-  singapore,
+  adding, day, delayed, feeder, first_box, goods, legs, loaded_register, rotterdam, shanghai,
+  shipment_for, singapore,
 }
 import ./register { Change }
 import ./voyages { Voyage, VoyageId }
@@ -140,8 +140,8 @@ test "there's no good news of a shipment that's only on time at best, or has bee
 test "a customer who was given no date hears once there's a firm one" {
   told = all_sent(delayed(loaded_register(), 1, 2), now: day(20))
   expect told.notices[0].body.contains("We don't have a new date yet")
-  corrected = Voyage { ..told.voyages[VoyageId(1)], arrives: day(10) }
-  caught = told.after([:save_voyage(VoyageId(1), corrected)], day(20))
+  corrected = Voyage { ..told.voyages[feeder], arrives: day(10) }
+  caught = told.after([:save_voyage(feeder, corrected)], day(20))
   expect drafts(caught, day(20)).map(it => it.subject) == ["Back on time: S-1001"]
 }
 

@@ -1,6 +1,6 @@
 import ./fixtures {
-  Sketch, SomeDay, at, day, legs, rotterdam, sailing, shanghai, singapore, timetable_of,
-  usual_voyages,
+  Sketch, SomeDay, at, day, feeder, legs, rotterdam, sailed_on, sailing, shanghai, singapore,
+  timetable_of, usual_voyages,
 }
 
 fn booked() -> Route { Route { legs: legs([1, 3]) } }
@@ -8,7 +8,7 @@ fn booked() -> Route { Route { legs: legs([1, 3]) } }
 // Voyage 1 now reaches Singapore too late for voyage 3.
 fn slipped() -> Timetable {
   var timetable = timetable_of(usual_voyages())
-  timetable[VoyageId(1)] = sailing(shanghai, 7, singapore, 14)
+  timetable[feeder] = sailing(shanghai, 7, singapore, 14)
   timetable
 }
 
@@ -61,10 +61,6 @@ test "sailings that don't get there are refused" {
   expect rebook([2], 2) is none
   expect rebook([2, 3], 2) is none
   expect rebook([99], 2) is none
-}
-
-fn sailed_on(journey: Journey, now: Moment) -> List<VoyageId> {
-  journey.legs.filter(leg => leg.state == :carried and leg.voyage.departs <= now).map(leg => leg.id)
 }
 
 test "through any slips, each proposal is accepted, arrives as it says, and keeps what has sailed" (

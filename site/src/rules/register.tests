@@ -1,19 +1,9 @@
 import ./fixtures {
-  booked_register, colombo, day, delayed, first_box, goods, legs, loaded_register, rotterdam,
-  sailing, second_box, shanghai, shipment_for, singapore, small_box,
+  booked_register, bulky, colombo, day, delayed, feeder, first_box, food, goods, heavy, legs,
+  loaded_register, poison, refusal_of, rotterdam, sailing, second_box, shanghai, shanghai_closing,
+  shipment_for, singapore, small_box,
 }
 import ./notices
-
-const feeder = VoyageId(1)
-
-fn Register.refuses(self, change: Change, today: Int = 1) -> Refusal? {
-  _ = @after([change], day(today)) catch refusal { return refusal }
-  none
-}
-
-fn shanghai_closing(hours: CutoffHours) -> Change {
-  :save_port(shanghai, Port { name: "Shanghai", cutoff_hours: hours })
-}
 
 // Voyages 1, 5 and 2 leave Shanghai on days 5, 8 and 12.
 test "a port's new cutoff applies to the voyages that are open under both the old and the new" {
@@ -66,9 +56,10 @@ test "an edited voyage keeps its hours, whichever it came with" {
 test "a port or a voyage can be removed only while nothing uses it" {
   register = booked_register()
     .after([:save_port(colombo, Port { name: "Colombo", cutoff_hours: 0 })], day(1))
-  expect register.refuses(:remove_port(singapore)) == :port_in_use
-  expect register.refuses(:remove_voyage(feeder)) == :voyage_in_use
-  expect register.refuses(:save_voyage(feeder, sailing(shanghai, 5, colombo, 10))) == :voyage_in_use
+  expect refusal_of(register, :remove_port(singapore), day(1)) == :port_in_use
+  expect refusal_of(register, :remove_voyage(feeder), day(1)) == :voyage_in_use
+  expect refusal_of(register, :save_voyage(feeder, sailing(shanghai, 5, colombo, 10)), day(1))
+    == :voyage_in_use
   smaller = register.after([:remove_port(colombo), :remove_voyage(VoyageId(2))], day(1))
   expect (smaller.ports.size, smaller.voyages.size) == (3, 4)
 }
@@ -90,7 +81,7 @@ test "one sailing, container or shipment is enough to keep a port, at either end
   ]
   port = Change.save_port(colombo, Port { name: "Colombo", cutoff_hours: 0 })
   for user in users {
-    expect booked_register().after([port, user], day(1)).refuses(:remove_port(colombo))
+    expect refusal_of(booked_register().after([port, user], day(1)), :remove_port(colombo), day(1))
       == :port_in_use
   }
 }
@@ -98,48 +89,45 @@ test "one sailing, container or shipment is enough to keep a port, at either end
 test "a ship that has left can be late, but saving it can't bring it back" {
   register = booked_register()
   canceled = Voyage { ..register.voyages[feeder], is_canceled: true }
-  expect register.refuses(:save_voyage(feeder, sailing(shanghai, 6, singapore, 15)), today: 6)
+  expect refusal_of(register, :save_voyage(feeder, sailing(shanghai, 6, singapore, 15)), day(6))
     is none
   for edited in [
     sailing(shanghai, 7, singapore, 15),
     sailing(shanghai, 4, singapore, 10),
     canceled,
   ] {
-    expect register.refuses(:save_voyage(feeder, edited), today: 6) == :voyage_has_departed
+    expect refusal_of(register, :save_voyage(feeder, edited), day(6)) == :voyage_has_departed
   }
 }
 
 test "a booked voyage can't be made to have left" {
   change = Change.save_voyage(feeder, sailing(shanghai, 2, singapore, 10))
-  expect booked_register().refuses(change, today: 3) == :voyage_has_not_departed
+  expect refusal_of(booked_register(), change, day(3)) == :voyage_has_not_departed
 }
 
 test "two containers can't have one number, however it's written" {
   twin = ContainerDetails { ..small_box(3), number: "box-1" }
-  expect booked_register().refuses(:save_container(ContainerId(3), twin)) == :number_taken
+  expect refusal_of(booked_register(), :save_container(ContainerId(3), twin), day(1))
+    == :number_taken
 }
 
 test "a booked container keeps its route and its ports when it's edited" {
   renamed = booked_register().after([:save_container(first_box, small_box(7))], day(1))
   expect renamed.containers[first_box].route.legs == legs([1, 3])
   diverted = ContainerDetails { ..small_box(1), destination: singapore }
-  expect renamed.refuses(:save_container(first_box, diverted)) == :container_in_use
+  expect refusal_of(renamed, :save_container(first_box, diverted), day(1)) == :container_in_use
 }
 
 test "a container can't be taken off a ship that has left" {
-  expect booked_register().refuses(:rebook(first_box, legs([2, 4])), today: 4) is none
-  expect booked_register().refuses(:rebook(first_box, legs([2, 4])), today: 5) == :unworkable_route
+  expect refusal_of(booked_register(), :rebook(first_box, legs([2, 4])), day(4)) is none
+  expect refusal_of(booked_register(), :rebook(first_box, legs([2, 4])), day(5))
+    == :unworkable_route
 }
-
-const food = PackageId(10)
-const poison = PackageId(20)
-const heavy = PackageId(21)
-const bulky = PackageId(22)
 
 test "packages that each fit are refused together, with every reason" {
   register = loaded_register()
-  expect register.refuses(:load([heavy], first_box)) is none
-  expect register.refuses(:load([bulky], first_box)) is none
+  expect refusal_of(register, :load([heavy], first_box), day(1)) is none
+  expect refusal_of(register, :load([bulky], first_box), day(1)) is none
   expect register.obstacles([heavy, bulky], first_box, day(1))
     == [:unsafe_load(:overweight(50)), :unsafe_load(:overfull(2))]
 }
@@ -153,32 +141,33 @@ test "cargo has to be going the same way, and be ready by the cutoff" {
   ]
   for (shipment, refusal) in cases {
     register = loaded_register().after([:save_shipment(ShipmentId(2), shipment)], day(1))
-    expect register.refuses(:load([heavy], first_box)) == refusal
+    expect refusal_of(register, :load([heavy], first_box), day(1)) == refusal
   }
 }
 
 test "an edit can't overload a container from either side" {
   register = loaded_register()
-  expect register.refuses(:save_package(food, ShipmentId(1), goods(:food, 1001, 4)))
+  expect refusal_of(register, :save_package(food, ShipmentId(1), goods(:food, 1001, 4)), day(1))
     == :unsafe_load(:overweight(1))
-  expect register.refuses(:save_container(first_box, ContainerDetails {
-    ..small_box(1),
-    max_volume: 3,
-  })) == :unsafe_load(:overfull(1))
+  smaller = ContainerDetails { ..small_box(1), max_volume: 3 }
+  expect refusal_of(register, :save_container(first_box, smaller), day(1))
+    == :unsafe_load(:overfull(1))
 }
 
 test "incompatible cargo stays apart, whether the mark or the loading comes first" {
   (forbid, load) =
     (Change.forbid(Clash { one: :toxic, other: :food }), Change.load([poison], first_box))
   strict = loaded_register().after([forbid], day(1))
-  expect strict.refuses(load) is some(:unsafe_load(:mixed(_)))
-  expect loaded_register().after([load], day(1)).refuses(forbid) == :already_mixed("BOX 1")
-  expect strict.after([:allow(Clash { one: :food, other: :toxic })], day(1)).refuses(load) is none
+  expect refusal_of(strict, load, day(1)) is some(:unsafe_load(:mixed(_)))
+  expect refusal_of(loaded_register().after([load], day(1)), forbid, day(1))
+    == :already_mixed("BOX 1")
+  lifted = strict.after([:allow(Clash { one: :food, other: :toxic })], day(1))
+  expect refusal_of(lifted, load, day(1)) is none
 }
 
 test "after the cutoff, a container's cargo can't be touched until it has arrived" {
   register = loaded_register()
-  expect register.refuses(:load([heavy], first_box), today: 5) == :closed
+  expect refusal_of(register, :load([heavy], first_box), day(5)) == :closed
   touches: List<Change> = [
     :unload([food]),
     :load([food], second_box),
@@ -188,7 +177,7 @@ test "after the cutoff, a container's cargo can't be touched until it has arrive
     :remove_shipment(ShipmentId(1)),
     :remove_container(first_box),
   ]
-  for change in touches { expect register.refuses(change, today: 5) == :sealed }
+  for change in touches { expect refusal_of(register, change, day(5)) == :sealed }
 
   cleared = register.after([:remove_shipment(ShipmentId(1)), :remove_container(first_box)], day(32))
   expect (cleared.packages.size, cleared.containers.size) == (3, 1)
@@ -198,15 +187,15 @@ test "after the cutoff, a container's cargo can't be touched until it has arrive
 test "a container whose feeder has slipped stays open after the next ship has closed" {
   register = delayed(loaded_register(), 1, 10)
   today = each(12, 14)
-  expect register.refuses(:load([heavy], first_box), today: today) is none
-  expect register.refuses(:unload([food]), today: today) is none
-  expect register.refuses(:unload([food]), today: 15) == :sealed
+  expect refusal_of(register, :load([heavy], first_box), day(today)) is none
+  expect refusal_of(register, :unload([food]), day(today)) is none
+  expect refusal_of(register, :unload([food]), day(15)) == :sealed
 }
 
 test "a container whose feeder is canceled can be unloaded after the next ship has left" {
   canceled = Voyage { ..loaded_register().voyages[feeder], is_canceled: true }
   register = loaded_register().after([:save_voyage(feeder, canceled)], day(1))
-  expect register.refuses(:unload([food]), today: 13) is none
+  expect refusal_of(register, :unload([food]), day(13)) is none
 }
 
 test "a shipment can't be removed until the moment that its container arrives" {
@@ -215,7 +204,11 @@ test "a shipment can't be removed until the moment that its container arrives" {
 }
 
 test "a package can't be saved over another shipment's" {
-  expect loaded_register().refuses(:save_package(food, ShipmentId(2), goods(:food, 1, 1))) == :gone
+  expect refusal_of(
+    loaded_register(),
+    :save_package(food, ShipmentId(2), goods(:food, 1, 1)),
+    day(1),
+  ) == :gone
 }
 
 test "removing an open container leaves its packages unassigned" {
@@ -225,7 +218,8 @@ test "removing an open container leaves its packages unassigned" {
 
 test "a loaded shipment can't change ports, but it can be late, which breaks its first leg" {
   diverted = Shipment { ..shipment_for("Ada", 2, 35), destination: singapore }
-  expect loaded_register().refuses(:save_shipment(ShipmentId(1), diverted)) == :shipment_in_use
+  expect refusal_of(loaded_register(), :save_shipment(ShipmentId(1), diverted), day(1))
+    == :shipment_in_use
   late =
     loaded_register().after([:save_shipment(ShipmentId(1), shipment_for("Ada", 6, 35))], day(1))
   expect late.journey(first_box).broken_leg()?.id == feeder
@@ -243,12 +237,12 @@ test "a container that was left behind opens again once it's rebooked" {
 test "a booking can only be canceled once its first sailing has closed without the container" {
   late =
     loaded_register().after([:save_shipment(ShipmentId(1), shipment_for("Ada", 6, 35))], day(1))
-  expect late.refuses(:unbook(first_box), today: 4) == :not_left_behind
-  expect late.refuses(:unbook(first_box), today: 5) is none
+  expect refusal_of(late, :unbook(first_box), day(4)) == :not_left_behind
+  expect refusal_of(late, :unbook(first_box), day(5)) is none
 
   // The second of these sails, and is stuck in Singapore.
   for register in [loaded_register(), delayed(loaded_register(), 1, 2)] {
-    expect register.refuses(:unbook(first_box), today: each(1, 7, 20, 40)) == :not_left_behind
+    expect refusal_of(register, :unbook(first_box), day(each(1, 7, 20, 40))) == :not_left_behind
   }
 }
 

@@ -1,6 +1,6 @@
 import json
 import ./fits
-import ./fixtures { day }
+import ./fixtures { Pick, day, one_of, sailed_on }
 import ./forecasts
 import ./notices
 
@@ -103,8 +103,6 @@ test "a copy is refused if it has a notice about a shipment that's still to come
   expect not opens_with(`"notices":[]`, head + `13}]}]`)
 }
 
-type Pick = Int where 0 <= it <= 20
-
 type Step =
   | wait(Pick)
   | slip(Pick, Pick)
@@ -116,8 +114,6 @@ type Step =
   | rebook(Pick)
   | unbook(Pick)
 
-fn one_of<T: Copy + Owned>(items: [T], pick: Pick) -> T { items[pick % items.size] }
-
 // What the page offers is always accepted, so those two steps apply it with no `catch`.
 fn take_step(edit register: Register, edit now: Moment, step: Step) {
   change: Change = match step {
@@ -126,12 +122,12 @@ fn take_step(edit register: Register, edit now: Moment, step: Step) {
       return
     }
     :load(pick) => {
-      fit = fits.fits(register, [one_of(register.packages.keys(), pick)], now)[0]
+      fit = fits.fits(register, [one_of(register.packages.keys(), pick) else return], now)[0]
       if fit.is_suitable() { register.apply(:load(fit.fitting, fit.container), now) }
       return
     }
     :rebook(pick) => {
-      id = one_of(register.containers.keys(), pick)
+      id = one_of(register.containers.keys(), pick) else return
       if forecasts.proposals(register, id, now).first() is some(it) {
         register.apply(:rebook(id, it.legs), now)
       }
@@ -139,34 +135,30 @@ fn take_step(edit register: Register, edit now: Moment, step: Step) {
       return
     }
     :slip(pick, days) => {
-      id = one_of(register.voyages.keys(), pick)
+      id = one_of(register.voyages.keys(), pick) else return
       (was, by) = (register.voyages[id], (days - 4) * 24h)
       :save_voyage(id, Voyage { ..was, departs: was.departs + by, arrives: was.arrives + by })
     }
     :cancel(pick) => {
-      id = one_of(register.voyages.keys(), pick)
+      id = one_of(register.voyages.keys(), pick) else return
       :save_voyage(id, Voyage {
         ..register.voyages[id],
         is_canceled: not register.voyages[id].is_canceled,
       })
     }
-    :cutoff(pick, days) => :save_port(one_of(register.ports.keys(), pick), Port {
-      name: "Port",
-      cutoff_hours: days * 24,
-    })
+    :cutoff(pick, days) => {
+      code = one_of(register.ports.keys(), pick) else return
+      :save_port(code, Port { name: "Port", cutoff_hours: days * 24 })
+    }
     :ready(pick, days) => {
-      id = one_of(register.shipments.keys(), pick)
+      id = one_of(register.shipments.keys(), pick) else return
       :save_shipment(id, Shipment { ..register.shipments[id], ready: day(days) })
     }
-    :unbook(pick) => :unbook(one_of(register.containers.keys(), pick))
-    :unload(pick) => :unload([one_of(register.packages.keys(), pick)])
+    :unbook(pick) => :unbook(one_of(register.containers.keys(), pick) else return)
+    :unload(pick) => :unload([one_of(register.packages.keys(), pick) else return])
   }
 
   register.apply(change, now) catch _ {}
-}
-
-fn sailed_on(register: Register, id: ContainerId, now: Moment) -> List<VoyageId> {
-  register.journey(id).carried_legs().filter(leg => leg.voyage.departs <= now).map(leg => leg.id)
 }
 
 test "nothing that an operator does changes what has sailed, or what was aboard" (
@@ -178,18 +170,18 @@ test "nothing that an operator does changes what has sailed, or what was aboard"
     before = copy register
     take_step(edit register, edit now, step)
     for id, container in register.containers {
-      sailed = sailed_on(before, id, now)
+      sailed = sailed_on(before.journey(id), now)
       if sailed.find_where(leg => register.voyages[leg].arrives != before.voyages[leg].arrives)
           is some(corrected) {
         // News of when a ship really got in may show that the connection after it was missed.
-        expect sailed_on(register, id, now).starts_with(sailed[..corrected + 1])
+        expect sailed_on(register.journey(id), now).starts_with(sailed[..corrected + 1])
       } else if before.journey(id).broken_leg() is some(leg)
           and leg.voyage.has_departed(now)
           and register.voyages[leg.id] != leg.voyage {
         // And news that a ship left late may show that it was caught after all.
-        expect sailed_on(register, id, now).starts_with(sailed)
+        expect sailed_on(register.journey(id), now).starts_with(sailed)
       } else {
-        expect sailed_on(register, id, now) == sailed
+        expect sailed_on(register.journey(id), now) == sailed
       }
 
       expect sailed.is_empty() or register.packages_in(id) == before.packages_in(id)

@@ -61,11 +61,12 @@ test "cargo that's too late for every ship doesn't trap the rest of its containe
 // The waits end after its first ship has closed, after that has left, and after every ship has.
 test "however and whenever a container was left at its origin, its cargo can be got out" {
   set_time_limit(120s)
-  feeder = VoyageId(4)
+  jade_meridian = VoyageId(4)
+  sooner = Voyage { ..sample(day(1)).voyages[jade_meridian], departs: day(4) }
   (cause, days_to_close) = each(
     (panels_ready_on(6), 4),
     (Change.save_port(shanghai, Port { name: "Shanghai", cutoff_hours: 120 }), 1),
-    (Change.save_voyage(feeder, Voyage { ..sample(day(1)).voyages[feeder], departs: day(4) }), 2),
+    (Change.save_voyage(jade_meridian, sooner), 2),
   )
   (days, departed) = each((days_to_close, 0), (6, 1), (50, 2))
   tab = open_later(days * 24h, "/containers/3", changes: [cause])
