@@ -1,6 +1,6 @@
 // These tests open the sample register, on Monday 1 March 2027 just after 09:00.
 import test_tabs { BrowserTab, css, in_row, open_tab, role, wait }
-import ./screens/helpers { jump_to, open_later }
+import ./screens/helpers { go_to_disruptions, jump_to, open_later, press_all, type_all }
 
 with test_tabs
 
@@ -103,10 +103,7 @@ test "a toast's button undoes the change that it names" {
 
 fn add_package(tab: BrowserTab, contents: Str) {
   tab.click("Add packages")
-  for (field, entry) in [("Contents", contents), ("Weight (kg)", "1"), ("Volume (m³)", "1")] {
-    tab.type(field, entry)
-  }
-
+  type_all(tab, [("Contents", contents), ("Weight (kg)", "1"), ("Volume (m³)", "1")])
   tab.click("Save")
 }
 
@@ -174,8 +171,8 @@ test "every form asks before Back or a jump loses its entries, and no longer onc
     ),
     ("Setup/New port", "Name", "Hamburg", "Cancel"),
   ] {
-    tab.click(css("nav a", showing: "Disruptions"))
-    for target in clicks.split('/') { tab.click(target) }
+    go_to_disruptions(tab)
+    press_all(tab, clicks.split('/').list())
     tab.type(field, entry)
     (address, entered) = (tab.address(), tab.value(field))
     leave(tab, record)

@@ -1,4 +1,5 @@
 import test_tabs { BrowserTab, css, open_tab }
+import ../screens/helpers { press_all }
 
 with test_tabs
 
@@ -66,8 +67,7 @@ const own_warning = "The saved register couldn't be read, so this is the last re
 
 test "a tab whose register becomes unreadable goes on showing it, and doesn't call it the sample" {
   tab = open_tab("/setup")
-  for target in ["Start empty", "Replace", "Sailings"] { tab.click(target) }
-
+  press_all(tab, ["Start empty", "Replace", "Sailings"])
   tab.store(:unsent, "register", "scribble")
   expect tab.is_visible("There are no sailings yet.")
   expect tab.texts(css(".alert span")) == [own_warning]
@@ -82,9 +82,7 @@ test "however a register got here, the warning names it truly, and it outlasts t
   set_time_limit(120s)
   (tab, other) = (open_tab("/setup"), open_tab("/setup"))
   emptier = each(none, some(tab), some(other))
-  if emptier is some(it) {
-    for button in ["Start empty", "Replace"] { it.click(button) }
-  }
+  if emptier is some(it) { press_all(it, ["Start empty", "Replace"]) }
 
   if each(true, false) { tab.reload() }
   shown = tab.texts(css("tbody tr"))
@@ -95,8 +93,7 @@ test "however a register got here, the warning names it truly, and it outlasts t
       == [if emptier is none { sample_warning } else { own_warning }]
   }
 
-  for button in [discard_unread, "Discard"] { tab.click(button) }
-
+  press_all(tab, [discard_unread, "Discard"])
   expect tab.texts(css("tbody tr")) == shown and tab.count(css(".alert")) == 0
   tab.reload()
   expect tab.texts(css("tbody tr")) == shown and offered(tab).is_empty()
@@ -106,8 +103,7 @@ test "a register that there's no room to save is called neither the sample nor t
   tab = open_tab("/setup")
   tab.store(:unsent, "register", "scribble")
   tab.set_storage_full(true)
-  for button in ["Start empty", "Replace"] { tab.click(button) }
-
+  press_all(tab, ["Start empty", "Replace"])
   expect tab.texts(css(".alert span")) == [
     "The saved register couldn't be read, and this one couldn't be saved in its place. You can download a copy in Setup.",
   ]
@@ -125,8 +121,7 @@ test "a register that can't be read can be downloaded, until it's discarded" {
   tab.reload()
   tab.click(download_unread)
   expect tab.downloads().map(it => it.body.utf8_lossy()) == ["scribble", "scribble"]
-  for button in [discard_unread, "Cancel", discard_unread, "Discard"] { tab.click(button) }
-
+  press_all(tab, [discard_unread, "Cancel", discard_unread, "Discard"])
   expect not tab.is_visible(download_unread)
   tab.reload()
   expect not tab.is_visible(download_unread)
@@ -150,7 +145,7 @@ fn save_over(tab: BrowserTab, is_edit: Bool) {
     tab.type(field, if tab.value(field) == "1" { "2" } else { "1" })
     tab.click("Save")
   } else {
-    for button in ["Start empty", "Replace", "Undo"] { tab.click(button) }
+    press_all(tab, ["Start empty", "Replace", "Undo"])
   }
 }
 
@@ -177,11 +172,9 @@ test "each unread text is offered exactly, whatever is saved over it, until it's
 test "a text that's discarded before any edit doesn't come back with the first" {
   tab = open_tab("/setup")
   tab.store(:unsent, "register", "scribble")
-  for button in [discard_unread, "Discard"] { tab.click(button) }
-
+  press_all(tab, [discard_unread, "Discard"])
   expect tab.count(css(".alert")) == 0
-  for button in ["Edit Sydney", "Save"] { tab.click(button) }
-
+  press_all(tab, ["Edit Sydney", "Save"])
   expect offered(tab).is_empty() and tab.stored_keys(:unsent) == ["register"]
 }
 
@@ -198,7 +191,6 @@ test "discarding a text spares the register that another tab has saved in its pl
 test "a text that's only found as it's saved over is offered too" {
   tab = open_tab("/shipments/4")
   tab.store(:unsent, "register", "scribble", is_heard: false)
-  for button in ["Remove Oolong tea", "Setup"] { tab.click(button) }
-
+  press_all(tab, ["Remove Oolong tea", "Setup"])
   expect offered(tab) == ["scribble"]
 }

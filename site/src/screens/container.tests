@@ -4,7 +4,7 @@ import ../rules/fixtures { day, shanghai, small_box }
 import ../rules/register { Change }
 import ../rules/sample { sample }
 import ../rules/voyages { Port, Voyage, VoyageId }
-import ./helpers { open_later }
+import ./helpers { open_later, press_all }
 
 with test_tabs
 
@@ -86,11 +86,9 @@ test "removing a container asks first, and can still be undone" {
     == ["Remove KELU 207745-1?", "Its 3 packages will be unloaded. Its booking will go."]
   tab.click("Cancel")
   expect tab.count(css("tbody tr")) == 3 and tab.is_disabled("Undo")
-  for button in ["Remove", "Remove it"] { tab.click(button) }
-
+  press_all(tab, ["Remove", "Remove it"])
   expect tab.address() == "/containers" and tab.count(css("article")) == 6
-  for button in ["Undo", "KELU 207745-1"] { tab.click(button) }
-
+  press_all(tab, ["Undo", "KELU 207745-1"])
   expect tab.count(css("tbody tr")) == 3 and tab.count(css(".route a")) == 2
 }
 

@@ -1,7 +1,9 @@
 // Each of these starts from the sample, as it was saved on Monday 1 March 2027 at 09:00.
 import test_tabs { BrowserTab, css, open_tab, wait }
 import ../rules/voyages { VoyageId }
-import ./helpers { jump_to, open_later }
+import ./helpers {
+  change_cutoff, go_to_disruptions, jump_to, open_later, press_all, texts_at, verdict,
+}
 
 with test_tabs
 
@@ -22,11 +24,6 @@ fn give_hours(tab: BrowserTab, sailing: Str, hours: Int) {
   tab.click(save)
 }
 
-fn texts_at(tab: BrowserTab, address: Str, selector: Str) -> List<Text> {
-  tab.visit(address)
-  tab.texts(css(selector))
-}
-
 // This is the cutoff that's saved, as the heading gives it.
 fn cutoff(tab: BrowserTab) -> Text {
   tab.texts(css("main > header p"))[0].cut_text("Cutoff ").1 else panic("it has no cutoff")
@@ -38,8 +35,6 @@ fn cutoff_at(tab: BrowserTab, sailing: Str) -> Text {
 }
 
 fn stage(tab: BrowserTab) -> Text { tab.texts(css("main > header .badge"))[0] }
-
-fn verdict(tab: BrowserTab) -> List<Text> { tab.texts(css(".verdict .badge")) }
 
 // A visit is a reload, so this goes by links, to keep Undo's history.
 test "an extension for one ship saves its connection, moves no other, and can be undone" {
@@ -55,7 +50,7 @@ test "an extension for one ship saves its connection, moves no other, and can be
   expect cutoff(tab) == "Thu 4 Mar, 12:00 Own cutoff" and tab.is_disabled(save)
   tab.click("TERU 481220-6")
   expect tab.texts(css("main > header p")) == ["At sea Shanghai → Gothenburg · Arrives Thu 1 Apr"]
-  tab.click(css("nav a", showing: "Disruptions"))
+  go_to_disruptions(tab)
   expect tab.texts(css(".remark"))
     == ["Every container makes its connections.", "No customer is waiting for news."]
   jump_to(tab, "Northern Petrel 09W")
@@ -200,21 +195,12 @@ test "a slip that isn't saved outlasts another tab's new cutoff, and goes by it"
   expect cutoff(ours) == "Sat 10 Apr, 12:00 Own cutoff"
 }
 
-// This gives what the page says of the sailings that keep their hours.
-fn give_shanghai(tab: BrowserTab, hours: Int) -> List<Text> {
-  tab.visit("/setup")
-  tab.click("Edit Shanghai")
-  tab.type("Cutoff, in hours before departure", "{hours}")
-  tab.click("Save")
-  tab.texts(css(".alert"))
-}
-
 test "a sailing keeps its own hours, even if they were its port's, until it's given the port's" {
   set_time_limit(120s)
   tab = open_tab("/")
   give_hours(tab, jade_meridian, 48)
   for hours in [48, 24] {
-    expect give_shanghai(tab, hours)
+    expect change_cutoff(tab, "Shanghai", hours)
       == ["Jade Meridian 208S keeps its own 48 h, so its cutoff stays Thu 4 Mar, 18:00."]
   }
 
@@ -226,14 +212,14 @@ test "a sailing keeps its own hours, even if they were its port's, until it's gi
   tab.click(use_ports)
   tab.click(save)
   expect cutoff_at(tab, jade_meridian) == "Mon 8 Mar, 18:00"
-  expect give_shanghai(tab, 36).is_empty()
+  expect change_cutoff(tab, "Shanghai", 36).is_empty()
   expect cutoff_at(tab, jade_meridian) == "Mon 8 Mar, 06:00"
 }
 
 test "a sailing that kept its port's earlier hours only takes the present ones by the button" {
   set_time_limit(120s)
   tab = open_later(4 * 24h, "/")
-  expect give_shanghai(tab, 24).size == 1
+  expect change_cutoff(tab, "Shanghai", 24).size == 1
   expect cutoff_at(tab, jade_meridian) == "Thu 4 Mar, 18:00"
   for entry in ["6", ""] { tab.type(field, entry) }
 
@@ -269,7 +255,6 @@ test "a cutoff is shown as its own after a reload and in a copy, until the saili
 test "a cutoff that's being entered goes with its sailing, if another tab starts empty" {
   (ours, theirs) = (open_tab(skagen), open_tab("/setup"))
   ours.type(field, "6")
-  for button in ["Start empty", "Replace"] { theirs.click(button) }
-
+  press_all(theirs, ["Start empty", "Replace"])
   expect ours.is_visible("There's no such sailing")
 }

@@ -2,16 +2,12 @@
 import test_tabs { BrowserTab, css, open_tab, wait }
 import ../rules/cargo { ContainerId, PackageId, Shipment }
 import ../rules/fixtures { adding, day, goods, shipment_for, small_box }
-import ./helpers { open_later }
+import ./helpers { open_later, press_all, verdict }
 
 with test_tabs
 
 const march_5 = 4 * 24h
 const march_6_at_19 = 5 * 24h + 10h
-
-fn press_all(tab: BrowserTab, buttons: [Str]) {
-  for button in buttons { tab.click(button) }
-}
 
 fn enter_dates(tab: BrowserTab, departure: Str, arrival: Str) {
   tab.type("Departure date", departure)
@@ -34,8 +30,6 @@ fn to_confirm(tab: BrowserTab) -> List<Text> {
   tab.texts(css(".departures a"))
 }
 
-fn verdict(tab: BrowserTab) -> List<Text> { tab.texts(css("dialog .verdict .badge")) }
-
 fn can_be_aboard(tab: BrowserTab) -> Bool { tab.count(css("option[value=aboard]:disabled")) == 0 }
 
 const record = "Record it"
@@ -44,7 +38,7 @@ const never_left = "Yes, it never left"
 test "a slip that's heard of an hour too late works like one that was entered in time" {
   tab = open_later(march_6_at_19, "/sailings/4")
   enter_dates(tab, "2027-03-09", "2027-03-15")
-  expect tab.texts(css(".verdict .badge")) == ["1 connection broken", "1 promise lost"]
+  expect verdict(tab) == ["1 connection broken", "1 promise lost"]
   tab.click("Save changes")
   expect tab.texts(css("dialog h2")) == ["Did Jade Meridian 208S never leave?"]
   tab.click("Cancel")
@@ -98,7 +92,7 @@ test "an ordinary departure is one form, and then only its arrival can change" {
   expect (tab.value("Real departure date"), tab.value("Real departure time"))
     == ("2027-02-20", "18:00")
   expect tab.value("Mark for TERU 530718-2") == "aboard"
-  expect verdict(tab) == ["0 connections broken", "0 promises lost"]
+  expect verdict(tab, within: "dialog") == ["0 connections broken", "0 promises lost"]
   expect tab.has_text(css("dialog"), "This is final.")
   tab.click(record)
   tab.visit("/shipments")
@@ -141,7 +135,7 @@ test "a ship that waited brings a shipment back on time, and fixes how late its 
   confirm_as_suggested(later, 2)
   open_form(later, 3)
   later.type(teru, "Aboard")
-  expect verdict(later) == ["0 connections broken", "0 promises lost"]
+  expect verdict(later, within: "dialog") == ["0 connections broken", "0 promises lost"]
   later.click(record)
   later.visit("/disruptions")
   for words in ["S-1001", "is back on time", "Its arrival date is 1 April 2027."] {
@@ -167,7 +161,7 @@ test "a ship that left before a container came can only have left it behind, unt
   tab.type("Real departure date", "2027-03-04")
   tab.type("Real departure time", "11:00")
   expect tab.value(teru) == "left_behind" and not can_be_aboard(tab)
-  expect verdict(tab) == ["1 connection broken", "1 promise lost"]
+  expect verdict(tab, within: "dialog") == ["1 connection broken", "1 promise lost"]
   tab.click(record)
   expect tab.value("Departure time") == "11:00" and not tab.is_visible("Unconfirmed")
   tab.click("Undo")
@@ -233,7 +227,7 @@ test "a container that was rolled is rebooked from its origin, and only its cust
   tab.click("Mark containers on Red River 61S")
   expect tab.count(css("dialog .marks select")) == 1
   tab.type("Mark for ORCU 662901-4", "Left behind")
-  expect verdict(tab) == ["1 connection broken", "1 promise lost"]
+  expect verdict(tab, within: "dialog") == ["1 connection broken", "1 promise lost"]
   tab.click(record)
   expect not to_confirm(tab).has("Red River 61S")
   expect tab.value("Notice to Bondi Roasters")
@@ -293,7 +287,7 @@ test "a container that's already at sea is entered, and booked on from its next 
     and tab.has_text(css("dialog"), "This is final.")
 
   // The ship's other container has its own broken connection and lost promise.
-  expect verdict(tab) == ["2 connections broken", "1 promise lost"]
+  expect verdict(tab, within: "dialog") == ["2 connections broken", "1 promise lost"]
   tab.click(record)
   expect tab.texts(css("div.actions")) == ["Sealed"] and not tab.is_visible(board)
   tab.visit("/shipments/13")
@@ -333,7 +327,7 @@ test "a container that was rolled onto another ship keeps only its bookings from
     == "Northern Fulmar 22W Leaves Singapore Mon 22 Mar · arrives Tue 13 Apr"
   press_all(tab, ["Undo", board])
   tab.type("Ship", "8")
-  expect verdict(tab) == ["0 connections broken", "1 promise lost"]
+  expect verdict(tab, within: "dialog") == ["0 connections broken", "1 promise lost"]
   tab.click(record)
   expect tab.texts(css(".route a")) == ["Jade Meridian 208S", "Silk Horizon 73W"]
   tab.visit("/disruptions")

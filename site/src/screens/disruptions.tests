@@ -1,4 +1,5 @@
 import test_tabs { BrowserTab, css, open_tab }
+import ./helpers { press_all }
 
 with test_tabs
 
@@ -130,7 +131,7 @@ fn suffer(edit tab: BrowserTab, mishap: Mishap) {
       tab.close()
       tab = open_tab("/disruptions")
     }
-    :undo_marking_it => for button in ["Mark as sent", "Undo"] { tab.click(button) }
+    :undo_marking_it => press_all(tab, ["Mark as sent", "Undo"])
     :recase_the_name => {
       other = open_tab("/shipments/1")
       other.click("Edit")
@@ -139,7 +140,7 @@ fn suffer(edit tab: BrowserTab, mishap: Mishap) {
     }
     :undo_starting_empty => {
       other = open_tab("/setup")
-      for button in ["Start empty", "Replace", "Undo"] { other.click(button) }
+      press_all(other, ["Start empty", "Replace", "Undo"])
     }
   }
 }

@@ -1,5 +1,6 @@
 // What becomes of notices, sent or unsent, as the register changes under them.
 import test_tabs { BrowserTab, css, in_row, open_tab, wait }
+import ./helpers { go_to_disruptions, press_all, type_all }
 
 with test_tabs
 
@@ -8,7 +9,7 @@ fn edit_shipment(tab: BrowserTab, number: Int, field: Str, entry: Str) {
   tab.click("Edit")
   tab.type(field, entry)
   tab.click("Save")
-  tab.click(css("nav a", showing: "Disruptions"))
+  go_to_disruptions(tab)
 }
 
 fn has_draft(tab: BrowserTab, customer: Str) -> Bool {
@@ -25,26 +26,21 @@ test "a second lost promise gets a notice of its own, though there's still no da
   tab = open_tab("/")
   edit_shipment(tab, 5, "Ready date", "2027-03-20")
   tab.click(in_row("Van Oord Tea", "Mark as sent"))
-  for target in ["Sailings", "New sailing"] { tab.click(target) }
-
-  for (field, entry) in [
+  press_all(tab, ["Sailings", "New sailing"])
+  type_all(tab, [
     ("Vessel and voyage number", "Swift 1W"),
     ("From", "Shanghai"),
     ("To", "Rotterdam"),
     ("Departure date", "2027-03-25"),
     ("Arrival date", "2027-04-25"),
-  ] {
-    tab.type(field, entry)
-  }
-
+  ])
   tab.click("Save")
   edit_shipment(tab, 4, "Promised by", "2027-04-30")
   expect not has_draft(tab, "Van Oord Tea")
   tab.visit("/shipments/4")
   expect tab.texts(css(".facts .badge")) == ["At risk"]
 
-  for target in ["Sailings", "Swift 1W", "Canceled", "Save changes"] { tab.click(target) }
-
+  press_all(tab, ["Sailings", "Swift 1W", "Canceled", "Save changes"])
   expect has_draft(tab, "Van Oord Tea") and subject_for(tab, "Van Oord Tea") == "Delay to S-1004"
   expect tab.value("Notice to Van Oord Tea")
     .contains("was promised for 30 April 2027. We don't have a new date yet")
@@ -130,10 +126,9 @@ test "a notice that an older page kept is ready, until its promise isn't the one
 }
 
 fn download_copy(tab: BrowserTab) {
-  for target in ["Setup", "Download a copy"] { tab.click(target) }
-
+  press_all(tab, ["Setup", "Download a copy"])
   tab.add_file("copy.json", "application/json", tab.downloads()[0].body)
-  tab.click(css("nav a", showing: "Disruptions"))
+  go_to_disruptions(tab)
 }
 
 // `way` is the label of a button in Setup.
@@ -141,7 +136,7 @@ fn replace_register(tab: BrowserTab, way: Str) {
   tab.click("Setup")
   if way == "Open a copy" { tab.type(css("input[type=file]"), "copy.json") } else { tab.click(way) }
   tab.click("Replace")
-  tab.click(css("nav a", showing: "Disruptions"))
+  go_to_disruptions(tab)
 }
 
 test "a copy opens with fresh drafts, and Undo brings my words back" {
@@ -206,7 +201,8 @@ test "removing another customer's shipment leaves an edited notice ready to mark
   expect subject_for(tab, "Bondi Roasters") == "Delay to S-1007, S-1012"
   tab.type("Notice to Bondi Roasters", "My own words")
   tab.visit("/shipments/4")
-  for target in ["Remove", "Remove it", css("nav a", showing: "Disruptions")] { tab.click(target) }
+  press_all(tab, ["Remove", "Remove it"])
+  go_to_disruptions(tab)
 
   expect tab.value("Notice to Bondi Roasters") == "My own words"
   expect not is_held(tab, "Bondi Roasters")

@@ -1,5 +1,5 @@
 import test_tabs { css, open_blank_tab, open_tab, role }
-import ./helpers { jump_to }
+import ./helpers { jump_to, verdict }
 
 with test_tabs
 
@@ -8,10 +8,10 @@ const slider = "Days of delay"
 test "sliding a departure shows who's affected, and saves nothing" {
   tab = open_tab("/sailings/6")
   tab.type(slider, "2")
-  expect tab.texts(css(".verdict .badge")) == ["0 connections broken", "0 promises lost"]
+  expect verdict(tab) == ["0 connections broken", "0 promises lost"]
   tab.type(slider, "3")
   expect (tab.value("Departure date"), tab.value("Arrival date")) == ("2027-03-10", "2027-03-14")
-  expect tab.texts(css(".verdict .badge")) == ["1 connection broken", "2 promises lost"]
+  expect verdict(tab) == ["1 connection broken", "2 promises lost"]
   expect tab.texts(css("a.proposed")) == ["Tasman Light 40S"]
   expect tab.texts(css(".remark")) == [
     "ORCU 662901-4: It reaches Singapore on Sun 14 Mar, 06:00, which is 12 h after the cutoff for Southern Cross 18S. It could take Red River 61S, then Tasman Light 40S.",
@@ -79,10 +79,10 @@ test "times are in UTC wherever the operator is" {
 test "the first and last dates that can be typed are previewed like any other" {
   tab = open_tab("/sailings/8")
   tab.type("Arrival date", "9999-12-31")
-  expect tab.texts(css(".verdict .badge")) == ["0 connections broken", "1 promise lost"]
+  expect verdict(tab) == ["0 connections broken", "1 promise lost"]
   tab.click("Canceled")
   tab.type("Departure date", "0001-01-01")
-  expect tab.texts(css(".verdict .badge")) == ["1 connection broken", "0 promises lost"]
+  expect verdict(tab) == ["1 connection broken", "0 promises lost"]
 }
 
 test "canceling the last ship to Sydney doesn't take away unassigned cargo's notice" {

@@ -1,14 +1,12 @@
 import test_tabs { BrowserTab, css, open_tab, role }
-import ./helpers { open_later }
+import ./helpers { change_cutoff, open_later, texts_at }
 
 with test_tabs
 
 // Three containers have 84 hours between ships in Singapore, and one has 108.
 test "a longer cutoff breaks the connections that are now too tight" {
   tab = open_tab("/setup")
-  tab.click("Edit Singapore")
-  tab.type("Cutoff, in hours before departure", "85")
-  tab.click("Save")
+  change_cutoff(tab, "Singapore", 85)
   tab.visit("/disruptions")
   expect tab.count(css(".remark.danger"), showing: "which is 1 h after the cutoff") == 3
 }
@@ -109,24 +107,14 @@ test "renaming a port keeps the cutoff that another tab has just given it" {
   expect ours.texts(css("tbody tr"))[4] == "Singapura SGSIN 85 h"
 }
 
-fn change_cutoff(tab: BrowserTab, port: Str, hours: Int) {
-  tab.click("Edit {port}")
-  tab.type("Cutoff, in hours before departure", "{hours}")
-  tab.click("Save")
-}
-
-fn heading_at(tab: BrowserTab, address: Str) -> Text {
-  tab.visit(address)
-  tab.texts(css("main > header p"))[0]
-}
-
 test "a shorter cutoff doesn't unseal a container, even once its ship is edited" {
   tab = open_later(4 * 24h, "/setup")
-  change_cutoff(tab, "Shanghai", 24)
-  expect tab.texts(css(".alert"))
+  expect change_cutoff(tab, "Shanghai", 24)
     == ["Jade Meridian 208S keeps its 48 h, so its cutoff stays Thu 4 Mar, 18:00."]
-  expect heading_at(tab, "/sailings/8") == "Open Shanghai → Rotterdam · Cutoff Tue 9 Mar, 18:00"
-  expect heading_at(tab, "/sailings/4") == "Closed Shanghai → Singapore · Cutoff Thu 4 Mar, 18:00"
+  expect texts_at(tab, "/sailings/8", "main > header p")
+    == ["Open Shanghai → Rotterdam · Cutoff Tue 9 Mar, 18:00"]
+  expect texts_at(tab, "/sailings/4", "main > header p")
+    == ["Closed Shanghai → Singapore · Cutoff Thu 4 Mar, 18:00"]
   tab.type("Arrival date", "2027-03-13")
   tab.click("Save changes")
   tab.visit("/containers/3")
@@ -136,11 +124,12 @@ test "a shorter cutoff doesn't unseal a container, even once its ship is edited"
 test "a longer cutoff doesn't close a ship, or put a container off one that has closed" {
   (days, stage) = each((5, "Closed"), (4, "Open"))
   tab = open_later(days * 24h, "/setup")
-  change_cutoff(tab, "Haiphong", 120)
-  expect tab.texts(css(".alert"))
+  expect change_cutoff(tab, "Haiphong", 120)
     == ["Red River 61S keeps its 36 h, so its cutoff stays Sat 6 Mar, 06:00."]
-  expect heading_at(tab, "/sailings/6") == "{stage} Haiphong → Singapore · Cutoff Sat 6 Mar, 06:00"
-  expect heading_at(tab, "/sailings/11") == "Open Haiphong → Singapore · Cutoff Wed 10 Mar, 18:00"
+  expect texts_at(tab, "/sailings/6", "main > header p")
+    == ["{stage} Haiphong → Singapore · Cutoff Sat 6 Mar, 06:00"]
+  expect texts_at(tab, "/sailings/11", "main > header p")
+    == ["Open Haiphong → Singapore · Cutoff Wed 10 Mar, 18:00"]
   tab.visit("/containers/6")
   expect tab.texts(css(".route a")) == ["Red River 61S", "Atlas Regent 47W"]
   expect tab.texts(css(".route .badge")) == ["Booked", "Booked"]
@@ -151,8 +140,7 @@ test "a longer cutoff doesn't close a ship, or put a container off one that has 
 
 test "saving a port names each ship that keeps its hours, for as long as that's so" {
   tab = open_tab("/setup")
-  change_cutoff(tab, "Shanghai", 240)
-  expect tab.texts(css(".alert")) == [
+  expect change_cutoff(tab, "Shanghai", 240) == [
     "Jade Meridian 208S keeps its 48 h, so its cutoff stays Thu 4 Mar, 18:00.",
     "Silk Horizon 73W keeps its 48 h, so its cutoff stays Mon 8 Mar, 18:00.",
   ]

@@ -1,5 +1,5 @@
 import test_tabs { css, in_row, open_tab, role }
-import ./helpers { open_later }
+import ./helpers { open_later, press_all }
 
 with test_tabs
 
@@ -66,11 +66,9 @@ test "removing a shipment asks first, and can still be undone" {
     == ["Remove S-1004 for Van Oord Tea?", "Its 2 packages will go too. No booking will go."]
   tab.click("Cancel")
   expect tab.count(css("tbody tr")) == 2 and tab.is_disabled("Undo")
-  for button in ["Remove", "Remove it"] { tab.click(button) }
-
+  press_all(tab, ["Remove", "Remove it"])
   expect tab.address() == "/shipments" and tab.count(css("tbody tr")) == 11
-  for button in ["Undo", "Van Oord Tea S-1004"] { tab.click(button) }
-
+  press_all(tab, ["Undo", "Van Oord Tea S-1004"])
   expect tab.texts(css("tbody a")) == ["KELU 207745-1", "KELU 207745-1"]
 }
 
@@ -78,7 +76,6 @@ test "a shipment with one package, or none, is asked about too" {
   tab = open_tab("/shipments/11")
   tab.click("Remove")
   expect tab.texts(css("dialog p")) == ["Its 1 package will go too. No booking will go."]
-  for button in ["Cancel", "Remove Lithium tool packs", "Remove"] { tab.click(button) }
-
+  press_all(tab, ["Cancel", "Remove Lithium tool packs", "Remove"])
   expect tab.texts(css("dialog p")) == ["It has no packages. No booking will go."]
 }
