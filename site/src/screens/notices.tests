@@ -1,8 +1,12 @@
-// What becomes of notices, sent or unsent, as the register changes under them.
+// The notices on the Disruptions screen, and what becomes of them as the register changes.
 import test_tabs { BrowserTab, css, in_row, open_tab, wait }
 import ./helpers { go_to_disruptions, press_all, type_all }
 
 with test_tabs
+
+const nordlys = "Notice to Nordlys Hem"
+const rebook_for_6_april = "Rebook TERU 481220-6 on Northern Petrel 09W, then Skagen 403N"
+const rebook_for_12_april = "Rebook TERU 481220-6 on Straits Voyager 05W, then Skagen 404N"
 
 fn edit_shipment(tab: BrowserTab, number: Int, field: Str, entry: Str) {
   tab.visit("/shipments/{number}")
@@ -20,6 +24,62 @@ fn has_draft(tab: BrowserTab, customer: Str) -> Bool {
 fn subject_for(tab: BrowserTab, customer: Str) -> Text {
   tab.texts(in_row(customer, css("header .muted")))[0].cut_text(" · ").0
 }
+
+fn is_held(tab: BrowserTab, customer: Str) -> Bool {
+  is_warned = tab.count(in_row(customer, css(".alert"))) == 1
+  expect tab.is_disabled(in_row(customer, "Mark as sent")) == is_warned
+  is_warned
+}
+
+// Sending a notice.
+
+test "rebooking and then sending the notice clears the list" {
+  tab = open_tab("/disruptions")
+  expect tab.texts(css("nav .count")) == ["2"]
+  expect tab.value(nordlys).contains("The earliest that it can now arrive is 6 April 2027")
+  tab.click(rebook_for_6_april)
+  expect tab.value(nordlys)
+    .contains("promised for 3 April 2027. Its new arrival date is 6 April 2027.")
+  tab.click("Copy")
+  expect tab.copied() == tab.value(nordlys)
+  link = tab.attribute("Open in email", "href") else ""
+  expect link.starts_with(
+    "mailto:imports@nordlyshem.example?subject=Delay%20to%20S-1001&body=Dear%20Nordlys"
+  )
+  tab.type(nordlys, "Sorry, it's 6 April.")
+  tab.click("Mark as sent")
+  tab.reload()
+  expect tab.texts(css(".remark"))
+    == ["Every container makes its connections.", "No customer is waiting for news."]
+  expect tab.count(css("nav .count")) == 0
+  tab.click(css("summary"))
+  expect tab.texts(css(".letter")) == ["Sorry, it's 6 April."]
+}
+
+test "a notice opens in email to each of its addresses, however many it has" {
+  set_time_limit(120s)
+  (first, second, expected) = each(
+    ("", "", ""),
+    ("", "r&d@hem.example", "r%26d@hem.example"),
+    ("a+b@hem.example", "r&d@hem.example", "a%2Bb@hem.example,r%26d@hem.example"),
+  )
+  tab = open_tab("/")
+  for (shipment, address) in [("/shipments/1", first), ("/shipments/2", second)] {
+    tab.visit(shipment)
+    tab.click("Edit")
+    tab.type("Customer", "Nordlys Hem")
+    tab.type("Email for notices", address)
+    tab.type("Promised by", "2027-03-20")
+    tab.click("Save")
+  }
+
+  tab.visit("/disruptions")
+  tab.type(nordlys, "Q&A: 100% #1?")
+  expect tab.attribute("Open in email", "href")
+    == "mailto:{expected}?subject=Delay%20to%20S-1001%2C%20S-1002&body=Q%26A%3A%20100%25%20%231%3F"
+}
+
+// Who gets a draft.
 
 test "a second lost promise gets a notice of its own, though there's still no date" {
   set_time_limit(120s)
@@ -65,11 +125,9 @@ test "a second promise that's lost as its day passes gets a notice too" {
   }
 }
 
-const nordlys = "Notice to Nordlys Hem"
-
 test "a notice only stands for the promise that it named, though the arrival is the same" {
   tab = open_tab("/disruptions")
-  tab.click("Rebook TERU 481220-6 on Northern Petrel 09W, then Skagen 403N")
+  tab.click(rebook_for_6_april)
   tab.click("Mark as sent")
   edit_shipment(tab, 1, "Promised by", "2027-04-05")
   expect has_draft(tab, "Nordlys Hem") and subject_for(tab, "Nordlys Hem") == "Delay to S-1001"
@@ -81,10 +139,101 @@ test "a notice only stands for the promise that it named, though the arrival is 
   }
 }
 
-fn is_held(tab: BrowserTab, customer: Str) -> Bool {
-  is_warned = tab.count(in_row(customer, css(".alert"))) == 1
-  expect tab.is_disabled(in_row(customer, "Mark as sent")) == is_warned
-  is_warned
+fn move_feeder(tab: BrowserTab, arrival: Str) {
+  tab.visit("/sailings/2")
+  tab.type("Arrival date", arrival)
+  tab.click("Save changes")
+  tab.visit("/disruptions")
+}
+
+test "a customer hears that their shipment is back on time, and again if it's then late" {
+  tab = open_tab("/disruptions")
+  tab.click("Mark as sent")
+  move_feeder(tab, "2027-03-02")
+  expect tab.texts(css(".notice h3")) == ["Nordlys Hem"]
+  for words in ["S-1001", "is back on time", "Its arrival date is 1 April 2027."] {
+    expect tab.value(nordlys).contains(words)
+  }
+
+  tab.click("Mark as sent")
+  expect tab.is_visible("No customer is waiting for news.")
+  move_feeder(tab, "2027-03-04")
+  expect tab.value(nordlys).contains("The earliest that it can now arrive is 6 April 2027")
+}
+
+test "a date that we had yet to confirm is confirmed, once" {
+  tab = open_tab("/disruptions")
+  tab.click("Mark as sent")
+  tab.click(rebook_for_6_april)
+  expect tab.texts(css(".notice h3")) == ["Nordlys Hem"]
+  expect tab.value(nordlys).contains("We can now confirm its arrival date of 6 April 2027.")
+  tab.click("Mark as sent")
+  expect tab.is_visible("No customer is waiting for news.")
+  tab.reload()
+  expect tab.is_visible("No customer is waiting for news.")
+}
+
+// When a notice that has been edited, copied or opened is held as out of date.
+
+test "a slower rebooking loses a second promise, and outdates an edited notice" {
+  tab = open_tab("/disruptions")
+  tab.type(nordlys, "Sorry, it's 6 April.")
+  tab.click("TERU 481220-6")
+  tab.click(rebook_for_12_april)
+  tab.back()
+  expect tab.texts(css(".notice h3")) == ["Nordlys Hem", "Vinga Cykel"]
+  expect tab.value(nordlys) == "Sorry, it's 6 April."
+  expect tab.count(css(".notice button:disabled")) == 1
+  tab.click("Draft it again")
+  expect tab.value(nordlys).contains("12 April 2027")
+}
+
+test "a notice that was copied with one date can't be marked as sent with another" {
+  tab = open_tab("/disruptions")
+  tab.click("Copy")
+  tab.click(rebook_for_12_april)
+  expect tab.value(nordlys) == tab.copied()
+  expect tab.count(css(".notice button:disabled")) == 1
+}
+
+fn take_up_notice(tab: BrowserTab, step: Str) {
+  if step == nordlys { tab.type(nordlys, "Sorry, it's 6 April.") } else { tab.click(step) }
+}
+
+test "however a notice is taken up, those words are recorded, and only while their date holds" {
+  set_time_limit(120s)
+  tab = open_tab("/disruptions")
+  take_up_notice(tab, each("Copy", "Open in email", nordlys))
+  words = tab.value(nordlys)
+
+  rebooker = if each(true, false) { tab } else { open_tab("/disruptions") }
+  rebooker.click(each(rebook_for_6_april, rebook_for_12_april))
+  expect tab.is_disabled(css(".notice:first-of-type button.primary"))
+  rebooker.click("Undo")
+  tab.click("Mark as sent")
+  tab.click(css("summary"))
+  expect tab.texts(css(".letter")) == [words.replace("\n\n", " ")]
+}
+
+test "a notice that has been taken up goes out of date when its date stops being firm" {
+  set_time_limit(120s)
+  tab = open_tab("/disruptions")
+  tab.click(rebook_for_6_april)
+  take_up_notice(tab, each("Copy", "Open in email", nordlys))
+  expect tab.is_enabled("Mark as sent")
+  tab.click("Undo")
+  expect tab.is_disabled("Mark as sent")
+}
+
+test "a copied notice has to be drafted again once its date is firm" {
+  tab = open_tab("/disruptions")
+  tab.click("Copy")
+  tab.click(rebook_for_6_april)
+  expect tab.is_disabled("Mark as sent")
+  tab.click("Draft it again")
+  expect tab.value(nordlys).contains("Its new arrival date is 6 April 2027.")
+  tab.click("Mark as sent")
+  expect tab.is_visible("No customer is waiting for news.")
 }
 
 test "a copied notice is held once its shipment has another promise, until it's drafted again" {
@@ -108,6 +257,27 @@ test "a copied notice is held once its shipment has another destination" {
   expect is_held(tab, "Brabant Toys")
 }
 
+test "removing another customer's shipment leaves an edited notice ready to mark as sent" {
+  set_time_limit(120s)
+  tab = open_tab("/")
+  edit_shipment(tab, 12, "Customer", "Bondi Roasters")
+  tab.visit("/sailings/6")
+  tab.type("Days of delay", "3")
+  tab.click("Save changes")
+  expect subject_for(tab, "Bondi Roasters") == "Delay to S-1007, S-1012"
+  tab.type("Notice to Bondi Roasters", "My own words")
+  tab.visit("/shipments/4")
+  press_all(tab, ["Remove", "Remove it"])
+  go_to_disruptions(tab)
+
+  expect tab.value("Notice to Bondi Roasters") == "My own words"
+  expect not is_held(tab, "Bondi Roasters")
+  tab.click(in_row("Bondi Roasters", "Mark as sent"))
+  expect not has_draft(tab, "Bondi Roasters")
+  tab.click(css("summary"))
+  expect tab.texts(css(".letter")) == ["My own words"]
+}
+
 test "a notice that an older page kept is ready, until its promise isn't the one that it gives" {
   set_time_limit(120s)
   (words, is_stale) = each(
@@ -123,6 +293,51 @@ test "a notice that an older page kept is ready, until its promise isn't the one
   edit_shipment(tab, 1, "Promised by", "2027-03-30")
   tab.reload()
   expect tab.value(nordlys) == words and is_held(tab, "Nordlys Hem")
+}
+
+// How long the operator's words are kept.
+
+test "an edited notice is still there after a reload" {
+  tab = open_tab("/disruptions")
+  tab.type(nordlys, "Sorry, it's 6 April.")
+  tab.reload()
+  expect tab.value(nordlys) == "Sorry, it's 6 April."
+}
+
+type Mishap = reload | close_the_tab | undo_marking_it | recase_the_name | undo_starting_empty
+
+fn suffer(edit tab: BrowserTab, mishap: Mishap) {
+  match mishap {
+    :reload => tab.reload()
+    :close_the_tab => {
+      tab.close()
+      tab = open_tab("/disruptions")
+    }
+    :undo_marking_it => press_all(tab, ["Mark as sent", "Undo"])
+    :recase_the_name => {
+      other = open_tab("/shipments/1")
+      other.click("Edit")
+      other.type("Customer", "NORDLYS HEM")
+      other.click("Save")
+    }
+    :undo_starting_empty => {
+      other = open_tab("/setup")
+      press_all(other, ["Start empty", "Replace", "Undo"])
+    }
+  }
+}
+
+test "an operator's words stay for as long as their notice is still to send" {
+  set_time_limit(120s)
+  var tab = open_tab("/disruptions")
+  tab.type(nordlys, "Sorry, it's 6 April.")
+  suffer(edit tab, Mishap.all[each(0..Mishap.all.size)])
+  expect tab.value(css("textarea")) == "Sorry, it's 6 April."
+
+  // The next notice starts afresh.
+  tab.click("Mark as sent")
+  tab.click(rebook_for_12_april)
+  expect tab.value(css(".notice:first-of-type textarea")).contains("is 12 April 2027.")
 }
 
 fn download_copy(tab: BrowserTab) {
@@ -174,7 +389,7 @@ test "words stay with the register that they were typed in, in every tab, throug
   writer.type(nordlys, "For the second")
 
   // Undoing an ordinary edit leaves the words alone.
-  tab.click("Rebook TERU 481220-6 on Northern Petrel 09W, then Skagen 403N")
+  tab.click(rebook_for_6_april)
   writer.type(nordlys, "For the second, rebooked")
   tab.click("Undo")
   expect_words([tab, other], "For the second, rebooked")
@@ -189,25 +404,4 @@ test "words stay with the register that they were typed in, in every tab, throug
 
 fn expect_words(tabs: [BrowserTab], words: Str) {
   for tab in tabs { expect tab.value(nordlys) == words }
-}
-
-test "removing another customer's shipment leaves an edited notice ready to mark as sent" {
-  set_time_limit(120s)
-  tab = open_tab("/")
-  edit_shipment(tab, 12, "Customer", "Bondi Roasters")
-  tab.visit("/sailings/6")
-  tab.type("Days of delay", "3")
-  tab.click("Save changes")
-  expect subject_for(tab, "Bondi Roasters") == "Delay to S-1007, S-1012"
-  tab.type("Notice to Bondi Roasters", "My own words")
-  tab.visit("/shipments/4")
-  press_all(tab, ["Remove", "Remove it"])
-  go_to_disruptions(tab)
-
-  expect tab.value("Notice to Bondi Roasters") == "My own words"
-  expect not is_held(tab, "Bondi Roasters")
-  tab.click(in_row("Bondi Roasters", "Mark as sent"))
-  expect not has_draft(tab, "Bondi Roasters")
-  tab.click(css("summary"))
-  expect tab.texts(css(".letter")) == ["My own words"]
 }
