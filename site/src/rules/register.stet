@@ -13,7 +13,7 @@ import ./stowage { Hazard, Packages, is_move, is_segregated, is_within_limits }
 import ./voyages { CutoffHours, Port, PortCode, Position, Voyage, VoyageId }
 
 part register/schedule, register/departures, register/containers, register/shipments
-part register/loading, lemmas/register
+part register/loading, register/copies, lemmas/register
 
 pub type Register {
   pub readonly ports: Map<PortCode, Port> = Map(),
@@ -103,39 +103,6 @@ pub type Change =
   | record_notice(SentNotice)
 
 pub fn Register.new() -> Register { Register {} }
-
-// Each of these has a default, so a file without one would read as if it were empty.
-const parts_of_a_copy: List<Text> = [
-  "ports", "voyages", "containers", "shipments", "packages", "clashes", "notices", "last_shipment",
-]
-
-pub fn read_copy(text: Str) -> Register? {
-  register = json.decode_strict<Register>(text) catch _ { return none }
-  parts = try json.try_decode<Map<Text, json.RawJson>>(text)
-  if parts_of_a_copy.all(name => parts.has(name)) and register.is_well_numbered() {
-    register
-  } else {
-    none
-  }
-}
-
-// The page counts ids up from 1, so it never gets this far, and one more can't overflow.
-const max_id = 1 << 53
-
-fn Register.is_well_numbered(self) -> Bool {
-  told = @notices.flat_map(notice => notice.news.map(it => Int(it.shipment)))
-  ids = @voyages.map((id, _) => Int(id))
-    + @containers.map((id, _) => Int(id))
-    + @shipments.map((id, _) => Int(id))
-    + @packages.map((id, _) => Int(id))
-  numbers = Set.of(@containers.map((_, it) => cargo.bare_number(it.details.number)))
-
-  // A notice about a number that's still to come would count as news to whoever got that number.
-  told.all(id => 1 <= id <= @last_shipment)
-    and ids.all(id => 1 <= id <= max_id)
-    and 0 <= @last_shipment <= max_id
-    and numbers.size == @containers.size
-}
 
 pub fn Register.apply(edit self, change: Change, now: Moment) fails Refusal {
   claim if fails { identical(self, old self) }

@@ -1,9 +1,11 @@
+import ./fits
 import ./fixtures {
-  booked_register, bulky, colombo, day, delayed, feeder, first_box, food, goods, heavy, legs,
-  loaded_register, poison, refusal_of, rotterdam, sailing, second_box, shanghai, shanghai_closing,
-  shipment_for, singapore, small_box,
+  Pick, booked_register, bulky, colombo, day, delayed, feeder, first_box, food, goods, heavy, legs,
+  loaded_register, one_of, poison, refusal_of, rotterdam, sailed_on, sailing, second_box, shanghai,
+  shanghai_closing, shipment_for, singapore, small_box,
 }
-import ./notices
+import ./forecasts
+import ./sample { sample }
 
 // Voyages 1, 5 and 2 leave Shanghai on days 5, 8 and 12.
 test "a port's new cutoff applies to the voyages that are open under both the old and the new" {
@@ -266,66 +268,90 @@ test "the register moves on at each booked cutoff and departure" {
     == [false, true, true, false]
 }
 
-// Without its "clashes", say, it would open with no cargo marked as incompatible.
-test "a copy is refused if any part of the register is left out of it" {
-  parts = json.decode<Map<Text, json.Tree>>(json.encode(each(Register(), loaded_register())))
-  expect read_copy(json.encode(parts)) is not none
-  for left_out, _ in parts {
-    expect read_copy(json.encode(parts.filter((name, _) => name != left_out))) is none
+type Step =
+  | wait(Pick)
+  | slip(Pick, Pick)
+  | cancel(Pick)
+  | cutoff(Pick, Pick)
+  | ready(Pick, Pick)
+  | load(Pick)
+  | unload(Pick)
+  | rebook(Pick)
+  | unbook(Pick)
+
+// What the page offers is always accepted, so those two steps apply it with no `catch`.
+fn take_step(edit register: Register, edit now: Moment, step: Step) {
+  change: Change = match step {
+    :wait(pick) => {
+      now += pick * 7h
+      return
+    }
+    :load(pick) => {
+      fit = fits.fits(register, [one_of(register.packages.keys(), pick) else return], now)[0]
+      if fit.is_suitable() { register.apply(:load(fit.fitting, fit.container), now) }
+      return
+    }
+    :rebook(pick) => {
+      id = one_of(register.containers.keys(), pick) else return
+      if forecasts.proposals(register, id, now).first() is some(it) {
+        register.apply(:rebook(id, it.legs), now)
+      }
+
+      return
+    }
+    :slip(pick, days) => {
+      id = one_of(register.voyages.keys(), pick) else return
+      (was, by) = (register.voyages[id], (days - 4) * 24h)
+      :save_voyage(id, Voyage { ..was, departs: was.departs + by, arrives: was.arrives + by })
+    }
+    :cancel(pick) => {
+      id = one_of(register.voyages.keys(), pick) else return
+      :save_voyage(id, Voyage {
+        ..register.voyages[id],
+        is_canceled: not register.voyages[id].is_canceled,
+      })
+    }
+    :cutoff(pick, days) => {
+      code = one_of(register.ports.keys(), pick) else return
+      :save_port(code, Port { name: "Port", cutoff_hours: days * 24 })
+    }
+    :ready(pick, days) => {
+      id = one_of(register.shipments.keys(), pick) else return
+      :save_shipment(id, Shipment { ..register.shipments[id], ready: day(days) })
+    }
+    :unbook(pick) => :unbook(one_of(register.containers.keys(), pick) else return)
+    :unload(pick) => :unload([one_of(register.packages.keys(), pick) else return])
   }
+
+  register.apply(change, now) catch _ {}
 }
 
-type Few = Int where 1 <= it <= 4
+test "nothing that an operator does changes what has sailed, or what was aboard" (
+  steps: [Step; 20],
+) {
+  set_time_limit(120s)
+  var now = day(1), register = sample(day(1))
+  for step in steps {
+    before = copy register
+    take_step(edit register, edit now, step)
+    for id, container in register.containers {
+      sailed = sailed_on(before.journey(id), now)
+      if sailed.find_where(leg => register.voyages[leg].arrives != before.voyages[leg].arrives)
+          is some(corrected) {
+        // News of when a ship really got in may show that the connection after it was missed.
+        expect sailed_on(register.journey(id), now).starts_with(sailed[..corrected + 1])
+      } else if before.journey(id).broken_leg() is some(leg)
+          and leg.voyage.has_departed(now)
+          and register.voyages[leg.id] != leg.voyage {
+        // And news that a ship left late may show that it was caught after all.
+        expect sailed_on(register.journey(id), now).starts_with(sailed)
+      } else {
+        expect sailed_on(register.journey(id), now) == sailed
+      }
 
-// With so few ids and ports, edits often meet each other's records.
-fn some_changes(one: Few, other: Few, today: Int) -> List<Change> {
-  ports = [shanghai, singapore, colombo, rotterdam]
-  (from, to) = if one == other { (shanghai, rotterdam) } else { (ports[one - 1], ports[other - 1]) }
-  (box, order, package) = (ContainerId(one), ShipmentId(other), PackageId(other * 10))
-  clash = Clash { one: :toxic, other: Cargo.all[one] }
-  [
-    :save_port(from, Port { name: "Port", cutoff_hours: other * 12 }),
-    :remove_port(to),
-    :save_voyage(VoyageId(one + other), sailing(from, today + 2, to, today + 5)),
-    :set_cutoff(VoyageId(one), if one == other { none } else { some(other * 12) }),
-    :remove_voyage(VoyageId(one)),
-    :board(box, VoyageId(one + other)),
-    :mark(box, VoyageId(other), if today % 2 == 0 { :aboard } else { :left_behind }),
-    :recall(VoyageId(one), sailing(from, today + other, to, today + 5)),
-    :confirm(VoyageId(one + other - 1), day(today - other + 1)),
-    :save_container(box, ContainerDetails { ..small_box(other), origin: from, destination: to }),
-    :remove_container(box),
-    :rebook(box, legs([one, other])),
-    :rebook(box, legs([one + other])),
-    :unbook(box),
-    :save_shipment(order, Shipment {
-      ..shipment_for("Cy", today, 30),
-      origin: from,
-      destination: to,
-    }),
-    :remove_shipment(order),
-    :save_package(package, order, goods(Cargo.all[one], 300, 3)),
-    :remove_package(package),
-    :load([package], box),
-    :unload([package]),
-    :forbid(clash),
-    :allow(clash),
-  ]
-}
-
-test "whatever edits are made, the register's copy opens as it was" (steps: [(u8, Few, Few); 30]) {
-  var register = loaded_register()
-  for step, (pick, one, other) in steps {
-    (today, now) = (1 + step / 3, day(1 + step / 3))
-    changes = some_changes(one, other, today)
-      + notices.drafts(register, now).map(it => Change.record_notice(SentNotice {
-        customer: it.customer,
-        sent: now,
-        body: it.body,
-        news: it.news,
-      }))
-
-    register.apply(changes[pick % changes.size], now) catch _ { continue }
-    expect read_copy(json.encode(register)) == register
+      expect sailed.is_empty() or register.packages_in(id) == before.packages_in(id)
+      expect register.packages_in(id)
+        .all(it => register.shipment_of(it).lane() == container.details.lane())
+    }
   }
 }

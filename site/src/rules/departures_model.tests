@@ -1,4 +1,5 @@
-// Compares what can be recorded, and what follows from it, with a plain model of the rules.
+// Compares the departures and marks that can be recorded, and what follows from them, with a plain
+// model of the rules.
 import json
 import ./cargo { ContainerId, Shipment }
 import ./fixtures { Pick, day, one_of, refusal_of }
