@@ -8,6 +8,24 @@ test "an unknown address says so" {
   expect open_tab("/nowhere").is_visible("There's no such page")
 }
 
+// This closes the tab, and opens another on Jade Meridian 208S.
+fn heading_a_week_later(edit tab: BrowserTab) -> List<Text> {
+  tab.close()
+  wait(7 * 24h)
+  tab = open_tab("/sailings/4")
+  tab.texts(css("hgroup p"))
+}
+
+test "the sample's dates move with the day, until its first change" {
+  var tab = open_tab("/sailings/4")
+  expect tab.texts(css("hgroup p")) == ["Open Shanghai → Singapore · Cutoff Thu 4 Mar, 18:00"]
+  expect heading_a_week_later(edit tab) == ["Open Shanghai → Singapore · Cutoff Thu 11 Mar, 18:00"]
+  tab.visit("/shipments/4")
+  tab.click("Unload Oolong tea")
+  expect heading_a_week_later(edit tab)
+    == ["At sea Unconfirmed Shanghai → Singapore · Cutoff Thu 11 Mar, 18:00"]
+}
+
 const load_toys = "Load 2 packages into KELU 207745-1"
 
 test "a change can be undone and redone" {
@@ -38,6 +56,19 @@ test "a change can't be undone once a cutoff has passed" {
   tab.click("Undo")
   expect tab.has_text(css(".toast"), "It's too late for that")
   expect tab.texts(css("div.actions")) == ["Sealed", "Sealed"]
+}
+
+test "a change can't be redone once a cutoff has passed" {
+  tab = open_later(3 * 24h + 8h + 55m, "/shipments/10")
+  press_all(tab, [load_toys, "Undo"])
+  wait(10m)
+  tab.click("Redo")
+  expect tab.has_text(
+    css(".toast"),
+    "It's too late for that, since a cutoff or a departure has passed.",
+  )
+  expect tab.is_visible("For the 2 packages still unassigned, best first.")
+  expect tab.is_disabled("Undo") and tab.is_disabled("Redo")
 }
 
 test "Undo can't put a container back on a ship that has closed since" {

@@ -84,6 +84,16 @@ test "a yes does nothing if another tab has changed the register since the quest
   expect ours.has_text(css(".toast"), "Another tab") and ours.has_text(css("hgroup"), "At sea")
 }
 
+test "a presumed departure is corrected to a later time that has passed, with no question" {
+  tab = open_later(0s, "/sailings/1")
+  tab.type("Departure date", "2027-02-22")
+  tab.click("Save changes")
+  expect tab.count(css("dialog")) == 0
+  expect tab.texts(css("hgroup p"))
+    == ["At sea Unconfirmed Shanghai → Rotterdam · Cutoff Sat 20 Feb, 18:00"]
+  expect tab.has_text(css(".departure"), "It's presumed to have left on Mon 22 Feb, 18:00.")
+}
+
 test "an ordinary departure is one form, and then only its arrival can change" {
   tab = open_later(march_6_at_19, "/shipments")
   forecasts = tab.texts(css("tbody tr"))

@@ -1,6 +1,6 @@
 // The notices on the Disruptions screen, and what becomes of them as the register changes.
 import test_tabs { BrowserTab, css, in_row, open_tab, wait }
-import ./helpers { go_to_disruptions, press_all, type_all }
+import ./helpers { go_to_disruptions, open_later, press_all, type_all }
 
 with test_tabs
 
@@ -54,6 +54,18 @@ test "rebooking and then sending the notice clears the list" {
   expect tab.count(css("nav .count")) == 0
   tab.click(css("summary"))
   expect tab.texts(css(".letter")) == ["Sorry, it's 6 April."]
+}
+
+test "a blank notice can't be marked as sent, and those that are sent are listed newest first" {
+  tab = open_later(0s, "/disruptions")
+  tab.type(nordlys, "   ")
+  expect tab.count(css(".notice .alert")) == 0 and tab.is_disabled("Mark as sent")
+  tab.type(nordlys, "First")
+  tab.click("Mark as sent")
+  wait(5m)
+  press_all(tab, [rebook_for_6_april, "Mark as sent"])
+  expect tab.texts(css("summary"))
+    == ["Nordlys Hem · Mon 1 Mar, 09:05", "Nordlys Hem · Mon 1 Mar, 09:00"]
 }
 
 test "a notice opens in email to each of its addresses, however many it has" {
@@ -255,6 +267,18 @@ test "a copied notice is held once its shipment has another destination" {
   edit_shipment(tab, 10, "To", "Gothenburg")
   expect tab.value("Notice to Brabant Toys").contains("from Shanghai to Rotterdam")
   expect is_held(tab, "Brabant Toys")
+}
+
+test "a copied notice is held for just as long as another shipment is in its draft" {
+  tab = open_later(0s, "/disruptions")
+  tab.click("Copy")
+  edit_shipment(tab, 2, "Customer", "Nordlys Hem")
+  expect not is_held(tab, "Nordlys Hem")
+  edit_shipment(tab, 2, "Promised by", "2027-04-05")
+  expect subject_for(tab, "Nordlys Hem") == "Delay to S-1001, S-1002"
+  expect is_held(tab, "Nordlys Hem")
+  edit_shipment(tab, 2, "Promised by", "2027-04-08")
+  expect not is_held(tab, "Nordlys Hem")
 }
 
 test "removing another customer's shipment leaves an edited notice ready to mark as sent" {

@@ -96,6 +96,18 @@ test "however a pair is lifted, it's named first, and stays as it was without a 
   expect kept_from_food(tab) == after
 }
 
+test "a yes lifts no pair if another tab has changed the register since the question" {
+  (ours, theirs) = (open_later(0s, "/setup"), open_tab("/shipments/4"))
+  ours.click("Remove: Toxic")
+  theirs.click("Unload Oolong tea")
+  ours.click("Allow it")
+  expect ours.has_text(
+    css(".toast"),
+    "Another tab has just changed the register. Lift the pair again.",
+  )
+  expect kept_from_food(ours) == ["Strong odor", "Flammable", "Toxic"]
+}
+
 test "renaming a port keeps the cutoff that another tab has just given it" {
   (ours, theirs) = (open_tab("/setup"), open_tab("/setup"))
   ours.click("Edit Singapore")
