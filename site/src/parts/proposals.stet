@@ -10,6 +10,7 @@ import ./labels
 
 const shown_at_first = 3
 
+// `register` may be a preview of a change that hasn't been saved.
 pub fn explain_break(register: Register, id: ContainerId) -> Text? {
   journey = register.journey(id)
   leg = journey.broken_leg() else {
@@ -18,7 +19,7 @@ pub fn explain_break(register: Register, id: ContainerId) -> Text? {
   }
 
   if leg.voyage.is_canceled { return "{leg.voyage.vessel} is canceled." }
-  port = desk.register.port_name(leg.cargo.port)
+  port = register.port_name(leg.cargo.port)
   if leg.mark == :left_behind { return "{leg.voyage.vessel} left {port} without it." }
   what = if leg.cargo == journey.start {
     "Its cargo is ready in {port}"
@@ -30,8 +31,8 @@ pub fn explain_break(register: Register, id: ContainerId) -> Text? {
   "{what} on {words.moment(leg.cargo.time)}, which is {gap} after the cutoff for {leg.voyage.vessel}."
 }
 
-pub view LeftBehind(id: ContainerId) {
-  if not desk.register.is_left_behind(id, desk.now) { return }
+pub view CancelBooking(id: ContainerId) {
+  if not desk.register.is_stuck_at_origin(id, desk.now) { return }
 
   number = desk.register.containers[id].details.number
 

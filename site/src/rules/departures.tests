@@ -285,7 +285,7 @@ test "an open container is sealed by boarding, and with no booking onward is reb
   register = all_confirmed(loaded_register().after(changes, day(1)), day(6))
     .after([:board(box, feeder)], day(6))
   expect register.is_closed(box, day(6)) and forecasts.should_rebook(register, box, day(6))
-  expect refusal_of(register, :unbook(box), day(6)) == :not_left_behind
+  expect refusal_of(register, :unbook(box), day(6)) == :not_stuck_at_origin
   expect forecasts.proposals(register, box, day(6)).map(it => it.legs) == [legs([3]), legs([4])]
   expect register.after([:rebook(box, [liner])], day(6)).arrival_of(box) == day(32)
 }

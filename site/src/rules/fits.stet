@@ -76,7 +76,9 @@ fn those_that_fit(
   stowage.those_with_room(register.packages, candidates, container, limits, register.clashes)
 }
 
-// This leaves aside whether there's room for it.
+// These are the tests of `Register.obstacles` that one package passes or fails by itself. Calling
+// that would add up the container's load afresh for each of what may be thousands of packages. The
+// claims of `those_that_fit` keep this from offering any that it would refuse.
 fn can_go(
   register: Register,
   id: PackageId,

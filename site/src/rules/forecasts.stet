@@ -6,6 +6,7 @@ import ./register { Register }
 import ./search { Itinerary }
 import ./voyages { Position }
 
+// The screens list containers in the order of these rows, so those that need attention come first.
 pub table Progress | label: Str {
   broken           | "Needs rebooking"
   unbooked         | "Not booked"
@@ -16,6 +17,7 @@ pub table Progress | label: Str {
   arrived          | "Arrived"
 }
 
+// The screens list shipments in the order of these rows, so the worst comes first.
 pub table Outlook | label: Str {
   late            | "Promise lost"
   at_risk         | "At risk"

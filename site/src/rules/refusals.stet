@@ -24,7 +24,7 @@ pub type Refusal =
   | number_taken
   | container_in_use
   | unworkable_route
-  | not_left_behind
+  | not_stuck_at_origin
   | shipment_in_use
   | wrong_lane
   | sealed
@@ -61,7 +61,7 @@ pub fn Refusal.message(self) -> Text {
     :number_taken => "Another container has that number."
     :container_in_use => "This container has cargo or sailings, so its ports can't change."
     :unworkable_route => "Those sailings no longer work for this container."
-    :not_left_behind => "This container hasn't missed its first sailing, so it stays booked."
+    :not_stuck_at_origin => "This container hasn't missed its first sailing, so it stays booked."
     :shipment_in_use => "Unload this shipment before you change its ports."
     :wrong_lane => "The container goes between other ports."
     :sealed => "That would change cargo in a container whose cutoff has passed."

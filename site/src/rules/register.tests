@@ -239,12 +239,12 @@ test "a container that was left behind opens again once it's rebooked" {
 test "a booking can only be canceled once its first sailing has closed without the container" {
   late =
     loaded_register().after([:save_shipment(ShipmentId(1), shipment_for("Ada", 6, 35))], day(1))
-  expect refusal_of(late, :unbook(first_box), day(4)) == :not_left_behind
+  expect refusal_of(late, :unbook(first_box), day(4)) == :not_stuck_at_origin
   expect refusal_of(late, :unbook(first_box), day(5)) is none
 
   // The second of these sails, and is stuck in Singapore.
   for register in [loaded_register(), delayed(loaded_register(), 1, 2)] {
-    expect refusal_of(register, :unbook(first_box), day(each(1, 7, 20, 40))) == :not_left_behind
+    expect refusal_of(register, :unbook(first_box), day(each(1, 7, 20, 40))) == :not_stuck_at_origin
   }
 }
 

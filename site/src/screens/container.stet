@@ -8,7 +8,7 @@ import ../frame { Frame, NotFound }
 import ../parts/hold { Hold }
 import ../parts/labels { ProgressBadge }
 import ../parts/package_rows { PackageCell }
-import ../parts/proposals { LeftBehind, Proposals, explain_break }
+import ../parts/proposals { CancelBooking, Proposals, explain_break }
 import ../parts/route { Route }
 import ../parts/timeline { Timeline }
 import ../rules/cargo { ContainerDetails, ContainerId }
@@ -75,7 +75,7 @@ view Sailings(id: ContainerId) {
       <h2>"Workable sailings"</h2>
       if explain_break(desk.register, id) is some(reason) { <p class="alert danger">{reason}</p> }
       <Proposals id={id}/>
-      <LeftBehind id={id}/>
+      <CancelBooking id={id}/>
     </section>
   } else if not forecasts.proposals(desk.register, id, desk.now).is_empty() {
     <details>

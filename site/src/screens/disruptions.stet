@@ -4,7 +4,7 @@ import ../forms/departure_form { DepartureButton, DepartureForm }
 import ../frame { Frame }
 import ../parts/labels { ContainerLink }
 import ../parts/notice_card { NoticeCard }
-import ../parts/proposals { LeftBehind, Proposals, explain_break }
+import ../parts/proposals { CancelBooking, Proposals, explain_break }
 import ../rules/cargo { ContainerId }
 import ../rules/voyages { VoyageId }
 import ../rules/words
@@ -86,7 +86,7 @@ view Rebooking(id: ContainerId) {
     </header>
     <p class="remark danger"><Icon name={icons.unlink}/>{reason}</p>
     <Proposals id={id}/>
-    <LeftBehind id={id}/>
+    <CancelBooking id={id}/>
   </article>
 }
 

@@ -12,7 +12,8 @@ pub fn Register.journey(self, id: ContainerId) -> Journey {
   @containers[id].route.follow(@start_of(id), @voyages)
 }
 
-const earliest = Moment.from_seconds(-576_460_752_304)
+// This is the least that a Moment can be, about 18,000 years ago, so it makes every cutoff.
+const start_of_time = Moment.from_seconds(-576_460_752_304)
 
 // A container is ready when the last of its cargo is, and an empty one always has been.
 fn Register.start_of(self, id: ContainerId) -> Position {
@@ -21,12 +22,12 @@ fn Register.start_of(self, id: ContainerId) -> Position {
     if package.container == id { @shipments[package.shipment].ready <= result.time }
   }
 
-  claim result.time == earliest or any _, package in @packages {
+  claim result.time == start_of_time or any _, package in @packages {
     package.container == id and @shipments[package.shipment].ready == result.time
   }
 
   ready = @packages_in(id).map(package => @shipment_of(package).ready).max()
-  Position { port: @containers[id].details.origin, time: ready else earliest }
+  Position { port: @containers[id].details.origin, time: ready else start_of_time }
 }
 
 // When a container gets to its destination, if the sailings that it's booked on take it there.
@@ -44,7 +45,7 @@ pub fn Register.arrival_of(self, id: ContainerId) -> Moment? {
   @journey(id).arrival_at(@containers[id].details.destination)
 }
 
-fn Register.is_under_way(self, id: ContainerId, now: Moment) -> Bool {
+fn Register.is_closed_and_yet_to_arrive(self, id: ContainerId, now: Moment) -> Bool {
   has_arrived = @arrival_of(id) is some(arrival) and arrival <= now
   @is_closed(id, now) and not has_arrived
 }
@@ -170,12 +171,12 @@ fn Register.rebook(edit self, id: ContainerId, onward: [VoyageId], now: Moment) 
   proof departed_legs_stay(old self, self, id, now)
 }
 
-// Its first sailing has closed without it, so it's still at its origin.
-pub fn Register.is_left_behind(self, id: ContainerId, now: Moment) -> Bool {
+// Its first sailing has closed without it, whether or not it has been marked as left behind.
+pub fn Register.is_stuck_at_origin(self, id: ContainerId, now: Moment) -> Bool {
   @is_closed(id, now) and @journey(id).carried_legs().is_empty()
 }
 
-// This opens a container that was left behind, even if there's nothing to rebook it on.
+// This opens a container that's stuck at its origin, even if there's nothing to rebook it on.
 fn Register.unbook(edit self, id: ContainerId, now: Moment) {
   claim if fails { identical(self, old self) }
   claim keeps_departed_legs(old self, self, now)
@@ -194,7 +195,7 @@ fn Register.unbook(edit self, id: ContainerId, now: Moment) {
   }
 
   container = @containers.get(id) else fail Refusal.gone
-  if not @is_left_behind(id, now) { fail Refusal.not_left_behind }
+  if not @is_stuck_at_origin(id, now) { fail Refusal.not_stuck_at_origin }
   proof marked_legs_are_sailed(self, id, @start_of(id), now)
   route = rebooking.unbooked(container.route, @voyages, now)
   prove sailed_legs(container.route, @start_of(id), @voyages, now).is_empty()

@@ -10,7 +10,8 @@ pub fn Register.new_voyage_id(self) -> VoyageId {
   VoyageId((@voyages.map((id, _) => Int(id)).max() else 0) + 1)
 }
 
-pub fn Register.is_booked(self, voyage: VoyageId) -> Bool {
+// This counts the routes that have missed the voyage too, since it stays on them.
+pub fn Register.is_on_a_route(self, voyage: VoyageId) -> Bool {
   @containers.any((_, container) => container.route.legs.has(voyage))
 }
 
@@ -21,10 +22,10 @@ pub fn Register.containers_on(self, voyage: VoyageId) -> List<ContainerId> {
     .keys()
 }
 
-// Whether a booked voyage has closed or departed between these two times.
+// Whether a voyage on any route has closed or departed between these two times.
 pub fn Register.has_moved_on(self, since: Moment, now: Moment) -> Bool {
   @voyages.any(
-    (id, it) => @is_booked(id)
+    (id, it) => @is_on_a_route(id)
       and (it.is_closed(since) != it.is_closed(now)
         or it.has_departed(since) != it.has_departed(now))
   )
@@ -142,7 +143,7 @@ fn Register.save_voyage(edit self, id: VoyageId, voyage: Voyage, now: Moment) {
     }
 
     check_departure(before, saved, now)
-    if @is_booked(id) { check_booked_voyage(before, saved, now) }
+    if @is_on_a_route(id) { check_voyage_on_route(before, saved, now) }
     @check_arrival(id, saved.arrives)
   }
 
@@ -162,7 +163,7 @@ fn check_departure(before: Voyage, after: Voyage, now: Moment) {
   if before.has_departed(now) and not after.has_departed(now) { fail Refusal.voyage_has_departed }
 }
 
-fn check_booked_voyage(before: Voyage, after: Voyage, now: Moment) {
+fn check_voyage_on_route(before: Voyage, after: Voyage, now: Moment) {
   if after.from != before.from or after.to != before.to { fail Refusal.voyage_in_use }
   if before.has_departed(now) {
     if after.departs < before.departs { fail Refusal.voyage_has_departed }
@@ -195,7 +196,7 @@ fn Register.set_cutoff(edit self, id: VoyageId, own_hours: CutoffHours?, now: Mo
   cutoff_hours = own_hours else @ports[before.from].cutoff_hours
 
   // Other hours would change which containers a departed ship is taken to have sailed with.
-  is_fixed = before.is_confirmed or (before.has_departed(now) and @is_booked(id))
+  is_fixed = before.is_confirmed or (before.has_departed(now) and @is_on_a_route(id))
   if is_fixed and cutoff_hours != before.cutoff_hours { fail Refusal.cutoff_is_fixed }
   @voyages[id] = Voyage { ..before, cutoff_hours, has_own_cutoff: own_hours is not none }
   prove every _, it in @containers {
@@ -211,7 +212,7 @@ fn Register.remove_voyage(edit self, id: VoyageId) {
   claim identical(self, Register { ..old self, voyages: @voyages })
   claim every now: Moment { keeps_departed_legs(old self, self, now) }
 
-  if @is_booked(id) { fail Refusal.voyage_in_use }
+  if @is_on_a_route(id) { fail Refusal.voyage_in_use }
   @voyages.swap_remove(id)
   prove every _, it in @containers {
     it.route.is_joined(it.details.origin, it.details.destination, @voyages)

@@ -70,7 +70,9 @@ fn Register.remove_shipment(edit self, id: ShipmentId, now: Moment) {
   }
 
   if @packages.any(
-    (_, it) => it.shipment == id and it.container is some(box) and @is_under_way(box, now)
+    (_, it) => it.shipment == id
+      and it.container is some(box)
+      and @is_closed_and_yet_to_arrive(box, now)
   ) {
     fail Refusal.sealed
   }
