@@ -6,8 +6,9 @@ import extra/undo
 import widgets/dialog
 import widgets/toasts
 import ./rules/forecasts
-import ./rules/letters { Letter, Letters }
+import ./rules/news { Letter, Letters }
 import ./rules/notices
+import ./rules/older_notices
 import ./rules/register { Change, Register }
 import ./rules/sample { sample }
 
@@ -57,7 +58,7 @@ task fill_in_letters {
   run while not @is_unreadable
 
   var filled = copy @saved_letters.value
-  for _, edit letter in filled { letter.fill_in(@register) }
+  for _, edit letter in filled { older_notices.fill_in(edit letter, @register) }
 
   set_letters(filled)
 }

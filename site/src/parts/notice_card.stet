@@ -1,13 +1,11 @@
 import icons { Icon }
 import widgets/toasts
 import ../desk
-import ../rules/cargo { SentNotice }
-import ../rules/letters { Letter }
-import ../rules/notices { Draft }
+import ../rules/news { Draft, Letter, SentNotice }
 
 pub view NoticeCard(draft: Draft) {
   live letter = if desk.letter_to(draft.customer) is some(kept)
-      and not kept.is_sent(desk.register) {
+      and not kept.is_among(desk.register.notices) {
     kept
   } else {
     Letter { body: draft.body, news: draft.news }

@@ -48,40 +48,6 @@ pub data ContainerDetails {
 
 pub data Container { details: ContainerDetails, route: Route = Route {} }
 
-pub type NewsKind =
-  | delay         // It's late, with a firm date or none at all.
-  | estimate      // It's late, with a date that we have yet to confirm.
-  | confirmation  // It's late, and the date that we estimated is now firm.
-  | back_on_time  // It has a firm date that keeps the promise after all.
-
-// What a customer is told of one shipment. If `arrival` is none, there's no new date yet. A date
-// that was saved with no `kind` counts as confirmed. News that was sent with no `promised` counts
-// as naming the promise that its shipment has now. Only older news has no `lane`.
-pub data News {
-  shipment: ShipmentId,
-  arrival: time.Date?,
-  kind: NewsKind = :delay,
-  promised: time.Date? = none,
-  lane: (PortCode, PortCode)? = none,
-}
-
-pub data SentNotice { customer: Text, sent: Moment, body: Text, news: List<News> }
-
-pub fn News.promise_named(self, shipment: Shipment) -> time.Date {
-  @promised else shipment.promised
-}
-
-// An older notice has to be given a shipment's promise before that changes, or it would follow it.
-pub fn SentNotice.naming_promise(self, id: ShipmentId, shipment: Shipment) -> SentNotice {
-  news = @news.map(it => if it.shipment == id {
-    News { ..it, promised: it.promise_named(shipment) }
-  } else {
-    it
-  })
-
-  SentNotice { ..self, news }
-}
-
 // A lane is an origin and a destination.
 pub fn ContainerDetails.lane(self) -> (PortCode, PortCode) { (@origin, @destination) }
 

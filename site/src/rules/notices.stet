@@ -1,12 +1,12 @@
 // Drafts a notice for each customer who has lost a promised date, or was last told so, and hasn't
 // heard the latest.
 import unicode
-import ./cargo { News, NewsKind, SentNotice, Shipment, ShipmentId }
+import ./cargo { Shipment, ShipmentId }
 import ./forecasts { Forecast }
+import ./news { Draft, News, NewsKind, SentNotice }
+import ./older_notices
 import ./register { Register }
 import ./words
-
-pub data Draft { customer: Text, emails: List<Text>, subject: Text, body: Text, news: List<News> }
 
 pub fn drafts(register: Register, now: Moment) -> List<Draft> {
   // Everyone who is owed news has it in a draft, and there's no other news or draft.
@@ -60,22 +60,32 @@ pub fn drafts(register: Register, now: Moment) -> List<Draft> {
     by_customer.get_or_insert(unicode.name_key(shipment.customer), []).push(news)
   }
 
-  by_customer.map((_, news) => draft(register, news))
+  by_customer.map((_, news) => write_draft(register, news))
 }
 
 // Returns none if there's nothing to add to what the customer was last told.
 fn kind_owed(told: News?, shipment: Shipment, forecast: Forecast) -> NewsKind? {
-  is_late = forecast.outlook == :late
-  if told is some(last)
-      and last.kind != :back_on_time
-      and not (is_late and last.promise_named(shipment) != shipment.promised) {
-    is_same_date = last.arrival == forecast.date()
-    if is_same_date and not (last.kind == :estimate and forecast.is_firm) { return none }
-    if forecast.is_firm and not is_late { return :back_on_time }
-    if is_same_date { return :confirmation }
-  }
+  last = told else return new_delay(forecast)
 
-  if not is_late { return none }
+  // After good news, only a lost promise is news.
+  if last.kind == :back_on_time { return new_delay(forecast) }
+
+  // A notice only stands for the promise that it named, so losing another is a new delay.
+  is_late = forecast.outlook == :late
+  is_new_promise = older_notices.promise_named(last, shipment) != shipment.promised
+  if is_late and is_new_promise { return new_delay(forecast) }
+
+  // They last heard that it's late, so they're only told of another date, or that theirs is firm.
+  is_same_date = last.arrival == forecast.date()
+  has_become_firm = last.kind == :estimate and forecast.is_firm
+  if is_same_date and not has_become_firm { return none }
+  if forecast.is_firm and not is_late { return :back_on_time }
+  if is_same_date { :confirmation } else { new_delay(forecast) }
+}
+
+// Returns none unless the promise is lost.
+fn new_delay(forecast: Forecast) -> NewsKind? {
+  if forecast.outlook != :late { return none }
   if forecast.is_firm or forecast.arrival is none { :delay } else { :estimate }
 }
 
@@ -91,7 +101,7 @@ fn last_told(notices: [SentNotice], id: ShipmentId, customer: Str) -> News? {
   none
 }
 
-fn draft(register: Register, news: [News]) -> Draft {
+fn write_draft(register: Register, news: [News]) -> Draft {
   claim identical(result.news[..], news) and is_addressed(result, register)
   claim news.first() is some(first)
     and register.shipments.get(first.shipment)?.customer == result.customer
@@ -158,7 +168,7 @@ fn paragraph(register: Register, news: News) -> Text {
   "{introduction(register, news.shipment)} {outcome}"
 }
 
-pub fn introduction(register: Register, id: ShipmentId) -> Text {
+fn introduction(register: Register, id: ShipmentId) -> Text {
   shipment = register.shipments[id]
   lane = "from {register.port_name(shipment.origin)} to {register.port_name(shipment.destination)}"
   "Shipment {id.reference()}, {lane}, was promised for {words.full_day(shipment.promised)}."
@@ -239,12 +249,12 @@ spec fn is_for(news: [News], name_key: Str, register: Register, now: Moment) -> 
 }
 
 // It goes to every address on its shipments, and to no other.
-spec fn is_addressed(letter: Draft, register: Register) -> Bool {
-  (every it in letter.news {
+spec fn is_addressed(draft: Draft, register: Register) -> Bool {
+  (every it in draft.news {
     register.shipments.get(it.shipment) is some(shipment)
-      and (shipment.email.is_blank() or letter.emails.has(shipment.email))
+      and (shipment.email.is_blank() or draft.emails.has(shipment.email))
   })
-    and every email in letter.emails {
-      any it in letter.news { register.shipments.get(it.shipment)?.email == email }
+    and every email in draft.emails {
+      any it in draft.news { register.shipments.get(it.shipment)?.email == email }
     }
 }

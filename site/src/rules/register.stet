@@ -1,12 +1,14 @@
 // The whole register, as one value. Other modules can only change it through `apply`.
 import json { Json }
 import ./cargo {
-  Cargo, Clash, Container, ContainerDetails, ContainerId, Goods, Package, PackageId, SentNotice,
-  Shipment, ShipmentId,
+  Cargo, Clash, Container, ContainerDetails, ContainerId, Goods, Package, PackageId, Shipment,
+  ShipmentId,
 }
 import ./journeys {
   Journey, Mark, Marks, Route, Timetable, has_no_repeats, is_chain, is_workable, reached,
 }
+import ./news { SentNotice }
+import ./older_notices
 import ./rebooking { departed_legs, sailed_legs }
 import ./refusals { Refusal }
 import ./stowage { Hazard, Packages, is_move, is_segregated, is_within_limits }
@@ -301,8 +303,8 @@ spec fn keeps_promises_named(before: Register, after: Register) -> Bool {
         and kept.news.get(j) is some(news)
         and news.shipment == was.shipment
         and if before.shipments.has(was.shipment) and after.shipments.has(was.shipment) {
-          news.promise_named(after.shipments[was.shipment])
-            == was.promise_named(before.shipments[was.shipment])
+          older_notices.promise_named(news, after.shipments[was.shipment])
+            == older_notices.promise_named(was, before.shipments[was.shipment])
         }
     }
   }

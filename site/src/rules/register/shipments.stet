@@ -55,7 +55,9 @@ fn Register.save_shipment(edit self, id: ShipmentId, shipment: Shipment, now: Mo
     @check_ready(id, shipment.ready)
     is_sealed = @packages.any((_, it) => it.shipment == id and @is_sealed(it, now))
     if is_sealed and shipment.ready != before.ready { fail Refusal.sealed }
-    @notices = @notices.map(notice => notice.naming_promise(id, before))
+
+    // An older notice didn't record its promise, and mustn't come to stand for the new one.
+    @notices = @notices.map(notice => older_notices.pin_promise(notice, id, before))
   }
 
   @shipments[id] = shipment

@@ -1,7 +1,7 @@
-import time
-import ./cargo { Shipment, ShipmentId }
+import ./cargo { Shipment }
 import ./fixtures { adding, booked_register, day, goods, shipment_for }
-import ./register { Change }
+import ./notices
+import ./register { Change, Register }
 
 type Order = Int where 1 <= it <= 6
 
