@@ -2,6 +2,7 @@ import calls { CallError }
 import widgets/dialog
 import ./desk
 import ./frame { Frame, NotFound }
+import ./history
 import ./parts/unread
 import ./screens/container
 import ./screens/containers
@@ -15,6 +16,7 @@ import ./screens/shipments
 
 // The whole register is never replaced without asking.
 claim before desk.replace_register(_) { dialog.confirm returned true }
+claim never uses desk.put except [desk.replace_register, history.step, unread.discard_saved_text]
 
 // Nor is a shipment or a container removed.
 claim before desk.commit(changes, _) {
@@ -35,6 +37,6 @@ claim before desk.commit(changes, _) {
 
 // Nor is the text of a register that couldn't be read discarded.
 claim before unread.discard(_) { dialog.confirm returned true }
-claim before desk.discard_saved_text() { dialog.confirm returned true }
+claim before unread.discard_saved_text() { dialog.confirm returned true }
 
 view Lost(_error: CallError) at else in Frame { <NotFound what="page"/> }

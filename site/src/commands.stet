@@ -1,6 +1,7 @@
 // The keyboard shortcuts, and what the search box can jump to.
 import widgets/shortcuts { Command }
 import ./desk
+import ./history
 import ./parts/labels
 import ./unsaved
 
@@ -36,8 +37,8 @@ fn places() -> List<Command<Action>> {
 pub fn perform(chosen: Action) {
   match chosen {
     :search => @is_searching = true
-    :undo => desk.undo_change()
-    :redo => desk.redo_change()
+    :undo => history.undo_change()
+    :redo => history.redo_change()
     :shipment(number) => unsaved.jump("/shipments/{number}")
     :container(number) => unsaved.jump("/containers/{number}")
     :sailing(number) => unsaved.jump("/sailings/{number}")

@@ -1,42 +1,30 @@
 // The page's state: the register that's saved in this browser, and the time.
 import calls
 import storage
-import unicode
-import extra/undo
 import widgets/dialog
 import widgets/toasts
+import ./history
+import ./letters
 import ./rules/forecasts
-import ./rules/news { Letter, Letters }
+import ./rules/news { Letters }
 import ./rules/notices
-import ./rules/older_notices
 import ./rules/register { Change, Register }
 import ./rules/sample { sample }
 
 pub const register_key = "register"
 
-// The register and its letters as they were, until a change was made or undone.
-data Version { register: Register, letters: Letters, edition: Int, until: Moment }
-
 pub var now = Clock.now()
-var history = undo.History<Version>.new(max_steps: 50)
-
-// This counts the replacements of the whole register that this tab has made and not undone.
-var edition = 0
 
 // The sample stands in until the first change, and so is fresh on every visit until then.
 var first_visit = sample(Clock.now())
 
 live saved =
-  storage.slot(register_key, @first_visit, area: :unsent, on.outside_change: forget_history())
-
-live saved_letters = storage.slot("letters", Letters(), area: :unsent)
+  storage.slot(register_key, @first_visit, area: :unsent, on.outside_change: history.forget())
 
 pub live register = @saved.value
 pub live is_untouched = @saved.found is none
 pub live is_unreadable = @saved.is_unreadable
 pub live is_unsaved = @saved.has_failed
-pub live can_undo = @history.can_undo()
-pub live can_redo = @history.can_redo()
 
 // Those that need attention come first.
 pub live containers = @register.containers.keys()
@@ -53,29 +41,17 @@ task keep_time {
   }
 }
 
-// This comes before any edit, so that an older letter doesn't take on a later promise.
-task fill_in_letters {
-  run while not @is_unreadable
+// This tab may not have heard yet of what another has saved.
+pub fn read_again() { @saved.read_again() }
 
-  var filled = copy @saved_letters.value
-  for _, edit letter in filled { older_notices.fill_in(edit letter, @register) }
-
-  set_letters(filled)
+// The time is otherwise up to a minute behind.
+pub fn catch_up() {
+  read_again()
+  @now = Clock.now()
 }
 
-fn set_letters(letters: Letters) {
-  if letters != @saved_letters.value { @saved_letters.set(letters) }
-}
-
-pub fn letter_to(customer: Str) -> Letter? { @saved_letters.value.get(unicode.name_key(customer)) }
-
-pub fn keep_letter(customer: Str, letter: Letter) {
-  @saved_letters.change(it => it[unicode.name_key(customer)] = letter)
-}
-
-pub fn drop_letter(customer: Str) {
-  @saved_letters.change(it => { _ = it.swap_remove(unicode.name_key(customer)) })
-}
+// No rule of an edit applies to this, so app.stet says who may call it.
+pub fn put(whole: Register) { @saved.set(whole) }
 
 // All of the changes are made, or none. They're checked against what's saved and the present time,
 // since the screen may be behind on either.
@@ -87,27 +63,8 @@ fn commit(changes: [Change], news: Str) {
     replace(edit it, changed)
   })
 
-  @history.record(version_of(before))
-  announce(news)
-}
-
-fn version_of(register: Register) -> Version {
-  @saved_letters.read_again()
-  Version { register, letters: @saved_letters.value, edition: @edition, until: @now }
-}
-
-// Only the latest change has a toast, so that its button can't undo some other one.
-action announce(news: Text) {
-  restart if running
-
-  if await toasts.show_with_button(news, "Undo this", kind: :success) {
-    step_history(is_back: true)
-  }
-}
-
-fn forget_history() {
-  @history.clear()
-  announce.stop()
+  history.record(before)
+  history.announce(news)
 }
 
 // This is for a button. A refusal is shown in a toast.
@@ -168,54 +125,9 @@ pub fn submit(changes: [Change], news: Str) {
 }
 
 pub fn replace_register(replacement: Register) {
-  @saved.read_again()
-  @now = Clock.now()
-  @history.record(version_of(@register))
-  @edition += 1
-  set_letters(Letters())
-  @saved.set(replacement)
-  announce("The register has been replaced.")
-}
-
-// This tab may have the only copy of the last register that could be read, so that's saved instead.
-pub fn discard_saved_text() {
-  shown = copy @saved.found
-  _ = Storage.set(:unsent, register_key, none)
-  @saved.read_again()
-  if shown is some(register) { @saved.set(register) }
-}
-
-pub fn undo_change() {
-  announce.stop()
-  step_history(is_back: true)
-}
-
-pub fn redo_change() {
-  announce.stop()
-  step_history(is_back: false)
-}
-
-// Undo would be a way round the rules if it could reach back past a cutoff or a departure.
-fn step_history(is_back: Bool) {
-  @saved.read_again()
-  @now = Clock.now()
-  var version = version_of(@register)
-  has_step = if is_back { @history.undo(edit version) } else { @history.redo(edit version) }
-  if not has_step { return }
-  if @register.has_moved_on(version.until, @now)
-      or version.register.has_moved_on(version.until, @now) {
-    @history.clear()
-    toasts.show("It's too late for that, since a cutoff or a departure has passed.", kind: :error)
-    return
-  }
-
-  @saved.set(version.register)
-
-  // Typing isn't a step, so the letters only go back along with a whole register.
-  if version.edition != @edition {
-    @edition = version.edition
-    set_letters(version.letters)
-  }
-
-  toasts.show(if is_back { "Undone." } else { "Redone." })
+  catch_up()
+  history.record_replacement(@register)
+  letters.replace_all(Letters())
+  put(replacement)
+  history.announce("The register has been replaced.")
 }

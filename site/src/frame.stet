@@ -8,6 +8,7 @@ import widgets/tooltips
 import ./commands { Search, perform }
 import ./desk
 import ./forms/common { IconButton }
+import ./history
 import ./parts/unread { UnreadWarning }
 import ./rules/words
 
@@ -39,13 +40,13 @@ pub view Frame(children: view()) {
           <IconButton
             icon={icons.undo_2}
             label="Undo"
-            disabled={not desk.can_undo}
+            disabled={not history.can_undo}
             on.click={perform(:undo)}
           />
           <IconButton
             icon={icons.redo_2}
             label="Redo"
-            disabled={not desk.can_redo}
+            disabled={not history.can_redo}
             on.click={perform(:redo)}
           />
         </div>

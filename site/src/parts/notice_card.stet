@@ -1,10 +1,11 @@
 import icons { Icon }
 import widgets/toasts
 import ../desk
+import ../letters
 import ../rules/news { Draft, Letter, SentNotice }
 
 pub view NoticeCard(draft: Draft) {
-  live letter = if desk.letter_to(draft.customer) is some(kept)
+  live letter = if letters.kept_for(draft.customer) is some(kept)
       and not kept.is_among(desk.register.notices) {
     kept
   } else {
@@ -15,7 +16,7 @@ pub view NoticeCard(draft: Draft) {
   live is_outdated = not @letter.is_up_to_date(draft.news)
 
   fn keep(body: Str, marked: Moment? = none) {
-    desk.keep_letter(draft.customer, Letter { ..@letter, body, marked })
+    letters.keep(draft.customer, Letter { ..@letter, body, marked })
   }
 
   fn mark_sent() {
@@ -65,7 +66,7 @@ pub view NoticeCard(draft: Draft) {
         <Icon name={icons.copy_icon}/>"Copy"
       </button>
       if @is_outdated or @letter.body != draft.body {
-        <button class="ghost" on.click={desk.drop_letter(draft.customer)}>"Draft it again"</button>
+        <button class="ghost" on.click={letters.drop(draft.customer)}>"Draft it again"</button>
       }
     </footer>
   </article>

@@ -34,8 +34,16 @@ fn discard(text: Str) {
     if Storage.get(:unsent, key) == text { _ = Storage.set(:unsent, key, none) }
   }
 
-  if Storage.get(:unsent, register_key) == text { desk.discard_saved_text() }
+  if Storage.get(:unsent, register_key) == text { discard_saved_text() }
   read_again()
+}
+
+// This tab may have the only copy of the last register that could be read, so that's saved instead.
+fn discard_saved_text() {
+  last_read = if desk.is_untouched { none } else { some(desk.register) }
+  _ = Storage.set(:unsent, register_key, none)
+  desk.read_again()
+  if last_read is some(register) { desk.put(register) }
 }
 
 fn ask_to_discard(text: Str) {
