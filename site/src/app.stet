@@ -1,6 +1,7 @@
 import calls { CallError }
 import widgets/dialog
 import ./desk
+import ./edits
 import ./frame { Frame, NotFound }
 import ./history
 import ./parts/unread
@@ -15,23 +16,23 @@ import ./screens/shipment
 import ./screens/shipments
 
 // The whole register is never replaced without asking.
-claim before desk.replace_register(_) { dialog.confirm returned true }
-claim never uses desk.put except [desk.replace_register, history.step, unread.discard_saved_text]
+claim before edits.replace_register(_) { dialog.confirm returned true }
+claim never uses desk.put except [edits.replace_register, history.step, unread.discard_saved_text]
 
 // Nor is a shipment or a container removed.
-claim before desk.commit(changes, _) {
+claim before desk.commit(changes) {
   if changes.any(it => it is :remove_shipment(_) | :remove_container(_)) {
     dialog.confirm returned true
   }
 }
 
 // Nor is a ship that's presumed to have left brought back to port.
-claim before desk.commit(changes, _) {
+claim before desk.commit(changes) {
   if changes.any(it => it is :recall(_, _)) { dialog.confirm returned true }
 }
 
 // Nor may two kinds of cargo that were incompatible share a container.
-claim before desk.commit(changes, _) {
+claim before desk.commit(changes) {
   if changes.any(it => it is :allow(_)) { dialog.confirm returned true }
 }
 

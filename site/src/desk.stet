@@ -1,12 +1,8 @@
-// The page's state: the register that's saved in this browser, and the time.
-import calls
+// The page's state: the register that's saved in this browser, and the time. The screens read it
+// here, and change it through edits.stet.
 import storage
-import widgets/dialog
-import widgets/toasts
 import ./history
-import ./letters
 import ./rules/forecasts
-import ./rules/news { Letters }
 import ./rules/notices
 import ./rules/register { Change, Register }
 import ./rules/sample { sample }
@@ -54,80 +50,12 @@ pub fn catch_up() {
 pub fn put(whole: Register) { @saved.set(whole) }
 
 // All of the changes are made, or none. They're checked against what's saved and the present time,
-// since the screen may be behind on either.
-fn commit(changes: [Change], news: Str) {
+// since the screen may be behind on either. Returns the register as it was.
+pub fn commit(changes: [Change]) -> Register {
   moment = Clock.now()
   @now = moment
-  before = @saved.change(it => {
+  @saved.change(it => {
     changed = it.after(changes, moment)
     replace(edit it, changed)
   })
-
-  history.record(before)
-  history.announce(news)
-}
-
-// This is for a button. A refusal is shown in a toast.
-pub fn attempt(change: Change, news: Str) -> ignorable Bool { attempt_all([change], news) }
-
-pub fn attempt_all(changes: [Change], news: Str) -> Bool {
-  commit(changes, news) catch refusal {
-    toasts.show(refusal.message(), kind: :error)
-    return false
-  }
-
-  true
-}
-
-pub fn ask_to_remove(change: Change, question: Str, detail: Str, news: Str) -> Bool {
-  await ask_first([change], question, detail, "Remove it", "Remove it again.", news)
-}
-
-// This asks first, unless the changes would be refused anyway.
-pub fn ask_first(
-  changes: [Change],
-  question: Str,
-  detail: Str,
-  accept: Str,
-  retry: Str,
-  news: Str,
-) -> Bool {
-  seen = copy @register
-  _ = seen.after(changes, Clock.now()) catch refusal {
-    toasts.show(refusal.message(), kind: :error)
-    return false
-  }
-
-  if not await dialog.confirm(question, detail, accept: accept, is_destructive: true) {
-    return false
-  }
-
-  // The yes was only to what the question said.
-  @saved.read_again()
-  if @register != seen {
-    toasts.show("Another tab has just changed the register. {retry}", kind: :error)
-    return false
-  }
-
-  attempt_all(changes, news)
-}
-
-// This is for a form, which shows a refusal at its end and keeps what was typed.
-pub fn submit(changes: [Change], news: Str) {
-  // The form may have picked an id for a new record that another tab has just used.
-  seen = copy @register
-  @saved.read_again()
-  if @register != seen {
-    fail calls.invalid("Another tab has just changed the register. Save again.")
-  }
-
-  commit(changes, news) catch refusal { fail calls.invalid(refusal.message()) }
-}
-
-pub fn replace_register(replacement: Register) {
-  catch_up()
-  history.record_replacement(@register)
-  letters.replace_all(Letters())
-  put(replacement)
-  history.announce("The register has been replaced.")
 }

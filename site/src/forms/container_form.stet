@@ -1,4 +1,5 @@
 import ../desk
+import ../edits
 import ../rules/cargo { Build, ContainerDetails, ContainerId, Volume, Weight }
 import ../rules/voyages { Name, PortCode }
 import ./common { FormButtons, FormDialog, Lane, LaneFields }
@@ -24,7 +25,7 @@ pub view ContainerForm(
     }
 
     target = id else desk.register.new_container_id()
-    desk.submit([:save_container(target, details)], "Saved {details.number}.")
+    edits.submit([:save_container(target, details)], "Saved {details.number}.")
     on.save(target)
     on.close()
   }

@@ -1,5 +1,6 @@
 // Recording when a ship really left, and which containers it took.
 import ../desk
+import ../edits
 import ../parts/impact_report { Preview, PreviewReport }
 import ../parts/labels
 import ../rules/cargo { ContainerId }
@@ -54,8 +55,8 @@ pub view DepartureForm(id: VoyageId, saved: Voyage, on.close) {
   }
 
   fn save() {
-    news = "Recorded the departure of {saved.vessel}."
-    desk.submit(confirming(id, saved, @departs) + marking(id, @rows), news)
+    toast = "Recorded the departure of {saved.vessel}."
+    edits.submit(confirming(id, saved, @departs) + marking(id, @rows), toast)
     on.close()
   }
 
@@ -100,7 +101,7 @@ pub view BoardingForm(id: ContainerId, first: VoyageId, on.close) {
   live container = desk.register.containers[id].details.number
 
   fn save() {
-    desk.submit([:board(id, @ship)], "Recorded {@container} as aboard.")
+    edits.submit([:board(id, @ship)], "Recorded {@container} as aboard.")
     on.close()
   }
 

@@ -1,4 +1,5 @@
 import ../desk
+import ../edits
 import ../rules/cargo { Cargo, Goods, PackageId, ShipmentId }
 import ../rules/register { Change }
 import ../rules/words
@@ -17,7 +18,7 @@ pub view NewPackageForm(shipment: ShipmentId, on.close) {
         numbered(goods, index + 1, count),
       ),
     )
-    desk.submit(changes, "Added {words.packages(count)}.")
+    edits.submit(changes, "Added {words.packages(count)}.")
     on.close()
   }
 
@@ -42,7 +43,7 @@ pub view EditPackageForm(id: PackageId, on.close) {
   live package = desk.register.packages[id]
 
   fn save(goods: Goods) {
-    desk.submit([:save_package(id, @package.shipment, goods)], "Saved {goods.description}.")
+    edits.submit([:save_package(id, @package.shipment, goods)], "Saved {goods.description}.")
     on.close()
   }
 

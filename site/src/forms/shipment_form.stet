@@ -5,6 +5,7 @@ import text_search
 import time
 import widgets/combobox { Combobox }
 import ../desk
+import ../edits
 import ../rules/cargo { Shipment, ShipmentId }
 import ../rules/voyages { Name }
 import ./common { FormButtons, FormDialog, Lane, LaneFields, When, WhenFields }
@@ -31,7 +32,7 @@ pub view ShipmentForm(id: ShipmentId? = none, on.close) {
     }
 
     target = id else desk.register.new_shipment_id()
-    desk.submit([:save_shipment(target, shipment)], "Saved {target.reference()}.")
+    edits.submit([:save_shipment(target, shipment)], "Saved {target.reference()}.")
     on.close()
     if id is none { router.push("/shipments/{Int(target)}") }
   }

@@ -1,5 +1,6 @@
 import calls
 import ../desk
+import ../edits
 import ../rules/voyages { Name, Voyage, VoyageId }
 import ./common { FormButtons, FormDialog, Lane, LaneFields, When, WhenFields }
 
@@ -14,7 +15,7 @@ pub view NewVoyageForm(on.close) {
     }
 
     voyage = Voyage { vessel: vessel.trim(), from: lane.from, to: lane.to, departs, arrives }
-    desk.submit([:save_voyage(desk.register.new_voyage_id(), voyage)], "Added {voyage.vessel}.")
+    edits.submit([:save_voyage(desk.register.new_voyage_id(), voyage)], "Added {voyage.vessel}.")
     on.close()
   }
 
@@ -35,7 +36,7 @@ pub view EditVoyageForm(id: VoyageId, saved: Voyage, on.close) {
   fn save(vessel: Name, lane: Lane) {
     lane.check()
     voyage = Voyage { ..saved, vessel: vessel.trim(), from: lane.from, to: lane.to }
-    desk.submit([:save_voyage(id, voyage)], "Saved {voyage.vessel}.")
+    edits.submit([:save_voyage(id, voyage)], "Saved {voyage.vessel}.")
     on.close()
   }
 

@@ -7,6 +7,7 @@ import uploads
 import widgets/dialog
 import widgets/toasts
 import ../desk
+import ../edits
 import ../rules/register { Register }
 import ../rules/sample { sample }
 
@@ -59,6 +60,6 @@ fn offer(replacement: Register, name: Str) {
     accept: "Replace",
     is_destructive: true,
   ) {
-    desk.replace_register(replacement)
+    edits.replace_register(replacement)
   }
 }

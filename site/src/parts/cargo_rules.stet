@@ -2,6 +2,7 @@
 import text_search
 import widgets/combobox { MultiSelect, Option }
 import ../desk
+import ../edits { Question }
 import ../rules/cargo { Cargo, Clash }
 import ./labels { CargoBadge }
 
@@ -28,16 +29,16 @@ view Rule(cargo: Cargo) {
     for other in changed {
       (clash, pair) = (Clash { one: cargo, other }, "{cargo.label} and {other.label} cargo")
       if wanted.has(option_for(other)) {
-        desk.attempt(:forbid(clash), "{pair} will be kept apart.")
+        edits.attempt([:forbid(clash)], "{pair} will be kept apart.")
       } else {
-        _ = await desk.ask_first(
-          [:allow(clash)],
-          "Let {pair} share a container?",
-          "They'll no longer be kept apart.",
-          "Allow it",
-          "Lift the pair again.",
-          "{pair} may now share a container.",
-        )
+        question = Question {
+          title: "Let {pair} share a container?",
+          detail: "They'll no longer be kept apart.",
+          accept: "Allow it",
+          retry: "Lift the pair again.",
+        }
+
+        _ = await edits.ask_first(question, [:allow(clash)], "{pair} may now share a container.")
       }
     }
   }

@@ -2,6 +2,7 @@
 import icons { Icon }
 import time
 import ../desk
+import ../edits
 import ../rules/cargo { PackageId, Shipment }
 import ../rules/fits { Fit }
 import ../rules/forecasts
@@ -41,8 +42,8 @@ view FitCard(fit: Fit, shipment: Shipment, on.load) {
   }
 
   fn load() {
-    news = "Loaded {words.packages(fit.fitting.size)} into {@number}."
-    if desk.attempt(:load(fit.fitting, fit.container), news) { on.load() }
+    toast = "Loaded {words.packages(fit.fitting.size)} into {@number}."
+    if edits.attempt([:load(fit.fitting, fit.container)], toast) { on.load() }
   }
 
   <article class="card fit" class.unsuitable={not fit.is_suitable()}>

@@ -1,6 +1,7 @@
 import icons { Icon }
 import widgets/toasts
 import ../desk
+import ../edits
 import ../letters
 import ../rules/news { Draft, Letter, SentNotice }
 
@@ -28,7 +29,7 @@ pub view NoticeCard(draft: Draft) {
     }
 
     keep(notice.body, marked: notice.sent)
-    desk.attempt(:record_notice(notice), "The notice to {draft.customer} is marked as sent.")
+    edits.attempt([:record_notice(notice)], "The notice to {draft.customer} is marked as sent.")
   }
 
   <article class="card notice">

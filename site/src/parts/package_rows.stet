@@ -3,6 +3,7 @@ import fields
 import icons { Icon }
 import extra/data_table { Column, column }
 import ../desk
+import ../edits
 import ../forms/common { IconButton }
 import ../forms/package_form { EditPackageForm }
 import ../rules/cargo { Cargo, CubicMeters, PackageId }
@@ -81,7 +82,7 @@ view Actions(row: PackageRow) {
         <button
           class="ghost small"
           aria-label="Unload {row.description}"
-          on.click={desk.attempt(:unload([@id]), "Unloaded {row.description}.")}
+          on.click={edits.attempt([:unload([@id])], "Unloaded {row.description}.")}
         >
           "Unload"
         </button>
@@ -90,7 +91,7 @@ view Actions(row: PackageRow) {
       <IconButton
         icon={icons.trash_2}
         label="Remove {row.description}"
-        on.click={desk.attempt(:remove_package(@id), "Removed {row.description}.")}
+        on.click={edits.attempt([:remove_package(@id)], "Removed {row.description}.")}
       />
     }
   </div>

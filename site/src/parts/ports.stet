@@ -3,6 +3,7 @@ import fields
 import icons { Icon }
 import extra/data_table { column }
 import ../desk
+import ../edits
 import ../forms/common { FormButtons, FormDialog, IconButton }
 import ../rules/voyages { CutoffHours, Name, Port, PortCode }
 import ../rules/words
@@ -47,7 +48,7 @@ pub view Ports() {
             <IconButton
               icon={icons.trash_2}
               label="Remove {row.name}"
-              on.click={desk.attempt(:remove_port(row.code), "Removed {row.name}.")}
+              on.click={edits.attempt([:remove_port(row.code)], "Removed {row.name}.")}
             />
           </div>
           else => "{@table.cell_text(row, field)}"
@@ -80,7 +81,7 @@ view PortForm(saved: Row?, on.save, on.close) {
       fail calls.invalid("Another port has that code.", field: "letters")
     }
 
-    desk.submit([:save_port(code, Port { name: name.trim(), cutoff_hours })], "Saved {name}.")
+    edits.submit([:save_port(code, Port { name: name.trim(), cutoff_hours })], "Saved {name}.")
     on.save()
     on.close()
   }

@@ -1,6 +1,7 @@
 // Why a connection is broken, and the sailings that a container could take instead.
 import time
 import ../desk
+import ../edits
 import ../rules/cargo { ContainerId }
 import ../rules/forecasts
 import ../rules/register { Register }
@@ -41,7 +42,7 @@ pub view CancelBooking(id: ContainerId) {
     <button
       class="link"
       aria-label="Cancel the booking of {number}"
-      on.click={desk.attempt(:unbook(id), "{number} is no longer booked.")}
+      on.click={edits.attempt([:unbook(id)], "{number} is no longer booked.")}
     >
       "cancel the booking"
     </button>
@@ -97,8 +98,8 @@ view Proposal(id: ContainerId, itinerary: Itinerary, is_best: Bool) {
     <button
       class.primary={is_best and desk.register.arrival_of(id) is none}
       aria-label="{verb} {container.details.number} on {vessels}"
-      on.click={desk.attempt(
-        :rebook(id, itinerary.legs),
+      on.click={edits.attempt(
+        [:rebook(id, itinerary.legs)],
         "{container.details.number} is booked on {vessels}.",
       )}
     >

@@ -1,6 +1,7 @@
 import router
 import extra/data_table { column }
 import ../desk
+import ../edits { Question }
 import ../forms/common { RecordButtons }
 import ../forms/container_form { ContainerForm }
 import ../forms/departure_form { BoardingForm }
@@ -32,8 +33,14 @@ view Heading(id: ContainerId, details: ContainerDetails) {
   var is_editing = false
 
   fn remove() {
-    (question, news) = ("Remove {details.number}?", "Removed {details.number}.")
-    if await desk.ask_to_remove(:remove_container(id), question, what_goes_with(id), news) {
+    question = Question {
+      title: "Remove {details.number}?",
+      detail: what_goes_with(id),
+      accept: "Remove it",
+      retry: "Remove it again.",
+    }
+
+    if await edits.ask_first(question, [:remove_container(id)], "Removed {details.number}.") {
       router.replace("/containers")
     }
   }

@@ -1,5 +1,6 @@
 import router
 import ../desk
+import ../edits { Question }
 import ../forms/common { MomentInput, RecordButtons }
 import ../forms/departure_form { DepartureButton, DepartureForm }
 import ../forms/voyage_form { EditVoyageForm }
@@ -32,7 +33,9 @@ view Heading(id: VoyageId, voyage: Voyage) {
   var is_editing = false
 
   fn remove() {
-    if desk.attempt(:remove_voyage(id), "Removed {voyage.vessel}.") { router.replace("/sailings") }
+    if edits.attempt([:remove_voyage(id)], "Removed {voyage.vessel}.") {
+      router.replace("/sailings")
+    }
   }
 
   <title>{voyage.vessel}</title>
@@ -104,6 +107,15 @@ fn preview_of(id: VoyageId, saved: Voyage, dates: Dates, hours: Text?) -> Previe
   Preview(changes_for(id, saved, dates, hours) catch it { return :refused(it.reason) })
 }
 
+fn never_left(voyage: Voyage) -> Question {
+  Question {
+    title: "Did {voyage.vessel} never leave?",
+    detail: "It's presumed to have left on {words.moment(voyage.departs)}. Its cargo may open again.",
+    accept: "Yes, it never left",
+    retry: "Save again.",
+  }
+}
+
 view Reschedule(id: VoyageId, saved: Voyage, on.record) {
   var dates = Dates(saved)
   var hours: Text? = none
@@ -132,18 +144,11 @@ view Reschedule(id: VoyageId, saved: Voyage, on.record) {
     :accepted(changed) = copy @preview else return
     changes = changes_for(id, saved, @dates, @hours) catch _ { panic("they were just previewed") }
     impact = Impact(id, desk.register, changed, desk.now)
-    news = "Saved the changes to {saved.vessel}."
+    toast = "Saved the changes to {saved.vessel}."
     is_saved = if is_recall(saved, @dates) {
-      await desk.ask_first(
-        changes,
-        "Did {saved.vessel} never leave?",
-        "It's presumed to have left on {words.moment(saved.departs)}. Its cargo may open again.",
-        "Yes, it never left",
-        "Save again.",
-        news,
-      )
+      await edits.ask_first(never_left(saved), changes, toast)
     } else {
-      desk.attempt_all(changes, news)
+      edits.attempt(changes, toast)
     }
 
     if not is_saved { return }

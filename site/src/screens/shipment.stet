@@ -2,6 +2,7 @@ import icons { Icon }
 import router
 import extra/data_table { column }
 import ../desk
+import ../edits { Question }
 import ../forms/common { RecordButtons }
 import ../forms/container_form { ContainerForm }
 import ../forms/package_form { NewPackageForm }
@@ -32,7 +33,6 @@ view Heading(id: ShipmentId, shipment: Shipment) {
   var is_editing = false
 
   fn remove() {
-    question = "Remove {id.reference()} for {shipment.customer}?"
     count = desk.register.packages_of(id).size
     packages = if count == 0 {
       "It has no packages."
@@ -40,13 +40,14 @@ view Heading(id: ShipmentId, shipment: Shipment) {
       "Its {words.packages(count)} will go too."
     }
 
-    detail = "{packages} No booking will go."
-    if await desk.ask_to_remove(
-      :remove_shipment(id),
-      question,
-      detail,
-      "Removed {id.reference()}.",
-    ) {
+    question = Question {
+      title: "Remove {id.reference()} for {shipment.customer}?",
+      detail: "{packages} No booking will go.",
+      accept: "Remove it",
+      retry: "Remove it again.",
+    }
+
+    if await edits.ask_first(question, [:remove_shipment(id)], "Removed {id.reference()}.") {
       router.replace("/shipments")
     }
   }
