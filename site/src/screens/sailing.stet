@@ -63,16 +63,22 @@ fn Dates.new(voyage: Voyage) -> Dates {
   Dates { departs: voyage.departs, arrives: voyage.arrives, is_canceled: voyage.is_canceled }
 }
 
-fn is_recall(saved: Voyage, dates: Dates) -> Bool {
-  saved.is_presumed(desk.now) and (dates.is_canceled or dates.departs > desk.now)
-}
+// What the cutoff's field asks for, with its text just as it was typed.
+type CutoffEntry =
+  | unchanged
+  | ports(Text)  // The field is blank, which asks for the port's hours.
+  | own(Text)    // These are to be its own hours, if they can be read.
 
-type Unsavable { reason: Text }
+// What saving the form would do.
+type Plan { preview: Preview, changes: List<Change> = [], is_recall: Bool = false }
+  // So only a recall needs a question, by the claims in app.stet.
+  claim every it in @changes {
+    it is :save_voyage(_, _) | :set_cutoff(_, _) or (it is :recall(_, _) and @is_recall)
+  }
 
-// `hours` is what has been entered for the cutoff, if anything. A blank asks for the port's.
-fn changes_for(id: VoyageId, saved: Voyage, dates: Dates, hours: Text?) -> List<Change> {
+fn Plan.new(id: VoyageId, saved: Voyage, dates: Dates, cutoff: CutoffEntry) -> Plan {
   if dates.arrives <= dates.departs {
-    fail Unsavable { reason: "It has to arrive after it departs." }
+    return Plan { preview: :refused("It has to arrive after it departs.") }
   }
 
   voyage = Voyage {
@@ -84,28 +90,28 @@ fn changes_for(id: VoyageId, saved: Voyage, dates: Dates, hours: Text?) -> List<
 
   // The dates go first, since a ship has to be back in port before its cutoff can change.
   var changes = List<Change>()
-  if is_recall(saved, dates) {
+  is_recall = saved.is_presumed(desk.now) and (dates.is_canceled or dates.departs > desk.now)
+  if is_recall {
     changes.push(:recall(id, voyage))
   } else if voyage != saved {
     changes.push(:save_voyage(id, voyage))
   }
 
-  if hours is some(entry) { changes.push(:set_cutoff(id, read_hours(entry))) }
-  changes
-}
+  match cutoff {
+    :unchanged => {}
+    :ports(_) => changes.push(:set_cutoff(id, none))
+    :own(typed) => {
+      hours = read_hours(typed)
+        else return Plan { preview: :refused("Enter its cutoff in whole hours, from 0 to 720.") }
 
-fn read_hours(entry: Str) -> CutoffHours? {
-  if entry.is_blank() { return none }
-  if entry.trim().to_int() is some(number) and CutoffHours.of(number) is some(hours) {
-    return hours
+      changes.push(:set_cutoff(id, hours))
+    }
   }
 
-  fail Unsavable { reason: "Enter its cutoff in whole hours, from 0 to 720." }
+  Plan { preview: Preview(changes), changes, is_recall }
 }
 
-fn preview_of(id: VoyageId, saved: Voyage, dates: Dates, hours: Text?) -> Preview {
-  Preview(changes_for(id, saved, dates, hours) catch it { return :refused(it.reason) })
-}
+fn read_hours(typed: Str) -> CutoffHours? { CutoffHours.of(try typed.trim().to_int()) }
 
 fn never_left(voyage: Voyage) -> Question {
   Question {
@@ -118,10 +124,10 @@ fn never_left(voyage: Voyage) -> Question {
 
 view Reschedule(id: VoyageId, saved: Voyage, on.record) {
   var dates = Dates(saved)
-  var hours: Text? = none
-  live is_changed = @dates != Dates(saved) or @hours is not none
+  var cutoff = CutoffEntry.unchanged
+  live is_changed = @dates != Dates(saved) or @cutoff != :unchanged
   live has_left = saved.has_departed(desk.now)
-  live preview = preview_of(id, saved, @dates, @hours)
+  live plan = Plan(id, saved, @dates, @cutoff)
   live slip = (@dates.arrives - saved.arrives) / 24h
 
   task guard_dates {
@@ -137,22 +143,22 @@ view Reschedule(id: VoyageId, saved: Voyage, on.record) {
 
   fn discard() {
     @dates = Dates(saved)
-    @hours = none
+    @cutoff = :unchanged
   }
 
   fn save() {
-    :accepted(changed) = copy @preview else return
-    changes = changes_for(id, saved, @dates, @hours) catch _ { panic("they were just previewed") }
+    Plan { preview, changes, is_recall } = copy @plan
+    :accepted(changed) = preview else return
     impact = Impact(id, desk.register, changed, desk.now)
     toast = "Saved the changes to {saved.vessel}."
-    is_saved = if is_recall(saved, @dates) {
+    is_saved = if is_recall {
       await edits.ask_first(never_left(saved), changes, toast)
     } else {
       edits.attempt(changes, toast)
     }
 
     if not is_saved { return }
-    @hours = none
+    @cutoff = :unchanged
     if not impact.broken.is_empty() or impact.lost_promises() > 0 { router.push("/disruptions") }
   }
 
@@ -178,8 +184,8 @@ view Reschedule(id: VoyageId, saved: Voyage, on.record) {
     <MomentInput label="Arrival" moment={edit @dates.arrives}/>
     <CutoffField
       saved={saved}
-      previewed={if @preview is :accepted(changed) { changed.voyages.get(id) } else { none }}
-      hours={edit @hours}
+      previewed={if @plan.preview is :accepted(changed) { changed.voyages.get(id) } else { none }}
+      entry={edit @cutoff}
     />
     <footer>
       if not saved.is_confirmed {
@@ -191,19 +197,33 @@ view Reschedule(id: VoyageId, saved: Voyage, on.record) {
       <button type="button" class="end" disabled={not @is_changed} on.click={discard()}>
         "Discard"
       </button>
-      <button class="primary" disabled={not @is_changed or @preview is :refused(_)}>
+      <button class="primary" disabled={not @is_changed or @plan.preview is :refused(_)}>
         "Save changes"
       </button>
     </footer>
   </form>
-  <PreviewReport voyage={id} preview={@preview}/>
+  <PreviewReport voyage={id} preview={@plan.preview}/>
 }
 
 // The field is blank unless the cutoff is its own, so that the port's hours can be entered as that.
-view CutoffField(saved: Voyage, previewed: Voyage?, edit hours: Text?) {
+view CutoffField(saved: Voyage, previewed: Voyage?, edit entry: CutoffEntry) {
   live port_hours = desk.register.ports[saved.from].cutoff_hours
-  live saved_entry = if saved.has_own_cutoff { "{saved.cutoff_hours}" } else { "" }
+  live saved_text = if saved.has_own_cutoff { "{saved.cutoff_hours}" } else { "" }
   live is_like_port = not saved.has_own_cutoff and saved.cutoff_hours == @port_hours
+  live text = match @entry {
+    :unchanged => @saved_text
+    :ports(typed) | :own(typed) => typed
+  }
+
+  fn enter(typed: Str) {
+    @entry = if typed == @saved_text {
+      :unchanged
+    } else if typed.is_blank() {
+      :ports(typed)
+    } else {
+      :own(typed)
+    }
+  }
 
   <div class="own-cutoff">
     <label>
@@ -211,14 +231,14 @@ view CutoffField(saved: Voyage, previewed: Voyage?, edit hours: Text?) {
       <input
         inputmode="numeric"
         placeholder="{previewed?.cutoff_hours else saved.cutoff_hours}"
-        value={@hours else @saved_entry}
-        on.input={@hours = if value == @saved_entry { none } else { some(value) }}
+        value={@text}
+        on.input={enter(value)}
       />
     </label>
     <button
       type="button"
-      disabled={if @hours is some(entry) { entry.is_blank() } else { @is_like_port }}
-      on.click={@hours = if @is_like_port { none } else { some("") }}
+      disabled={@entry is :ports(_) or (@entry == :unchanged and @is_like_port)}
+      on.click={@entry = if @is_like_port { :unchanged } else { :ports("") }}
     >
       "Use the port's cutoff"
     </button>
