@@ -315,9 +315,3 @@ fn Register.check_ready(self, shipment: ShipmentId, ready: Moment) {
     }
   }
 }
-
-spec fn keeps_other_voyages(before: Register, after: Register, id: VoyageId) -> Bool {
-  every other: VoyageId {
-    other == id or after.voyages.get(other) == before.voyages.get(other)
-  }
-}
