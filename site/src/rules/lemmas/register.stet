@@ -12,16 +12,26 @@ proof fn workable_is_chain(
   claim is_chain(legs, start.port, to, timetable)
 }
 
-// A route stays joined up while its voyages keep their ports. Its marks stay true while confirmed
-// ships keep their departures, and none gets in after the next has left.
-proof fn route_is_kept(container: Container, before: Timetable, after: Timetable) {
-  spec route = container.route
-  spec details = container.details
+// Every edit to the timetable ends with this.
+proof fn routes_are_kept(before: Register, after: Timetable) {
+  require every _, it in before.containers { keeps_legs(it.route, before.voyages, after) }
+  claim every _, it in before.containers {
+    it.route.is_joined(it.details.origin, it.details.destination, after)
+      and it.route.marks.are_in_turn(after)
+  }
 
-  require route.is_joined(details.origin, details.destination, before)
-  require route.bears_out_marks()
-  require route.marks.are_on_confirmed_ships(before) and route.marks.are_in_turn(before)
-  require every id in route.legs {
+  prove every _, it in before.containers {
+    it.route.is_joined(it.details.origin, it.details.destination, after)
+      and it.route.marks.are_in_turn(after)
+  } by {
+    route_is_kept(it, before.voyages, after)
+  }
+}
+
+// The route's voyages keep their ports. Those that are confirmed keep their departures, and none
+// gets in after the next that it's marked aboard has left.
+spec fn keeps_legs(route: Route, before: Timetable, after: Timetable) -> Bool {
+  every id in route.legs {
     before.has(id)
       and after.has(id)
       and after[id].from == before[id].from
@@ -32,6 +42,17 @@ proof fn route_is_kept(container: Container, before: Timetable, after: Timetable
             or is_in_time(route.marks, id, after[id].arrives, before))
       }
   }
+}
+
+// The route then stays joined up, and its marks stay true.
+proof fn route_is_kept(container: Container, before: Timetable, after: Timetable) {
+  spec route = container.route
+  spec details = container.details
+
+  require route.is_joined(details.origin, details.destination, before)
+  require route.bears_out_marks()
+  require route.marks.are_on_confirmed_ships(before) and route.marks.are_in_turn(before)
+  require keeps_legs(route, before, after)
 
   claim route.is_joined(details.origin, details.destination, after)
   claim route.marks.are_in_turn(after)

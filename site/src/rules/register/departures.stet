@@ -109,12 +109,7 @@ fn Register.set_dates(edit self, id: VoyageId, voyage: Voyage) {
   claim keeps_other_voyages(old self, self, id) and @voyages.get(id) == voyage
 
   @voyages[id] = voyage
-  prove every _, it in @containers {
-    it.route.is_joined(it.details.origin, it.details.destination, @voyages)
-      and it.route.marks.are_in_turn(@voyages)
-  } by {
-    route_is_kept(it, old @voyages, @voyages)
-  }
+  proof routes_are_kept(old self, @voyages)
 }
 
 fn Register.mark(edit self, id: ContainerId, ship: VoyageId, mark: Mark) {

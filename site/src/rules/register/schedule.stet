@@ -71,12 +71,7 @@ fn Register.save_port(edit self, code: PortCode, port: Port, now: Moment) {
     @voyages = with_cutoff(@voyages, code, port.cutoff_hours, now)
   }
 
-  prove every _, it in @containers {
-    it.route.is_joined(it.details.origin, it.details.destination, @voyages)
-      and it.route.marks.are_in_turn(@voyages)
-  } by {
-    route_is_kept(it, old @voyages, @voyages)
-  }
+  proof routes_are_kept(old self, @voyages)
 }
 
 fn with_cutoff(
@@ -148,12 +143,7 @@ fn Register.save_voyage(edit self, id: VoyageId, voyage: Voyage, now: Moment) {
   }
 
   @voyages[id] = saved
-  prove every _, it in @containers {
-    it.route.is_joined(it.details.origin, it.details.destination, @voyages)
-      and it.route.marks.are_in_turn(@voyages)
-  } by {
-    route_is_kept(it, old @voyages, @voyages)
-  }
+  proof routes_are_kept(old self, @voyages)
 }
 
 // Only a recall brings a ship back to port, since that's a way to rebook a leg that had departed.
@@ -199,12 +189,7 @@ fn Register.set_cutoff(edit self, id: VoyageId, own_hours: CutoffHours?, now: Mo
   is_fixed = before.is_confirmed or (before.has_departed(now) and @is_on_a_route(id))
   if is_fixed and cutoff_hours != before.cutoff_hours { fail Refusal.cutoff_is_fixed }
   @voyages[id] = Voyage { ..before, cutoff_hours, has_own_cutoff: own_hours is not none }
-  prove every _, it in @containers {
-    it.route.is_joined(it.details.origin, it.details.destination, @voyages)
-      and it.route.marks.are_in_turn(@voyages)
-  } by {
-    route_is_kept(it, old @voyages, @voyages)
-  }
+  proof routes_are_kept(old self, @voyages)
 }
 
 fn Register.remove_voyage(edit self, id: VoyageId) {
@@ -214,10 +199,5 @@ fn Register.remove_voyage(edit self, id: VoyageId) {
 
   if @is_on_a_route(id) { fail Refusal.voyage_in_use }
   @voyages.swap_remove(id)
-  prove every _, it in @containers {
-    it.route.is_joined(it.details.origin, it.details.destination, @voyages)
-      and it.route.marks.are_in_turn(@voyages)
-  } by {
-    route_is_kept(it, old @voyages, @voyages)
-  }
+  proof routes_are_kept(old self, @voyages)
 }
