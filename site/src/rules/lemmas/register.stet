@@ -155,17 +155,6 @@ proof fn marked_legs_work(container: Container, start: Position, timetable: Time
   prove if not aboard.is_empty() { timetable[aboard[0]].from == details.origin }
 }
 
-proof fn departed_legs_stay(before: Register, after: Register, id: ContainerId, now: Moment) {
-  require identical(after.voyages, before.voyages)
-  require every other, it in before.containers { other == id or after.containers.get(other) == it }
-  require before.containers.has(id) and after.containers.has(id)
-  require every leg in before.containers[id].route.legs {
-    if before.voyages[leg].has_departed(now) { after.containers[id].route.legs.has(leg) }
-  }
-
-  claim keeps_departed_legs(before, after, now)
-}
-
 // Whatever its cutoffs, a container has sailed on every ship that it's marked aboard.
 proof fn marked_legs_are_sailed(register: Register, id: ContainerId, start: Position, now: Moment) {
   require register.containers.has(id)
@@ -181,22 +170,36 @@ proof fn marked_legs_are_sailed(register: Register, id: ContainerId, start: Posi
   rebooking.marked_legs_come_first(route, start, register.voyages, now)
 }
 
-// A ship that left a container behind has departed, so it's on any route that keeps those that
-// have.
-proof fn marks_are_borne_out(before: Route, after: Route, timetable: Timetable, now: Moment) {
+spec fn has_departed_legs_of(
+  after: Route,
+  before: Route,
+  timetable: Timetable,
+  now: Moment,
+) -> Bool {
+  every leg in before.legs {
+    if timetable.get(leg) is some(voyage) and voyage.has_departed(now) { after.legs.has(leg) }
+  }
+}
+
+// Every edit to a route's legs ends with this. A ship that left the container behind has departed,
+// so a route that keeps its departed legs still bears out those marks.
+proof fn departed_legs_stay(before: Route, after: Route, timetable: Timetable, now: Moment) {
   require before.bears_out_marks() and before.marks.are_on_confirmed_ships(timetable)
   require every _, it in timetable { not (it.is_confirmed and it.is_canceled) }
-  require every leg in before.legs {
-    timetable.has(leg) and if timetable[leg].has_departed(now) { after.legs.has(leg) }
-  }
-
+  require every leg in departed_legs(before, timetable, now) { after.legs.has(leg) }
   require after.marks.left_behind == before.marks.left_behind
   require after.marks.aboard.is_prefix_of(after.booked())
   require every leg in after.marks.aboard {
     before.marks.aboard.has(leg) or not before.legs.has(leg)
   }
 
-  claim after.bears_out_marks()
+  claim has_departed_legs_of(after, before, timetable, now) and after.bears_out_marks()
+
+  prove every leg in before.legs {
+    if timetable.get(leg) is some(voyage) and voyage.has_departed(now) {
+      departed_legs(before, timetable, now).has(leg)
+    }
+  }
 }
 
 // A container's marks stay true with one more, if it's marked aboard only a ship that it had

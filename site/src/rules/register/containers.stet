@@ -104,6 +104,11 @@ fn Register.set_route(edit self, id: ContainerId, take route: Route) {
   })
 
   claim every other, before in old @containers { other == id or @containers.get(other) == before }
+  claim every now: Moment {
+    if has_departed_legs_of(old route, old @containers[id].route, @voyages, now) {
+      keeps_departed_legs(old self, self, now)
+    }
+  }
 
   @containers[id].route = route
 }
@@ -160,15 +165,8 @@ fn Register.rebook(edit self, id: ContainerId, onward: [VoyageId], now: Moment) 
     @voyages,
     route.marks,
   )
-  prove every leg in container.route.legs {
-    if @voyages[leg].has_departed(now) {
-      departed_legs(container.route, @voyages, now).has(leg) and route.legs.has(leg)
-    }
-  }
-
-  proof marks_are_borne_out(container.route, route, @voyages, now)
+  proof departed_legs_stay(container.route, route, @voyages, now)
   @set_route(id, route)
-  proof departed_legs_stay(old self, self, id, now)
 }
 
 // Its first sailing has closed without it, whether or not it has been marked as left behind.
@@ -199,11 +197,6 @@ fn Register.unbook(edit self, id: ContainerId, now: Moment) {
   proof marked_legs_are_sailed(self, id, @start_of(id), now)
   route = rebooking.unbooked(container.route, @voyages, now)
   prove sailed_legs(container.route, @start_of(id), @voyages, now).is_empty()
-  prove every leg in container.route.legs {
-    if @voyages[leg].has_departed(now) { route.legs.has(leg) }
-  }
-
-  proof marks_are_borne_out(container.route, route, @voyages, now)
+  proof departed_legs_stay(container.route, route, @voyages, now)
   @set_route(id, route)
-  proof departed_legs_stay(old self, self, id, now)
 }

@@ -229,15 +229,8 @@ fn Register.board(edit self, id: ContainerId, ship: VoyageId, now: Moment) {
   proof rebooking.filtered_legs_differ(container.route.legs, container.route.missed)
   proof diversion_is_joined(container, route, ship, onward, @voyages)
   proof mark_is_true(self, id, ship, :aboard, route.marks)
-  prove every leg in container.route.legs {
-    if @voyages[leg].has_departed(now) {
-      departed_legs(container.route, @voyages, now).has(leg) and route.legs.has(leg)
-    }
-  }
-
-  proof marks_are_borne_out(container.route, route, @voyages, now)
+  proof departed_legs_stay(container.route, route, @voyages, now)
   @set_route(id, route)
-  proof departed_legs_stay(old self, self, id, now)
 }
 
 // Whether the container was at the ship's port when it left, going by its marks alone.
