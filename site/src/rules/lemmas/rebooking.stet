@@ -223,9 +223,6 @@ proof fn diversion_is_booked(
 
   sailed_are_left(route.legs, route.missed, onward + missed, route.marks.aboard, timetable, now)
   left_out_in_turn(gone(route.legs, timetable, now), onward, missed)
-  prove kept.filter(id => not missed.has(id)) == route.marks.aboard
   filter_all([ship], id => not missed.has(id))
   filter_all(onward, id => not missed.has(id))
-  filter_join(kept, [ship], id => not missed.has(id))
-  filter_join(kept + [ship], onward, id => not missed.has(id))
 }

@@ -57,7 +57,6 @@ proof fn route_is_kept(container: Container, before: Timetable, after: Timetable
   claim route.is_joined(details.origin, details.destination, after)
   claim route.marks.are_in_turn(after)
 
-  prove every id in route.booked() { route.legs.has(id) }
   if route.booked().last() is some(last) {
     chain_is_kept(route.booked(), details.origin, before[last].to, before, after)
   }
@@ -194,12 +193,6 @@ proof fn departed_legs_stay(before: Route, after: Route, timetable: Timetable, n
   }
 
   claim has_departed_legs_of(after, before, timetable, now) and after.bears_out_marks()
-
-  prove every leg in before.legs {
-    if timetable.get(leg) is some(voyage) and voyage.has_departed(now) {
-      departed_legs(before, timetable, now).has(leg)
-    }
-  }
 }
 
 // A container's marks stay true with one more, if it's marked aboard only a ship that it had
@@ -225,5 +218,4 @@ proof fn mark_is_true(
 
   prove before.are_in_turn(register.voyages)
   prove marks.are_in_turn(register.voyages)
-  prove every leg in marks.aboard { before.aboard.has(leg) or (leg == ship and mark == :aboard) }
 }

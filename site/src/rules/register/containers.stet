@@ -196,7 +196,6 @@ fn Register.unbook(edit self, id: ContainerId, now: Moment) {
   if not @is_stuck_at_origin(id, now) { fail Refusal.not_stuck_at_origin }
   proof marked_legs_are_sailed(self, id, @start_of(id), now)
   route = rebooking.unbooked(container.route, @voyages, now)
-  prove sailed_legs(container.route, @start_of(id), @voyages, now).is_empty()
   proof departed_legs_stay(container.route, route, @voyages, now)
   @set_route(id, route)
 }
