@@ -1,8 +1,33 @@
 // These tests open the sample register, on Monday 1 March 2027 just after 09:00.
 import test_tabs { BrowserTab, css, in_row, open_tab, role, wait }
-import ./screens/helpers { go_to_disruptions, jump_to, open_later, press_all, type_all }
+import ./screens/helpers { go_to_disruptions, jump_to, open_later, press_all, type_all, verdict }
 
 with test_tabs
+
+test "README.md's example works as it's shown, whatever the day and the time" {
+  set_time_limit(120s)
+  wait(each(0s, 14h + 55m, 15h, 303 * 24h))
+  tab = open_tab("/")
+  press_all(tab, ["Shipments", "Brabant Toys S-1010"])
+  expect tab.texts(css(".fit header"))[0] == "KELU 207745-1 4 days to spare"
+  tab.click(css(".fit:first-child button", text: "Load 2 packages"))
+  expect tab.texts(css(".facts .badge")) == ["On time"]
+
+  press_all(tab, ["Sailings", "Jade Meridian 208S"])
+  tab.type("Days of delay", "3")
+  expect verdict(tab) == ["1 connection broken", "1 promise lost"]
+  expect tab.texts(css("tbody tr:has(.danger) a")) == ["Van Oord Tea S-1004"]
+  tab.click("Save changes")
+  expect tab.address() == "/disruptions"
+
+  tab.click("Rebook KELU 207745-1 on Silk Horizon 73W")
+  expect tab.texts(css(".notice h3")) == ["Nordlys Hem", "Van Oord Tea"]
+  tab.click(in_row("Van Oord Tea", "Copy"))
+  expect tab.copied() is some(words) and words.contains("Its new arrival date is")
+  tab.click(in_row("Van Oord Tea", "Mark as sent"))
+  expect tab.texts(css(".notice h3")) == ["Nordlys Hem"]
+  expect tab.is_visible("Sent") and tab.has_text(css("summary"), "Van Oord Tea")
+}
 
 test "an unknown address says so" {
   expect open_tab("/nowhere").is_visible("There's no such page")
